@@ -1,0 +1,38 @@
+// The gate of a festival sale. README.md describes its protocol.
+import cli
+import net
+import system
+import tasks
+import server/listener
+import server/saved_state
+import ./hall { database }
+import ./shoppers
+
+// A waiting room that lets shoppers into a store as fast as the store can take them.
+data Options is cli.Cli {
+  listen: net.Address,  // where shoppers connect
+  data: cli.File?,      // the folder that holds this sale's line (data by default)
+}
+
+fn serve_shoppers(address: net.Address) {
+  has_listened = listener.serve(
+    address.host,
+    address.port,
+    shoppers.options,
+    port => Console.line("listening for shoppers on {address.line_with_port(port)}"),
+    connection => shoppers.handle_connection(edit connection),
+    shoppers.send_goodbye,
+  )
+  if not has_listened { tasks.quit(1) }
+}
+
+// The exit code is 2 for a bad setting, 3 if the data is in use, 4 if it's damaged, and 1 for any
+// other failure.
+fn main() {
+  system.private_file_modes()
+  options = cli.read<Options>("gate")
+  data: Path = options.data?.path() else "data"
+  with saved_state.Store = database.open_in(data, saved_state.Options {}) {
+    database.upkeep().run(() => serve_shoppers(options.listen))
+  }
+}
