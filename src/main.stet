@@ -1,11 +1,13 @@
 // The gate of a festival sale. README.md describes its protocol.
 import cli
+import keys
 import net
 import system
 import tasks
 import server/listener
 import server/saved_state
 import ./hall { database }
+import ./passes
 import ./shoppers
 
 // A waiting room that lets shoppers into a store as fast as the store can take them.
@@ -14,13 +16,13 @@ data Options is cli.Cli {
   data: cli.File?,      // the folder that holds this sale's line (data by default)
 }
 
-fn serve_shoppers(address: net.Address) {
+fn serve_shoppers(address: net.Address, pass_key: keys.Key) {
   has_listened = listener.serve(
     address.host,
     address.port,
     shoppers.options,
     port => Console.line("listening for shoppers on {address.line_with_port(port)}"),
-    connection => shoppers.handle_connection(edit connection),
+    connection => shoppers.handle_connection(edit connection, pass_key),
     shoppers.send_goodbye,
   )
   if not has_listened { tasks.quit(1) }
@@ -31,8 +33,9 @@ fn serve_shoppers(address: net.Address) {
 fn main() {
   system.private_file_modes()
   options = cli.read<Options>("gate")
+  pass_key = passes.load_key()
   data: Path = options.data?.path() else "data"
   with saved_state.Store = database.open_in(data, saved_state.Options {}) {
-    database.upkeep().run(() => serve_shoppers(options.listen))
+    database.upkeep().run(() => serve_shoppers(options.listen, pass_key))
   }
 }

@@ -1,10 +1,14 @@
 // These tests run the real main on a simulated network, disk and clock.
-import server/scenarios { power_loss, start, write_bytes }
+import codec
+import sha256
+import server/scenarios { power_loss, run_command, start, write_bytes }
 
 with scenarios
 
+const pass_key = "the key for this sale's passes"
+
 fn with_gate(scene: fn()) {
-  scenarios.run(main, settings: ["--listen", "127.0.0.1:8090"], scene)
+  scenarios.run(main, settings: ["--listen", "127.0.0.1:8090", "PASS_KEY={pass_key}"], scene)
 }
 
 // Sends a line on the named connection, and returns what arrives within a second.
@@ -12,22 +16,46 @@ fn send(connection: Str, line: Str) -> Text {
   write_bytes(connection, "{line}\n", 1s).bytes().utf8_lossy().trim_end()
 }
 
+fn pass_for(account: Str) -> Text { codec.hex(sha256.hmac(pass_key, account).to_send()) }
+
+// Connects as an account. The connection has the account's name, unless it's given another.
+fn join(account: Str, on: Str? = none) -> Text {
+  send(on else account, "JOIN {account} {pass_for(account)}")
+}
+
 test "arrivals line up in order, and keep their places through a power failure" {
   with_gate(() => {
-    expect send("ann", "JOIN ann") == "WAITING 1"
-    expect send("bo", "JOIN bo") == "WAITING 2"
+    expect join("ann") == "WAITING 1"
+    expect join("bo") == "WAITING 2"
 
     power_loss()
     start([])
-    expect send("cy", "JOIN cy") == "WAITING 3"
-    expect send("bo again", "JOIN bo") == "WAITING 2"
+    expect join("cy") == "WAITING 3"
+    expect join("bo", on: "bo again") == "WAITING 2"
   })
 }
 
 test "a line that isn't a command closes the connection" {
   with_gate(() => {
-    reply = write_bytes("stranger", "HELLO\nJOIN ann\n", 1s)
+    reply = write_bytes("stranger", "HELLO\nJOIN ann {pass_for("ann")}\n", 1s)
     expect reply.bytes() == "BYE bad_line\n"
     expect reply.is_closed()
+  })
+}
+
+test "nobody gets a place without their own account's pass" {
+  with_gate(() => {
+    for i, pass in ["", "zz", "{pass_for("ann").first_bytes(32)}", pass_for("eve")] {
+      expect send("eve {i}", "JOIN ann {pass}") == "BYE bad_pass"
+    }
+
+    expect join("bo") == "WAITING 1"
+  })
+}
+
+test "the gate doesn't start with a key that could be guessed" {
+  scenarios.run(main, autostart: false, settings: ["PASS_KEY=short"], () => {
+    outcome = run_command("--listen 127.0.0.1:8090")
+    expect outcome.exit_code == 2 and outcome.stderr.contains("PASS_KEY")
   })
 }

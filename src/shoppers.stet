@@ -1,8 +1,10 @@
 // Handles one shopper's connection. Whatever a shopper is told about the line is already on disk.
+import keys
 import net
 import server/listener
 import server/rules
 import ./hall { database }
+import ./passes
 import ./protocol
 
 pub const options: listener.Options = listener.Options {
@@ -11,10 +13,16 @@ pub const options: listener.Options = listener.Options {
   shutdown_timeout: 8s,
 }
 
-pub fn handle_connection(edit connection: listener.Connection) {
+pub fn handle_connection(edit connection: listener.Connection, pass_key: keys.Key) {
   connection.mark_idle()
   greeting = connection.read_line(protocol.max_greeting_size)
-  account = protocol.parse_join(greeting) else return connection.send("BYE bad_line\n")
+  join = protocol.parse_join(greeting) else return connection.send("BYE bad_line\n")
+  verified = passes.verify(pass_key, join) catch e {
+    Log.line("can't check a pass: {e}")
+    return connection.send("BYE unavailable\n")
+  }
+
+  account = verified else return connection.send("BYE bad_pass\n")
   database.change(rules.no_caller(), (hall, _) => hall.join(account)) catch e {
     Log.line("can't save an arrival: {e}")
     return connection.send("BYE unavailable\n")
