@@ -54,3 +54,5 @@ pub fn Hall.join(edit self, account: Account) {
   @line.insert(account, @next_place)
   @next_place += 1
 }
+
+pub fn Hall.leave(edit self, account: Account) { @line.remove(account) }

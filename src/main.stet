@@ -8,6 +8,7 @@ import server/listener
 import server/saved_state
 import ./hall { database }
 import ./passes
+import ./presence { Presence }
 import ./shoppers
 
 // A waiting room that lets shoppers into a store as fast as the store can take them.
@@ -35,7 +36,8 @@ fn main() {
   options = cli.read<Options>("gate")
   pass_key = passes.load_key()
   data: Path = options.data?.path() else "data"
-  with saved_state.Store = database.open_in(data, saved_state.Options {}) {
+  with saved_state.Store = database.open_in(data, saved_state.Options {}),
+      Presence = presence.new() {
     database.upkeep().run(() => serve_shoppers(options.listen, pass_key))
   }
 }

@@ -1,7 +1,8 @@
 // These tests run the real main on a simulated network, disk and clock.
 import codec
 import sha256
-import server/scenarios { power_loss, run_command, start, write_bytes }
+import tasks
+import server/scenarios { close, power_loss, run_command, start, wait, write_bytes }
 
 with scenarios
 
@@ -14,6 +15,10 @@ fn with_gate(scene: fn()) {
 // Sends a line on the named connection, and returns what arrives within a second.
 fn send(connection: Str, line: Str) -> Text {
   write_bytes(connection, "{line}\n", 1s).bytes().utf8_lossy().trim_end()
+}
+
+fn receive(connection: Str) -> Text {
+  write_bytes(connection, "", 1s).bytes().utf8_lossy().trim_end()
 }
 
 fn pass_for(account: Str) -> Text { codec.hex(sha256.hmac(pass_key, account).to_send()) }
@@ -57,5 +62,37 @@ test "the gate doesn't start with a key that could be guessed" {
   scenarios.run(main, autostart: false, settings: ["PASS_KEY=short"], () => {
     outcome = run_command("--listen 127.0.0.1:8090")
     expect outcome.exit_code == 2 and outcome.stderr.contains("PASS_KEY")
+  })
+}
+
+test "those who wait are kept up to date, and move up when someone ahead leaves" {
+  with_gate(() => {
+    for account in ["ann", "bo"] { _ = join(account) }
+    expect send("ann", "LEAVE") == "BYE left"
+    wait(5s)
+    expect receive("bo") == "WAITING 1"
+    expect send("bo", "STATUS") == "WAITING 1"
+    expect join("ann", on: "ann again") == "WAITING 2"
+  })
+}
+
+test "a dropped connection keeps its place" {
+  with_gate(() => {
+    _ = join("ann")
+    close("ann")
+    expect join("bo") == "WAITING 2"
+    expect join("ann") == "WAITING 1"
+  })
+}
+
+test "an account that connects three times at once gets one place, and keeps one connection" {
+  with_gate(() => {
+    replies = simulate(only: [], () => tasks.map_index(3, i => {
+      join("ann", on: "tab {i}") + receive("tab {i}")
+    }))
+
+    expect replies.count(reply => reply == "WAITING 1") == 1
+    expect replies.count(reply => reply.ends_with("BYE replaced")) == 2
+    expect join("bo") == "WAITING 2"
   })
 }
