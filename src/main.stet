@@ -5,8 +5,10 @@ import net
 import system
 import tasks
 import server/listener
+import server/rules
 import server/saved_state
-import ./hall { database }
+import ./doorkeeper
+import ./hall { AlreadyOpen, database }
 import ./passes
 import ./presence { Presence }
 import ./shoppers
@@ -14,7 +16,16 @@ import ./shoppers
 // A waiting room that lets shoppers into a store as fast as the store can take them.
 data Options is cli.Cli {
   listen: net.Address,  // where shoppers connect
+  opens: Moment,        // when the sale opens, such as 2027-10-29T08:00:00Z
   data: cli.File?,      // the folder that holds this sale's line (data by default)
+}
+
+// A folder holds one sale. If it were reused for the next, that sale would open at once.
+fn save_opening(opens: Moment) {
+  if database.state().opens == opens { return }
+  database.change(rules.no_caller(), (hall, _) => hall.set_opening(opens)) catch AlreadyOpen(_) {
+    fail cli.invalid("gate", "--data holds a sale that opened at another time")
+  }
 }
 
 fn serve_shoppers(address: net.Address, pass_key: keys.Key) {
@@ -25,6 +36,7 @@ fn serve_shoppers(address: net.Address, pass_key: keys.Key) {
     port => Console.line("listening for shoppers on {address.line_with_port(port)}"),
     connection => shoppers.handle_connection(edit connection, pass_key),
     shoppers.send_goodbye,
+    background: doorkeeper.run,
   )
   if not has_listened { tasks.quit(1) }
 }
@@ -38,6 +50,7 @@ fn main() {
   data: Path = options.data?.path() else "data"
   with saved_state.Store = database.open_in(data, saved_state.Options {}),
       Presence = presence.new() {
+    save_opening(options.opens)
     database.upkeep().run(() => serve_shoppers(options.listen, pass_key))
   }
 }

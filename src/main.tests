@@ -2,14 +2,18 @@
 import codec
 import sha256
 import tasks
-import server/scenarios { close, power_loss, run_command, start, wait, write_bytes }
+import server/scenarios { close, move_clock, power_loss, run_command, start, wait, write_bytes }
 
 with scenarios
 
 const pass_key = "the key for this sale's passes"
 
-fn with_gate(scene: fn()) {
-  scenarios.run(main, settings: ["--listen", "127.0.0.1:8090", "PASS_KEY={pass_key}"], scene)
+// Starts the gate, for a sale that opens after `opens_in`.
+fn with_gate(opens_in: Duration = 0s, scene: fn()) {
+  scenarios.run(main, autostart: false, settings: ["PASS_KEY={pass_key}"], () => {
+    start(["--listen", "127.0.0.1:8090", "--opens", "{Clock.now() + opens_in}"])
+    scene()
+  })
 }
 
 // Sends a line on the named connection, and returns what arrives within a second.
@@ -60,7 +64,7 @@ test "nobody gets a place without their own account's pass" {
 
 test "the gate doesn't start with a key that could be guessed" {
   scenarios.run(main, autostart: false, settings: ["PASS_KEY=short"], () => {
-    outcome = run_command("--listen 127.0.0.1:8090")
+    outcome = run_command("--listen 127.0.0.1:8090 --opens {Clock.now()}")
     expect outcome.exit_code == 2 and outcome.stderr.contains("PASS_KEY")
   })
 }
@@ -94,5 +98,54 @@ test "an account that connects three times at once gets one place, and keeps one
     expect replies.count(reply => reply == "WAITING 1") == 1
     expect replies.count(reply => reply.ends_with("BYE replaced")) == 2
     expect join("bo") == "WAITING 2"
+  })
+}
+
+// ## The draw
+
+// Reads what a connection has been sent so far, and then asks where it stands.
+fn status(connection: Str) -> Text {
+  _ = write_bytes(connection, "", 1ms)
+  send(connection, "STATUS").lines().last() else ""
+}
+
+fn position_in(reply: Str) -> Int {
+  ["WAITING", position, ..] = reply.words().list() else panic("not waiting")
+  position.to_int() else panic("not a position")
+}
+
+test "early arrivals are shuffled, and later ones line up behind them" {
+  with_gate(opens_in: 10s, () => {
+    early = List.filled_by(20, i => "early{i}")
+    expect join(early[0]) == "EARLY 10"
+    for account in early[1..] { expect join(account).starts_with("EARLY ") }
+    wait(10s)
+    expect position_in(join("late")) == 21
+
+    drawn = early.map(account => position_in(status(account)))
+    expect drawn.sorted() == List.filled_by(20, i => i + 1)
+    expect not drawn.is_sorted()
+
+    power_loss()
+    start([])
+    expect early.map(account => position_in(join(account, on: "{account} again"))) == drawn
+  })
+}
+
+test "setting the clock back doesn't reopen the draw" {
+  with_gate(opens_in: 2s, () => {
+    _ = join("ann")
+    wait(3s)
+    move_clock(-1h)
+    expect position_in(join("bo")) == 2
+  })
+}
+
+test "the folder of a sale that has opened can't be used for another" {
+  with_gate(() => {
+    wait(1s)
+    power_loss()
+    outcome = run_command("--listen 127.0.0.1:8090 --opens {Clock.now() + 24h}")
+    expect outcome.exit_code == 2 and outcome.stderr.contains("another time")
   })
 }

@@ -3,7 +3,7 @@ import keys
 import net
 import server/listener
 import server/rules
-import ./hall { database }
+import ./hall { database, lot_count, Standing }
 import ./passes
 import ./presence { Session }
 import ./protocol { Account }
@@ -45,15 +45,16 @@ fn greet_and_serve(edit connection: listener.Connection, pass_key: keys.Key) -> 
 
 fn join(account: Account) {
   // A reconnect has nothing to save, so it doesn't wait for the disk.
-  if database.state().position(account) is not none { return }
-  database.change(rules.no_caller(), (hall, _) => hall.join(account))
+  if database.state().standing(account) is not none { return }
+  fresh_lot = Random.below(lot_count)
+  database.change(rules.no_caller(), (hall, tx) => hall.join(account, fresh_lot, tx.now))
 }
 
 fn serve(edit connection: listener.Connection, session: Session) -> Goodbye {
   loop {
     if session.is_replaced() { return :replaced }
-    position = database.state().position(session.account) else return :ended
-    connection.send("WAITING {position}\n")
+    standing = database.state().standing(session.account) else return :ended
+    connection.send(describe(standing, Clock.now()))
 
     connection.mark_idle()
     news = presence.news_for(session.account)
@@ -68,6 +69,16 @@ fn serve(edit connection: listener.Connection, session: Session) -> Goodbye {
     }
   }
 }
+
+fn describe(standing: Standing, now: Moment) -> Text {
+  match standing {
+    // The draw is saved a moment after it's due, and the countdown stays at 0 until then.
+    :early(opens) => "EARLY {seconds_rounded_up(max(opens - now, 0s))}\n"
+    :waiting(position) => "WAITING {position}\n"
+  }
+}
+
+fn seconds_rounded_up(time: Duration) -> Int { time.ms().ceil_div(1000) }
 
 fn leave(account: Account) -> Goodbye {
   database.change(rules.no_caller(), (hall, _) => hall.leave(account)) catch e {
