@@ -1,17 +1,36 @@
-// The background work that opens the sale.
+// The background work that opens the sale and lets shoppers in.
 import tasks
 import server/rules
-import ./hall { database }
+import ./hall { database, Limit }
+import ./presence
 
 const tick = 100ms
 const pause_after_failure = 1s
 
-pub fn run() {
+pub fn run(limit: Limit) {
   while tasks.sleep(tick) is :woke {
-    if not database.state().is_draw_due(Clock.now()) { continue }
-    database.change(rules.no_caller(), (hall, tx) => hall.draw_if_due(tx.now)) catch e {
-      Log.line("can't save the draw: {e}")
+    admit_up_to(limit) catch e {
+      Log.line("can't admit anyone: {e}")
       _ = tasks.sleep(pause_after_failure)
     }
   }
+}
+
+// The limit is saved in the same change as the admissions, so if a cut can't be saved, nobody gets
+// in under the old limit.
+fn admit_up_to(limit: Limit) {
+  if not has_work(limit) { return }
+  admitted = database.change(rules.no_caller(), (hall, tx) => {
+    tx.allow_when_full()
+    hall.draw_if_due(tx.now)
+    hall.set_limit(limit)
+    hall.admit(tx.now)
+  })
+
+  for account in admitted { presence.news_for(account).wake_all() }
+}
+
+fn has_work(limit: Limit) -> Bool {
+  hall = database.state()
+  hall.limit != limit or hall.is_draw_due(Clock.now()) or hall.can_admit()
 }

@@ -13,6 +13,14 @@ type Place = Int
 pub const lot_count = 1 << 62
 pub type Lot = Int where 0 <= it < lot_count
 
+// How many shoppers may be in the store at once.
+pub type Limit = Int where 1 <= it <= 100_000
+
+// Other writers wait for a change, so a large opening is filled in several.
+const max_admissions_per_change = 1000
+
+pub data Visit { admitted_at: Moment }
+
 data LineIndexes { place: store.Index<Place> }
 
 LineIndexes is store.Indexes<Account, Place> {
@@ -29,6 +37,9 @@ pub type Hall {
   lots: store.Table<Account, Lot> = store.Table(),
   line: store.Table<Account, Place, store.InMemory, LineIndexes> = store.Table(),
   next_place: Place = lot_count,
+
+  pub readonly inside: store.Table<Account, Visit> = store.Table(),
+  pub readonly limit: Limit = 1,
 }
 
 pub Hall is store.Tables
@@ -37,10 +48,10 @@ pub const database = saved_state.Database<Hall>.new()
 
 // ## Rules for every change
 
-// The next late arrival would be behind everyone who is waiting.
+// The next late arrival would be behind everyone who is waiting, and none of those is inside.
 spec fn Hall.is_valid(self) -> Bool {
   @next_place >= lot_count and every account: Account {
-    if @line.row(account) is some(place) { place < @next_place }
+    if @line.row(account) is some(place) { place < @next_place and @inside.row(account) is none }
   }
 }
 
@@ -52,6 +63,16 @@ spec fn nobody_falls_back(before: Hall, after: Hall) -> Bool {
   every account: Account {
     if before.line.row(account) is some(was) and after.line.row(account) is some(now) {
       after.count_ahead(now) <= before.count_ahead(was)
+    }
+  }
+}
+
+spec fn nobody_is_overtaken(before: Hall, after: Hall) -> Bool {
+  every admitted: Account {
+    if before.inside.row(admitted) is none and after.inside.row(admitted) is not none {
+      before.line.row(admitted) is some(place) and every waiting: Account {
+        if after.line.row(waiting) is some(other) { place <= other }
+      }
     }
   }
 }
@@ -75,9 +96,16 @@ pub Hall is saved_state.Stored {
     kept_places = tx.keeps_rule("a place is a lot, or the back once drawn", places_are_fair)
     proved require kept_places
 
+    admits_nobody =
+      after.inside.all_changes(before.inside, (_, was, now) => was is not none or now is none)
+    is_within_limit = admits_nobody or (after.is_drawn and after.inside.size() <= after.limit)
+    kept_limit = tx.keeps_rule("nobody is admitted early, or past the limit", is_within_limit)
+    proved require kept_limit
+
     if not tx.skips_proof {
       proved require if before.is_valid() { after.is_valid() }
       proved require if before.is_valid() and before.is_drawn { nobody_falls_back(before, after) }
+      proved require if before.is_valid() { nobody_is_overtaken(before, after) }
     }
   }
 }
@@ -100,22 +128,23 @@ pub fn Hall.draw_if_due(edit self, now: Moment) {
 // ## The line
 
 // The front of the line is position 1.
-pub type Standing = early(opens: Moment) | waiting(position: Int)
+pub type Standing = early(opens: Moment) | waiting(position: Int) | inside(Visit)
 
 pub fn Hall.standing(self, account: Account) -> Standing? {
   // Nobody learns how their lot fell until the draw.
   claim if not @is_drawn { result is not some(:waiting(_)) }
 
+  if @inside.get(account) is some(visit) { return :inside(visit) }
   place = try @line.get(account)
   if not @is_drawn { return :early(@opens) }
   :waiting(@line.all_by(it => it.place).before(place).count() + 1)
 }
 
-// Puts an account in line, unless it's there already. `fresh_lot` has to be random, and is only
-// used for an early arrival who has never had one.
+// Puts an account in line, unless it's there or inside already. `fresh_lot` has to be random, and
+// is only used for an early arrival who has never had one.
 pub fn Hall.join(edit self, account: Account, fresh_lot: Lot, now: Moment) {
   @draw_if_due(now)
-  if @line.has(account) { return }
+  if @line.has(account) or @inside.has(account) { return }
 
   if @is_drawn {
     @line.insert(account, @next_place)
@@ -128,4 +157,41 @@ pub fn Hall.join(edit self, account: Account, fresh_lot: Lot, now: Moment) {
   }
 }
 
-pub fn Hall.leave(edit self, account: Account) { @line.remove(account) }
+pub fn Hall.leave(edit self, account: Account) {
+  @line.remove(account)
+  @inside.remove(account)
+}
+
+// ## The door
+
+pub fn Hall.set_limit(edit self, limit: Limit) {
+  // Nothing else changes, so nobody is ejected.
+  claim identical(self, Hall { ..old self, limit })
+
+  @limit = limit
+}
+
+pub fn Hall.can_admit(self) -> Bool { @is_drawn and @inside.size() < @limit and @line.size() > 0 }
+
+// Moves accounts from the front of the line into the store while it has room, and returns them.
+pub fn Hall.admit(edit self, now: Moment) -> List<Account> {
+  // Everyone who was inside still is.
+  claim every account: Account {
+    if (old self).inside.row(account) is some(visit) { @inside.row(account) == visit }
+  }
+
+  if not @can_admit() { return [] }
+  room = min(@limit - @inside.size(), max_admissions_per_change)
+  front = @line.all_by(it => it.place).limit(room).keys()
+  for done, account in front {
+    invariant @inside.size() == old @inside.size() + done
+    invariant every other: Account {
+      @line.row(other) is none or @line.row(other) == (old self).line.row(other)
+    }
+
+    @line.remove(account)
+    @inside.insert(account, Visit { admitted_at: now })
+  }
+
+  front
+}

@@ -37,3 +37,16 @@ test "whoever leaves after the draw comes back at the end" {
   hall.join("ann", 0, opening)
   expect positions(hall, ["bo", "ann"]) == [1, 2]
 }
+
+test "after a cut, nobody is admitted until the store is below the new limit" {
+  var hall = Hall { opens: opening, limit: 3 }
+  for account in ["ann", "bo", "cy", "di"] { hall.join(account, 0, opening) }
+  expect hall.admit(opening) == ["ann", "bo", "cy"]
+
+  hall.set_limit(2)
+  expect hall.admit(opening) == [] and hall.inside.size() == 3
+  hall.leave("ann")
+  expect hall.admit(opening) == []
+  hall.leave("bo")
+  expect hall.admit(opening) == ["di"]
+}

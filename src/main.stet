@@ -8,16 +8,17 @@ import server/listener
 import server/rules
 import server/saved_state
 import ./doorkeeper
-import ./hall { AlreadyOpen, database }
+import ./hall { AlreadyOpen, database, Limit }
 import ./passes
 import ./presence { Presence }
 import ./shoppers
 
 // A waiting room that lets shoppers into a store as fast as the store can take them.
 data Options is cli.Cli {
-  listen: net.Address,  // where shoppers connect
-  opens: Moment,        // when the sale opens, such as 2027-10-29T08:00:00Z
-  data: cli.File?,      // the folder that holds this sale's line (data by default)
+  listen: net.Address,    // where shoppers connect
+  opens: Moment,          // when the sale opens, such as 2027-10-29T08:00:00Z
+  data: cli.File?,        // the folder that holds this sale's line (data by default)
+  min_limit: Limit = 10,  // how many shoppers are let in at once
 }
 
 // A folder holds one sale. If it were reused for the next, that sale would open at once.
@@ -28,7 +29,8 @@ fn save_opening(opens: Moment) {
   }
 }
 
-fn serve_shoppers(address: net.Address, pass_key: keys.Key) {
+fn serve_shoppers(options: Options, pass_key: keys.Key) {
+  address = options.listen
   has_listened = listener.serve(
     address.host,
     address.port,
@@ -36,7 +38,7 @@ fn serve_shoppers(address: net.Address, pass_key: keys.Key) {
     port => Console.line("listening for shoppers on {address.line_with_port(port)}"),
     connection => shoppers.handle_connection(edit connection, pass_key),
     shoppers.send_goodbye,
-    background: doorkeeper.run,
+    background: () => doorkeeper.run(options.min_limit),
   )
   if not has_listened { tasks.quit(1) }
 }
@@ -51,6 +53,6 @@ fn main() {
   with saved_state.Store = database.open_in(data, saved_state.Options {}),
       Presence = presence.new() {
     save_opening(options.opens)
-    database.upkeep().run(() => serve_shoppers(options.listen, pass_key))
+    database.upkeep().run(() => serve_shoppers(options, pass_key))
   }
 }

@@ -2,16 +2,33 @@
 import codec
 import sha256
 import tasks
-import server/scenarios { close, move_clock, power_loss, run_command, start, wait, write_bytes }
+import server/scenarios {
+  close, move_clock, power_loss, run_command, set_disk_fault, start, wait, write_bytes,
+}
 
 with scenarios
 
 const pass_key = "the key for this sale's passes"
 
-// Starts the gate, for a sale that opens after `opens_in`.
-fn with_gate(opens_in: Duration = 0s, scene: fn()) {
+// Starts the gate, for a sale that opens after `opens_in`, with room for `limit` shoppers.
+fn with_gate(opens_in: Duration = 0s, limit: Int = 1, scene: fn()) {
   scenarios.run(main, autostart: false, settings: ["PASS_KEY={pass_key}"], () => {
-    start(["--listen", "127.0.0.1:8090", "--opens", "{Clock.now() + opens_in}"])
+    start([
+      "--listen",
+      "127.0.0.1:8090",
+      "--opens",
+      "{Clock.now() + opens_in}",
+      "--min-limit",
+      "{limit}",
+    ])
+    scene()
+  })
+}
+
+// Starts a sale that has room for one shopper, and lets in the account "first".
+fn with_full_store(scene: fn()) {
+  with_gate(() => {
+    enter("first")
     scene()
   })
 }
@@ -32,8 +49,12 @@ fn join(account: Str, on: Str? = none) -> Text {
   send(on else account, "JOIN {account} {pass_for(account)}")
 }
 
+fn enter(account: Str) {
+  if not join(account).ends_with("ADMITTED") { expect receive(account) == "ADMITTED" }
+}
+
 test "arrivals line up in order, and keep their places through a power failure" {
-  with_gate(() => {
+  with_full_store(() => {
     expect join("ann") == "WAITING 1"
     expect join("bo") == "WAITING 2"
 
@@ -53,7 +74,7 @@ test "a line that isn't a command closes the connection" {
 }
 
 test "nobody gets a place without their own account's pass" {
-  with_gate(() => {
+  with_full_store(() => {
     for i, pass in ["", "zz", "{pass_for("ann").first_bytes(32)}", pass_for("eve")] {
       expect send("eve {i}", "JOIN ann {pass}") == "BYE bad_pass"
     }
@@ -70,7 +91,7 @@ test "the gate doesn't start with a key that could be guessed" {
 }
 
 test "those who wait are kept up to date, and move up when someone ahead leaves" {
-  with_gate(() => {
+  with_full_store(() => {
     for account in ["ann", "bo"] { _ = join(account) }
     expect send("ann", "LEAVE") == "BYE left"
     wait(5s)
@@ -81,7 +102,7 @@ test "those who wait are kept up to date, and move up when someone ahead leaves"
 }
 
 test "a dropped connection keeps its place" {
-  with_gate(() => {
+  with_full_store(() => {
     _ = join("ann")
     close("ann")
     expect join("bo") == "WAITING 2"
@@ -90,7 +111,7 @@ test "a dropped connection keeps its place" {
 }
 
 test "an account that connects three times at once gets one place, and keeps one connection" {
-  with_gate(() => {
+  with_full_store(() => {
     replies = simulate(only: [], () => tasks.map_index(3, i => {
       join("ann", on: "tab {i}") + receive("tab {i}")
     }))
@@ -109,7 +130,9 @@ fn status(connection: Str) -> Text {
   send(connection, "STATUS").lines().last() else ""
 }
 
+// Someone who has been admitted counts as 0.
 fn position_in(reply: Str) -> Int {
+  if reply == "ADMITTED" { return 0 }
   ["WAITING", position, ..] = reply.words().list() else panic("not waiting")
   position.to_int() else panic("not a position")
 }
@@ -120,10 +143,10 @@ test "early arrivals are shuffled, and later ones line up behind them" {
     expect join(early[0]) == "EARLY 10"
     for account in early[1..] { expect join(account).starts_with("EARLY ") }
     wait(10s)
-    expect position_in(join("late")) == 21
+    expect position_in(join("late")) == 20
 
     drawn = early.map(account => position_in(status(account)))
-    expect drawn.sorted() == List.filled_by(20, i => i + 1)
+    expect drawn.sorted() == List.filled_by(20, i => i)
     expect not drawn.is_sorted()
 
     power_loss()
@@ -137,7 +160,7 @@ test "setting the clock back doesn't reopen the draw" {
     _ = join("ann")
     wait(3s)
     move_clock(-1h)
-    expect position_in(join("bo")) == 2
+    expect position_in(join("bo")) == 1
   })
 }
 
@@ -147,5 +170,62 @@ test "the folder of a sale that has opened can't be used for another" {
     power_loss()
     outcome = run_command("--listen 127.0.0.1:8090 --opens {Clock.now() + 24h}")
     expect outcome.exit_code == 2 and outcome.stderr.contains("another time")
+  })
+}
+
+// ## The door
+
+test "the store fills to its limit, and each departure lets in the next in line" {
+  with_gate(limit: 2, () => {
+    for account in ["ann", "bo"] { enter(account) }
+    expect ["cy", "di"].map(account => position_in(join(account))) == [1, 2]
+    expect join("ann", on: "ann again") == "ADMITTED"
+
+    expect send("bo", "LEAVE") == "BYE left"
+    expect receive("cy") == "ADMITTED"
+    expect position_in(status("di")) == 1
+  })
+}
+
+test "of four who arrive at once at a store with room for two, two get in" {
+  with_gate(limit: 2, () => {
+    accounts = ["ann", "bo", "cy", "di"]
+    _ = simulate(only: [], () => tasks.map(accounts, account => join(account)))
+    wait(1s)
+    expect accounts.map(account => position_in(status(account))).sorted() == [0, 0, 1, 2]
+  })
+}
+
+test "with a full disk, newcomers are turned away, and those in line can still reconnect" {
+  with_full_store(() => {
+    _ = join("ann")
+    set_disk_fault(:full)
+    expect join("bo") == "BYE unavailable"
+    expect position_in(join("ann", on: "ann again")) == 1
+
+    set_disk_fault(:ok)
+    expect position_in(join("bo", on: "bo again")) == 2
+  })
+}
+
+test "whatever fails around the draw, nobody ends up further back than they were told" {
+  with_gate(opens_in: 2s, () => {
+    accounts = ["ann", "bo", "cy", "late"]
+    for account in accounts[..3] { expect join(account).starts_with("EARLY ") }
+    told = simulate(() => {
+      wait(2s)
+      accounts.map(account => join(account, on: "{account} during"))
+    })
+
+    wait(2s)
+    positions = accounts.map(account => position_in(join(account, on: "{account} after")))
+    expect positions.sorted() == [0, 1, 2, 3] and positions[3] == 3
+    for i, reply in told {
+      for line in reply.lines() {
+        if line == "ADMITTED" or line.starts_with("WAITING ") {
+          expect positions[i] <= position_in(line)
+        }
+      }
+    }
   })
 }

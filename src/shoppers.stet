@@ -51,23 +51,37 @@ fn join(account: Account) {
 }
 
 fn serve(edit connection: listener.Connection, session: Session) -> Goodbye {
+  var knows_of_admission = false
   loop {
     if session.is_replaced() { return :replaced }
     standing = database.state().standing(session.account) else return :ended
-    connection.send(describe(standing, Clock.now()))
+    if not knows_of_admission { connection.send(describe(standing, Clock.now())) }
+    knows_of_admission = standing is :inside(_)
 
-    connection.mark_idle()
-    news = presence.news_for(session.account)
-    woken_by = connection.wait_for_input_or(news, update_interval, () => session.is_replaced())
-    if woken_by is not :input { continue }
-
-    line = connection.read_line_or(protocol.max_command_size, news, () => session.is_replaced())
-      else continue
+    line = next_line(edit connection, session, was_inside: knows_of_admission) else continue
     match protocol.parse_command(line) else return :bad_line {
-      :status => {}
+      :status => knows_of_admission = false
       :leave => return leave(session.account)
     }
   }
+}
+
+// Returns none if there's news for the shopper first, or it's time for an update.
+fn next_line(
+  edit connection: listener.Connection,
+  session: Session,
+  was_inside: Bool,
+) -> List<u8>? {
+  connection.mark_idle()
+  news = presence.news_for(session.account)
+  woken_by =
+    connection.wait_for_input_or(news, update_interval, () => has_news(session, was_inside))
+  if woken_by is not :input { return none }
+  connection.read_line_or(protocol.max_command_size, news, () => has_news(session, was_inside))
+}
+
+fn has_news(session: Session, was_inside: Bool) -> Bool {
+  session.is_replaced() or database.state().inside.has(session.account) != was_inside
 }
 
 fn describe(standing: Standing, now: Moment) -> Text {
@@ -75,6 +89,7 @@ fn describe(standing: Standing, now: Moment) -> Text {
     // The draw is saved a moment after it's due, and the countdown stays at 0 until then.
     :early(opens) => "EARLY {seconds_rounded_up(max(opens - now, 0s))}\n"
     :waiting(position) => "WAITING {position}\n"
+    :inside(_) => "ADMITTED\n"
   }
 }
 
