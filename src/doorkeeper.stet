@@ -3,6 +3,7 @@ import tasks
 import server/rules
 import ./hall { database, Limit }
 import ./presence
+import ./relay
 
 const tick = 100ms
 const pause_after_failure = 1s
@@ -19,18 +20,19 @@ pub fn run(limit: Limit) {
 // The limit is saved in the same change as the admissions, so if a cut can't be saved, nobody gets
 // in under the old limit.
 fn admit_up_to(limit: Limit) {
-  if not has_work(limit) { return }
+  is_store_up = relay.has_workers()
+  if not has_work(limit, is_store_up) { return }
   admitted = database.change(rules.no_caller(), (hall, tx) => {
     tx.allow_when_full()
     hall.draw_if_due(tx.now)
     hall.set_limit(limit)
-    hall.admit(tx.now)
+    if is_store_up { hall.admit(tx.now) } else { [] }
   })
 
   for account in admitted { presence.news_for(account).wake_all() }
 }
 
-fn has_work(limit: Limit) -> Bool {
+fn has_work(limit: Limit, is_store_up: Bool) -> Bool {
   hall = database.state()
-  hall.limit != limit or hall.is_draw_due(Clock.now()) or hall.can_admit()
+  hall.limit != limit or hall.is_draw_due(Clock.now()) or (is_store_up and hall.can_admit())
 }

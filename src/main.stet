@@ -4,6 +4,7 @@ import keys
 import net
 import system
 import tasks
+import server/config
 import server/listener
 import server/rules
 import server/saved_state
@@ -11,11 +12,14 @@ import ./doorkeeper
 import ./hall { AlreadyOpen, database, Limit }
 import ./passes
 import ./presence { Presence }
+import ./relay { Relay }
 import ./shoppers
+import ./workers
 
 // A waiting room that lets shoppers into a store as fast as the store can take them.
 data Options is cli.Cli {
   listen: net.Address,    // where shoppers connect
+  workers: net.Address,   // where the store's workers connect
   opens: Moment,          // when the sale opens, such as 2027-10-29T08:00:00Z
   data: cli.File?,        // the folder that holds this sale's line (data by default)
   min_limit: Limit = 10,  // how many shoppers are let in at once
@@ -29,18 +33,52 @@ fn save_opening(opens: Moment) {
   }
 }
 
-fn serve_shoppers(options: Options, pass_key: keys.Key) {
-  address = options.listen
+// Workers have an address of their own, so that a crowd of shoppers can't shut them out.
+fn serve(options: Options, pass_key: keys.Key, tokens: config.Tokens) {
+  _ = tasks.all(
+    () => listen(
+      "shoppers",
+      options.listen,
+      shoppers.options,
+      connection => shoppers.handle_connection(edit connection, pass_key),
+      () => doorkeeper.run(options.min_limit),
+    ),
+    () => listen(
+      "workers",
+      options.workers,
+      workers.options,
+      connection => workers.handle_connection(edit connection, tokens),
+      listener.no_background,
+    ),
+  )
+}
+
+fn listen(
+  callers: Literal,
+  address: net.Address,
+  options: listener.Options,
+  handle: concurrent fn(edit listener.Connection) fails listener.EndReason,
+  background: concurrent fn(),
+) {
   has_listened = listener.serve(
     address.host,
     address.port,
-    shoppers.options,
-    port => Console.line("listening for shoppers on {address.line_with_port(port)}"),
-    connection => shoppers.handle_connection(edit connection, pass_key),
-    shoppers.send_goodbye,
-    background: () => doorkeeper.run(options.min_limit),
+    options,
+    port => Console.line("listening for {callers} on {address.line_with_port(port)}"),
+    handle,
+    send_goodbye,
+    background,
   )
   if not has_listened { tasks.quit(1) }
+}
+
+fn send_goodbye(socket: net.Conn, reason: listener.EndReason) {
+  match reason {
+    :full | :draining => _ = Net.write(socket, "BYE unavailable\n")
+    :idle => _ = Net.write(socket, "BYE too_slow\n")
+    :too_long => _ = Net.write(socket, "BYE too_long\n")
+    :stopped(_) | :closed | :aborted => {}
+  }
 }
 
 // The exit code is 2 for a bad setting, 3 if the data is in use, 4 if it's damaged, and 1 for any
@@ -49,10 +87,12 @@ fn main() {
   system.private_file_modes()
   options = cli.read<Options>("gate")
   pass_key = passes.load_key()
+  tokens = config.tokens_from_env("WORKER_TOKENS")
   data: Path = options.data?.path() else "data"
   with saved_state.Store = database.open_in(data, saved_state.Options {}),
-      Presence = presence.new() {
+      Presence = presence.new(),
+      Relay = relay.new() {
     save_opening(options.opens)
-    database.upkeep().run(() => serve_shoppers(options, pass_key))
+    database.upkeep().run(() => serve(options, pass_key, tokens))
   }
 }

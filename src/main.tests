@@ -3,26 +3,31 @@ import codec
 import sha256
 import tasks
 import server/scenarios {
-  close, move_clock, power_loss, run_command, set_disk_fault, start, wait, write_bytes,
+  close, connect_to, move_clock, power_loss, run_command, send_sigterm, set_disk_fault, start, wait,
+  write_bytes,
 }
 
 with scenarios
 
 const pass_key = "the key for this sale's passes"
+const worker_token = "a-token-for-the-store"
+const addresses = "--listen 127.0.0.1:8090 --workers 127.0.0.1:9000"
+const tokens_setting: Text = "WORKER_TOKENS=store:{worker_token}"
 
-// Starts the gate, for a sale that opens after `opens_in`, with room for `limit` shoppers.
+// Starts the gate, for a sale that opens after `opens_in` with room for `limit` shoppers, and
+// connects "worker".
 fn with_gate(opens_in: Duration = 0s, limit: Int = 1, scene: fn()) {
-  scenarios.run(main, autostart: false, settings: ["PASS_KEY={pass_key}"], () => {
-    start([
-      "--listen",
-      "127.0.0.1:8090",
-      "--opens",
-      "{Clock.now() + opens_in}",
-      "--min-limit",
-      "{limit}",
-    ])
+  scenarios.run(main, autostart: false, settings: ["PASS_KEY={pass_key}", tokens_setting], () => {
+    flags = "{addresses} --opens {Clock.now() + opens_in} --min-limit {limit}"
+    start(flags.words().map(word => "{word}"))
+    add_worker("worker")
     scene()
   })
+}
+
+fn add_worker(connection: Str) {
+  connect_to(connection, 9000)
+  expect send(connection, "WORKER {worker_token}") == "READY"
 }
 
 // Starts a sale that has room for one shopper, and lets in the account "first".
@@ -85,7 +90,7 @@ test "nobody gets a place without their own account's pass" {
 
 test "the gate doesn't start with a key that could be guessed" {
   scenarios.run(main, autostart: false, settings: ["PASS_KEY=short"], () => {
-    outcome = run_command("--listen 127.0.0.1:8090 --opens {Clock.now()}")
+    outcome = run_command("{addresses} --opens {Clock.now()}")
     expect outcome.exit_code == 2 and outcome.stderr.contains("PASS_KEY")
   })
 }
@@ -168,7 +173,7 @@ test "the folder of a sale that has opened can't be used for another" {
   with_gate(() => {
     wait(1s)
     power_loss()
-    outcome = run_command("--listen 127.0.0.1:8090 --opens {Clock.now() + 24h}")
+    outcome = run_command("{addresses} --opens {Clock.now() + 24h}")
     expect outcome.exit_code == 2 and outcome.stderr.contains("another time")
   })
 }
@@ -217,6 +222,7 @@ test "whatever fails around the draw, nobody ends up further back than they were
       accounts.map(account => join(account, on: "{account} during"))
     })
 
+    add_worker("new worker")
     wait(2s)
     positions = accounts.map(account => position_in(join(account, on: "{account} after")))
     expect positions.sorted() == [0, 1, 2, 3] and positions[3] == 3
@@ -227,5 +233,112 @@ test "whatever fails around the draw, nobody ends up further back than they were
         }
       }
     }
+  })
+}
+
+test "nobody is admitted while the store has no workers" {
+  with_gate(() => {
+    close("worker")
+    connect_to("impostor", 9000)
+    expect send("impostor", "WORKER a-guess") == "BYE bad_token"
+    _ = join("ann")
+    wait(3s)
+    expect position_in(status("ann")) == 1
+
+    add_worker("new worker")
+    expect receive("ann") == "ADMITTED"
+  })
+}
+
+// ## Requests
+
+test "only an admitted shopper's request reaches the store" {
+  with_full_store(() => {
+    _ = join("ann")
+    expect send("ann", "ASK buy tent").lines().first() == "FAILED not_admitted"
+    expect send("first", "ASK buy lamp") == ""
+    expect receive("worker") == "REQUEST 1 first buy lamp"
+    expect send("worker", "REPLY 1 sold") == ""
+    expect receive("first") == "REPLY sold"
+  })
+}
+
+// Plays a worker that answers each request with its account and body, until none comes.
+fn echo_requests(worker: Str) {
+  var line = receive(worker)
+  while line.strip_prefix("REQUEST ") is some(request) { line = send(worker, "REPLY {request}") }
+}
+
+test "shoppers who ask at once each get their own reply" {
+  with_gate(limit: 3, () => {
+    add_worker("second worker")
+    accounts = ["ann", "bo", "cy"]
+    for account in accounts { enter(account) }
+    (replies, _) = simulate(
+      only: [],
+      () => tasks.all(
+        () => tasks.map(accounts, account => send(account, "ASK {account}'s cart")),
+        () => tasks.map(["worker", "second worker"], worker => echo_requests(worker)),
+      ),
+    )
+    expect replies == ["REPLY ann ann's cart", "REPLY bo bo's cart", "REPLY cy cy's cart"]
+  })
+}
+
+type WorkerFault = disconnects | hangs | answers_another_request
+
+test "a request whose worker fails isn't sent to another" {
+  fault = each(WorkerFault.all)
+  with_full_store(() => {
+    _ = send("first", "ASK buy lamp")
+    expect receive("worker") == "REQUEST 1 first buy lamp"
+    add_worker("spare")
+    match fault {
+      :disconnects => close("worker")
+      :hangs => wait(30s)
+      :answers_another_request => expect send("worker", "REPLY 2 sold") == "BYE bad_line"
+    }
+
+    expect receive("first") == "FAILED unknown"
+    expect receive("spare") == ""
+  })
+}
+
+test "a request that's reported as unsent never reaches the store" {
+  with_full_store(() => {
+    close("worker")
+    _ = send("first", "ASK buy lamp")
+    wait(10s)
+    expect receive("first") == "FAILED unsent"
+    add_worker("new worker")
+    expect receive("new worker") == ""
+  })
+}
+
+test "reconnecting doesn't give an account two requests at once" {
+  with_full_store(() => {
+    _ = send("first", "ASK one")
+    close("first")
+    enter("first")
+    expect send("first", "ASK two") == "FAILED busy"
+
+    echo_requests("worker")
+    expect send("first", "ASK three") == ""
+    echo_requests("worker")
+    expect receive("first") == "REPLY first three"
+  })
+}
+
+test "a shutdown waits for the reply to a request that a worker has" {
+  with_full_store(() => {
+    _ = send("first", "ASK buy lamp")
+    _ = tasks.all(
+      () => send_sigterm(),
+      () => {
+        wait(1s)
+        echo_requests("worker")
+      },
+    )
+    expect receive("first") == "REPLY first buy lamp\nBYE unavailable"
   })
 }

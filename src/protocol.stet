@@ -2,9 +2,16 @@
 
 pub const max_greeting_size = 512
 pub const max_command_size = 64 << 10
+pub const max_reply_size = 1 << 20
 
 // The store's name for a customer. It's compared byte for byte.
 pub type Account = Text where 1 <= it.size <= 128 and it.bytes.all(byte => byte is '!'..='~')
+
+// What a request or a reply says. With a control character, such as CR, it could pass for a second
+// line, in another account's name.
+pub type Body = Text where it.bytes.all(byte => byte >= ' ' or byte == '\t')
+
+// ## From shoppers
 
 pub data Join { account: Account, pass: Text }
 
@@ -20,12 +27,34 @@ expect parse_join("JOIN {"a".repeat(128)} 5f") is not none
 expect parse_join("JOIN {"a".repeat(129)} 5f") is none
 
 // What a shopper may send after joining.
-pub type Command = status | leave
+pub type Command = status | leave | ask(Body)
 
 pub fn parse_command(line: [u8]) -> Command? {
-  match try line.utf8() {
-    "STATUS" => :status
-    "LEAVE" => :leave
+  match (try line.utf8()).cut(' ') {
+    ("STATUS", none) => :status
+    ("LEAVE", none) => :leave
+    ("ASK", some(body)) => :ask(try Body.of(body))
     else => none
   }
+}
+
+expect parse_command("ASK buy  2 crêpes") == :ask("buy  2 crêpes")
+expect parse_command(each("", "ASK", "LEAVE now", "ASK a\rREQUEST 2 bo buy")) is none
+
+// ## From workers
+
+pub fn parse_worker_token(line: [u8]) -> Str? { (try line.utf8()).strip_prefix("WORKER ") }
+
+pub data Reply { id: Int, body: Body }
+
+pub fn parse_reply(line: [u8]) -> Reply? {
+  (id, body) = (try (try line.utf8()).strip_prefix("REPLY ")).cut(' ')
+  Reply { id: try id.to_int(), body: try Body.of(try body) }
+}
+
+expect parse_reply(each("REPLY 7", "REPLY x ok", "REPLY 7 a\rADMITTED", "7 ok")) is none
+
+test "a body is carried unchanged" (id: Size, body: Body) {
+  expect parse_command("ASK {body}") == :ask(body)
+  expect parse_reply("REPLY {id} {body}") == Reply { id, body }
 }

@@ -1,12 +1,12 @@
 // Handles one shopper's connection. Whatever a shopper is told about the line is already on disk.
 import keys
-import net
 import server/listener
 import server/rules
 import ./hall { database, lot_count, Standing }
 import ./passes
 import ./presence { Session }
-import ./protocol { Account }
+import ./protocol { Account, Body }
+import ./relay
 
 // How often someone who is waiting is told where they stand.
 const update_interval = 5s
@@ -61,6 +61,7 @@ fn serve(edit connection: listener.Connection, session: Session) -> Goodbye {
     line = next_line(edit connection, session, was_inside: knows_of_admission) else continue
     match protocol.parse_command(line) else return :bad_line {
       :status => knows_of_admission = false
+      :ask(body) => ask(edit connection, session.account, body)
       :leave => return leave(session.account)
     }
   }
@@ -95,6 +96,17 @@ fn describe(standing: Standing, now: Moment) -> Text {
 
 fn seconds_rounded_up(time: Duration) -> Int { time.ms().ceil_div(1000) }
 
+fn ask(edit connection: listener.Connection, account: Account, body: Body) {
+  connection.flush()
+  if not database.state().inside.has(account) { return connection.send("FAILED not_admitted\n") }
+  connection.send(match relay.ask(account, body) {
+    :replied(reply) => "REPLY {reply}\n"
+    :busy => "FAILED busy\n"
+    :unsent => "FAILED unsent\n"
+    :unknown => "FAILED unknown\n"
+  })
+}
+
 fn leave(account: Account) -> Goodbye {
   database.change(rules.no_caller(), (hall, _) => hall.leave(account)) catch e {
     Log.line("can't save a departure: {e}")
@@ -102,13 +114,4 @@ fn leave(account: Account) -> Goodbye {
   }
 
   :left
-}
-
-pub fn send_goodbye(socket: net.Conn, reason: listener.EndReason) {
-  match reason {
-    :full | :draining => _ = Net.write(socket, "BYE unavailable\n")
-    :idle => _ = Net.write(socket, "BYE too_slow\n")
-    :too_long => _ = Net.write(socket, "BYE too_long\n")
-    :stopped(_) | :closed | :aborted => {}
-  }
 }

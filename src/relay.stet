@@ -1,0 +1,142 @@
+// Hands requests from shoppers' connections to workers' connections, and the replies back.
+import shared_state { KeyQueue, SharedState, Table, Tx, Visitor }
+import tasks
+import ./protocol { Account, Body }
+
+// How long a request may wait for a free worker.
+const queue_timeout = 10s
+
+pub const request_queued = tasks.Notify.new()
+const call_settled = tasks.Notify.new()
+
+pub data Request { id: Int, account: Account, body: Body }
+
+pub type Outcome =
+  | replied(Body)
+  | busy     // The account's previous request is still under way.
+  | unsent   // No worker took it in time, so it's safe to send again.
+  | unknown  // A worker took it and didn't reply. It may be a purchase, so it's never retried.
+
+type Stage = queued(Body) | sent | settled(Outcome)
+data Call { id: Int, stage: Stage }
+
+pub shared port Relay = SharedState<Exchange>
+
+// An account has one call at a time, so the limit on shoppers also limits the store's load.
+pub type Exchange {
+  calls: Table<Account, Call> = Table(),
+  queue: KeyQueue<Account> = KeyQueue(),
+  calls_made: Int = 0,
+  worker_count: Size = 0,
+}
+
+fn Exchange.visit_tables(edit self, edit visitor: Visitor) {
+  @calls.visit(edit visitor)
+  @queue.visit(edit visitor)
+}
+
+pub fn new() -> SharedState<Exchange> { shared_state.new(Exchange {}, Exchange.visit_tables) }
+
+// ## For shoppers
+
+// Carries a request to a worker, and waits for its outcome even if the shopper disconnects.
+// Otherwise they could load the store with any number of requests, by reconnecting.
+pub fn ask(account: Account, body: Body) -> Outcome {
+  if not shared_state.change(Relay, (exchange, _) => exchange.submit(account, body)) {
+    return :busy
+  }
+
+  call = OpenCall { account }
+  request_queued.wake_one()
+
+  settled = call_settled.derive_from_text(account)
+  if not settled.wait_until(queue_timeout, () => call.stage() is :settled(_)) {
+    // A worker's connection settles each call that it takes, and has its own time limit.
+    _ = settled.wait_until(forever, () => call.stage() is not :sent)
+  }
+
+  match call.stage() {
+    :queued(_) => :unsent
+    :sent => :unknown
+    :settled(outcome) => outcome
+  }
+}
+
+unique type OpenCall { account: Account } cleanup close_call(account)
+
+fn OpenCall.stage(self) -> Stage {
+  shared_state.read(Relay, exchange => exchange.calls.at(@account).stage)
+}
+
+fn close_call(account: Account) {
+  shared_state.change(Relay, (exchange, _) => {
+    exchange.calls.remove(account)
+    exchange.queue.remove(account)
+  })
+}
+
+fn Exchange.submit(edit self, account: Account, body: Body) -> Bool {
+  if @calls.has(account) { return false }
+  @calls_made += 1
+  @calls.put(account, Call { id: @calls_made, stage: :queued(body) })
+  @queue.push_back(account)
+  true
+}
+
+// ## For workers
+
+// A worker counts as connected until this is dropped.
+pub unique type Worker {} cleanup remove_worker()
+
+pub fn add_worker() -> Worker {
+  shared_state.change(Relay, (exchange, _) => { exchange.worker_count += 1 })
+  Worker {}
+}
+
+fn remove_worker() {
+  shared_state.change(Relay, (exchange, tx) => {
+    exchange.worker_count -= 1
+
+    // This may be the one worker that was woken for a request.
+    tx.wake_all(request_queued)
+  })
+}
+
+pub fn has_workers() -> Bool {
+  shared_state.read(Relay, exchange => exchange.worker_count > 0)
+}
+
+// A request that a worker has taken. If it's dropped unanswered, the shopper is told so.
+pub unique type Job { pub readonly request: Request } cleanup settle(request, :unknown)
+
+pub fn has_queued_request() -> Bool {
+  shared_state.read(Relay, exchange => not exchange.queue.is_empty())
+}
+
+pub fn take_job() -> Job? {
+  Job { request: try shared_state.change(Relay, (exchange, _) => exchange.take_request()) }
+}
+
+pub fn Job.answer(take self, body: Body) {
+  settle(@request, :replied(body))
+  @cancel_cleanup()
+}
+
+fn settle(request: Request, outcome: Outcome) {
+  shared_state.change(Relay, (exchange, tx) => exchange.settle(edit tx, request, outcome))
+}
+
+fn Exchange.take_request(edit self) -> Request? {
+  account = try @queue.pop_front()
+  edit call = @calls.at_to_edit(account)
+  :queued(body) = replace(edit call.stage, :sent) else panic("only queued calls are in the queue")
+  Request { id: call.id, account, body }
+}
+
+// Does nothing if the shopper's task has been stopped, and the call with it.
+fn Exchange.settle(edit self, edit tx: Tx, request: Request, outcome: Outcome) {
+  edit call = @calls.get_to_edit(request.account) else return
+  if call.id != request.id or call.stage is not :sent { return }
+  call.stage = :settled(outcome)
+  tx.wake_all(call_settled.derive_from_text(request.account))
+}

@@ -1,0 +1,52 @@
+// Handles one store worker's connection, which carries one request at a time.
+import server/auth_throttle
+import server/config
+import server/listener
+import ./protocol
+import ./relay
+
+const reply_timeout = 30s
+
+pub const options: listener.Options = listener.Options {
+  max_connections: 1000,
+  files_per_connection: 0,
+  memory_per_connection: protocol.max_reply_size,
+  read_timeout: reply_timeout,
+  request_read_timeout: reply_timeout,
+  shutdown_timeout: 8s,
+}
+
+pub fn handle_connection(edit connection: listener.Connection, tokens: config.Tokens) {
+  connection.mark_idle()
+  line = connection.read_line(protocol.max_greeting_size)
+  token = protocol.parse_worker_token(line) else return connection.send("BYE bad_line\n")
+  match auth_throttle.verify_token_text(connection.socket, token, tokens) {
+    :valid(_) => serve(edit connection)
+    :invalid => connection.send("BYE bad_token\n")
+    :try_later => connection.send("BYE unavailable\n")
+  }
+}
+
+fn serve(edit connection: listener.Connection) {
+  _worker = relay.add_worker()
+  connection.send("READY\n")
+  loop {
+    connection.mark_idle()
+    connection.idle_timeout = forever
+    unasked = connection.read_line_or(
+      protocol.max_reply_size, relay.request_queued, relay.has_queued_request,
+    )
+    if unasked is not none { break }
+
+    job = relay.take_job() else continue
+    connection.idle_timeout = reply_timeout
+    connection.send("REQUEST {job.request.id} {job.request.account} {job.request.body}\n")
+    reply = protocol.parse_reply(connection.read_line(protocol.max_reply_size)) else break
+
+    // A worker that's out of step could otherwise send one shopper's reply to another.
+    if reply.id != job.request.id { break }
+    job.answer(reply.body)
+  }
+
+  connection.send("BYE bad_line\n")
+}
