@@ -1,20 +1,43 @@
-// The background work that opens the sale and lets shoppers in.
+// The background work that opens the sale, sets the limit and lets shoppers in.
 import tasks
 import server/rules
 import ./hall { database, Limit }
+import ./pacing { Crowd, Policy }
 import ./presence
 import ./relay
 
 const tick = 100ms
 const pause_after_failure = 1s
 
-pub fn run(limit: Limit) {
+pub fn run(policy: Policy) {
+  // The bounds may have changed since the limit was saved.
+  var limit: Limit = database.state().limit.clamp(policy.min_limit, policy.max_limit)
+  var window_start = Clock.monotonic()
   while tasks.sleep(tick) is :woke {
+    if Clock.monotonic() - window_start >= policy.window {
+      window_start = Clock.monotonic()
+      limit = review_limit(policy, limit)
+    }
+
     admit_up_to(limit) catch e {
       Log.line("can't admit anyone: {e}")
       _ = tasks.sleep(pause_after_failure)
     }
   }
+}
+
+fn review_limit(policy: Policy, limit: Limit) -> Limit {
+  hall = database.state()
+  crowd = Crowd { inside: hall.inside.size(), waiting: hall.line_length() }
+  timings = relay.take_timings()
+  next = pacing.next_limit(policy, limit, crowd, timings)
+  if next != limit {
+    Log.line(
+      "limit {next}: {crowd.inside} inside, {crowd.waiting} waiting, {timings.timely} timely, {timings.slow} slow"
+    )
+  }
+
+  next
 }
 
 // The limit is saved in the same change as the admissions, so if a cut can't be saved, nobody gets

@@ -140,6 +140,8 @@ pub fn Hall.standing(self, account: Account) -> Standing? {
   :waiting(@line.all_by(it => it.place).before(place).count() + 1)
 }
 
+pub fn Hall.line_length(self) -> Size { @line.size() }
+
 // Puts an account in line, unless it's there or inside already. `fresh_lot` has to be random, and
 // is only used for an early arrival who has never had one.
 pub fn Hall.join(edit self, account: Account, fresh_lot: Lot, now: Moment) {

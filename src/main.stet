@@ -10,6 +10,7 @@ import server/rules
 import server/saved_state
 import ./doorkeeper
 import ./hall { AlreadyOpen, database, Limit }
+import ./pacing { Policy }
 import ./passes
 import ./presence { Presence }
 import ./relay { Relay }
@@ -18,11 +19,28 @@ import ./workers
 
 // A waiting room that lets shoppers into a store as fast as the store can take them.
 data Options is cli.Cli {
-  listen: net.Address,    // where shoppers connect
-  workers: net.Address,   // where the store's workers connect
-  opens: Moment,          // when the sale opens, such as 2027-10-29T08:00:00Z
-  data: cli.File?,        // the folder that holds this sale's line (data by default)
-  min_limit: Limit = 10,  // how many shoppers are let in at once
+  listen: net.Address,        // where shoppers connect
+  workers: net.Address,       // where the store's workers connect
+  opens: Moment,              // when the sale opens, such as 2027-10-29T08:00:00Z
+  data: cli.File?,            // the folder that holds this sale's line (data by default)
+  min_limit: Limit = 10,      // the limit on shoppers in the store at first, and its lowest
+  max_limit: Limit = 10_000,  // the highest that the limit may rise
+  step: Limit = 2,            // how much the limit rises after a healthy window
+  window: Duration = 2s,      // how often the limit is reviewed
+  target: Duration = 500ms,   // how long a reply may take before it counts as slow
+}
+
+fn Options.policy(self) -> Policy {
+  if @min_limit > @max_limit { fail cli.invalid("gate", "--min-limit is over --max-limit") }
+  if @window <= 0s { fail cli.invalid("gate", "--window has to be over 0s") }
+  if @target <= 0s { fail cli.invalid("gate", "--target has to be over 0s") }
+  Policy {
+    target: @target,
+    window: @window,
+    min_limit: @min_limit,
+    max_limit: @max_limit,
+    step: @step,
+  }
 }
 
 // A folder holds one sale. If it were reused for the next, that sale would open at once.
@@ -34,14 +52,14 @@ fn save_opening(opens: Moment) {
 }
 
 // Workers have an address of their own, so that a crowd of shoppers can't shut them out.
-fn serve(options: Options, pass_key: keys.Key, tokens: config.Tokens) {
+fn serve(options: Options, policy: Policy, pass_key: keys.Key, tokens: config.Tokens) {
   _ = tasks.all(
     () => listen(
       "shoppers",
       options.listen,
       shoppers.options,
       connection => shoppers.handle_connection(edit connection, pass_key),
-      () => doorkeeper.run(options.min_limit),
+      () => doorkeeper.run(policy),
     ),
     () => listen(
       "workers",
@@ -86,13 +104,14 @@ fn send_goodbye(socket: net.Conn, reason: listener.EndReason) {
 fn main() {
   system.private_file_modes()
   options = cli.read<Options>("gate")
+  policy = options.policy()
   pass_key = passes.load_key()
   tokens = config.tokens_from_env("WORKER_TOKENS")
   data: Path = options.data?.path() else "data"
   with saved_state.Store = database.open_in(data, saved_state.Options {}),
       Presence = presence.new(),
-      Relay = relay.new() {
+      Relay = relay.new(policy.target) {
     save_opening(options.opens)
-    database.upkeep().run(() => serve(options, pass_key, tokens))
+    database.upkeep().run(() => serve(options, policy, pass_key, tokens))
   }
 }

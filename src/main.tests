@@ -15,10 +15,11 @@ const addresses = "--listen 127.0.0.1:8090 --workers 127.0.0.1:9000"
 const tokens_setting: Text = "WORKER_TOKENS=store:{worker_token}"
 
 // Starts the gate, for a sale that opens after `opens_in` with room for `limit` shoppers, and
-// connects "worker".
-fn with_gate(opens_in: Duration = 0s, limit: Int = 1, scene: fn()) {
+// connects "worker". The limit is fixed, unless there's a `max_limit`.
+fn with_gate(opens_in: Duration = 0s, limit: Int = 1, max_limit: Int? = none, scene: fn()) {
   scenarios.run(main, autostart: false, settings: ["PASS_KEY={pass_key}", tokens_setting], () => {
-    flags = "{addresses} --opens {Clock.now() + opens_in} --min-limit {limit}"
+    limits = "--min-limit {limit} --max-limit {max_limit else limit} --step 1"
+    flags = "{addresses} {limits} --opens {Clock.now() + opens_in}"
     start(flags.words().map(word => "{word}"))
     add_worker("worker")
     scene()
@@ -340,5 +341,52 @@ test "a shutdown waits for the reply to a request that a worker has" {
       },
     )
     expect receive("first") == "REPLY first buy lamp\nBYE unavailable"
+  })
+}
+
+// ## Pacing
+
+// Has "first" send a request that the store answers at once, and waits out the window.
+fn healthy_window() {
+  _ = tasks.all(() => send("first", "ASK browse"), () => echo_requests("worker"), () => wait(2s))
+}
+
+test "the limit climbs a step for each healthy window, and lag halves it without ejecting anyone" {
+  with_gate(max_limit: 100, () => {
+    enter("first")
+    accounts = ["a", "b", "c", "d", "e", "f"]
+    for account in accounts { _ = join(account) }
+    wait(5s)
+    expect position_in(status("a")) == 1
+
+    for _ in 0..5 { healthy_window() }
+    expect accounts.map(account => position_in(status(account))) == [0, 0, 0, 0, 0, 1]
+
+    // The store hangs with six inside, so the limit falls to three.
+    _ = send("first", "ASK browse")
+    wait(3s)
+    echo_requests("worker")
+    wait(2s)
+    expect accounts.map(account => position_in(status(account))) == [0, 0, 0, 0, 0, 1]
+
+    // The cut outlasts a restart.
+    power_loss()
+    start([])
+    add_worker("new worker")
+    for account in accounts[..4] {
+      expect position_in(join("f", on: "f before {account}")) == 1
+      expect join(account, on: "{account} again") == "ADMITTED"
+      expect send("{account} again", "LEAVE") == "BYE left"
+      wait(1s)
+    }
+
+    expect join("f", on: "f at last") == "ADMITTED"
+  })
+}
+
+test "the gate doesn't start with settings that make no sense" {
+  flags = each("--min-limit 0", "--min-limit 9 --max-limit 8", "--window 0s", "--target 0s")
+  scenarios.run(main, autostart: false, settings: ["PASS_KEY={pass_key}", tokens_setting], () => {
+    expect run_command("{addresses} --opens {Clock.now()} {flags}").exit_code == 2
   })
 }

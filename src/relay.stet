@@ -1,6 +1,8 @@
-// Hands requests from shoppers' connections to workers' connections, and the replies back.
+// Hands requests from shoppers' connections to workers' connections, and the replies back, timing
+// each from when it was asked. So the wait for a free worker counts as lag.
 import shared_state { KeyQueue, SharedState, Table, Tx, Visitor }
 import tasks
+import ./pacing { Timings }
 import ./protocol { Account, Body }
 
 // How long a request may wait for a free worker.
@@ -18,7 +20,7 @@ pub type Outcome =
   | unknown  // A worker took it and didn't reply. It may be a purchase, so it's never retried.
 
 type Stage = queued(Body) | sent | settled(Outcome)
-data Call { id: Int, stage: Stage }
+data Call { id: Int, asked_at: MonotonicTime, stage: Stage }
 
 pub shared port Relay = SharedState<Exchange>
 
@@ -28,6 +30,8 @@ pub type Exchange {
   queue: KeyQueue<Account> = KeyQueue(),
   calls_made: Int = 0,
   worker_count: Size = 0,
+  target: Duration,
+  timings: Timings = Timings {},
 }
 
 fn Exchange.visit_tables(edit self, edit visitor: Visitor) {
@@ -35,7 +39,9 @@ fn Exchange.visit_tables(edit self, edit visitor: Visitor) {
   @queue.visit(edit visitor)
 }
 
-pub fn new() -> SharedState<Exchange> { shared_state.new(Exchange {}, Exchange.visit_tables) }
+pub fn new(target: Duration) -> SharedState<Exchange> {
+  shared_state.new(Exchange { target }, Exchange.visit_tables)
+}
 
 // ## For shoppers
 
@@ -69,18 +75,23 @@ fn OpenCall.stage(self) -> Stage {
 }
 
 fn close_call(account: Account) {
-  shared_state.change(Relay, (exchange, _) => {
-    exchange.calls.remove(account)
-    exchange.queue.remove(account)
-  })
+  shared_state.change(Relay, (exchange, _) => exchange.close(account))
 }
 
 fn Exchange.submit(edit self, account: Account, body: Body) -> Bool {
   if @calls.has(account) { return false }
   @calls_made += 1
-  @calls.put(account, Call { id: @calls_made, stage: :queued(body) })
+  @calls.put(account, Call { id: @calls_made, asked_at: Clock.monotonic(), stage: :queued(body) })
   @queue.push_back(account)
   true
+}
+
+fn Exchange.close(edit self, account: Account) {
+  call = @calls.at(account)
+  was_timely = call.stage is :settled(:replied(_)) and not call.is_older_than(@target)
+  if was_timely { @timings.timely += 1 } else { @timings.slow += 1 }
+  @calls.remove(account)
+  @queue.remove(account)
 }
 
 // ## For workers
@@ -139,4 +150,18 @@ fn Exchange.settle(edit self, edit tx: Tx, request: Request, outcome: Outcome) {
   if call.id != request.id or call.stage is not :sent { return }
   call.stage = :settled(outcome)
   tx.wake_all(call_settled.derive_from_text(request.account))
+}
+
+// ## Timings
+
+fn Call.is_older_than(self, age: Duration) -> Bool { Clock.monotonic() - @asked_at > age }
+
+// Returns the timings since the last call. They include the requests that are overdue, since a
+// store that hangs sends no replies to time.
+pub fn take_timings() -> Timings {
+  shared_state.change(Relay, (exchange, _) => {
+    var timings = replace(edit exchange.timings, Timings {})
+    timings.slow += exchange.calls.count((_, call) => call.is_older_than(exchange.target))
+    timings
+  })
 }

@@ -1,0 +1,50 @@
+// Chooses the limit from the store's reply times: up by a small step, and down by half.
+import ./hall { Limit }
+
+pub data Policy {
+  target: Duration,  // A reply that takes longer than this is slow.
+  window: Duration,  // The limit is reviewed this often.
+  min_limit: Limit,
+  max_limit: Limit,
+  step: Limit,
+} where min_limit <= max_limit
+
+// The requests of one window. Those that failed or are overdue count as slow.
+pub data Timings { timely: Size = 0, slow: Size = 0 }
+
+// The store is lagging if more than a tenth of its requests were slow.
+pub fn Timings.is_lagging(self) -> Bool { @slow * 9 > @timely }
+
+pub data Crowd { inside: Size, waiting: Size }
+
+pub fn next_limit(policy: Policy, limit: Limit, crowd: Crowd, timings: Timings) -> Limit {
+  require policy.min_limit <= limit <= policy.max_limit
+
+  spec lags = timings.slow * 10 > timings.slow + timings.timely
+  spec is_healthy = timings.timely > 0 and not lags
+
+  claim policy.min_limit <= result <= policy.max_limit
+
+  // It rises exactly when the store is healthy and more room is wanted, and by a step at most.
+  claim (result > limit)
+    == (is_healthy and crowd.inside + crowd.waiting > limit and limit < policy.max_limit)
+  claim result <= limit + policy.step
+
+  // Only lag lowers it, and then to no more than half of the crowd that caused the lag.
+  claim if lags {
+    result == policy.min_limit or result * 2 <= crowd.inside
+  } else {
+    result >= limit
+  }
+
+  // A lagging store is given no more shoppers, unless it's below the minimum.
+  claim if lags and crowd.inside >= policy.min_limit { result <= crowd.inside }
+
+  // Nobody is ejected, so lag outlasts a cut. Halving the limit itself in each window would soon
+  // take it to the minimum, however slight the overload was.
+  if timings.is_lagging() { return (crowd.inside / 2).clamp(policy.min_limit, limit) }
+
+  // Silence says nothing about the store, and nor does a limit that was never reached.
+  if timings.timely == 0 or crowd.inside + crowd.waiting <= limit { return limit }
+  min(limit + policy.step, policy.max_limit)
+}

@@ -1,0 +1,22 @@
+const policy = Policy { target: 500ms, window: 2s, min_limit: 10, max_limit: 101, step: 2 }
+
+fn when_full(limit: Limit, timings: Timings) -> Limit {
+  next_limit(policy, limit, Crowd { inside: limit, waiting: 1000 }, timings)
+}
+
+test "one slow request in ten is healthy, and one in nine is lag" {
+  expect when_full(80, Timings { timely: 9, slow: 1 }) == 82
+  expect when_full(80, Timings { timely: 8, slow: 1 }) == 40
+  expect when_full(80, Timings {}) == 80
+}
+
+test "the limit stays within its bounds" {
+  expect when_full(100, Timings { timely: 1 }) == 101
+  expect when_full(12, Timings { slow: 1 }) == 10
+}
+
+test "lag that outlasts a cut only lowers the limit as the store empties" {
+  lag = Timings { slow: 5 }
+  expect next_limit(policy, 40, Crowd { inside: 80, waiting: 9 }, lag) == 40
+  expect next_limit(policy, 40, Crowd { inside: 60, waiting: 9 }, lag) == 30
+}
