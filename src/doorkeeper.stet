@@ -1,15 +1,25 @@
-// The background work that opens the sale, sets the limit and lets shoppers in.
+// The background work that opens the sale, sets the limit, lets shoppers in and ends idle visits.
 import tasks
 import server/rules
-import ./hall { database, Limit }
+import ./hall { database, Limit, Visit }
+import ./leases
 import ./pacing { Crowd, Policy }
 import ./presence
+import ./protocol { Account }
 import ./relay
 
 const tick = 100ms
 const pause_after_failure = 1s
+const idle_check_interval = 1s
+const max_endings_per_change = 1000
 
 pub fn run(policy: Policy) {
+  _ = tasks.all(() => keep_admitting(policy), keep_ending_idle_visits)
+}
+
+// ## The way in
+
+fn keep_admitting(policy: Policy) {
   // The bounds may have changed since the limit was saved.
   var limit: Limit = database.state().limit.clamp(policy.min_limit, policy.max_limit)
   var window_start = Clock.monotonic()
@@ -58,4 +68,32 @@ fn admit_up_to(limit: Limit) {
 fn has_work(limit: Limit, is_store_up: Bool) -> Bool {
   hall = database.state()
   hall.limit != limit or hall.is_draw_due(Clock.now()) or (is_store_up and hall.can_admit())
+}
+
+// ## The way out
+
+fn keep_ending_idle_visits() {
+  while tasks.sleep(idle_check_interval) is :woke {
+    end_idle_visits() catch e { Log.line("can't end idle visits: {e}") }
+  }
+}
+
+fn end_idle_visits() {
+  idle = find_idle_visits()
+  for batch in idle.chunks(max_endings_per_change) {
+    database.change(rules.no_caller(), (hall, tx) => {
+      tx.allow_when_full()
+      for (account, visit) in batch { hall.end_visit(account, visit) }
+    })
+
+    for (account, _) in batch { presence.news_for(account).wake_all() }
+  }
+}
+
+fn find_idle_visits() -> List<(Account, Visit)> {
+  hall = database.state()
+  busy = relay.accounts_with_calls().filter_map(account => hall.inside.get(account)?.number)
+  lapsed = leases.collect_lapsed(hall.inside.all().values(), Set.of(busy))
+  if lapsed.is_empty() { return [] }
+  hall.inside.all().to_list().filter(((_, visit)) => lapsed.has(visit.number))
 }

@@ -19,7 +19,8 @@ pub type Limit = Int where 1 <= it <= 100_000
 // Other writers wait for a change, so a large opening is filled in several.
 const max_admissions_per_change = 1000
 
-pub data Visit { admitted_at: Moment }
+// One stay in the store. Its number tells it from the same account's next.
+pub data Visit { number: Int, admitted_at: Moment }
 
 data LineIndexes { place: store.Index<Place> }
 
@@ -40,6 +41,7 @@ pub type Hall {
 
   pub readonly inside: store.Table<Account, Visit> = store.Table(),
   pub readonly limit: Limit = 1,
+  visits_started: Int = 0,
 }
 
 pub Hall is store.Tables
@@ -192,8 +194,14 @@ pub fn Hall.admit(edit self, now: Moment) -> List<Account> {
     }
 
     @line.remove(account)
-    @inside.insert(account, Visit { admitted_at: now })
+    @visits_started += 1
+    @inside.insert(account, Visit { number: @visits_started, admitted_at: now })
   }
 
   front
+}
+
+// Does nothing if that visit is already over.
+pub fn Hall.end_visit(edit self, account: Account, visit: Visit) {
+  if @inside.get(account) == visit { @inside.remove(account) }
 }

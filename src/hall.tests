@@ -50,3 +50,16 @@ test "after a cut, nobody is admitted until the store is below the new limit" {
   hall.leave("bo")
   expect hall.admit(opening) == ["di"]
 }
+
+test "the late end of an old visit doesn't end the account's next" {
+  var hall = Hall { opens: opening }
+  hall.join("ann", 0, opening)
+  _ = hall.admit(opening)
+  first_visit = hall.inside.get("ann") else panic("not admitted")
+  hall.leave("ann")
+  hall.join("ann", 0, opening)
+  _ = hall.admit(opening)
+
+  hall.end_visit("ann", first_visit)
+  expect hall.inside.has("ann")
+}

@@ -10,6 +10,7 @@ import server/rules
 import server/saved_state
 import ./doorkeeper
 import ./hall { AlreadyOpen, database, Limit }
+import ./leases { Leases }
 import ./pacing { Policy }
 import ./passes
 import ./presence { Presence }
@@ -28,6 +29,8 @@ data Options is cli.Cli {
   step: Limit = 2,            // how much the limit rises after a healthy window
   window: Duration = 2s,      // how often the limit is reviewed
   target: Duration = 500ms,   // how long a reply may take before it counts as slow
+  no_show: Duration = 30s,    // how long a turn is held for a shopper who is offline
+  idle: Duration = 5m,        // how long a shopper in the store may be silent
 }
 
 fn Options.policy(self) -> Policy {
@@ -41,6 +44,12 @@ fn Options.policy(self) -> Policy {
     max_limit: @max_limit,
     step: @step,
   }
+}
+
+fn Options.timeouts(self) -> leases.Timeouts {
+  if @no_show <= 0s { fail cli.invalid("gate", "--no-show has to be over 0s") }
+  if @idle <= 0s { fail cli.invalid("gate", "--idle has to be over 0s") }
+  leases.Timeouts { no_show: @no_show, idle: @idle }
 }
 
 // A folder holds one sale. If it were reused for the next, that sale would open at once.
@@ -105,13 +114,17 @@ fn main() {
   system.private_file_modes()
   options = cli.read<Options>("gate")
   policy = options.policy()
+  timeouts = options.timeouts()
   pass_key = passes.load_key()
   tokens = config.tokens_from_env("WORKER_TOKENS")
   data: Path = options.data?.path() else "data"
-  with saved_state.Store = database.open_in(data, saved_state.Options {}),
-      Presence = presence.new(),
-      Relay = relay.new(policy.target) {
+  with saved_state.Store = database.open_in(data, saved_state.Options {}) {
     save_opening(options.opens)
-    database.upkeep().run(() => serve(options, policy, pass_key, tokens))
+    visits = database.state().inside.all().values()
+    with Leases = leases.new(timeouts, visits),
+        Presence = presence.new(),
+        Relay = relay.new(policy.target) {
+      database.upkeep().run(() => serve(options, policy, pass_key, tokens))
+    }
   }
 }

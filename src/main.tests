@@ -16,10 +16,16 @@ const tokens_setting: Text = "WORKER_TOKENS=store:{worker_token}"
 
 // Starts the gate, for a sale that opens after `opens_in` with room for `limit` shoppers, and
 // connects "worker". The limit is fixed, unless there's a `max_limit`.
-fn with_gate(opens_in: Duration = 0s, limit: Int = 1, max_limit: Int? = none, scene: fn()) {
+fn with_gate(
+  opens_in: Duration = 0s,
+  limit: Int = 1,
+  max_limit: Int? = none,
+  idle: Duration = 5m,
+  scene: fn(),
+) {
   scenarios.run(main, autostart: false, settings: ["PASS_KEY={pass_key}", tokens_setting], () => {
     limits = "--min-limit {limit} --max-limit {max_limit else limit} --step 1"
-    flags = "{addresses} {limits} --opens {Clock.now() + opens_in}"
+    flags = "{addresses} {limits} --idle {idle} --opens {Clock.now() + opens_in}"
     start(flags.words().map(word => "{word}"))
     add_worker("worker")
     scene()
@@ -385,8 +391,66 @@ test "the limit climbs a step for each healthy window, and lag halves it without
 }
 
 test "the gate doesn't start with settings that make no sense" {
-  flags = each("--min-limit 0", "--min-limit 9 --max-limit 8", "--window 0s", "--target 0s")
+  flags =
+    each("--min-limit 0", "--min-limit 9 --max-limit 8", "--window 0s", "--target 0s", "--idle 0s")
   scenarios.run(main, autostart: false, settings: ["PASS_KEY={pass_key}", tokens_setting], () => {
     expect run_command("{addresses} --opens {Clock.now()} {flags}").exit_code == 2
+  })
+}
+
+// ## Idle visits
+
+test "a turn is held for 30 seconds for a shopper who is offline" {
+  comes_back = each(true, false)
+  with_full_store(() => {
+    for account in ["ann", "bo"] { _ = join(account) }
+    close("ann")
+    _ = send("first", "LEAVE")
+    wait(28s)
+    expect position_in(status("bo")) == 1
+    if comes_back { expect join("ann") == "ADMITTED" }
+
+    wait(5s)
+    expect position_in(status("bo")) == if comes_back { 1 } else { 0 }
+  })
+}
+
+test "an active shopper stays, and a silent one gives way to the next" {
+  with_gate(idle: 10s, () => {
+    enter("ann")
+    _ = join("bo")
+    for line in ["ASK browse", "STATUS", "ASK browse"] {
+      wait(7s)
+      _ = tasks.all(() => send("ann", line), () => echo_requests("worker"))
+    }
+
+    wait(7s)
+    expect position_in(status("bo")) == 1
+    wait(4s)
+    expect receive("ann") == "BYE ended"
+    expect status("bo") == "ADMITTED"
+    expect position_in(join("ann", on: "ann again")) == 1
+  })
+}
+
+test "waiting for a slow store isn't being idle" {
+  with_gate(idle: 10s, () => {
+    enter("ann")
+    _ = send("ann", "ASK pay")
+    wait(20s)
+    echo_requests("worker")
+    wait(7s)
+    expect send("ann", "STATUS") == "REPLY ann pay\nADMITTED"
+  })
+}
+
+test "after a restart, those inside have their whole idle time to come back" {
+  with_gate(idle: 1m, () => {
+    enter("ann")
+    power_loss()
+    wait(5m)
+    start([])
+    wait(50s)
+    expect join("ann", on: "ann again") == "ADMITTED"
   })
 }

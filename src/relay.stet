@@ -68,6 +68,10 @@ pub fn ask(account: Account, body: Body) -> Outcome {
   }
 }
 
+pub fn accounts_with_calls() -> List<Account> {
+  shared_state.read(Relay, exchange => exchange.calls.keys())
+}
+
 unique type OpenCall { account: Account } cleanup close_call(account)
 
 fn OpenCall.stage(self) -> Stage {

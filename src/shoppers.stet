@@ -3,6 +3,7 @@ import keys
 import server/listener
 import server/rules
 import ./hall { database, lot_count, Standing }
+import ./leases
 import ./passes
 import ./presence { Session }
 import ./protocol { Account, Body }
@@ -55,13 +56,20 @@ fn serve(edit connection: listener.Connection, session: Session) -> Goodbye {
   loop {
     if session.is_replaced() { return :replaced }
     standing = database.state().standing(session.account) else return :ended
-    if not knows_of_admission { connection.send(describe(standing, Clock.now())) }
+    if not knows_of_admission {
+      if standing is :inside(visit) and not leases.renew(visit) { return :ended }
+      connection.send(describe(standing, Clock.now()))
+    }
+
     knows_of_admission = standing is :inside(_)
 
     line = next_line(edit connection, session, was_inside: knows_of_admission) else continue
     match protocol.parse_command(line) else return :bad_line {
       :status => knows_of_admission = false
-      :ask(body) => ask(edit connection, session.account, body)
+      :ask(body) => {
+        connection.flush()
+        connection.send(ask(session.account, body))
+      }
       :leave => return leave(session.account)
     }
   }
@@ -96,15 +104,19 @@ fn describe(standing: Standing, now: Moment) -> Text {
 
 fn seconds_rounded_up(time: Duration) -> Int { time.ms().ceil_div(1000) }
 
-fn ask(edit connection: listener.Connection, account: Account, body: Body) {
-  connection.flush()
-  if not database.state().inside.has(account) { return connection.send("FAILED not_admitted\n") }
-  connection.send(match relay.ask(account, body) {
+// Returns the line to send back.
+fn ask(account: Account, body: Body) -> Text {
+  visit = database.state().inside.get(account) else return "FAILED not_admitted\n"
+  if not leases.renew(visit) { return "FAILED not_admitted\n" }
+  outcome = relay.ask(account, body)
+  _ = leases.renew(visit)  // The wait for the store wasn't idle time.
+
+  match outcome {
     :replied(reply) => "REPLY {reply}\n"
     :busy => "FAILED busy\n"
     :unsent => "FAILED unsent\n"
     :unknown => "FAILED unknown\n"
-  })
+  }
 }
 
 fn leave(account: Account) -> Goodbye {

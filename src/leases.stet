@@ -1,0 +1,66 @@
+// Decides which visits have gone idle. A visit holds a lease that its shopper renews by being
+// active. Leases aren't saved, so a request never waits for the disk.
+import shared_state { SharedState, Table, Visitor }
+import ./hall { Visit }
+
+pub data Timeouts {
+  no_show: Duration,  // for a shopper who was offline when they were admitted
+  idle: Duration,
+}
+
+// A lapse is final, so that no request can start while the end of the visit is being saved.
+type Lease = until(MonotonicTime) | lapsed
+
+pub shared port Leases = SharedState<LeaseBook>
+
+pub type LeaseBook { timeouts: Timeouts, by_visit: Table<Int, Lease> = Table() }
+
+fn LeaseBook.visit_tables(edit self, edit visitor: Visitor) { @by_visit.visit(edit visitor) }
+
+// `visits` were under way before a restart. Their idle time starts afresh.
+pub fn new(timeouts: Timeouts, visits: [Visit]) -> SharedState<LeaseBook> {
+  var book = LeaseBook { timeouts }
+  for visit in visits { _ = book.renew(visit, Clock.monotonic()) }
+  shared_state.new(book, LeaseBook.visit_tables)
+}
+
+// Returns false if it's too late.
+pub fn renew(visit: Visit) -> Bool {
+  shared_state.change(Leases, (book, _) => book.renew(visit, Clock.monotonic()))
+}
+
+// Returns the numbers of the visits that have lapsed. `visits` has to be all that are under way,
+// and `busy` the numbers of those that are waiting for a reply.
+pub fn collect_lapsed(visits: [Visit], busy: Set<Int>) -> Set<Int> {
+  shared_state.change(Leases, (book, _) => book.collect_lapsed(visits, busy, Clock.monotonic()))
+}
+
+fn LeaseBook.renew(edit self, visit: Visit, now: MonotonicTime) -> Bool {
+  if @by_visit.get(visit.number) is some(:lapsed) { return false }
+  @by_visit.put(visit.number, :until(now + @timeouts.idle))
+  true
+}
+
+fn LeaseBook.collect_lapsed(
+  edit self,
+  visits: [Visit],
+  busy: Set<Int>,
+  now: MonotonicTime,
+) -> Set<Int> {
+  numbers = Set.of(visits.map(visit => visit.number))
+  @by_visit.retain((number, _) => numbers.has(number))
+
+  var lapsed = Set<Int>()
+  for number in numbers.difference(busy) {
+    match @by_visit.get(number) {
+      none => @by_visit.put(number, :until(now + @timeouts.no_show))
+      some(:until(deadline)) if now < deadline => {}
+      some(_) => {
+        @by_visit.put(number, :lapsed)
+        lapsed.add(number)
+      }
+    }
+  }
+
+  lapsed
+}
