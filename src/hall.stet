@@ -4,6 +4,7 @@
 // is a fair shuffle, so the draw itself only has to close the list, however large the crowd is.
 import server/saved_state
 import server/store
+import ./estimates { AverageVisit }
 import ./protocol { Account }
 
 // The line is in the order of its places, lowest first. An early arrival's place is their lot, and
@@ -42,6 +43,7 @@ pub type Hall {
   pub readonly inside: store.Table<Account, Visit> = store.Table(),
   pub readonly limit: Limit = 1,
   visits_started: Int = 0,
+  average_visit: AverageVisit = AverageVisit {},
 }
 
 pub Hall is store.Tables
@@ -130,16 +132,20 @@ pub fn Hall.draw_if_due(edit self, now: Moment) {
 // ## The line
 
 // The front of the line is position 1.
-pub type Standing = early(opens: Moment) | waiting(position: Int) | inside(Visit)
+pub type Standing =
+  | early(opens: Moment)
+  | waiting(position: Int, estimate: Duration)
+  | inside(Visit)
 
 pub fn Hall.standing(self, account: Account) -> Standing? {
   // Nobody learns how their lot fell until the draw.
-  claim if not @is_drawn { result is not some(:waiting(_)) }
+  claim if not @is_drawn { result is not some(:waiting(_, _)) }
 
   if @inside.get(account) is some(visit) { return :inside(visit) }
   place = try @line.get(account)
   if not @is_drawn { return :early(@opens) }
-  :waiting(@line.all_by(it => it.place).before(place).count() + 1)
+  position = @line.all_by(it => it.place).before(place).count() + 1
+  :waiting(position, @average_visit.wait_at(position, @inside.size(), @limit))
 }
 
 pub fn Hall.line_length(self) -> Size { @line.size() }
@@ -161,9 +167,9 @@ pub fn Hall.join(edit self, account: Account, fresh_lot: Lot, now: Moment) {
   }
 }
 
-pub fn Hall.leave(edit self, account: Account) {
+pub fn Hall.leave(edit self, account: Account, now: Moment) {
   @line.remove(account)
-  @inside.remove(account)
+  if @inside.get(account) is some(visit) { @end_visit(account, visit, now) }
 }
 
 // ## The door
@@ -202,6 +208,8 @@ pub fn Hall.admit(edit self, now: Moment) -> List<Account> {
 }
 
 // Does nothing if that visit is already over.
-pub fn Hall.end_visit(edit self, account: Account, visit: Visit) {
-  if @inside.get(account) == visit { @inside.remove(account) }
+pub fn Hall.end_visit(edit self, account: Account, visit: Visit, now: Moment) {
+  if @inside.get(account) != visit { return }
+  @inside.remove(account)
+  @average_visit.record(now - visit.admitted_at)
 }

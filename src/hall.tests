@@ -3,7 +3,7 @@ const early = opening - 1ms
 
 fn positions(hall: Hall, accounts: [Account]) -> List<Int> {
   accounts.map(account => {
-    some(:waiting(position)) = hall.standing(account) else panic("not waiting")
+    some(:waiting(position, _)) = hall.standing(account) else panic("not waiting")
     position
   })
 }
@@ -22,7 +22,7 @@ test "joining again, with or without leaving first, keeps the first lot" {
   var hall = Hall { opens: opening }
   hall.join("ann", 9, early)
   hall.join("bo", 5, early)
-  if each(false, true) { hall.leave("ann") }
+  if each(false, true) { hall.leave("ann", early) }
   hall.join("ann", 0, early)
 
   hall.draw_if_due(opening)
@@ -33,7 +33,7 @@ test "whoever leaves after the draw comes back at the end" {
   var hall = Hall { opens: opening }
   hall.join("ann", 0, early)
   hall.join("bo", 5, opening)
-  hall.leave("ann")
+  hall.leave("ann", opening)
   hall.join("ann", 0, opening)
   expect positions(hall, ["bo", "ann"]) == [1, 2]
 }
@@ -45,9 +45,9 @@ test "after a cut, nobody is admitted until the store is below the new limit" {
 
   hall.set_limit(2)
   expect hall.admit(opening) == [] and hall.inside.size() == 3
-  hall.leave("ann")
+  hall.leave("ann", opening)
   expect hall.admit(opening) == []
-  hall.leave("bo")
+  hall.leave("bo", opening)
   expect hall.admit(opening) == ["di"]
 }
 
@@ -56,10 +56,10 @@ test "the late end of an old visit doesn't end the account's next" {
   hall.join("ann", 0, opening)
   _ = hall.admit(opening)
   first_visit = hall.inside.get("ann") else panic("not admitted")
-  hall.leave("ann")
+  hall.leave("ann", opening)
   hall.join("ann", 0, opening)
   _ = hall.admit(opening)
 
-  hall.end_visit("ann", first_visit)
+  hall.end_visit("ann", first_visit, opening)
   expect hall.inside.has("ann")
 }

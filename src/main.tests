@@ -67,13 +67,13 @@ fn enter(account: Str) {
 
 test "arrivals line up in order, and keep their places through a power failure" {
   with_full_store(() => {
-    expect join("ann") == "WAITING 1"
-    expect join("bo") == "WAITING 2"
+    expect join("ann") == "WAITING 1 120"
+    expect join("bo") == "WAITING 2 240"
 
     power_loss()
     start([])
-    expect join("cy") == "WAITING 3"
-    expect join("bo", on: "bo again") == "WAITING 2"
+    expect join("cy") == "WAITING 3 360"
+    expect join("bo", on: "bo again") == "WAITING 2 240"
   })
 }
 
@@ -91,7 +91,7 @@ test "nobody gets a place without their own account's pass" {
       expect send("eve {i}", "JOIN ann {pass}") == "BYE bad_pass"
     }
 
-    expect join("bo") == "WAITING 1"
+    expect join("bo") == "WAITING 1 120"
   })
 }
 
@@ -107,9 +107,19 @@ test "those who wait are kept up to date, and move up when someone ahead leaves"
     for account in ["ann", "bo"] { _ = join(account) }
     expect send("ann", "LEAVE") == "BYE left"
     wait(5s)
-    expect receive("bo") == "WAITING 1"
-    expect send("bo", "STATUS") == "WAITING 1"
-    expect join("ann", on: "ann again") == "WAITING 2"
+    expect receive("bo") == "WAITING 1 120"
+    expect send("bo", "STATUS") == "WAITING 1 120"
+    expect join("ann", on: "ann again") == "WAITING 2 240"
+  })
+}
+
+test "the estimate follows how long visits really last" {
+  with_full_store(() => {
+    for account in ["ann", "bo"] { _ = join(account) }
+    wait(19s)
+    _ = send("first", "LEAVE")
+    expect status("ann") == "ADMITTED"
+    expect status("bo") == "WAITING 1 70"
   })
 }
 
@@ -117,8 +127,8 @@ test "a dropped connection keeps its place" {
   with_full_store(() => {
     _ = join("ann")
     close("ann")
-    expect join("bo") == "WAITING 2"
-    expect join("ann") == "WAITING 1"
+    expect join("bo") == "WAITING 2 240"
+    expect join("ann") == "WAITING 1 120"
   })
 }
 
@@ -128,9 +138,9 @@ test "an account that connects three times at once gets one place, and keeps one
       join("ann", on: "tab {i}") + receive("tab {i}")
     }))
 
-    expect replies.count(reply => reply == "WAITING 1") == 1
+    expect replies.count(reply => reply == "WAITING 1 120") == 1
     expect replies.count(reply => reply.ends_with("BYE replaced")) == 2
-    expect join("bo") == "WAITING 2"
+    expect join("bo") == "WAITING 2 240"
   })
 }
 

@@ -97,7 +97,7 @@ fn describe(standing: Standing, now: Moment) -> Text {
   match standing {
     // The draw is saved a moment after it's due, and the countdown stays at 0 until then.
     :early(opens) => "EARLY {seconds_rounded_up(max(opens - now, 0s))}\n"
-    :waiting(position) => "WAITING {position}\n"
+    :waiting(position, estimate) => "WAITING {position} {seconds_rounded_up(estimate)}\n"
     :inside(_) => "ADMITTED\n"
   }
 }
@@ -120,7 +120,7 @@ fn ask(account: Account, body: Body) -> Text {
 }
 
 fn leave(account: Account) -> Goodbye {
-  database.change(rules.no_caller(), (hall, _) => hall.leave(account)) catch e {
+  database.change(rules.no_caller(), (hall, tx) => hall.leave(account, tx.now)) catch e {
     Log.line("can't save a departure: {e}")
     return :unavailable
   }
