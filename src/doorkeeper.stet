@@ -83,7 +83,7 @@ fn end_idle_visits() {
   for batch in idle.chunks(max_endings_per_change) {
     database.change(rules.no_caller(), (hall, tx) => {
       tx.allow_when_full()
-      for (account, visit) in batch { hall.end_visit(account, visit, tx.now) }
+      hall.end_visits(batch, tx.now)
     })
 
     for (account, _) in batch { presence.news_for(account).wake_all() }

@@ -106,6 +106,11 @@ pub Hall is saved_state.Stored {
     kept_limit = tx.keeps_rule("nobody is admitted early, or past the limit", is_within_limit)
     proved require kept_limit
 
+    ejects_nobody = after.inside.all_old_rows(before.inside, _ => false)
+    kept_shoppers =
+      tx.keeps_rule("a new limit ejects nobody", after.limit == before.limit or ejects_nobody)
+    proved require kept_shoppers
+
     if not tx.skips_proof {
       proved require if before.is_valid() { after.is_valid() }
       proved require if before.is_valid() and before.is_drawn { nobody_falls_back(before, after) }
@@ -126,6 +131,8 @@ pub fn Hall.set_opening(edit self, opens: Moment) {
 pub fn Hall.is_draw_due(self, now: Moment) -> Bool { not @is_drawn and now >= @opens }
 
 pub fn Hall.draw_if_due(edit self, now: Moment) {
+  claim @is_drawn == (old @is_drawn or now >= @opens)
+
   if @is_draw_due(now) { @is_drawn = true }
 }
 
@@ -153,6 +160,12 @@ pub fn Hall.line_length(self) -> Size { @line.size() }
 // Puts an account in line, unless it's there or inside already. `fresh_lot` has to be random, and
 // is only used for an early arrival who has never had one.
 pub fn Hall.join(edit self, account: Account, fresh_lot: Lot, now: Moment) {
+  // Nobody is turned away, and whoever comes late is behind every lot.
+  claim @line.row(account) is not none or @inside.row(account) is not none
+  claim if (old self).is_valid() and now >= @opens and (old self).line.row(account) is none {
+    if @line.row(account) is some(place) { place >= lot_count }
+  }
+
   @draw_if_due(now)
   if @line.has(account) or @inside.has(account) { return }
 
@@ -190,6 +203,11 @@ pub fn Hall.admit(edit self, now: Moment) -> List<Account> {
     if (old self).inside.row(account) is some(visit) { @inside.row(account) == visit }
   }
 
+  // Nobody is kept waiting outside an open store that has room.
+  claim if @is_drawn and old @inside.size() < @limit and old @line.size() > 0 {
+    @inside.size() > old @inside.size()
+  }
+
   if not @can_admit() { return [] }
   room = min(@limit - @inside.size(), max_admissions_per_change)
   front = @line.all_by(it => it.place).limit(room).keys()
@@ -207,8 +225,18 @@ pub fn Hall.admit(edit self, now: Moment) -> List<Account> {
   front
 }
 
+pub fn Hall.end_visits(edit self, visits: [(Account, Visit)], now: Moment) {
+  for (account, visit) in visits {
+    invariant every other: Account {
+      @inside.row(other) is none or (old self).inside.row(other) is not none
+    }
+
+    @end_visit(account, visit, now)
+  }
+}
+
 // Does nothing if that visit is already over.
-pub fn Hall.end_visit(edit self, account: Account, visit: Visit, now: Moment) {
+fn Hall.end_visit(edit self, account: Account, visit: Visit, now: Moment) {
   if @inside.get(account) != visit { return }
   @inside.remove(account)
   @average_visit.record(now - visit.admitted_at)

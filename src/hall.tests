@@ -63,3 +63,105 @@ test "the late end of an old visit doesn't end the account's next" {
   hall.end_visit("ann", first_visit, opening)
   expect hall.inside.has("ann")
 }
+
+// ## Against a model
+
+type Shopper = ann | bo | cy | di | ed
+type SmallLimit = Int where 1 <= it <= 3
+type Step = join(Shopper, luck: u8) | leave(Shopper) | open | set_limit(SmallLimit) | admit
+
+// The sale as SPEC.md tells it: a list that's put in the order of its lots at the opening.
+data Model {
+  lots: Map<Text, Int> = Map(),
+  line: List<Text> = [],
+  inside: List<Text> = [],
+  limit: Int = 1,
+  is_open: Bool = false,
+}
+
+// No two shoppers get the same lot.
+fn lot_for(shopper: Shopper, luck: u8) -> Lot { Int(luck) * 8 + Int(shopper) }
+
+fn Model.apply(edit self, step: Step) {
+  match step {
+    :join(shopper, luck) => {
+      _ = @lots.get_or_insert(shopper.name, lot_for(shopper, luck))
+      if not (@line + @inside).has(shopper.name) { @line.push(shopper.name) }
+    }
+    :leave(shopper) => {
+      @line.retain(name => name != shopper.name)
+      @inside.retain(name => name != shopper.name)
+    }
+    :open => {
+      if not @is_open {
+        @line = @line.sorted_by(name => @lots.get(name) else panic("no lot"))
+      }
+
+      @is_open = true
+    }
+    :set_limit(limit) => @limit = limit
+    :admit => {
+      while @is_open and @inside.size < @limit and not @line.is_empty() {
+        @inside.push(@line.remove(0))
+      }
+    }
+  }
+}
+
+test "everyone stands where a plain list says that they do" (
+  before: List<Step>,
+  after: List<Step>,
+) {
+  var hall = Hall { opens: opening }, model = Model {}
+  for step in before + [:open] + after {
+    model.apply(step)
+    now = if model.is_open { opening } else { early }
+    match step {
+      :join(shopper, luck) => hall.join(shopper.name, lot_for(shopper, luck), now)
+      :leave(shopper) => hall.leave(shopper.name, now)
+      :open => hall.draw_if_due(now)
+      :set_limit(limit) => hall.set_limit(limit)
+      :admit => _ = hall.admit(now)
+    }
+
+    for shopper in Shopper.all {
+      expect match hall.standing(shopper.name) {
+        none => not (model.line + model.inside).has(shopper.name)
+        some(:early(_)) => not model.is_open and model.line.has(shopper.name)
+        some(:waiting(position, _)) =>
+          model.is_open and model.line.find(shopper.name) == position - 1
+        some(:inside(_)) => model.inside.has(shopper.name)
+      }
+    }
+  }
+}
+
+// ## The rules
+
+// Returns whether the rules allow this edit of a sale in which Ann is inside and Bo is waiting.
+fn is_allowed(make_edit: fn(edit Hall)) -> Bool {
+  var before = Hall { opens: opening }
+  before.join("ann", 1, early)
+  before.join("bo", 9, early)
+  before.draw_if_due(opening)
+  _ = before.admit(opening)
+
+  var after = copy before, tx = saved_state.fake_tx("", opening)
+  make_edit(edit after)
+  saved_state.run_rules(before, after, edit tx)
+  tx.broken_rule is none
+}
+
+test "each rule refuses a change that breaks it" {
+  expect is_allowed(hall => hall.join("cy", 0, opening))
+  expect not is_allowed(hall => hall.lots.put("bo", 0))
+  expect not is_allowed(hall => hall.lots.remove("bo"))
+  expect not is_allowed(hall => { hall.is_drawn = false })
+  expect not is_allowed(hall => hall.line.put("cy", 2))
+  expect not is_allowed(hall => hall.line.put("bo", lot_count))
+  expect not is_allowed(hall => hall.inside.put("cy", Visit { number: 2, admitted_at: opening }))
+  expect not is_allowed(hall => {
+    hall.set_limit(2)
+    hall.leave("ann", opening)
+  })
+}
