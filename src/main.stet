@@ -18,19 +18,22 @@ import ./relay { Relay }
 import ./shoppers
 import ./workers
 
+type ConnectionCount = Int where it >= 1
+
 // A waiting room that lets shoppers into a store as fast as the store can take them.
 data Options is cli.Cli {
-  listen: net.Address,        // where shoppers connect
-  workers: net.Address,       // where the store's workers connect
-  opens: Moment,              // when the sale opens, such as 2027-10-29T08:00:00Z
-  data: cli.File?,            // the folder that holds this sale's line (data by default)
-  min_limit: Limit = 10,      // the limit on shoppers in the store at first, and its lowest
-  max_limit: Limit = 10_000,  // the highest that the limit may rise
-  step: Limit = 2,            // how much the limit rises after a healthy window
-  window: Duration = 2s,      // how often the limit is reviewed
-  target: Duration = 500ms,   // how long a reply may take before it counts as slow
-  no_show: Duration = 30s,    // how long a turn is held for a shopper who is offline
-  idle: Duration = 5m,        // how long a shopper in the store may be silent
+  listen: net.Address,                // where shoppers connect
+  workers: net.Address,               // where the store's workers connect
+  opens: Moment,                      // when the sale opens, such as 2027-10-29T08:00:00Z
+  data: cli.File?,                    // the folder that holds this sale's line (data by default)
+  min_limit: Limit = 10,              // the limit on shoppers in the store at first, and its lowest
+  max_limit: Limit = 10_000,          // the highest that the limit may rise
+  step: Limit = 2,                    // how much the limit rises after a healthy window
+  window: Duration = 2s,              // how often the limit is reviewed
+  target: Duration = 500ms,           // how long a reply may take before it counts as slow
+  no_show: Duration = 30s,            // how long a turn is held for a shopper who is offline
+  idle: Duration = 5m,                // how long a shopper in the store may be silent
+  max_connections: ConnectionCount?,  // for shoppers (as many as fit by default)
 }
 
 fn Options.policy(self) -> Policy {
@@ -62,12 +65,14 @@ fn save_opening(opens: Moment) {
 
 // Workers have an address of their own, so that a crowd of shoppers can't shut them out.
 fn serve(options: Options, policy: Policy, pass_key: keys.Key, tokens: config.Tokens) {
+  listening = shoppers.options(options.max_connections)
+  lobby = shoppers.Lobby(pass_key, listening)
   _ = tasks.all(
     () => listen(
       "shoppers",
       options.listen,
-      shoppers.options,
-      connection => shoppers.handle_connection(edit connection, pass_key),
+      listening,
+      connection => shoppers.handle_connection(edit connection, lobby),
       () => doorkeeper.run(policy),
     ),
     () => listen(

@@ -21,11 +21,13 @@ fn with_gate(
   limit: Int = 1,
   max_limit: Int? = none,
   idle: Duration = 5m,
+  max_connections: Int = 100,
   scene: fn(),
 ) {
   scenarios.run(main, autostart: false, settings: ["PASS_KEY={pass_key}", tokens_setting], () => {
     limits = "--min-limit {limit} --max-limit {max_limit else limit} --step 1"
-    flags = "{addresses} {limits} --idle {idle} --opens {Clock.now() + opens_in}"
+    sessions = "--idle {idle} --max-connections {max_connections}"
+    flags = "{addresses} {limits} {sessions} --opens {Clock.now() + opens_in}"
     start(flags.words().map(word => "{word}"))
     add_worker("worker")
     scene()
@@ -192,6 +194,29 @@ test "the folder of a sale that has opened can't be used for another" {
     power_loss()
     outcome = run_command("{addresses} --opens {Clock.now() + 24h}")
     expect outcome.exit_code == 2 and outcome.stderr.contains("another time")
+  })
+}
+
+test "a crowd that's larger than the gate's connections all get into the draw" {
+  with_gate(opens_in: 10s, max_connections: 4, () => {
+    accounts = List.filled_by(10, i => "early{i}")
+    for account in accounts[..3] { expect not join(account).contains("BYE") }
+    for account in accounts[3..] {
+      reply = join(account)
+      expect reply.starts_with("EARLY ") and reply.ends_with("\nBYE crowded")
+      close(account)
+    }
+
+    wait(10s)
+    positions = accounts.map(account => {
+      reply = join(account, on: "{account} again")
+
+      // This may have taken the last connection. The next update frees another.
+      if reply == "ADMITTED" { wait(5s) }
+      position_in(reply)
+    })
+
+    expect positions.sorted() == List.filled_by(10, i => i)
   })
 }
 

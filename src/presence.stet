@@ -16,8 +16,6 @@ fn Roll.visit_tables(edit self, edit visitor: Visitor) { @newest_sessions.visit(
 
 pub fn new() -> SharedState<Roll> { shared_state.new(Roll {}, Roll.visit_tables) }
 
-// ## Sessions
-
 // One connection of an account. A new one replaces the old, so that an account can't fill the gate
 // with connections, and a dead one can't lock its owner out.
 pub unique type Session { pub readonly account: Account, number: Int }
@@ -36,6 +34,10 @@ pub fn open_session(account: Account) -> Session {
 
 pub fn Session.is_replaced(self) -> Bool {
   shared_state.read(Presence, roll => roll.newest_sessions.get(@account) != @number)
+}
+
+pub fn session_count() -> Size {
+  shared_state.read(Presence, roll => roll.newest_sessions.size())
 }
 
 fn close_session(account: Account, number: Int) {

@@ -12,25 +12,37 @@ import ./relay
 // How often someone who is waiting is told where they stand.
 const update_interval = 5s
 
-pub const options: listener.Options = listener.Options {
-  files_per_connection: 0,
-  request_read_timeout: 30s,
-  shutdown_timeout: 8s,
+pub fn options(max_connections: Int?) -> listener.Options {
+  listener.Options {
+    max_connections,
+    files_per_connection: 0,
+    request_read_timeout: 30s,
+    shutdown_timeout: 8s,
+  }
+}
+
+// With more sessions than `crowded_above`, those who are only waiting are asked to call back.
+pub type Lobby { pass_key: keys.Key, crowded_above: Int }
+
+// If those who wait could take every connection, later ones couldn't join the draw, and admitted
+// shoppers couldn't reconnect.
+pub fn Lobby.new(pass_key: keys.Key, listening: listener.Options) -> Lobby {
+  Lobby { pass_key, crowded_above: listening.effective_max_connections() * 3 / 4 }
 }
 
 // Why the gate ends a connection. The shopper is sent the case's name.
-type Goodbye = bad_line | bad_pass | unavailable | replaced | left | ended
+type Goodbye = bad_line | bad_pass | unavailable | crowded | replaced | left | ended
 
-pub fn handle_connection(edit connection: listener.Connection, pass_key: keys.Key) {
-  goodbye = greet_and_serve(edit connection, pass_key)
+pub fn handle_connection(edit connection: listener.Connection, lobby: Lobby) {
+  goodbye = greet_and_serve(edit connection, lobby)
   connection.send("BYE {goodbye.name}\n")
 }
 
-fn greet_and_serve(edit connection: listener.Connection, pass_key: keys.Key) -> Goodbye {
+fn greet_and_serve(edit connection: listener.Connection, lobby: Lobby) -> Goodbye {
   connection.mark_idle()
   line = connection.read_line(protocol.max_greeting_size)
   greeting = protocol.parse_join(line) else return :bad_line
-  verified = passes.verify(pass_key, greeting) catch e {
+  verified = passes.verify(lobby.pass_key, greeting) catch e {
     Log.line("can't check a pass: {e}")
     return :unavailable
   }
@@ -41,7 +53,7 @@ fn greet_and_serve(edit connection: listener.Connection, pass_key: keys.Key) -> 
     return :unavailable
   }
 
-  serve(edit connection, session)
+  serve(edit connection, session, lobby)
 }
 
 fn join(account: Account) {
@@ -51,7 +63,7 @@ fn join(account: Account) {
   database.change(rules.no_caller(), (hall, tx) => hall.join(account, fresh_lot, tx.now))
 }
 
-fn serve(edit connection: listener.Connection, session: Session) -> Goodbye {
+fn serve(edit connection: listener.Connection, session: Session, lobby: Lobby) -> Goodbye {
   var knows_of_admission = false
   loop {
     if session.is_replaced() { return :replaced }
@@ -62,6 +74,7 @@ fn serve(edit connection: listener.Connection, session: Session) -> Goodbye {
     }
 
     knows_of_admission = standing is :inside(_)
+    if not knows_of_admission and presence.session_count() > lobby.crowded_above { return :crowded }
 
     line = next_line(edit connection, session, was_inside: knows_of_admission) else continue
     match protocol.parse_command(line) else return :bad_line {
