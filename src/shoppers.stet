@@ -18,6 +18,9 @@ pub fn options(max_connections: Int?) -> listener.Options {
     files_per_connection: 0,
     request_read_timeout: 30s,
     shutdown_timeout: 8s,
+
+    // A join is light work. Holding new callers back made a rush five times slower to take in.
+    queues_new_callers: false,
   }
 }
 
