@@ -489,3 +489,14 @@ test "after a restart, those inside have their whole idle time to come back" {
     expect join("ann", on: "ann again") == "ADMITTED"
   })
 }
+
+test "a long, silent wait costs neither a shopper nor a worker their connection" {
+  with_gate(opens_in: 3m, () => {
+    expect join("ann") == "EARLY 180"
+    wait(3m + 1s)
+    expect status("ann") == "ADMITTED"
+    _ = send("ann", "ASK browse")
+    echo_requests("worker")
+    expect receive("ann") == "REPLY ann browse"
+  })
+}
