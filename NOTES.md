@@ -16,3 +16,17 @@ SPEC.md is silent on these. Each has the answer that the gate gives today.
 5. Nobody is admitted before the sale opens, or while the store is at its limit.
 6. The limit rises slowly, and only while the store is healthy. It falls sharply when replies lag.
 7. Only an admitted shopper's request reaches the store. It gets there at most once, and its reply goes to nobody else.
+
+## Other rules
+- An arrival is early if the gate records it before the opening time. Its connection needn't stay open for the draw.
+- Leaving and joining again before the draw keeps the first lot.
+- Lots are 62 random bits. If two were ever equal, both accounts would be told the same position, and go in by name.
+- The store lags if over a tenth of a window's requests were slow, overdue or failed. A request's time includes its wait for a free worker.
+- The limit doesn't rise after a window with no replies, or while everyone already fits.
+- Lag that goes on keeps the limit at no more than half of those still inside. It never goes below `--min-limit`, so that there are replies to time.
+- The limit survives a restart. Nobody is admitted while no worker is connected.
+- A shopper who is told `ADMITTED` has the whole idle time, which starts again with each `ASK`, reply, `STATUS` or reconnect, and when the gate restarts.
+- Once three quarters of the shoppers' connections are taken, those who aren't inside are told where they stand, and then `BYE crowded`.
+- An estimate supposes that the limit stays as it is, and that visits last as long as recent ones did (two minutes, at first). Unlike a position, it can grow.
+- While the disk can't be written, nobody new joins, leaves or is admitted. Reconnects and requests go on.
+- `--opens` can be changed until the draw. After it, the gate refuses to start on that folder with another time.
