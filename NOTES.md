@@ -22,10 +22,12 @@ SPEC.md is silent on these. Each has the answer that the gate gives today.
 - Leaving and joining again before the draw keeps the first lot.
 - Lots are 62 random bits. If two were ever equal, both accounts would be told the same position, and go in by name.
 - The store lags if over a tenth of a window's requests were slow, overdue or failed. A request's time includes its wait for a free worker.
+- A request that's withdrawn by `LEAVE` counts as slow if it was overdue, and otherwise isn't counted.
 - The limit doesn't rise after a window with no replies, or while everyone already fits.
 - Lag that goes on keeps the limit at no more than half of those still inside. It never goes below `--min-limit`, so that there are replies to time.
 - The limit survives a restart. Nobody is admitted while no worker is connected.
 - A shopper who is told `ADMITTED` has the whole idle time, which starts again with each `ASK`, reply, `STATUS` or reconnect, and when the gate restarts.
+- A `LEAVE` that's waiting for a worker's reply is called off if the account connects again.
 - Once three quarters of the shoppers' connections are taken, those who aren't inside are told where they stand, and then `BYE crowded`.
 - An estimate supposes that the limit stays as it is, and that visits last as long as recent ones did (two minutes, at first). Unlike a position, it can grow.
 - While the disk can't be written, nobody new joins, leaves or is admitted. Reconnects and requests go on.

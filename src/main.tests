@@ -385,6 +385,82 @@ test "a shutdown waits for the reply to a request that a worker has" {
   })
 }
 
+// ## Leaving with a request under way
+
+// The connection that sent a request reads no more until its reply, so this opens another.
+fn leave_on_second_connection(account: Str) -> Text {
+  expect join(account, on: "{account} again") == "ADMITTED"
+  send("{account} again", "LEAVE")
+}
+
+test "the requests of shoppers who left while the store was stalled never reach it" {
+  with_gate(limit: 2, () => {
+    enter("first")
+    _ = send("first", "ASK stall")
+    for account in ["a", "b", "c", "d", "e", "f", "g"] {
+      enter(account)
+      _ = send(account, "ASK buy lamp")
+      expect leave_on_second_connection(account) == "BYE left"
+      expect receive(account) == "FAILED unsent\nBYE replaced"
+    }
+
+    expect receive("worker") == "REQUEST 1 first stall"
+    expect send("worker", "REPLY 1 done") == ""
+  })
+}
+
+test "a shopper's room isn't given away while the store is working on their request" {
+  is_answered = each(true, false)
+  with_full_store(() => {
+    _ = join("ann")
+    _ = send("first", "ASK pay")
+    add_worker("spare")
+    expect leave_on_second_connection("first") == ""
+    expect position_in(status("ann")) == 1
+
+    if is_answered { echo_requests("worker") } else { wait(30s) }
+    outcome = if is_answered { "REPLY first pay" } else { "FAILED unknown" }
+    expect receive("first") == "{outcome}\nBYE replaced"
+    expect receive("first again") == "BYE left"
+    expect status("ann") == "ADMITTED"
+  })
+}
+
+test "a newer connection calls off a departure that's waiting for the store" {
+  with_full_store(() => {
+    _ = send("first", "ASK pay")
+    expect leave_on_second_connection("first") == ""
+    expect join("first", on: "third") == "ADMITTED"
+    expect receive("first again") == "BYE replaced"
+
+    echo_requests("worker")
+    _ = send("third", "ASK browse")
+    expect receive("worker") == "REQUEST 2 first browse"
+  })
+}
+
+test "no request can start while its shopper's departure is being saved" {
+  with_full_store(() => {
+    set_disk_fault(:slow(3s))
+    expect send("first", "LEAVE") == ""
+    expect join("first", on: "first again") == "ADMITTED"
+    expect send("first again", "ASK buy lamp") == "FAILED unsent"
+    wait(3s)
+    expect receive("first") == "BYE left"
+    expect receive("worker") == ""
+  })
+}
+
+test "a shopper whose departure can't be saved is still inside, and can go on shopping" {
+  with_full_store(() => {
+    set_disk_fault(:full)
+    expect send("first", "LEAVE") == "BYE unavailable"
+    expect join("first", on: "first again") == "ADMITTED"
+    _ = send("first again", "ASK browse")
+    expect receive("worker") == "REQUEST 1 first browse"
+  })
+}
+
 // ## Pacing
 
 // Has "first" send a request that the store answers at once, and waits out the window.

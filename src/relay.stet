@@ -3,6 +3,7 @@
 import shared_state { KeyQueue, SharedState, Table, Tx, Visitor }
 import tasks
 import ./pacing { Timings }
+import ./presence
 import ./protocol { Account, Body }
 
 // How long a request may wait for a free worker.
@@ -15,19 +16,22 @@ pub data Request { id: Int, account: Account, body: Body }
 
 pub type Outcome =
   | replied(Body)
-  | busy     // The account's previous request is still under way.
-  | unsent   // No worker took it in time, so it's safe to send again.
-  | unknown  // A worker took it and didn't reply. It may be a purchase, so it's never retried.
+  | busy       // The account's previous request is still under way.
+  | unsent     // No worker took it in time, so it's safe to send again.
+  | withdrawn  // Its shopper began to leave before a worker took it.
+  | unknown    // A worker took it and didn't reply. It may be a purchase, so it's never retried.
 
 type Stage = queued(Body) | sent | settled(Outcome)
 data Call { id: Int, asked_at: MonotonicTime, stage: Stage }
 
 pub shared port Relay = SharedState<Exchange>
 
-// An account has one call at a time, so the limit on shoppers also limits the store's load.
+// An account has one call at a time, and its visit doesn't end until that call has. So the limit on
+// shoppers also limits the store's load.
 pub type Exchange {
   calls: Table<Account, Call> = Table(),
   queue: KeyQueue<Account> = KeyQueue(),
+  departures: Table<Account, Int> = Table(),  // how many of its connections are trying to leave
   calls_made: Int = 0,
   worker_count: Size = 0,
   target: Duration,
@@ -37,6 +41,7 @@ pub type Exchange {
 fn Exchange.visit_tables(edit self, edit visitor: Visitor) {
   @calls.visit(edit visitor)
   @queue.visit(edit visitor)
+  @departures.visit(edit visitor)
 }
 
 pub fn new(target: Duration) -> SharedState<Exchange> {
@@ -48,9 +53,8 @@ pub fn new(target: Duration) -> SharedState<Exchange> {
 // Carries a request to a worker, and waits for its outcome even if the shopper disconnects.
 // Otherwise they could load the store with any number of requests, by reconnecting.
 pub fn ask(account: Account, body: Body) -> Outcome {
-  if not shared_state.change(Relay, (exchange, _) => exchange.submit(account, body)) {
-    return :busy
-  }
+  refusal = shared_state.change(Relay, (exchange, _) => exchange.submit(account, body))
+  if refusal is some(outcome) { return outcome }
 
   call = OpenCall { account }
   request_queued.wake_one()
@@ -79,23 +83,64 @@ fn OpenCall.stage(self) -> Stage {
 }
 
 fn close_call(account: Account) {
-  shared_state.change(Relay, (exchange, _) => exchange.close(account))
+  shared_state.change(Relay, (exchange, tx) => exchange.close(edit tx, account))
 }
 
-fn Exchange.submit(edit self, account: Account, body: Body) -> Bool {
-  if @calls.has(account) { return false }
+// Queues a request, or returns why it can't.
+fn Exchange.submit(edit self, account: Account, body: Body) -> Outcome? {
+  if @calls.has(account) { return :busy }
+  if @departures.has(account) { return :withdrawn }
   @calls_made += 1
   @calls.put(account, Call { id: @calls_made, asked_at: Clock.monotonic(), stage: :queued(body) })
   @queue.push_back(account)
-  true
+  none
 }
 
-fn Exchange.close(edit self, account: Account) {
+fn Exchange.close(edit self, edit tx: Tx, account: Account) {
   call = @calls.at(account)
-  was_timely = call.stage is :settled(:replied(_)) and not call.is_older_than(@target)
-  if was_timely { @timings.timely += 1 } else { @timings.slow += 1 }
+  match call.stage {
+    _ if call.is_older_than(@target) => @timings.slow += 1
+    :settled(:replied(_)) => @timings.timely += 1
+    :settled(:withdrawn) => {}  // That says nothing about the store.
+    else => @timings.slow += 1
+  }
+
   @calls.remove(account)
   @queue.remove(account)
+  if @departures.has(account) { tx.wake_all(presence.news_for(account)) }
+}
+
+// ## For shoppers who are leaving
+
+// Until this is dropped, none of the account's requests is given to a worker.
+pub unique type Departure { account: Account } cleanup end_departure(account)
+
+pub fn begin_departure(account: Account) -> Departure {
+  shared_state.change(Relay, (exchange, tx) => {
+    exchange.departures.get_or_insert(account, 0) += 1
+    exchange.withdraw_queued(edit tx, account)
+  })
+
+  Departure { account }
+}
+
+// The account's connection is woken when this becomes true.
+pub fn Departure.is_clear(self) -> Bool {
+  shared_state.read(Relay, exchange => not exchange.calls.has(@account))
+}
+
+fn end_departure(account: Account) {
+  shared_state.change(Relay, (exchange, _) => {
+    exchange.departures.at_to_edit(account) -= 1
+    if exchange.departures.at(account) == 0 { exchange.departures.remove(account) }
+  })
+}
+
+fn Exchange.withdraw_queued(edit self, edit tx: Tx, account: Account) {
+  if not @queue.has(account) { return }
+  @queue.remove(account)
+  @calls.at_to_edit(account).stage = :settled(:withdrawn)
+  tx.wake_all(call_settled.derive_from_text(account))
 }
 
 // ## For workers

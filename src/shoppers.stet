@@ -86,7 +86,10 @@ fn serve(edit connection: listener.Connection, session: Session, lobby: Lobby) -
         connection.flush()
         connection.send(ask(session.account, body))
       }
-      :leave => return leave(session.account)
+      :leave => {
+        connection.flush()
+        return leave(session)
+      }
     }
   }
 }
@@ -130,12 +133,21 @@ fn ask(account: Account, body: Body) -> Text {
   match outcome {
     :replied(reply) => "REPLY {reply}\n"
     :busy => "FAILED busy\n"
-    :unsent => "FAILED unsent\n"
+    :unsent | :withdrawn => "FAILED unsent\n"
     :unknown => "FAILED unknown\n"
   }
 }
 
-fn leave(account: Account) -> Goodbye {
+// An older connection may have left a request with a worker. That has to end first, or the next
+// shopper would be let in while the store is still working for this one.
+fn leave(session: Session) -> Goodbye {
+  account = session.account
+  departure = relay.begin_departure(account)
+  news = presence.news_for(account)
+  _ = news.wait_until(forever, () => departure.is_clear() or session.is_replaced())
+  if session.is_replaced() { return :replaced }
+  if not departure.is_clear() { return :unavailable }
+
   database.change(rules.no_caller(), (hall, tx) => hall.leave(account, tx.now)) catch e {
     Log.line("can't save a departure: {e}")
     return :unavailable
