@@ -40,7 +40,10 @@ fn review_limit(policy: Policy, limit: Limit) -> Limit {
   hall = database.state()
   crowd = Crowd { inside: hall.inside.size(), waiting: hall.line_length() }
   timings = relay.take_timings()
-  next = pacing.next_limit(policy, limit, crowd, timings)
+
+  // A rise that couldn't be saved let nobody in, so the store hasn't earned another on top of it.
+  tried: Limit = hall.limit.clamp(policy.min_limit, limit)
+  next = pacing.next_limit(policy, tried, crowd, timings)
   if next != limit {
     Log.line(
       "limit {next}: {crowd.inside} inside, {crowd.waiting} waiting, {timings.timely} timely, {timings.slow} slow"

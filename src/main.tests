@@ -327,7 +327,7 @@ test "shoppers who ask at once each get their own reply" {
   })
 }
 
-type WorkerFault = disconnects | hangs | answers_another_request
+type WorkerFault = disconnects | hangs | answers_another_request | sends_garbage
 
 test "a request whose worker fails isn't sent to another" {
   fault = each(WorkerFault.all)
@@ -339,11 +339,16 @@ test "a request whose worker fails isn't sent to another" {
       :disconnects => close("worker")
       :hangs => wait(30s)
       :answers_another_request => expect send("worker", "REPLY 2 sold") == "BYE bad_line"
+      :sends_garbage => expect send("worker", "REPLY 1 a\rADMITTED") == "BYE bad_line"
     }
 
     expect receive("first") == "FAILED unknown"
     expect receive("spare") == ""
   })
+}
+
+test "a worker that replies before it's asked is sent away" {
+  with_gate(() => { expect send("worker", "REPLY 1 sold") == "BYE bad_line" })
 }
 
 test "a request that's reported as unsent never reaches the store" {
@@ -498,6 +503,48 @@ test "the limit climbs a step for each healthy window, and lag halves it without
     }
 
     expect join("f", on: "f at last") == "ADMITTED"
+  })
+}
+
+test "a worker that crashes at once has the limit cut" {
+  with_gate(max_limit: 100, () => {
+    enter("first")
+    for account in ["a", "b"] { _ = join(account) }
+    healthy_window()
+    wait(2s)
+    expect status("a") == "ADMITTED"
+
+    _ = tasks.all(
+      () => { expect send("first", "ASK browse") == "FAILED unknown" },
+      () => {
+        _ = receive("worker")
+        close("worker")
+      },
+    )
+    add_worker("new worker")
+    wait(2s)
+    expect send("a", "LEAVE") == "BYE left"
+    wait(1s)
+    expect position_in(status("b")) == 1
+  })
+}
+
+test "rises that couldn't be saved don't add up to a rush when the disk is back" {
+  with_gate(max_limit: 100, () => {
+    enter("first")
+    accounts = ["a", "b", "c", "d", "e", "f"]
+    for account in accounts { _ = join(account) }
+    set_disk_fault(:full)
+    for _ in 0..5 { healthy_window() }
+    wait(2s)
+
+    set_disk_fault(:ok)
+    wait(10s)
+    expect accounts.map(account => position_in(status(account))) == [1, 2, 3, 4, 5, 6]
+
+    healthy_window()
+    wait(2s)
+    expect accounts.map(account => position_in(status(account))) == [0, 1, 2, 3, 4, 5]
   })
 }
 

@@ -1,0 +1,88 @@
+const target = 500ms
+
+with Relay = new(target)
+
+// Has Ann send a request, which a worker takes after `queued` and holds for `held`. The worker
+// then answers it, or drops it if there's no `reply`.
+fn carry(queued: Duration = 1ms, held: Duration = 0s, reply: Body? = "ok") -> Outcome {
+  (outcome, _) = tasks.all(
+    () => ask("ann", "browse"),
+    () => {
+      _ = tasks.sleep(queued)
+      job = take_job() else panic("nothing is queued")
+      _ = tasks.sleep(held)
+      if reply is some(body) { job.answer(body) }
+    },
+  )
+  outcome
+}
+
+test "a request's time is its wait for a worker plus the worker's own" {
+  queued = each(1ms, 250ms, 499ms)
+  expect carry(queued, held: target - queued) == :replied("ok")
+  expect take_timings() == Timings { timely: 1 }
+
+  expect carry(queued, held: target - queued + 1ms) == :replied("ok")
+  expect take_timings() == Timings { slow: 1 }
+  expect take_timings() == Timings {}
+}
+
+test "a request that fails at once is slow" {
+  expect carry(reply: none) == :unknown
+  expect take_timings() == Timings { slow: 1 }
+}
+
+test "a request that no worker takes is slow in each window once it's overdue" {
+  (outcome, windows) = tasks.all(
+    () => ask("ann", "browse"),
+    () => [target, 1ms, 2s].map(length => {
+      _ = tasks.sleep(length)
+      take_timings().slow
+    }),
+  )
+  expect outcome == :unsent and windows == [0, 1, 1]
+  expect take_timings() == Timings { slow: 1 }
+}
+
+test "a withdrawn request counts only if it was overdue" {
+  (queued, slow) = each((target, 0), (target + 1ms, 1))
+  (outcome, _) = tasks.all(
+    () => ask("ann", "browse"),
+    () => {
+      _ = tasks.sleep(queued)
+      _ = begin_departure("ann")
+      expect take_job() is none
+    },
+  )
+  expect outcome == :withdrawn
+  expect take_timings() == Timings { slow }
+}
+
+test "requests are held off until the last of an account's departures is over" {
+  first = begin_departure("ann")
+  _ = begin_departure("ann")
+  expect ask("ann", "browse") == :withdrawn
+
+  _ = take first
+  expect carry() == :replied("ok")
+}
+
+test "a late reply to an abandoned request isn't taken for the next one's" {
+  (_, abandoned) = tasks.all(
+    () => tasks.limit_waits(1s, () => ask("ann", "one")),
+    () => {
+      _ = tasks.sleep(1ms)
+      take_job() else panic("nothing is queued")
+    },
+  )
+  (outcome, _) = tasks.all(
+    () => ask("ann", "two"),
+    () => {
+      _ = tasks.sleep(1ms)
+      job = take_job() else panic("nothing is queued")
+      settle(abandoned.request, :replied("to one"))
+      job.answer("to two")
+    },
+  )
+  expect outcome == :replied("to two")
+}
