@@ -148,11 +148,39 @@ pub fn Hall.standing(self, account: Account) -> Standing? {
   // Nobody learns how their lot fell until the draw.
   claim if not @is_drawn { result is not some(:waiting(_, _)) }
 
+  claim match (@inside.row(account), @line.row(account)) {
+    (some(visit), _) => result == :inside(visit)
+    (none, some(place)) if @is_drawn =>
+      result is some(:waiting(position, _)) and position == @count_in_index(place) + 1
+    (none, some(_)) => result == :early(@opens)
+    (none, none) => result is none
+  }
+
   if @inside.get(account) is some(visit) { return :inside(visit) }
   place = try @line.get(account)
   if not @is_drawn { return :early(@opens) }
-  position = @line.all_by(it => it.place).before(place).count() + 1
+  position = @count_in_index(place) + 1
   :waiting(position, @average_visit.wait_at(position, @inside.size(), @limit))
+}
+
+fn Hall.count_in_index(self, place: Place) -> Size {
+  // The store makes no claim about the count of an index's range, so this can't be proved. Listing
+  // the range instead would take as long as the line is.
+  tested claim result == @count_ahead(place)
+
+  @line.all_by(it => it.place).before(place).count()
+}
+
+// Every change after the draw keeps `nobody_falls_back`. So as long as the index counts correctly,
+// the position that a shopper is given never gets worse.
+pub proof fn position_never_gets_worse(before: Hall, after: Hall, account: Account) {
+  require nobody_falls_back(before, after)
+  require every place: Place { before.count_in_index(place) == before.count_ahead(place) }
+  require every place: Place { after.count_in_index(place) == after.count_ahead(place) }
+
+  claim if before.standing(account) is some(:waiting(was, _)) {
+    if after.standing(account) is some(:waiting(now, _)) { now <= was }
+  }
 }
 
 pub fn Hall.line_length(self) -> Size { @line.size() }

@@ -64,6 +64,17 @@ test "the late end of an old visit doesn't end the account's next" {
   expect hall.inside.has("ann")
 }
 
+test "in a long line with tied lots, a position counts the lower lots" {
+  lots = List.filled_by(1200, i => i * 7919 % 1000)
+  var hall = Hall { opens: opening }
+  for i, lot in lots { hall.join("shopper{i}", lot << 52, early) }
+  hall.draw_if_due(opening)
+
+  for i in 0..lots.size by 37 {
+    expect positions(hall, ["shopper{i}"]) == [lots.count(lot => lot < lots[i]) + 1]
+  }
+}
+
 // ## Against a model
 
 type Shopper = ann | bo | cy | di | ed

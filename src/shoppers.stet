@@ -67,6 +67,11 @@ fn join(account: Account) {
 }
 
 fn serve(edit connection: listener.Connection, session: Session, lobby: Lobby) -> Goodbye {
+  // A shopper is told their own standing, as it was last looked up.
+  claim before describe(told, _) {
+    last hall.Hall.standing(_, session.account) returned some(found) and found == told
+  }
+
   var knows_of_admission = false
   loop {
     if session.is_replaced() { return :replaced }
@@ -113,6 +118,9 @@ fn has_news(session: Session, was_inside: Bool) -> Bool {
 }
 
 fn describe(standing: Standing, now: Moment) -> Text {
+  claim if standing is :waiting(position, _) { result.starts_with("WAITING {position} ") }
+  claim (result == "ADMITTED\n") == (standing is :inside(_))
+
   match standing {
     // The draw is saved a moment after it's due, and the countdown stays at 0 until then.
     :early(opens) => "EARLY {seconds_rounded_up(max(opens - now, 0s))}\n"
