@@ -1,7 +1,6 @@
 // The background work that opens the sale, sets the limit, lets shoppers in and ends idle visits.
 import tasks
-import server/rules
-import ./hall { database, Limit, Visit }
+import ./hall { database, Limit, save, save_ends_of, Visit }
 import ./leases
 import ./pacing { Crowd, Policy }
 import ./presence
@@ -58,7 +57,7 @@ fn review_limit(policy: Policy, limit: Limit) -> Limit {
 fn admit_up_to(limit: Limit) {
   is_store_up = relay.has_workers()
   if not has_work(limit, is_store_up) { return }
-  admitted = database.change(rules.no_caller(), (hall, tx) => {
+  admitted = save((hall, tx) => {
     tx.allow_when_full()
     hall.draw_if_due(tx.now)
     hall.set_limit(limit)
@@ -84,11 +83,7 @@ fn keep_ending_idle_visits() {
 fn end_idle_visits() {
   idle = find_idle_visits()
   for batch in idle.chunks(max_endings_per_change) {
-    database.change(rules.no_caller(), (hall, tx) => {
-      tx.allow_when_full()
-      hall.end_visits(batch, tx.now)
-    })
-
+    save_ends_of(batch)
     for (account, _) in batch { presence.news_for(account).wake_all() }
   }
 }

@@ -2,6 +2,7 @@
 //
 // Each early arrival is given a random lot, which stays secret until the sale opens. Sorting by lot
 // is a fair shuffle, so the draw itself only has to close the list, however large the crowd is.
+import server/rules
 import server/saved_state
 import server/store
 import ./estimates { AverageVisit }
@@ -119,6 +120,68 @@ pub Hall is saved_state.Stored {
   }
 }
 
+// ## Saving a change
+//
+// `rules` can't see why a change was made, so it can't say who may lose their place. Instead, there
+// are only these three ways to save, and main.stet claims when the last two are used.
+
+// If the account was waiting, it has the same place or has been admitted.
+spec fn keeps_place(before: Hall, after: Hall, account: Account) -> Bool {
+  if before.line.row(account) is some(place) {
+    after.line.row(account) == place or after.inside.row(account) is not none
+  }
+}
+
+spec fn keeps_visit(before: Hall, after: Hall, account: Account) -> Bool {
+  if before.inside.row(account) is some(visit) { after.inside.row(account) == visit }
+}
+
+fn holds(fact: ProofOnly<Bool>) {
+  proved require fact
+}
+
+// Saves a change, which has to be proved to drop nobody from the line or the store.
+pub inline fn save<T: Copy + Owned, E: Copy + Owned>(change: saved_state.Edit<Hall, T, E>) -> T {
+  database.change(rules.no_caller(), (hall, tx) => hall.keeping_everyone(edit tx, change))
+}
+
+inline fn Hall.keeping_everyone<T: Copy + Owned, E: Copy + Owned>(
+  edit self,
+  edit tx: saved_state.Tx,
+  change: saved_state.Edit<Hall, T, E>,
+) -> T {
+  value = change(edit self, edit tx)
+  holds(proof_only(every account: Account { keeps_place(old self, self, account) }))
+  holds(proof_only(every account: Account { keeps_visit(old self, self, account) }))
+  value
+}
+
+pub fn save_departure(account: Account) {
+  database.change(rules.no_caller(), (hall, tx) => {
+    // That account is gone, and no other is.
+    claim hall.line.row(account) is none and hall.inside.row(account) is none
+    claim every other: Account { other == account or keeps_place(old hall, hall, other) }
+    claim every other: Account { other == account or keeps_visit(old hall, hall, other) }
+
+    hall.leave(account, tx.now)
+  })
+}
+
+pub fn save_ends_of(visits: [(Account, Visit)]) {
+  database.change(rules.no_caller(), (hall, tx) => {
+    // No other visit ends, even of the same account.
+    claim identical(hall.line, (old hall).line)
+    claim every account: Account {
+      if (old hall).inside.row(account) is some(visit) {
+        visits.has((account, visit)) or keeps_visit(old hall, hall, account)
+      }
+    }
+
+    tx.allow_when_full()
+    hall.end_visits(visits, tx.now)
+  })
+}
+
 // ## The draw
 
 pub data AlreadyOpen {}
@@ -208,7 +271,7 @@ pub fn Hall.join(edit self, account: Account, fresh_lot: Lot, now: Moment) {
   }
 }
 
-pub fn Hall.leave(edit self, account: Account, now: Moment) {
+fn Hall.leave(edit self, account: Account, now: Moment) {
   @line.remove(account)
   if @inside.get(account) is some(visit) { @end_visit(account, visit, now) }
 }
@@ -231,6 +294,8 @@ pub fn Hall.admit(edit self, now: Moment) -> List<Account> {
     if (old self).inside.row(account) is some(visit) { @inside.row(account) == visit }
   }
 
+  claim every account: Account { keeps_place(old self, self, account) }
+
   // Nobody is kept waiting outside an open store that has room.
   claim if @is_drawn and old @inside.size() < @limit and old @line.size() > 0 {
     @inside.size() > old @inside.size()
@@ -241,6 +306,7 @@ pub fn Hall.admit(edit self, now: Moment) -> List<Account> {
   front = @line.all_by(it => it.place).limit(room).keys()
   for done, account in front {
     invariant @inside.size() == old @inside.size() + done
+    invariant every other: Account { keeps_place(old self, self, other) }
     invariant every other: Account {
       @line.row(other) is none or @line.row(other) == (old self).line.row(other)
     }
@@ -253,7 +319,7 @@ pub fn Hall.admit(edit self, now: Moment) -> List<Account> {
   front
 }
 
-pub fn Hall.end_visits(edit self, visits: [(Account, Visit)], now: Moment) {
+fn Hall.end_visits(edit self, visits: [(Account, Visit)], now: Moment) {
   for (account, visit) in visits {
     invariant every other: Account {
       @inside.row(other) is none or (old self).inside.row(other) is not none

@@ -6,17 +6,33 @@ import system
 import tasks
 import server/config
 import server/listener
-import server/rules
 import server/saved_state
 import ./doorkeeper
-import ./hall { AlreadyOpen, database, Limit }
+import ./hall { AlreadyOpen, database, Limit, save }
 import ./leases { Leases }
 import ./pacing { Policy }
 import ./passes
 import ./presence { Presence }
+import ./protocol
 import ./relay { Relay }
 import ./shoppers
 import ./workers
+
+// Only a departure or the end of an idle visit can cost anyone their place.
+claim never uses saved_state.Database.change except [save, hall.save_departure, hall.save_ends_of]
+
+// An account departs only if a connection that has its pass has just sent LEAVE.
+claim before hall.save_departure(account) inside shoppers.handle_connection {
+  last passes.verify returned some(verified)
+    and verified == account
+    and last protocol.parse_command returned some(:leave)
+}
+
+// A visit is ended as idle only if its lease has lapsed.
+claim before hall.save_ends_of(visits) inside doorkeeper.end_idle_visits {
+  last leases.collect_lapsed returned lapsed
+    and every entry in visits { lapsed.has(entry.1.number) }
+}
 
 type ConnectionCount = Int where it >= 1
 
@@ -58,7 +74,7 @@ fn Options.timeouts(self) -> leases.Timeouts {
 // A folder holds one sale. If it were reused for the next, that sale would open at once.
 fn save_opening(opens: Moment) {
   if database.state().opens == opens { return }
-  database.change(rules.no_caller(), (hall, _) => hall.set_opening(opens)) catch AlreadyOpen(_) {
+  save((hall, _) => hall.set_opening(opens)) catch AlreadyOpen(_) {
     fail cli.invalid("gate", "--data holds a sale that opened at another time")
   }
 }

@@ -1,8 +1,7 @@
 // Handles one shopper's connection. Whatever a shopper is told about the line is already on disk.
 import keys
 import server/listener
-import server/rules
-import ./hall { database, lot_count, Standing }
+import ./hall { database, lot_count, save, save_departure, Standing }
 import ./leases
 import ./passes
 import ./presence { Session }
@@ -63,7 +62,7 @@ fn join(account: Account) {
   // A reconnect has nothing to save, so it doesn't wait for the disk.
   if database.state().standing(account) is not none { return }
   fresh_lot = Random.below(lot_count)
-  database.change(rules.no_caller(), (hall, tx) => hall.join(account, fresh_lot, tx.now))
+  save((hall, tx) => hall.join(account, fresh_lot, tx.now))
 }
 
 fn serve(edit connection: listener.Connection, session: Session, lobby: Lobby) -> Goodbye {
@@ -156,7 +155,7 @@ fn leave(session: Session) -> Goodbye {
   if session.is_replaced() { return :replaced }
   if not departure.is_clear() { return :unavailable }
 
-  database.change(rules.no_caller(), (hall, tx) => hall.leave(account, tx.now)) catch e {
+  save_departure(account) catch e {
     Log.line("can't save a departure: {e}")
     return :unavailable
   }
