@@ -36,9 +36,23 @@ pub fn collect_lapsed(visits: [Visit], busy: Set<Int>) -> Set<Int> {
 }
 
 fn LeaseBook.renew(edit self, visit: Visit, now: MonotonicTime) -> Bool {
+  // Unless the lease has lapsed, the whole idle time starts again.
+  claim result == ((old self).by_visit.get(visit.number) is not some(:lapsed))
+  claim if result {
+    @by_visit.get(visit.number) is some(:until(deadline)) and deadline == now + @timeouts.idle
+  }
+
   if @by_visit.get(visit.number) is some(:lapsed) { return false }
   @by_visit.put(visit.number, :until(now + @timeouts.idle))
   true
+}
+
+spec fn has_run_out(lease: Lease?, now: MonotonicTime) -> Bool {
+  match lease {
+    none => false
+    some(:until(deadline)) => now >= deadline
+    some(:lapsed) => true
+  }
 }
 
 fn LeaseBook.collect_lapsed(
@@ -47,11 +61,23 @@ fn LeaseBook.collect_lapsed(
   busy: Set<Int>,
   now: MonotonicTime,
 ) -> Set<Int> {
-  numbers = Set.of(visits.map(visit => visit.number))
-  @by_visit.retain((number, _) => numbers.has(number))
+  // A visit lapses only if its time has run out, and never while it's waiting for the store.
+  claim every number in result {
+    has_run_out((old self).by_visit.get(number), now) and not busy.has(number)
+  }
 
+  numbers = Set.of(visits.map(visit => visit.number))
   var lapsed = Set<Int>()
-  for number in numbers.difference(busy) {
+  quiet = numbers.difference(busy)
+  for number in quiet {
+    invariant every other in lapsed {
+      has_run_out((old self).by_visit.get(other), now) and not busy.has(other)
+    }
+
+    invariant every other: Int {
+      if _rest.has(other) { @by_visit.get(other) == (old self).by_visit.get(other) }
+    }
+
     match @by_visit.get(number) {
       none => @by_visit.put(number, :until(now + @timeouts.no_show))
       some(:until(deadline)) if now < deadline => {}
@@ -62,5 +88,6 @@ fn LeaseBook.collect_lapsed(
     }
   }
 
+  @by_visit.retain((number, _) => numbers.has(number))
   lapsed
 }

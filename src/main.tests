@@ -602,6 +602,22 @@ test "waiting for a slow store isn't being idle" {
   })
 }
 
+test "an idle shopper is shut out even while the end of their visit can't be saved" {
+  with_gate(idle: 10s, () => {
+    enter("ann")
+    _ = join("bo")
+    set_disk_fault(:full)
+    wait(12s)
+    expect send("ann", "ASK browse") == "FAILED not_admitted"
+    expect send("ann", "STATUS") == "BYE ended"
+
+    set_disk_fault(:ok)
+    wait(3s)
+    expect status("bo") == "ADMITTED"
+    expect receive("worker") == ""
+  })
+}
+
 test "after a restart, those inside have their whole idle time to come back" {
   with_gate(idle: 1m, () => {
     enter("ann")
