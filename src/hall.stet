@@ -91,6 +91,20 @@ pub Hall is saved_state.Stored {
     kept_draw = tx.keeps_rule("the draw is final", after.is_drawn or not before.is_drawn)
     proved require kept_draw
 
+    is_on_time = if before.is_drawn {
+      after.opens == before.opens
+    } else {
+      not after.is_drawn or tx.now >= after.opens
+    }
+
+    kept_opening = tx.keeps_rule("the draw waits for the opening, and fixes it", is_on_time)
+    proved require kept_opening
+
+    was_early = not after.is_drawn and tx.now < after.opens
+    lots_are_early = after.lots.all_changes(before.lots, (_, _, _) => was_early)
+    kept_deadline = tx.keeps_rule("only an early arrival gets a lot", lots_are_early)
+    proved require kept_deadline
+
     places_are_fair = after.line.all_changes(before.line, (account, was, now) => match (was, now) {
       (none, some(place)) if after.is_drawn => place >= before.next_place
       (none, some(place)) => after.lots.get(account) is some(lot) and place == lot
@@ -255,6 +269,14 @@ pub fn Hall.join(edit self, account: Account, fresh_lot: Lot, now: Moment) {
   claim @line.row(account) is not none or @inside.row(account) is not none
   claim if (old self).is_valid() and now >= @opens and (old self).line.row(account) is none {
     if @line.row(account) is some(place) { place >= lot_count }
+  }
+
+  // Whoever comes early gets the fresh lot, unless they have had one.
+  claim if not old @is_drawn
+      and now < @opens
+      and (old self).line.row(account) is none
+      and @inside.row(account) is none {
+    @line.row(account) == ((old self).lots.row(account) else fresh_lot)
   }
 
   @draw_if_due(now)

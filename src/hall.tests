@@ -156,8 +156,11 @@ fn is_allowed(make_edit: fn(edit Hall)) -> Bool {
   before.join("bo", 9, early)
   before.draw_if_due(opening)
   _ = before.admit(opening)
+  is_allowed_from(before, opening, make_edit)
+}
 
-  var after = copy before, tx = saved_state.fake_tx("", opening)
+fn is_allowed_from(before: Hall, now: Moment, make_edit: fn(edit Hall)) -> Bool {
+  var after = copy before, tx = saved_state.fake_tx("", now)
   make_edit(edit after)
   saved_state.run_rules(before, after, edit tx)
   tx.broken_rule is none
@@ -167,6 +170,8 @@ test "each rule refuses a change that breaks it" {
   expect is_allowed(hall => hall.join("cy", 0, opening))
   expect not is_allowed(hall => hall.lots.put("bo", 0))
   expect not is_allowed(hall => hall.lots.remove("bo"))
+  expect not is_allowed(hall => hall.lots.put("cy", 0))
+  expect not is_allowed(hall => { hall.opens = early })
   expect not is_allowed(hall => { hall.is_drawn = false })
   expect not is_allowed(hall => hall.line.put("cy", 2))
   expect not is_allowed(hall => hall.line.put("bo", lot_count))
@@ -175,4 +180,11 @@ test "each rule refuses a change that breaks it" {
     hall.set_limit(2)
     hall.leave("ann", opening)
   })
+}
+
+test "the rules allow lots until the opening, and the draw from then on" {
+  now = each(early, opening)
+  before = Hall { opens: opening }
+  expect is_allowed_from(before, now, hall => hall.join("ann", 1, early)) == (now == early)
+  expect is_allowed_from(before, now, hall => hall.draw_if_due(opening)) == (now == opening)
 }

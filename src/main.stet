@@ -18,14 +18,19 @@ import ./relay { Relay }
 import ./shoppers
 import ./workers
 
+// An account joins only by its pass, and only through the function that draws its lot.
+claim before shoppers.join(account) inside shoppers.handle_connection {
+  last passes.verify returned some(account)
+}
+
+claim never uses hall.Hall.join except [shoppers.join]
+
 // Only a departure or the end of an idle visit can cost anyone their place.
 claim never uses saved_state.Database.change except [save, hall.save_departure, hall.save_ends_of]
 
 // An account departs only if a connection that has its pass has just sent LEAVE.
 claim before hall.save_departure(account) inside shoppers.handle_connection {
-  last passes.verify returned some(verified)
-    and verified == account
-    and last protocol.parse_command returned some(:leave)
+  last passes.verify returned some(account) and last protocol.parse_command returned some(:leave)
 }
 
 // A visit is ended as idle only if its lease has lapsed.

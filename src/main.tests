@@ -179,6 +179,33 @@ test "early arrivals are shuffled, and later ones line up behind them" {
   })
 }
 
+// Has 60 accounts come early, one after another, and returns their positions in that order.
+fn draw_sixty() -> List<Int> {
+  accounts = List.filled_by(60, i => "early{i.zero_pad(2)}")
+  for account in accounts { expect join(account).starts_with("EARLY ") }
+  wait(10s)
+  positions = accounts.map(account => position_in(status(account)))
+  for account in accounts { close(account) }
+  positions
+}
+
+test "neither an account's name nor how early it came decides its place in the draw" {
+  with_gate(opens_in: 10s, () => {
+    drawn = draw_sixty()
+
+    // A fair shuffle swaps 885 of the 1,770 pairs, give or take 78. This allows six times that.
+    var swapped = 0
+    for i, position in drawn { swapped += drawn[..i].count(earlier => earlier > position) }
+    expect (swapped - 885).abs() < 6 * 78
+
+    power_loss()
+    flags = "{addresses} --min-limit 1 --data next-sale --opens {Clock.now() + 10s}"
+    start(flags.words().map(word => "{word}"))
+    add_worker("new worker")
+    expect draw_sixty() != drawn
+  })
+}
+
 test "setting the clock back doesn't reopen the draw" {
   with_gate(opens_in: 2s, () => {
     _ = join("ann")

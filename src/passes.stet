@@ -13,6 +13,12 @@ pub fn load_key() -> keys.Key {
 
 // Returns the account if its pass is the HMAC-SHA-256 of its name, in hex.
 pub fn verify(key: keys.Key, join: Join) -> Account? {
+  claim if succeeds and result is some(account) {
+    account == join.account and any keys.verify(_, message, signature) returned some(_) {
+      message == account.bytes and codec.from_hex(join.pass) == signature
+    }
+  }
+
   signature = try codec.from_hex(join.pass)
   _ = try keys.verify(key, join.account, signature)
   join.account

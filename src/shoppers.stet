@@ -59,6 +59,13 @@ fn greet_and_serve(edit connection: listener.Connection, lobby: Lobby) -> Goodby
 }
 
 fn join(account: Account) {
+  // The lot that it offers is drawn just now, evenly from all of them.
+  claim before hall.Hall.join(_, joining, lot, _) {
+    joining == account and Random.below(lot_count) returned lot
+  }
+
+  claim Random.below(lot_count).calls.size <= 1
+
   // A reconnect has nothing to save, so it doesn't wait for the disk.
   if database.state().standing(account) is not none { return }
   fresh_lot = Random.below(lot_count)
