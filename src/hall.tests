@@ -8,6 +8,13 @@ fn positions(hall: Hall, accounts: [Account]) -> List<Int> {
   })
 }
 
+pub fn hall_with(admitted: Account) -> Hall {
+  var hall = Hall { opens: opening }
+  hall.join(admitted, 0, opening)
+  _ = hall.admit(opening)
+  hall
+}
+
 test "lots decide the order, and an arrival at the opening moment is late" {
   var hall = Hall { opens: opening }
   hall.join("ann", lot_count - 1, early)

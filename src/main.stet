@@ -39,6 +39,12 @@ claim before hall.save_ends_of(visits) inside doorkeeper.end_idle_visits {
     and every entry in visits { lapsed.has(entry.1.number) }
 }
 
+// A request is made only in the name of the account whose pass its connection gave.
+claim before relay.ask(account, body) inside shoppers.handle_connection {
+  last passes.verify returned some(account)
+    and last protocol.parse_command returned some(:ask(body))
+}
+
 type ConnectionCount = Int where it >= 1
 
 // A waiting room that lets shoppers into a store as fast as the store can take them.

@@ -483,6 +483,30 @@ test "no request can start while its shopper's departure is being saved" {
   })
 }
 
+test "a request that races its shopper's departure either ends first or is never sent" {
+  with_gate(limit: 2, () => {
+    add_worker("spare")
+    accounts = ["ann", "bo"]
+    for account in accounts { enter(account) }
+    (_, goodbyes) = simulate(
+      only: [],
+      () => tasks.all(
+        () => tasks.map(accounts, account => send(account, "ASK pay")),
+        () => tasks.map(accounts, account => {
+          send("{account} again", "JOIN {account} {pass_for(account)}\nLEAVE")
+            + receive("{account} again")
+        }),
+      ),
+    )
+
+    // Neither worker has replied, so exactly those whose requests they hold are still inside.
+    requests = receive("worker") + receive("spare")
+    for i, account in accounts {
+      expect requests.contains("{account} pay") != goodbyes[i].ends_with("BYE left")
+    }
+  })
+}
+
 test "a shopper whose departure can't be saved is still inside, and can go on shopping" {
   with_full_store(() => {
     set_disk_fault(:full)

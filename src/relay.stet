@@ -2,6 +2,7 @@
 // each from when it was asked. So the wait for a free worker counts as lag.
 import shared_state { KeyQueue, SharedState, Table, Tx, Visitor }
 import tasks
+import ./hall { Hall }
 import ./pacing { Timings }
 import ./presence
 import ./protocol { Account, Body }
@@ -37,6 +38,16 @@ pub type Exchange {
   target: Duration,
   timings: Timings = Timings {},
 }
+  // A call's clock is never started again, and a call that has left the queue never goes back.
+  claim every method except [visit_tables] {
+    every account: Account {
+      if (old self).calls.get(account) is some(was) and @calls.get(account) is some(call) {
+        call.id == was.id
+          and call.asked_at == was.asked_at
+          and (call.stage == was.stage or call.stage is not :queued(_))
+      }
+    }
+  }
 
 fn Exchange.visit_tables(edit self, edit visitor: Visitor) {
   @calls.visit(edit visitor)
@@ -173,8 +184,12 @@ pub fn has_queued_request() -> Bool {
   shared_state.read(Relay, exchange => not exchange.queue.is_empty())
 }
 
-pub fn take_job() -> Job? {
-  Job { request: try shared_state.change(Relay, (exchange, _) => exchange.take_request()) }
+pub fn take_job(saved: Hall) -> Job? {
+  // Whatever has happened since the request was queued, its shopper is in the store now.
+  claim if result is some(job) { saved.inside.row(job.request.account) is not none }
+
+  request = shared_state.change(Relay, (exchange, tx) => exchange.take_request(edit tx, saved))
+  Job { request: try request }
 }
 
 pub fn Job.answer(take self, body: Body) {
@@ -186,8 +201,26 @@ fn settle(request: Request, outcome: Outcome) {
   shared_state.change(Relay, (exchange, tx) => exchange.settle(edit tx, request, outcome))
 }
 
-fn Exchange.take_request(edit self) -> Request? {
-  account = try @queue.pop_front()
+fn Exchange.take_request(edit self, edit tx: Tx, saved: Hall) -> Request? {
+  claim if result is some(request) { saved.inside.row(request.account) is not none }
+
+  // It's what that account asked, and it can't be taken again.
+  claim if result is some(request) {
+    (old self).calls.get(request.account) is some(asked)
+      and asked.id == request.id
+      and asked.stage == :queued(request.body)
+      and @calls.get(request.account)?.stage == :sent
+  }
+
+  account = try @queue.first()
+
+  // A departure whose change failed may have been saved all the same.
+  if not saved.inside.has(account) {
+    @withdraw_queued(edit tx, account)
+    return none
+  }
+
+  @queue.remove(account)
   edit call = @calls.at_to_edit(account)
   :queued(body) = replace(edit call.stage, :sent) else panic("only queued calls are in the queue")
   Request { id: call.id, account, body }
@@ -195,6 +228,12 @@ fn Exchange.take_request(edit self) -> Request? {
 
 // Does nothing if the shopper's task has been stopped, and the call with it.
 fn Exchange.settle(edit self, edit tx: Tx, request: Request, outcome: Outcome) {
+  // No call gets this outcome but the one that it's for.
+  claim every account: Account {
+    @calls.get(account) == (old self).calls.get(account)
+      or (account == request.account and @calls.get(account)?.id == request.id)
+  }
+
   edit call = @calls.get_to_edit(request.account) else return
   if call.id != request.id or call.stage is not :sent { return }
   call.stage = :settled(outcome)

@@ -1,3 +1,5 @@
+import ./hall { hall_with }
+
 const target = 500ms
 
 with Relay = new(target)
@@ -9,7 +11,7 @@ fn carry(queued: Duration = 1ms, held: Duration = 0s, reply: Body? = "ok") -> Ou
     () => ask("ann", "browse"),
     () => {
       _ = tasks.sleep(queued)
-      job = take_job() else panic("nothing is queued")
+      job = take_job(hall_with("ann")) else panic("nothing is queued")
       _ = tasks.sleep(held)
       if reply is some(body) { job.answer(body) }
     },
@@ -51,11 +53,23 @@ test "a withdrawn request counts only if it was overdue" {
     () => {
       _ = tasks.sleep(queued)
       _ = begin_departure("ann")
-      expect take_job() is none
+      expect take_job(hall_with("ann")) is none
     },
   )
   expect outcome == :withdrawn
   expect take_timings() == Timings { slow }
+}
+
+test "a queued request is withdrawn if its shopper turns out to have gone" {
+  (outcome, _) = tasks.all(
+    () => ask("ann", "browse"),
+    () => {
+      _ = tasks.sleep(1ms)
+      expect take_job(hall_with("bo")) is none
+      expect not has_queued_request()
+    },
+  )
+  expect outcome == :withdrawn
 }
 
 test "requests are held off until the last of an account's departures is over" {
@@ -72,14 +86,14 @@ test "a late reply to an abandoned request isn't taken for the next one's" {
     () => tasks.limit_waits(1s, () => ask("ann", "one")),
     () => {
       _ = tasks.sleep(1ms)
-      take_job() else panic("nothing is queued")
+      take_job(hall_with("ann")) else panic("nothing is queued")
     },
   )
   (outcome, _) = tasks.all(
     () => ask("ann", "two"),
     () => {
       _ = tasks.sleep(1ms)
-      job = take_job() else panic("nothing is queued")
+      job = take_job(hall_with("ann")) else panic("nothing is queued")
       settle(abandoned.request, :replied("to one"))
       job.answer("to two")
     },

@@ -2,6 +2,8 @@
 import server/auth_throttle
 import server/config
 import server/listener
+import server/saved_state
+import ./hall { database, Hall }
 import ./protocol
 import ./relay
 
@@ -28,6 +30,27 @@ pub fn handle_connection(edit connection: listener.Connection, tokens: config.To
 }
 
 fn serve(edit connection: listener.Connection) {
+  // Who is admitted is looked up afresh for each request.
+  claim before relay.take_job(saved) {
+    last saved_state.Database<Hall>.state returned latest
+      and identical(latest.value, saved)
+      and saved_state.Database.state.calls.size > relay.take_job.calls.size
+  }
+
+  // A worker is sent no requests but those that were taken for it.
+  claim before listener.Connection.send(_, line) {
+    line == "READY\n" or line == "BYE bad_line\n" or any relay.take_job returned some(job) {
+      line == "REQUEST {job.request.id} {job.request.account} {job.request.body}\n"
+    }
+  }
+
+  // A request is answered only by a reply that has its id.
+  claim before relay.Job.answer(job, body) {
+    last protocol.parse_reply returned some(reply)
+      and reply.id == job.request.id
+      and reply.body == body
+  }
+
   _worker = relay.add_worker()
   connection.send("READY\n")
   loop {
@@ -38,7 +61,7 @@ fn serve(edit connection: listener.Connection) {
     )
     if unasked is not none { break }
 
-    job = relay.take_job() else continue
+    job = relay.take_job(database.state()) else continue
     connection.idle_timeout = reply_timeout
     connection.send("REQUEST {job.request.id} {job.request.account} {job.request.body}\n")
     reply = protocol.parse_reply(connection.read_line(protocol.max_reply_size)) else break
