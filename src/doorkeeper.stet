@@ -1,6 +1,7 @@
 // The background work that opens the sale, sets the limit, lets shoppers in and ends idle visits.
 import tasks
-import ./hall { database, Limit, save, save_ends_of, Visit }
+import server/saved_state
+import ./hall { database, Hall, Limit, save, save_ends_of, Visit }
 import ./leases
 import ./pacing { Crowd, Policy }
 import ./presence
@@ -19,6 +20,11 @@ pub fn run(policy: Policy) {
 // ## The way in
 
 fn keep_admitting(policy: Policy) {
+  // Shoppers are admitted under the limit that the latest review chose.
+  claim before admit_up_to(applied) {
+    not review_limit called or last review_limit returned applied
+  }
+
   // The bounds may have changed since the limit was saved.
   var limit: Limit = database.state().limit.clamp(policy.min_limit, policy.max_limit)
   var window_start = Clock.monotonic()
@@ -36,6 +42,18 @@ fn keep_admitting(policy: Policy) {
 }
 
 fn review_limit(policy: Policy, limit: Limit) -> Limit {
+  claim last pacing.next_limit returned result
+
+  // The choice starts from no more than the saved limit, and has the real crowd and timings.
+  claim before pacing.next_limit(used, from, crowd, timings) {
+    used == policy
+      and last relay.take_timings returned timings
+      and last saved_state.Database<Hall>.state returned saved
+      and crowd.inside == saved.inside.size()
+      and crowd.waiting == saved.line_length()
+      and from <= min(limit, max(saved.limit, policy.min_limit))
+  }
+
   hall = database.state()
   crowd = Crowd { inside: hall.inside.size(), waiting: hall.line_length() }
   timings = relay.take_timings()
@@ -58,6 +76,8 @@ fn admit_up_to(limit: Limit) {
   is_store_up = relay.has_workers()
   if not has_work(limit, is_store_up) { return }
   admitted = save((hall, tx) => {
+    claim hall.limit == limit
+
     tx.allow_when_full()
     hall.draw_if_due(tx.now)
     hall.set_limit(limit)

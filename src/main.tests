@@ -599,6 +599,42 @@ test "rises that couldn't be saved don't add up to a rush when the disk is back"
   })
 }
 
+test "a cut that couldn't be saved still holds when the disk is back" {
+  with_gate(max_limit: 100, () => {
+    enter("first")
+    for account in ["a", "b"] { _ = join(account) }
+    healthy_window()
+    wait(2s)
+    expect status("a") == "ADMITTED"
+
+    set_disk_fault(:full)
+    _ = send("first", "ASK browse")
+    echo_requests("worker")
+    wait(10s)
+    set_disk_fault(:ok)
+    expect send("a", "LEAVE") == "BYE left"
+    wait(3s)
+    expect position_in(status("b")) == 1
+  })
+}
+
+test "the limit rises a step in a window, however many replies are timely" {
+  with_gate(max_limit: 100, () => {
+    enter("first")
+    accounts = List.filled_by(12, i => "shopper{i}")
+    for account in accounts { _ = join(account) }
+
+    // These five seconds overlap three or four windows.
+    until = Clock.monotonic() + 5s
+    _ = tasks.all(
+      () => while Clock.monotonic() < until { _ = send("first", "ASK browse") },
+      () => echo_requests("worker"),
+    )
+    wait(2s)
+    expect 3 <= accounts.count(account => status(account) == "ADMITTED") <= 4
+  })
+}
+
 test "the gate doesn't start with settings that make no sense" {
   flags =
     each("--min-limit 0", "--min-limit 9 --max-limit 8", "--window 0s", "--target 0s", "--idle 0s")

@@ -94,11 +94,19 @@ fn OpenCall.stage(self) -> Stage {
 }
 
 fn close_call(account: Account) {
-  shared_state.change(Relay, (exchange, tx) => exchange.close(edit tx, account))
+  shared_state.change(Relay, (exchange, tx) => exchange.close(edit tx, account, Clock.monotonic()))
 }
 
 // Queues a request, or returns why it can't.
 fn Exchange.submit(edit self, account: Account, body: Body) -> Outcome? {
+  claim (result is none) == not ((old self).calls.has(account) or @departures.has(account))
+  claim if result is none {
+    @calls.get(account) is some(call)
+      and call.stage == :queued(body)
+      and call.id == old @calls_made + 1
+      and @calls_made == call.id
+  }
+
   if @calls.has(account) { return :busy }
   if @departures.has(account) { return :withdrawn }
   @calls_made += 1
@@ -107,10 +115,20 @@ fn Exchange.submit(edit self, account: Account, body: Body) -> Outcome? {
   none
 }
 
-fn Exchange.close(edit self, edit tx: Tx, account: Account) {
+fn Exchange.close(edit self, edit tx: Tx, account: Account, now: MonotonicTime) {
+  // Only a reply within the target of the asking is timely. Any other end is slow, but for a
+  // withdrawal in that time.
+  claim if (old self).calls.get(account) is some(ended) {
+    is_in_time = now - ended.asked_at <= @target
+    is_timely = is_in_time and ended.stage is :settled(:replied(_))
+    is_excused = is_in_time and ended.stage is :settled(:withdrawn)
+    @timings.timely == old @timings.timely + Int(is_timely)
+      and @timings.slow == old @timings.slow + Int(not is_timely and not is_excused)
+  }
+
   call = @calls.at(account)
   match call.stage {
-    _ if call.is_older_than(@target) => @timings.slow += 1
+    _ if call.is_older_than(@target, now) => @timings.slow += 1
     :settled(:replied(_)) => @timings.timely += 1
     :settled(:withdrawn) => {}  // That says nothing about the store.
     else => @timings.slow += 1
@@ -242,14 +260,15 @@ fn Exchange.settle(edit self, edit tx: Tx, request: Request, outcome: Outcome) {
 
 // ## Timings
 
-fn Call.is_older_than(self, age: Duration) -> Bool { Clock.monotonic() - @asked_at > age }
+fn Call.is_older_than(self, age: Duration, now: MonotonicTime) -> Bool { now - @asked_at > age }
 
 // Returns the timings since the last call. They include the requests that are overdue, since a
 // store that hangs sends no replies to time.
 pub fn take_timings() -> Timings {
   shared_state.change(Relay, (exchange, _) => {
+    now = Clock.monotonic()
     var timings = replace(edit exchange.timings, Timings {})
-    timings.slow += exchange.calls.count((_, call) => call.is_older_than(exchange.target))
+    timings.slow += exchange.calls.count((_, call) => call.is_older_than(exchange.target, now))
     timings
   })
 }
