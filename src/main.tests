@@ -134,6 +134,23 @@ test "a dropped connection keeps its place" {
   })
 }
 
+test "a bad command costs a shopper their connection, but not their place" {
+  is_too_long = each(false, true)
+  with_full_store(() => {
+    for account in ["ann", "bo"] { _ = join(account) }
+    for account in ["first", "ann"] {
+      if is_too_long {
+        expect send(account, "ASK {"x".repeat(64 << 10)}") == "BYE too_long"
+      } else {
+        expect send(account, "LEAVE now") == "BYE bad_line"
+      }
+    }
+
+    expect join("first", on: "first again") == "ADMITTED"
+    expect position_in(join("ann", on: "ann again")) == 1
+  })
+}
+
 test "an account that connects three times at once gets one place, and keeps one connection" {
   with_full_store(() => {
     replies = simulate(only: [], () => tasks.map_index(3, i => {
