@@ -11,11 +11,11 @@ SPEC.md is silent on these. Each has the answer that the gate gives today.
 ## Rules that must always hold
 1. My account gets one draw, however often I connect, leave or come back, and even if the gate restarts.
 2. Everyone who came early has the same chance, and is ahead of everyone who came later.
-3. Once the order is drawn, my position never gets worse, and nobody behind me is admitted before me.
-4. Lowering the limit never throws me out of the store.
+3. Once the order is drawn, my position never gets worse, and nobody behind me is admitted before me. I stay in line until I'm admitted or ask to leave.
+4. Lowering the limit never throws me out of the store. My visit ends only when I leave or go idle.
 5. Nobody is admitted before the sale opens, or while the store is at its limit.
 6. The limit rises slowly, and only while the store is healthy. It falls sharply when replies lag.
-7. Only an admitted shopper's request reaches the store. It gets there at most once, and its reply goes to nobody else.
+7. Only an admitted shopper's request reaches the store. It gets there at most once, and its reply goes to nobody else. My room in the store isn't given away while the gate is waiting for that reply.
 
 ## Other rules
 - An arrival is early if the gate records it before the opening time. Its connection needn't stay open for the draw.
