@@ -1,6 +1,7 @@
 // These tests run the real main on a simulated network, disk and clock.
 import codec
 import sha256
+import sim
 import tasks
 import server/scenarios {
   close, connect_to, move_clock, power_loss, run_command, send_sigterm, set_disk_fault, start, wait,
@@ -54,6 +55,13 @@ fn send(connection: Str, line: Str) -> Text {
 
 fn receive(connection: Str) -> Text {
   write_bytes(connection, "", 1s).bytes().utf8_lossy().trim_end()
+}
+
+// Varies the order of tasks. Left alone, the simulator's delays can add up to more than the second
+// for which `send` listens, and a reply that's only late would look like none.
+fn in_many_orders<T: Owned>(race: fn() -> T) -> T {
+  sim.set_max_delay(5ms)
+  simulate(only: [], race)
 }
 
 fn pass_for(account: Str) -> Text { codec.hex(sha256.hmac(pass_key, account).to_send()) }
@@ -153,7 +161,7 @@ test "a bad command costs a shopper their connection, but not their place" {
 
 test "an account that connects three times at once gets one place, and keeps one connection" {
   with_full_store(() => {
-    replies = simulate(only: [], () => tasks.map_index(3, i => {
+    replies = in_many_orders(() => tasks.map_index(3, i => {
       join("ann", on: "tab {i}") + receive("tab {i}")
     }))
 
@@ -281,7 +289,8 @@ test "the store fills to its limit, and each departure lets in the next in line"
 test "of four who arrive at once at a store with room for two, two get in" {
   with_gate(limit: 2, () => {
     accounts = ["ann", "bo", "cy", "di"]
-    _ = simulate(only: [], () => tasks.map(accounts, account => join(account)))
+    replies = in_many_orders(() => tasks.map(accounts, account => join(account)))
+    expect not replies.has("")
     wait(1s)
     expect accounts.map(account => position_in(status(account))).sorted() == [0, 0, 1, 2]
   })
@@ -303,11 +312,16 @@ test "whatever fails around the draw, nobody ends up further back than they were
   with_gate(opens_in: 2s, () => {
     accounts = ["ann", "bo", "cy", "late"]
     for account in accounts[..3] { expect join(account).starts_with("EARLY ") }
+
+    // A longer delay can hold the gate up after `simulate` has returned. Faults last as they would.
+    sim.set_max_delay(500ms)
     told = simulate(() => {
       wait(2s)
       accounts.map(account => join(account, on: "{account} during"))
     })
 
+    // After a crash, `simulate` waits only for the shoppers' address to be listening again.
+    wait(1s)
     add_worker("new worker")
     wait(2s)
     positions = accounts.map(account => position_in(join(account, on: "{account} after")))
@@ -360,12 +374,11 @@ test "shoppers who ask at once each get their own reply" {
     add_worker("second worker")
     accounts = ["ann", "bo", "cy"]
     for account in accounts { enter(account) }
-    (replies, _) = simulate(
-      only: [],
+    (replies, _) = in_many_orders(
       () => tasks.all(
         () => tasks.map(accounts, account => send(account, "ASK {account}'s cart")),
         () => tasks.map(["worker", "second worker"], worker => echo_requests(worker)),
-      ),
+      )
     )
     expect replies == ["REPLY ann ann's cart", "REPLY bo bo's cart", "REPLY cy cy's cart"]
   })
@@ -505,15 +518,14 @@ test "a request that races its shopper's departure either ends first or is never
     add_worker("spare")
     accounts = ["ann", "bo"]
     for account in accounts { enter(account) }
-    (_, goodbyes) = simulate(
-      only: [],
+    (_, goodbyes) = in_many_orders(
       () => tasks.all(
         () => tasks.map(accounts, account => send(account, "ASK pay")),
         () => tasks.map(accounts, account => {
           send("{account} again", "JOIN {account} {pass_for(account)}\nLEAVE")
             + receive("{account} again")
         }),
-      ),
+      )
     )
 
     // Neither worker has replied, so exactly those whose requests they hold are still inside.
