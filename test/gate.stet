@@ -1,0 +1,75 @@
+// Starts the built gate for a script, and connects to it.
+import codec
+import exec
+import net
+import settings
+import sha256
+import server/listener { Connection }
+
+const pass_key = "the key for this sale's passes"
+const worker_token: Literal = "a-token-for-the-store"
+
+pub const max_command_size = 64 << 10
+pub const max_reply_size = 1 << 20
+
+fn shopper_port() -> net.Port { settings.port("PORT") else panic("PORT isn't set") }
+
+fn worker_port() -> net.Port {
+  net.Port.of(shopper_port().number() + 1) else panic("PORT is the last port")
+}
+
+pub fn start(flags: Str) -> exec.Child {
+  program = Env.get("PROGRAM") else panic("PROGRAM isn't set")
+  addresses = "--listen 127.0.0.1:{shopper_port()} --workers 127.0.0.1:{worker_port()}"
+  command = exec.any_program(program, "{addresses} {flags}".words().map(word => "{word}"))
+  options = exec.Start {
+    output: :pipe,
+    error: :inherit,
+    settings: [
+      exec.EnvVar { name: "PASS_KEY", value: pass_key },
+      exec.EnvVar { name: "WORKER_TOKENS", value: "store:{worker_token}" },
+    ],
+  }
+
+  :started(process) = exec.start(command, options) else panic("the gate didn't start")
+
+  var output = List<u8>()
+  while not (output.contains("shoppers") and output.contains("workers")) {
+    output.extend(Exec.stream(process, :output)?.next() else panic("the gate didn't listen"))
+  }
+
+  process
+}
+
+pub fn stop(process: exec.Child) {
+  if exec.stop(process, :term, 10s) is not :exited(0) { panic("the gate didn't stop cleanly") }
+}
+
+pub unique type Client { socket: net.Conn, connection: Connection }
+
+fn connect(port: net.Port) -> Client {
+  socket = net.connect("127.0.0.1", port)
+  connection = listener.wrap_outgoing(socket.id(), 2m)
+  Client { socket, connection }
+}
+
+pub fn join(account: Str) -> Client {
+  var shopper = connect(shopper_port())
+  shopper.send("JOIN {account} {codec.hex(sha256.hmac(pass_key, account).to_send())}")
+  shopper
+}
+
+pub fn add_worker() -> Client {
+  var worker = connect(worker_port())
+  worker.send("WORKER {worker_token}")
+  worker.expect_line("READY")
+  worker
+}
+
+pub fn Client.send(edit self, line: Str) { @connection.send("{line}\n") }
+
+pub fn Client.read_line(edit self) -> Text { @connection.read_line(max_reply_size).utf8_lossy() }
+
+pub fn Client.expect_line(edit self, expected: Str) {
+  if @read_line() != expected { panic("the gate sent the wrong line") }
+}
