@@ -18,13 +18,17 @@ fn worker_port() -> net.Port {
   net.Port.of(shopper_port().number() + 1) else panic("PORT is the last port")
 }
 
-pub fn start(flags: Str) -> exec.Child {
+pub fn start(flags: Str, max_files: Int? = none) -> exec.Child {
   program = Env.get("PROGRAM") else panic("PROGRAM isn't set")
   addresses = "--listen 127.0.0.1:{shopper_port()} --workers 127.0.0.1:{worker_port()}"
   command = exec.any_program(program, "{addresses} {flags}".words().map(word => "{word}"))
   options = exec.Start {
     output: :pipe,
     error: :inherit,
+    limits: match max_files {
+      some(count) => [exec.ResourceLimit { resource: :files, soft: count, hard: count }]
+      none => []
+    },
     settings: [
       exec.EnvVar { name: "PASS_KEY", value: pass_key },
       exec.EnvVar { name: "WORKER_TOKENS", value: "store:{worker_token}" },
