@@ -1,5 +1,5 @@
 // A crowd that's too large for the process's connections all get into the draw. Only the built gate
-// shows this, since a simulated one has no limit on its files.
+// shows this, since a simulated one has no limit on its files or memory.
 import tasks
 import ./gate { Client }
 
@@ -11,8 +11,21 @@ fn join_draw(account: Str) -> Client? {
   if shopper.read_line() == "BYE crowded" { none } else { shopper }
 }
 
-fn main() {
-  process = gate.start("--opens {Clock.now() + 1h}", max_files: 1024)
-  _connected = tasks.map_index(1024, max_tasks: 8, i => join_draw("shopper{i}"))
+// The gate can't hold `crowd_size` connections.
+fn take_in(crowd_size: Size, flags: Str = "", max_files: Int? = none, memory: Setting = "2G") {
+  process = gate.start("--opens {Clock.now() + 1h} {flags}", max_files, memory)
+  shoppers = tasks.map_index(crowd_size, max_tasks: 8, i => join_draw("shopper{i}"))
+  connected = shoppers.count(shopper => shopper is not none)
+  if connected < crowd_size / 5 { panic("shoppers were sent away while there was room") }
   gate.stop(process)
+}
+
+fn main() {
+  // The workers take half of the connections at the first two, and 1,000 at the last.
+  for max_files in [1024, 2048, 4096] {
+    take_in(max_files, max_files: max_files)
+    take_in(max_files, "--max-connections {max_files * 2 / 3}", max_files)
+  }
+
+  take_in(2000, memory: "64M")
 }

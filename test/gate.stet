@@ -18,7 +18,7 @@ fn worker_port() -> net.Port {
   net.Port.of(shopper_port().number() + 1) else panic("PORT is the last port")
 }
 
-pub fn start(flags: Str, max_files: Int? = none) -> exec.Child {
+pub fn start(flags: Str, max_files: Int? = none, memory: Setting = "2G") -> exec.Child {
   program = Env.get("PROGRAM") else panic("PROGRAM isn't set")
   addresses = "--listen 127.0.0.1:{shopper_port()} --workers 127.0.0.1:{worker_port()}"
   command = exec.any_program(program, "{addresses} {flags}".words().map(word => "{word}"))
@@ -32,6 +32,7 @@ pub fn start(flags: Str, max_files: Int? = none) -> exec.Child {
     settings: [
       exec.EnvVar { name: "PASS_KEY", value: pass_key },
       exec.EnvVar { name: "WORKER_TOKENS", value: "store:{worker_token}" },
+      exec.EnvVar { name: "STET_MEMORY", value: memory },
     ],
   }
 
