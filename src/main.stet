@@ -1,6 +1,5 @@
 // The gate of a festival sale. README.md describes its protocol.
 import cli
-import keys
 import net
 import system
 import tasks
@@ -15,7 +14,7 @@ import ./passes
 import ./presence { Presence }
 import ./protocol
 import ./relay { Relay }
-import ./shoppers
+import ./shoppers { Lobby }
 import ./workers
 
 // An account joins only by its pass, and only through the function that draws its lot.
@@ -82,6 +81,14 @@ fn Options.timeouts(self) -> leases.Timeouts {
   leases.Timeouts { no_show: @no_show, idle: @idle }
 }
 
+// How many shoppers can be connected at once. `effective_max_connections` supposes that a listener
+// is alone, but the workers' listener takes what it needs, up to half of what fits.
+fn Options.shopper_connections(self) -> Int {
+  alone = shoppers.options(none).effective_max_connections()
+  left = alone - min(workers.options.effective_max_connections(), alone / 2)
+  min(@max_connections else left, left)
+}
+
 // A folder holds one sale. If it were reused for the next, that sale would open at once.
 fn save_opening(opens: Moment) {
   if database.state().opens == opens { return }
@@ -91,14 +98,12 @@ fn save_opening(opens: Moment) {
 }
 
 // Workers have an address of their own, so that a crowd of shoppers can't shut them out.
-fn serve(options: Options, policy: Policy, pass_key: keys.Key, tokens: config.Tokens) {
-  listening = shoppers.options(options.max_connections)
-  lobby = shoppers.Lobby(pass_key, listening)
+fn serve(options: Options, policy: Policy, lobby: Lobby, tokens: config.Tokens) {
   _ = tasks.all(
     () => listen(
       "shoppers",
       options.listen,
-      listening,
+      shoppers.options(options.max_connections),
       connection => shoppers.handle_connection(edit connection, lobby),
       () => doorkeeper.run(policy),
     ),
@@ -147,7 +152,7 @@ fn main() {
   options = cli.read<Options>("gate")
   policy = options.policy()
   timeouts = options.timeouts()
-  pass_key = passes.load_key()
+  lobby = Lobby(passes.load_key(), options.shopper_connections())
   tokens = config.tokens_from_env("WORKER_TOKENS")
   data: Path = options.data?.path() else "data"
   with saved_state.Store = database.open_in(data, saved_state.Options {}) {
@@ -156,7 +161,7 @@ fn main() {
     with Leases = leases.new(timeouts, visits),
         Presence = presence.new(),
         Relay = relay.new(policy.target) {
-      database.upkeep().run(() => serve(options, policy, pass_key, tokens))
+      database.upkeep().run(() => serve(options, policy, lobby, tokens))
     }
   }
 }

@@ -28,8 +28,8 @@ pub type Lobby { pass_key: keys.Key, crowded_above: Int }
 
 // If those who wait could take every connection, later ones couldn't join the draw, and admitted
 // shoppers couldn't reconnect.
-pub fn Lobby.new(pass_key: keys.Key, listening: listener.Options) -> Lobby {
-  Lobby { pass_key, crowded_above: listening.effective_max_connections() * 3 / 4 }
+pub fn Lobby.new(pass_key: keys.Key, connections: Int) -> Lobby {
+  Lobby { pass_key, crowded_above: connections * 3 / 4 }
 }
 
 // Why the gate ends a connection. The shopper is sent the case's name.
