@@ -1,0 +1,46 @@
+// When the line outgrows the gate's memory, the sale goes on for those who already have a place.
+import tasks
+import ./gate { Client }
+
+// Far more accounts than fit.
+const crowd_size = 100_000
+const doors = 50
+
+fn fill_line(door: Int) {
+  for i in 0..crowd_size / doors {
+    var shopper = gate.join("{door}-{i}-".pad_end(128, 'x'))
+    line = shopper.read_line()
+    if line == "BYE unavailable" { return }
+    if not line.starts_with("WAITING ") { panic("a newcomer was sent the wrong line") }
+  }
+
+  panic("the line never filled")
+}
+
+fn enter(account: Str) -> Client {
+  var shopper = gate.join(account)
+  while shopper.read_line() != "ADMITTED" {}
+  shopper
+}
+
+fn main() {
+  process = gate.start("--opens {Clock.now()} --min-limit 1 --max-limit 1", memory: "16M")
+  var worker = gate.add_worker()
+  _ = enter("ann")
+  var bo = gate.join("bo")
+  bo.expect_line("WAITING 1 120")
+
+  _ = tasks.map_index(doors, door => fill_line(door))
+
+  for i, account in ["ann", "bo"] {
+    var shopper = enter(account)
+    shopper.send("ASK buy lamp")
+    worker.expect_line("REQUEST {i + 1} {account} buy lamp")
+    worker.send("REPLY {i + 1} sold")
+    shopper.expect_line("REPLY sold")
+    shopper.send("LEAVE")
+    shopper.expect_line("BYE left")
+  }
+
+  gate.stop(process)
+}
