@@ -31,4 +31,5 @@ SPEC.md is silent on these. Each has the answer that the gate gives today.
 - Once three quarters of the shoppers' connections are taken, those who aren't inside are told where they stand, and then `BYE crowded`.
 - An estimate supposes that the limit stays as it is, and that visits last as long as recent ones did (two minutes, at first). Unlike a position, it can grow.
 - While the disk can't be written, nobody new joins, leaves or is admitted. Reconnects and requests go on. A rise of the limit that isn't saved by the next review is forgotten, but a cut isn't.
+- Once the line takes about 70% of the gate's memory, newcomers get `BYE unavailable`, and the sale goes on for the rest.
 - `--opens` can be changed until the draw. After it, the gate refuses to start on that folder with another time.

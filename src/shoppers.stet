@@ -1,5 +1,6 @@
 // Handles one shopper's connection. Whatever a shopper is told about the line is already on disk.
 import keys
+import server/config
 import server/listener
 import ./hall { database, lot_count, save, save_departure, Standing }
 import ./leases
@@ -10,6 +11,10 @@ import ./relay
 
 // How often someone who is waiting is told where they stand.
 const update_interval = 5s
+
+// The line stops growing this much short of the library's limit, to leave room for sessions,
+// replies and the store's own buffers.
+const spare_memory = 8 << 20
 
 pub fn options(max_connections: Int?) -> listener.Options {
   listener.Options {
@@ -50,9 +55,14 @@ fn greet_and_serve(edit connection: listener.Connection, lobby: Lobby) -> Goodby
   }
 
   session = presence.open_session(verified else return :bad_pass)
-  join(session.account) catch e {
-    Log.line("can't save an arrival: {e}")
-    return :unavailable
+
+  // A reconnect has nothing to save, so it doesn't wait for the disk.
+  if database.state().standing(session.account) is none {
+    if not config.has_memory_for_growth(spare_memory) { return :unavailable }
+    join(session.account) catch e {
+      Log.line("can't save an arrival: {e}")
+      return :unavailable
+    }
   }
 
   serve(edit connection, session, lobby)
@@ -66,8 +76,6 @@ fn join(account: Account) {
 
   claim Random.below(lot_count).calls.size <= 1
 
-  // A reconnect has nothing to save, so it doesn't wait for the disk.
-  if database.state().standing(account) is not none { return }
   fresh_lot = Random.below(lot_count)
   save((hall, tx) => hall.join(account, fresh_lot, tx.now))
 }
