@@ -755,3 +755,34 @@ test "a long, silent wait costs neither a shopper nor a worker their connection"
     expect receive("ann") == "REPLY ann browse"
   })
 }
+
+// ## Running short of connections
+
+// Joins, and hangs up unless that found the account admitted.
+fn call_back(account: Str) -> Text {
+  reply = join(account)
+  if reply != "ADMITTED" { close(account) }
+  reply
+}
+
+test "nobody is given a turn that there's no connection to take" {
+  with_gate(max_limit: 100, max_connections: 4, () => {
+    enter("first")
+    accounts = ["a", "b", "c", "d"]
+    for account in accounts { _ = call_back(account) }
+    for _ in 0..6 { healthy_window() }
+
+    replies = accounts.map(account => call_back(account))
+    expect not replies.has("BYE unavailable")
+    expect replies.map(reply => position_in(reply)) == [0, 0, 1, 2]
+
+    wait(40s)
+    for account in ["a", "b"] {
+      expect send(account, "LEAVE") == "BYE left"
+      close(account)
+    }
+
+    wait(1s)
+    expect ["c", "d"].all(account => call_back(account) == "ADMITTED")
+  })
+}
