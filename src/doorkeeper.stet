@@ -25,6 +25,8 @@ fn keep_admitting(policy: Policy) {
     not review_limit called or last review_limit returned applied
   }
 
+  claim before admit_up_to(applied) { applied <= policy.max_limit }
+
   // The bounds may have changed since the limit was saved.
   var limit: Limit = database.state().limit.clamp(policy.min_limit, policy.max_limit)
   var window_start = Clock.monotonic()

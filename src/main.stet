@@ -44,6 +44,11 @@ claim before relay.ask(account, body) inside shoppers.handle_connection {
     and last protocol.parse_command returned some(:ask(body))
 }
 
+// Everyone whom the limit can let in has a connection to come in by, with some left for the rest.
+claim before doorkeeper.run(policy) {
+  last Options.shopper_connections returned connections and policy.max_limit < connections
+}
+
 type ConnectionCount = Int where it >= 1
 
 // A waiting room that lets shoppers into a store as fast as the store can take them.
