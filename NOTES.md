@@ -25,6 +25,7 @@ SPEC.md is silent on these. Each has the answer that the gate gives today.
 - A request that's withdrawn by `LEAVE` counts as slow if it was overdue, and otherwise isn't counted.
 - The limit doesn't rise after a window with no replies, or while everyone already fits.
 - Lag that goes on keeps the limit at no more than half of those still inside. It never goes below `--min-limit`, so that there are replies to time.
+- The limit never rises past three quarters of the shoppers' connections, whatever `--max-limit` is. The gate refuses to start if `--min-limit` is over that.
 - The limit survives a restart. Nobody is admitted while no worker is connected.
 - A shopper who is told `ADMITTED` has the whole idle time, which starts again with each `ASK`, reply, `STATUS` or reconnect, and when the gate restarts.
 - A `LEAVE` that's waiting for a worker's reply is called off if the account connects again.

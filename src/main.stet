@@ -67,15 +67,19 @@ data Options is cli.Cli {
   max_connections: ConnectionCount?,  // for shoppers (as many as fit by default)
 }
 
-fn Options.policy(self) -> Policy {
+fn Options.policy(self, lobby: Lobby) -> Policy {
   if @min_limit > @max_limit { fail cli.invalid("gate", "--min-limit is over --max-limit") }
+  if @min_limit > lobby.crowded_above {
+    fail cli.invalid("gate", "--min-limit is over the {lobby.crowded_above} who can stay connected")
+  }
+
   if @window <= 0s { fail cli.invalid("gate", "--window has to be over 0s") }
   if @target <= 0s { fail cli.invalid("gate", "--target has to be over 0s") }
   Policy {
     target: @target,
     window: @window,
     min_limit: @min_limit,
-    max_limit: @max_limit,
+    max_limit: min(@max_limit, lobby.crowded_above),
     step: @step,
   }
 }
@@ -155,9 +159,9 @@ fn send_goodbye(socket: net.Conn, reason: listener.EndReason) {
 fn main() {
   system.private_file_modes()
   options = cli.read<Options>("gate")
-  policy = options.policy()
-  timeouts = options.timeouts()
   lobby = Lobby(passes.load_key(), options.shopper_connections())
+  policy = options.policy(lobby)
+  timeouts = options.timeouts()
   tokens = config.tokens_from_env("WORKER_TOKENS")
   data: Path = options.data?.path() else "data"
   with saved_state.Store = database.open_in(data, saved_state.Options {}) {

@@ -665,8 +665,14 @@ test "the limit rises a step in a window, however many replies are timely" {
 }
 
 test "the gate doesn't start with settings that make no sense" {
-  flags =
-    each("--min-limit 0", "--min-limit 9 --max-limit 8", "--window 0s", "--target 0s", "--idle 0s")
+  flags = each(
+    "--min-limit 0",
+    "--min-limit 9 --max-limit 8",
+    "--window 0s",
+    "--target 0s",
+    "--idle 0s",
+    "--min-limit 4 --max-connections 4",
+  )
   scenarios.run(main, autostart: false, settings: ["PASS_KEY={pass_key}", tokens_setting], () => {
     expect run_command("{addresses} --opens {Clock.now()} {flags}").exit_code == 2
   })

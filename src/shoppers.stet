@@ -29,7 +29,7 @@ pub fn options(max_connections: Int?) -> listener.Options {
 }
 
 // With more sessions than `crowded_above`, those who are only waiting are asked to call back.
-pub type Lobby { pass_key: keys.Key, crowded_above: Int }
+pub type Lobby { pass_key: keys.Key, pub readonly crowded_above: Int }
 
 // If those who wait could take every connection, later ones couldn't join the draw, and admitted
 // shoppers couldn't reconnect.
