@@ -792,3 +792,18 @@ test "nobody is given a turn that there's no connection to take" {
     expect ["c", "d"].all(account => call_back(account) == "ADMITTED")
   })
 }
+
+test "an account can't fill the gate with connections that it has replaced" {
+  with_gate(max_connections: 4, () => {
+    enter("eve")
+    close("eve")
+    for i in 1..=4 {
+      expect join("eve", on: "eve {i}") == "ADMITTED"
+      _ = send("eve {i}", "ASK catalog")
+      _ = send("worker", "REPLY {i} {"x".repeat(100_000)}")
+    }
+
+    wait(3s)
+    expect join("ann") == "WAITING 1 120"
+  })
+}
