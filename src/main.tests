@@ -793,17 +793,47 @@ test "nobody is given a turn that there's no connection to take" {
   })
 }
 
+// The simulated network holds this much unread output.
+const network_buffer = 64 << 10
+
+// Asks, and has the store answer with a line of `size` bytes, which is left unread.
+fn leave_reply_unread(connection: Str, size: Size, next_lines: Str = "") {
+  _ = write_bytes(connection, "ASK catalog\n{next_lines}", 1ms)
+  ["REQUEST", id, ..] = receive("worker").words().list() else panic("not a request")
+  _ = send("worker", "REPLY {id} {"x".repeat(size - "REPLY \n".size)}")
+}
+
+type Stall = silent | in_a_command | in_a_reply | in_an_update | in_a_goodbye
+
+fn stall(connection: Str, how: Stall) {
+  match how {
+    :silent => {}
+    :in_a_command => _ = write_bytes(connection, "STA", 1ms)
+    :in_a_reply => leave_reply_unread(connection, network_buffer * 2)
+    :in_an_update => leave_reply_unread(connection, network_buffer, "STATUS\nSTATUS\n")
+    :in_a_goodbye => leave_reply_unread(connection, network_buffer, "HELLO\n")
+  }
+}
+
 test "an account can't fill the gate with connections that it has replaced" {
+  how = each(Stall.all)
   with_gate(max_connections: 4, () => {
     enter("eve")
     close("eve")
-    for i in 1..=4 {
+    for i in 0..4 {
       expect join("eve", on: "eve {i}") == "ADMITTED"
-      _ = send("eve {i}", "ASK catalog")
-      _ = send("worker", "REPLY {i} {"x".repeat(100_000)}")
+      stall("eve {i}", how)
     }
 
     wait(3s)
     expect join("ann") == "WAITING 1 120"
+  })
+}
+
+test "a shopper who is slow to read a long reply still gets it" {
+  with_full_store(() => {
+    leave_reply_unread("first", network_buffer * 2)
+    wait(20s)
+    expect receive("first").size == network_buffer * 2 - 1
   })
 }
