@@ -28,6 +28,7 @@ SPEC.md is silent on these. Each has the answer that the gate gives today.
 - The limit never rises past three quarters of the shoppers' connections, whatever `--max-limit` is. The gate refuses to start if `--min-limit` is over that.
 - The limit survives a restart. Nobody is admitted while no worker is connected.
 - A shopper who is told `ADMITTED` has the whole idle time, which starts again with each `ASK`, reply, `STATUS` or reconnect, and when the gate restarts.
+- A connection that has been replaced is cut off if a line to it takes over 2 seconds to write, even a reply.
 - A `LEAVE` that's waiting for a worker's reply is called off if the account connects again.
 - Once three quarters of the shoppers' connections are taken, those who aren't inside are told where they stand, and then `BYE crowded`.
 - An estimate supposes that the limit stays as it is, and that visits last as long as recent ones did (two minutes, at first). Unlike a position, it can grow.

@@ -1,5 +1,6 @@
 // Handles one shopper's connection. Whatever a shopper is told about the line is already on disk.
 import keys
+import tasks
 import server/config
 import server/listener
 import ./hall { database, lot_count, save, save_departure, Standing }
@@ -11,6 +12,8 @@ import ./relay
 
 // How often someone who is waiting is told where they stand.
 const update_interval = 5s
+
+const replaced_write_timeout = 2s
 
 // The line stops growing this much short of the library's limit, to leave room for sessions,
 // replies and the store's own buffers.
@@ -40,21 +43,39 @@ pub fn Lobby.new(pass_key: keys.Key, connections: Int) -> Lobby {
 // Why the gate ends a connection. The shopper is sent the case's name.
 type Goodbye = bad_line | bad_pass | unavailable | crowded | replaced | left | ended
 
-pub fn handle_connection(edit connection: listener.Connection, lobby: Lobby) {
-  goodbye = greet_and_serve(edit connection, lobby)
-  connection.send("BYE {goodbye.name}\n")
-}
+fn Goodbye.line(self) -> Text { "BYE {@name}\n" }
 
-fn greet_and_serve(edit connection: listener.Connection, lobby: Lobby) -> Goodbye {
+pub fn handle_connection(edit connection: listener.Connection, lobby: Lobby) {
   connection.mark_idle()
   line = connection.read_line(protocol.max_greeting_size)
-  greeting = protocol.parse_join(line) else return :bad_line
+  greeting = protocol.parse_join(line) else return connection.send(Goodbye.bad_line.line())
   verified = passes.verify(lobby.pass_key, greeting) catch e {
     Log.line("can't check a pass: {e}")
-    return :unavailable
+    return connection.send(Goodbye.unavailable.line())
   }
 
-  session = presence.open_session(verified else return :bad_pass)
+  session = presence.open_session(verified else return connection.send(Goodbye.bad_pass.line()))
+  goodbye = join_and_serve(edit connection, session, lobby)
+  tell(edit connection, session, goodbye.line())
+}
+
+// Sends a line, but gives up soon after the session is replaced. Otherwise one account could hold
+// every connection, by reading from none of them.
+fn tell(edit connection: listener.Connection, session: Session, line: Str) {
+  tasks.cancel_when(
+    () => {
+      connection.send(line)
+      connection.flush()
+    },
+    () => {
+      _ = presence.news_for(session.account).wait_until(forever, () => session.is_replaced())
+      _ = tasks.sleep(replaced_write_timeout)
+    },
+  )
+}
+
+fn join_and_serve(edit connection: listener.Connection, session: Session, lobby: Lobby) -> Goodbye {
+  claim never uses listener.Connection.send except [tell]
 
   // A reconnect has nothing to save, so it doesn't wait for the disk.
   if database.state().standing(session.account) is none {
@@ -92,7 +113,7 @@ fn serve(edit connection: listener.Connection, session: Session, lobby: Lobby) -
     standing = database.state().standing(session.account) else return :ended
     if not knows_of_admission {
       if standing is :inside(visit) and not leases.renew(visit) { return :ended }
-      connection.send(describe(standing, Clock.now()))
+      tell(edit connection, session, describe(standing, Clock.now()))
     }
 
     knows_of_admission = standing is :inside(_)
@@ -101,14 +122,8 @@ fn serve(edit connection: listener.Connection, session: Session, lobby: Lobby) -
     line = next_line(edit connection, session, was_inside: knows_of_admission) else continue
     match protocol.parse_command(line) else return :bad_line {
       :status => knows_of_admission = false
-      :ask(body) => {
-        connection.flush()
-        connection.send(ask(session.account, body))
-      }
-      :leave => {
-        connection.flush()
-        return leave(session)
-      }
+      :ask(body) => tell(edit connection, session, ask(session.account, body))
+      :leave => return leave(session)
     }
   }
 }
