@@ -546,6 +546,24 @@ test "a shopper whose departure can't be saved is still inside, and can go on sh
   })
 }
 
+// ## Leaving while the disk is slow or failing
+
+test "a shopper who comes back while their departure is being saved is in the draw" {
+  with_gate(opens_in: 20s, () => {
+    _ = join("ann")
+    set_disk_fault(:slow(3s))
+    expect send("ann", "LEAVE") == ""
+    set_disk_fault(:ok)
+    told = write_bytes("ann again", "JOIN ann {pass_for("ann")}\n", 10s).bytes()
+    expect told.starts_with("EARLY ")
+    close("ann again")
+
+    wait(20s)
+    expect position_in(join("late")) == 1
+    expect join("ann", on: "ann at last") == "ADMITTED"
+  })
+}
+
 // ## Pacing
 
 // Has "first" send a request that the store answers at once, and waits out the window.
