@@ -564,6 +564,28 @@ test "a shopper who comes back while their departure is being saved is in the dr
   })
 }
 
+test "whatever place a shopper is told of after a LEAVE, they still have it later" {
+  account = each("first", "ann")
+  pause = each(0s, 1ms, 500ms, 2s)
+  with_full_store(() => {
+    for waiting in ["ann", "bo"] { _ = join(waiting) }
+    set_disk_fault(:slow(1s), optional: true)
+    (_, told) = tasks.all(
+      () => send(account, "LEAVE"),
+      () => {
+        _ = tasks.sleep(pause)
+        write_bytes("again", "JOIN {account} {pass_for(account)}\n", 10s).bytes().utf8_lossy()
+      },
+    )
+    close("again")
+    set_disk_fault(:ok)
+
+    wait(5s)
+    _ = join("late")
+    expect position_in(join(account, on: "at last")) <= position_in(told.trim_end())
+  })
+}
+
 // ## Pacing
 
 // Has "first" send a request that the store answers at once, and waits out the window.
