@@ -503,12 +503,14 @@ test "a newer connection calls off a departure that's waiting for the store" {
 
 test "no request can start while its shopper's departure is being saved" {
   with_full_store(() => {
+    _ = join("ann")
     set_disk_fault(:slow(3s))
     expect send("first", "LEAVE") == ""
-    expect join("first", on: "first again") == "ADMITTED"
-    expect send("first again", "ASK buy lamp") == "FAILED unsent"
+    expect send("first again", "JOIN first {pass_for("first")}\nASK buy lamp") == ""
+    set_disk_fault(:ok)
     wait(3s)
     expect receive("first") == "BYE left"
+    expect receive("first again").lines()[1] == "FAILED not_admitted"
     expect receive("worker") == ""
   })
 }

@@ -158,10 +158,16 @@ pub fn Departure.is_clear(self) -> Bool {
   shared_state.read(Relay, exchange => not exchange.calls.has(@account))
 }
 
+// The account's connection is woken when this becomes false.
+pub fn is_departing(account: Account) -> Bool {
+  shared_state.read(Relay, exchange => exchange.departures.has(account))
+}
+
 fn end_departure(account: Account) {
-  shared_state.change(Relay, (exchange, _) => {
+  shared_state.change(Relay, (exchange, tx) => {
     exchange.departures.at_to_edit(account) -= 1
     if exchange.departures.at(account) == 0 { exchange.departures.remove(account) }
+    tx.wake_all(presence.news_for(account))
   })
 }
 

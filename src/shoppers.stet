@@ -77,6 +77,15 @@ fn tell(edit connection: listener.Connection, session: Session, line: Str) {
 fn join_and_serve(edit connection: listener.Connection, session: Session, lobby: Lobby) -> Goodbye {
   claim never uses listener.Connection.send except [tell]
 
+  // An older connection's LEAVE is either called off or saved, and only then is the place known.
+  news = presence.news_for(session.account)
+  _ = news.wait_until(
+    forever,
+    () => session.is_replaced() or not relay.is_departing(session.account),
+  )
+  if session.is_replaced() { return :replaced }
+  if relay.is_departing(session.account) { return :unavailable }
+
   // A reconnect has nothing to save, so it doesn't wait for the disk.
   if database.state().standing(session.account) is none {
     if not config.has_memory_for_growth(spare_memory) { return :unavailable }
