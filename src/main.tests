@@ -588,6 +588,21 @@ test "whatever place a shopper is told of after a LEAVE, they still have it late
   })
 }
 
+test "a departure that may have been saved isn't answered as if the place were kept" {
+  with_full_store(() => {
+    for account in ["ann", "bo"] { _ = join(account) }
+    sim.set_max_delay(500ms)
+    goodbye = simulate(
+      replay: "error(Disk.sync_yielding, 1, failed(other)), error(Disk.truncate_and_reopen, 1, failed(other)), failing_restarts(after_failed_sync, 1)",
+      () => send("ann", "LEAVE"),
+    )
+
+    wait(5s)
+    position = position_in(join("ann", on: "ann again"))
+    if goodbye == "BYE unavailable" { expect position == 1 }
+  })
+}
+
 // ## Pacing
 
 // Has "first" send a request that the store answers at once, and waits out the window.
