@@ -588,19 +588,27 @@ test "whatever place a shopper is told of after a LEAVE, they still have it late
   })
 }
 
-test "a departure that may have been saved isn't answered as if the place were kept" {
+// Has Ann leave from the front of the line, and checks what she's told against what became of her.
+fn check_departure(leave: fn() -> Text) {
   with_full_store(() => {
     for account in ["ann", "bo"] { _ = join(account) }
     sim.set_max_delay(500ms)
-    goodbye = simulate(
-      replay: "error(Disk.sync_yielding, 1, failed(other)), error(Disk.truncate_and_reopen, 1, failed(other)), failing_restarts(after_failed_sync, 1)",
-      () => send("ann", "LEAVE"),
-    )
+    told = leave()
 
     wait(5s)
     position = position_in(join("ann", on: "ann again"))
-    if goodbye == "BYE unavailable" { expect position == 1 }
+    if told.ends_with("BYE unavailable") { expect position == 1 }
+    if told.ends_with("BYE left") { expect position == 2 }
   })
+}
+
+test "whatever fails during a LEAVE, its answer is true" {
+  check_departure(() => simulate(() => send("ann", "LEAVE")))
+}
+
+test "a departure that may have been saved isn't answered as if the place were kept" {
+  faults = "error(Disk.sync_yielding, 1, failed(other)), error(Disk.truncate_and_reopen, 1, failed(other)), failing_restarts(after_failed_sync, 1)"
+  check_departure(() => simulate(replay: faults, () => send("ann", "LEAVE")))
 }
 
 // ## Pacing
