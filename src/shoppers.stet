@@ -41,7 +41,7 @@ pub fn Lobby.new(pass_key: keys.Key, connections: Int) -> Lobby {
 }
 
 // Why the gate ends a connection. The shopper is sent the case's name.
-type Goodbye = bad_line | bad_pass | unavailable | crowded | replaced | left | ended
+type Goodbye = bad_line | bad_pass | unavailable | crowded | replaced | left | ended | unknown
 
 fn Goodbye.line(self) -> Text { "BYE {@name}\n" }
 
@@ -196,7 +196,7 @@ fn leave(session: Session) -> Goodbye {
 
   save_departure(account) catch e {
     Log.line("can't save a departure: {e}")
-    return :unavailable
+    return if e.had_no_effect() { :unavailable } else { :unknown }
   }
 
   :left
