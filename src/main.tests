@@ -404,6 +404,16 @@ test "a request whose worker fails isn't sent to another" {
   })
 }
 
+test "a worker that has only begun its reply after 30 seconds has failed" {
+  with_full_store(() => {
+    _ = send("first", "ASK buy lamp")
+    wait(27s)
+    _ = write_bytes("worker", "REPLY 1 ", 1ms)
+    wait(2s)
+    expect receive("first") == "FAILED unknown"
+  })
+}
+
 test "a worker that replies before it's asked is sent away" {
   with_gate(() => { expect send("worker", "REPLY 1 sold") == "BYE bad_line" })
 }
