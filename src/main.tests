@@ -404,13 +404,21 @@ test "a request whose worker fails isn't sent to another" {
   })
 }
 
-test "a worker that has only begun its reply after 30 seconds has failed" {
+test "a worker has 30 seconds in all, however it spends them" {
+  // The network can't hold the longest request, so writing it waits for the worker too.
+  body = "x".repeat(each(1, protocol.max_command_size - "ASK ".size))
+  silence = each(0s, 15s, 25s)
+  beginning = each("", "REPLY 1 ")
   with_full_store(() => {
-    _ = send("first", "ASK buy lamp")
-    wait(27s)
-    _ = write_bytes("worker", "REPLY 1 ", 1ms)
-    wait(2s)
+    deadline = Clock.monotonic() + 30s
+    _ = send("first", "ASK {body}")
+    wait(silence)
+    _ = write_bytes("worker", beginning, 1ms)
+
+    wait(deadline - Clock.monotonic() - 1.5s)
+    expect receive("first") == ""
     expect receive("first") == "FAILED unknown"
+    expect receive("worker") == "BYE too_slow"
   })
 }
 
