@@ -1,4 +1,5 @@
 // Handles one store worker's connection, which carries one request at a time.
+import tasks
 import server/auth_throttle
 import server/config
 import server/listener
@@ -53,18 +54,21 @@ fn serve(edit connection: listener.Connection) {
 
   _worker = relay.add_worker()
   connection.send("READY\n")
+  connection.idle_timeout = forever
   loop {
     connection.mark_idle()
-    connection.idle_timeout = forever
     unasked = connection.read_line_or(
       protocol.max_reply_size, relay.request_queued, relay.has_queued_request,
     )
     if unasked is not none { break }
 
     job = relay.take_job(database.state()) else continue
-    connection.idle_timeout = reply_timeout
-    connection.send("REQUEST {job.request.id} {job.request.account} {job.request.body}\n")
-    reply = protocol.parse_reply(connection.read_line(protocol.max_reply_size)) else break
+    line = tasks.limit_waits(reply_timeout, () => {
+      connection.send("REQUEST {job.request.id} {job.request.account} {job.request.body}\n")
+      connection.read_line(protocol.max_reply_size)
+    })
+
+    reply = protocol.parse_reply(line) else break
 
     // A worker that's out of step could otherwise send one shopper's reply to another.
     if reply.id != job.request.id { break }
