@@ -834,6 +834,20 @@ test "after a restart, those inside have their whole idle time to come back" {
   })
 }
 
+test "a turn isn't lost while a shutdown keeps its shopper from connecting" {
+  with_gate(limit: 2, () => {
+    for account in ["first", "second"] { enter(account) }
+    _ = call_back("ann")
+    _ = send("second", "LEAVE")
+    wait(24s)
+
+    _ = send("first", "ASK pay")  // The shutdown waits for this.
+    send_sigterm()
+    start([])
+    expect join("ann") == "ADMITTED"
+  })
+}
+
 test "a long, silent wait costs neither a shopper nor a worker their connection" {
   with_gate(opens_in: 3m, () => {
     expect join("ann") == "EARLY 180"
