@@ -834,17 +834,19 @@ test "after a restart, those inside have their whole idle time to come back" {
   })
 }
 
-test "a turn isn't lost while a shutdown keeps its shopper from connecting" {
-  with_gate(limit: 2, () => {
+test "nobody who was inside when a shutdown began has lost their visit after it" {
+  is_offline = each(true, false)
+  quiet_for = each(0s, 24s, 28s)
+  with_gate(limit: 2, idle: 30s, () => {
     for account in ["first", "second"] { enter(account) }
-    _ = call_back("ann")
+    _ = if is_offline { call_back("ann") } else { join("ann") }
     _ = send("second", "LEAVE")
-    wait(24s)
+    wait(quiet_for)
 
     _ = send("first", "ASK pay")  // The shutdown waits for this.
     send_sigterm()
     start([])
-    expect join("ann") == "ADMITTED"
+    for account in ["first", "ann"] { expect join(account, on: "{account} again") == "ADMITTED" }
   })
 }
 
