@@ -27,7 +27,7 @@ SPEC.md is silent on these. Each has the answer that the gate gives today.
 - Lag that goes on keeps the limit at no more than half of those still inside. It never goes below `--min-limit`, so that there are replies to time.
 - The limit never rises past three quarters of the shoppers' connections, whatever `--max-limit` is. The gate refuses to start if `--min-limit` is over that.
 - The limit survives a restart. Nobody is admitted while no worker is connected.
-- A shopper who is told `ADMITTED` has the whole idle time, which starts again with each `ASK`, reply, `STATUS` or reconnect, and when the gate restarts.
+- A shopper who is told `ADMITTED` has the whole idle time, which starts again with each `ASK`, reply, `STATUS` or reconnect, and when the gate restarts. Nobody goes idle during a shutdown.
 - A connection that has been replaced is cut off if a line to it takes over 2 seconds to write, even a reply.
 - A `LEAVE` that's waiting for a worker's reply is called off if the account connects again. One that's already being saved goes ahead, and the new connection then joins afresh.
 - Once three quarters of the shoppers' connections are taken, those who aren't inside are told where they stand, and then `BYE crowded`.

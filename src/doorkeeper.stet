@@ -1,5 +1,6 @@
 // The background work that opens the sale, sets the limit, lets shoppers in and ends idle visits.
 import tasks
+import server/listener
 import server/saved_state
 import ./hall { database, Hall, Limit, save, save_ends_of, Visit }
 import ./leases
@@ -97,7 +98,8 @@ fn has_work(limit: Limit, is_store_up: Bool) -> Bool {
 // ## The way out
 
 fn keep_ending_idle_visits() {
-  while tasks.sleep(idle_check_interval) is :woke {
+  // Once a shutdown has closed the listeners, a shopper has no way to be active.
+  while tasks.sleep(idle_check_interval) is :woke and not listener.is_draining() {
     end_idle_visits() catch e { Log.line("can't end idle visits: {e}") }
   }
 }
