@@ -669,6 +669,22 @@ test "the limit climbs a step for each healthy window, and lag halves it without
   })
 }
 
+test "one shopper's quick replies don't hide the lag that the others see" {
+  with_gate(limit: 2, max_limit: 100, () => {
+    for account in ["first", "second"] { enter(account) }
+    _ = join("ann")
+    _ = send("second", "ASK pay")
+    expect receive("worker") == "REQUEST 1 second pay"
+
+    add_worker("spare")
+    _ = tasks.all(
+      () => send("first", "ASK browse\n".repeat(60).trim_end()),
+      () => echo_requests("spare"),
+    )
+    expect position_in(status("ann")) == 1
+  })
+}
+
 test "a worker that crashes at once has the limit cut" {
   with_gate(max_limit: 100, () => {
     enter("first")
