@@ -21,12 +21,13 @@ fn with_gate(
   opens_in: Duration = 0s,
   limit: Int = 1,
   max_limit: Int? = none,
+  window: Duration = 2s,
   idle: Duration = 5m,
   max_connections: Int = 100,
   scene: fn(),
 ) {
   scenarios.run(main, autostart: false, settings: ["PASS_KEY={pass_key}", tokens_setting], () => {
-    limits = "--min-limit {limit} --max-limit {max_limit else limit} --step 1"
+    limits = "--min-limit {limit} --max-limit {max_limit else limit} --step 1 --window {window}"
     sessions = "--idle {idle} --max-connections {max_connections}"
     flags = "{addresses} {limits} {sessions} --opens {Clock.now() + opens_in}"
     start(flags.words().map(word => "{word}"))
@@ -669,19 +670,26 @@ test "the limit climbs a step for each healthy window, and lag halves it without
   })
 }
 
-test "one shopper's quick replies don't hide the lag that the others see" {
-  with_gate(limit: 2, max_limit: 100, () => {
-    for account in ["first", "second"] { enter(account) }
+test "how often one shopper asks doesn't change whether another's wait counts as lag" {
+  (inside, is_lag) = each((2, true), (9, true), (10, false))
+  requests = each(1, 30)
+  with_gate(limit: inside, max_limit: 100, window: 10s, () => {
+    accounts = List.filled_by(inside, i => "shopper{i}")
+    for account in accounts { enter(account) }
     _ = join("ann")
-    _ = send("second", "ASK pay")
-    expect receive("worker") == "REQUEST 1 second pay"
 
-    add_worker("spare")
+    // In one window, the store hangs on the first shopper, and answers the rest at once.
+    _ = send(accounts[0], "ASK pay")
+    spares = List.filled_by(inside, i => "spare {i}")
+    for spare in spares { add_worker(spare) }
     _ = tasks.all(
-      () => send("first", "ASK browse\n".repeat(60).trim_end()),
-      () => echo_requests("spare"),
+      () => write_bytes(accounts[1], "ASK browse\n".repeat(requests), 1s),
+      () => tasks.map(accounts[2..], account => send(account, "ASK browse")),
+      () => tasks.map(spares, spare => echo_requests(spare)),
     )
-    expect position_in(status("ann")) == 1
+
+    wait(10s)
+    expect position_in(status("ann")) == if is_lag { 1 } else { 0 }
   })
 }
 
