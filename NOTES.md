@@ -21,7 +21,7 @@ SPEC.md is silent on these. Each has the answer that the gate gives today.
 - An arrival is early if the gate records it before the opening time. Its connection needn't stay open for the draw.
 - Leaving and joining again before the draw keeps the first lot.
 - Lots are 62 random bits. If two were ever equal, both accounts would be told the same position, and go in by name.
-- The store lags if over a tenth of a window's requests were slow, overdue or failed. A request's time includes its wait for a free worker.
+- The store lags if over a tenth of a window's requests were slow, overdue or failed. They're weighted so that each shopper who asked counts the same, however often they did. A request's time includes its wait for a free worker.
 - A request that's withdrawn by `LEAVE` counts as slow if it was overdue, and otherwise isn't counted.
 - The limit doesn't rise after a window with no replies, or while everyone already fits.
 - Lag that goes on keeps the limit at no more than half of those still inside. It never goes below `--min-limit`, so that there are replies to time.

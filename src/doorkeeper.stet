@@ -50,7 +50,8 @@ fn review_limit(policy: Policy, limit: Limit) -> Limit {
   // The choice starts from no more than the saved limit, and has the real crowd and timings.
   claim before pacing.next_limit(used, from, crowd, timings) {
     used == policy
-      and last relay.take_timings returned timings
+      and last relay.take_timings returned shoppers
+      and last pacing.combine(shoppers) returned timings
       and last saved_state.Database<Hall>.state returned saved
       and crowd.inside == saved.inside.size()
       and crowd.waiting == saved.line_length()
@@ -59,14 +60,15 @@ fn review_limit(policy: Policy, limit: Limit) -> Limit {
 
   hall = database.state()
   crowd = Crowd { inside: hall.inside.size(), waiting: hall.line_length() }
-  timings = relay.take_timings()
+  shoppers = relay.take_timings()
 
   // A rise that couldn't be saved let nobody in, so the store hasn't earned another on top of it.
   tried: Limit = hall.limit.clamp(policy.min_limit, limit)
-  next = pacing.next_limit(policy, tried, crowd, timings)
+  next = pacing.next_limit(policy, tried, crowd, pacing.combine(shoppers))
   if next != limit {
+    delayed = shoppers.count(own => own.slow > 0)
     Log.line(
-      "limit {next}: {crowd.inside} inside, {crowd.waiting} waiting, {timings.timely} timely, {timings.slow} slow"
+      "limit {next}: {crowd.inside} inside, {crowd.waiting} waiting, {shoppers.size} asked, {delayed} saw lag"
     )
   }
 

@@ -15,6 +15,39 @@ pub data Timings { timely: Size = 0, slow: Size = 0 }
 // The store is lagging if more than a tenth of its requests were slow.
 pub fn Timings.is_lagging(self) -> Bool { @slow * 9 > @timely }
 
+// What all of one shopper's requests in a window count for.
+const shopper_weight = 1000
+
+// Adds up each shopper's own timings, scaled so that all who asked count the same. Someone who is
+// kept waiting can't ask again, so a plain sum would be mostly the requests of those who aren't.
+pub fn combine(shoppers: [Timings]) -> Timings {
+  spec starved = shoppers.count(own => own.slow > 0 and own.timely == 0)
+  spec delayed = shoppers.count(own => own.slow > 0)
+  spec served = shoppers.count(own => own.slow == 0 and own.timely > 0)
+
+  // However often a few shoppers ask, they can neither hide the others' lag nor invent it.
+  claim if starved * 10 > shoppers.size { result.is_lagging() }
+  claim if delayed * 9 <= served { not result.is_lagging() }
+
+  var total = Timings {}
+  for i, own in shoppers {
+    invariant total.slow + total.timely <= shopper_weight * i
+    invariant total.slow
+      >= shopper_weight * shoppers[..i].count(it => it.slow > 0 and it.timely == 0)
+    invariant total.slow <= shopper_weight * shoppers[..i].count(it => it.slow > 0)
+    invariant total.timely
+      >= shopper_weight * shoppers[..i].count(it => it.slow == 0 and it.timely > 0)
+
+    asked = own.slow + own.timely
+    if asked == 0 { continue }
+    slow = shopper_weight * own.slow / asked
+    total.slow += slow
+    total.timely += shopper_weight - slow
+  }
+
+  total
+}
+
 pub data Crowd { inside: Size, waiting: Size }
 
 pub fn next_limit(policy: Policy, limit: Limit, crowd: Crowd, timings: Timings) -> Limit {

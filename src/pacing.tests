@@ -20,3 +20,10 @@ test "lag that outlasts a cut only lowers the limit as the store empties" {
   expect next_limit(policy, 40, Crowd { inside: 80, waiting: 9 }, lag) == 40
   expect next_limit(policy, 40, Crowd { inside: 60, waiting: 9 }, lag) == 30
 }
+
+test "shoppers who all fare alike lag when over a tenth of their requests are slow" {
+  count = each(1, 7, 1000)
+  expect not combine(List.filled(count, Timings { timely: 9, slow: 1 })).is_lagging()
+  expect combine(List.filled(count, Timings { timely: 8, slow: 1 })).is_lagging()
+  expect combine(List.filled(count, Timings {})) == Timings {}
+}

@@ -36,7 +36,7 @@ pub type Exchange {
   calls_made: Int = 0,
   worker_count: Size = 0,
   target: Duration,
-  timings: Timings = Timings {},
+  timings: Table<Account, Timings> = Table(),  // of the calls that have ended in this window
 }
   // A call's clock is never started again, and a call that has left the queue never goes back.
   claim every method except [visit_tables] {
@@ -53,6 +53,7 @@ fn Exchange.visit_tables(edit self, edit visitor: Visitor) {
   @calls.visit(edit visitor)
   @queue.visit(edit visitor)
   @departures.visit(edit visitor)
+  @timings.visit(edit visitor)
 }
 
 pub fn new(target: Duration) -> SharedState<Exchange> {
@@ -122,18 +123,26 @@ fn Exchange.close(edit self, edit tx: Tx, account: Account, now: MonotonicTime) 
     is_in_time = now - ended.asked_at <= @target
     is_timely = is_in_time and ended.stage is :settled(:replied(_))
     is_excused = is_in_time and ended.stage is :settled(:withdrawn)
-    @timings.timely == old @timings.timely + Int(is_timely)
-      and @timings.slow == old @timings.slow + Int(not is_timely and not is_excused)
+    was = (old self).timings.get(account) else Timings {}
+    @timings.get(account) is some(counted)
+      and counted.timely == was.timely + Int(is_timely)
+      and counted.slow == was.slow + Int(not is_timely and not is_excused)
+  }
+
+  claim every other: Account {
+    other == account or @timings.get(other) == (old self).timings.get(other)
   }
 
   call = @calls.at(account)
+  var timings = @timings_of(account)
   match call.stage {
-    _ if call.is_older_than(@target, now) => @timings.slow += 1
-    :settled(:replied(_)) => @timings.timely += 1
+    _ if call.is_older_than(@target, now) => timings.slow += 1
+    :settled(:replied(_)) => timings.timely += 1
     :settled(:withdrawn) => {}  // That says nothing about the store.
-    else => @timings.slow += 1
+    else => timings.slow += 1
   }
 
+  @timings.put(account, timings)
   @calls.remove(account)
   @queue.remove(account)
   if @departures.has(account) { tx.wake_all(presence.news_for(account)) }
@@ -268,13 +277,20 @@ fn Exchange.settle(edit self, edit tx: Tx, request: Request, outcome: Outcome) {
 
 fn Call.is_older_than(self, age: Duration, now: MonotonicTime) -> Bool { now - @asked_at > age }
 
-// Returns the timings since the last call. They include the requests that are overdue, since a
-// store that hangs sends no replies to time.
-pub fn take_timings() -> Timings {
+fn Exchange.timings_of(self, account: Account) -> Timings { @timings.get(account) else Timings {} }
+
+// Returns each shopper's timings since the last call. They include the requests that are overdue,
+// since a store that hangs sends no replies to time.
+pub fn take_timings() -> List<Timings> {
   shared_state.change(Relay, (exchange, _) => {
     now = Clock.monotonic()
-    var timings = replace(edit exchange.timings, Timings {})
-    timings.slow += exchange.calls.count((_, call) => call.is_older_than(exchange.target, now))
+    overdue = exchange.calls.keys_where((_, call) => call.is_older_than(exchange.target, now))
+    for account in overdue {
+      exchange.timings.get_or_insert(account, Timings {}).slow += 1
+    }
+
+    timings = exchange.timings.keys().map(account => exchange.timings_of(account))
+    exchange.timings = Table()
     timings
   })
 }

@@ -22,16 +22,16 @@ fn carry(queued: Duration = 1ms, held: Duration = 0s, reply: Body? = "ok") -> Ou
 test "a request's time is its wait for a worker plus the worker's own" {
   queued = each(1ms, 250ms, 499ms)
   expect carry(queued, held: target - queued) == :replied("ok")
-  expect take_timings() == Timings { timely: 1 }
+  expect take_timings() == [Timings { timely: 1 }]
 
   expect carry(queued, held: target - queued + 1ms) == :replied("ok")
-  expect take_timings() == Timings { slow: 1 }
-  expect take_timings() == Timings {}
+  expect take_timings() == [Timings { slow: 1 }]
+  expect take_timings() == []
 }
 
 test "a request that fails at once is slow" {
   expect carry(reply: none) == :unknown
-  expect take_timings() == Timings { slow: 1 }
+  expect take_timings() == [Timings { slow: 1 }]
 }
 
 test "a request that no worker takes is slow in each window once it's overdue" {
@@ -39,11 +39,11 @@ test "a request that no worker takes is slow in each window once it's overdue" {
     () => ask("ann", "browse"),
     () => [target, 1ms, 2s].map(length => {
       _ = tasks.sleep(length)
-      take_timings().slow
+      take_timings().sum(own => own.slow)
     }),
   )
   expect outcome == :unsent and windows == [0, 1, 1]
-  expect take_timings() == Timings { slow: 1 }
+  expect take_timings() == [Timings { slow: 1 }]
 }
 
 test "a withdrawn request counts only if it was overdue" {
@@ -57,7 +57,7 @@ test "a withdrawn request counts only if it was overdue" {
     },
   )
   expect outcome == :withdrawn
-  expect take_timings() == Timings { slow }
+  expect take_timings() == [Timings { slow }]
 }
 
 test "a queued request is withdrawn if its shopper turns out to have gone" {
