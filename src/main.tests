@@ -960,3 +960,13 @@ test "a shopper who is slow to read a long reply still gets it" {
     expect receive("first").size == network_buffer * 2 - 1
   })
 }
+
+test "newcomers who are waiting for a stalled disk don't keep a shopper from reconnecting" {
+  with_gate(max_connections: 16, () => {
+    enter("first")
+    close("first")
+    set_disk_fault(:slow(50s))
+    for i in 0..16 { _ = call_back("newcomer{i}") }
+    expect join("first") == "ADMITTED"
+  })
+}
