@@ -961,12 +961,35 @@ test "a shopper who is slow to read a long reply still gets it" {
   })
 }
 
-test "newcomers who are waiting for a stalled disk don't keep a shopper from reconnecting" {
+type Rush = newcomers | one_newcomer_retrying | one_leaver_retrying | leavers_coming_back
+
+test "whoever is waiting for a stalled disk, a shopper can still reconnect and ask" {
+  rush = each(Rush.all)
   with_gate(max_connections: 16, () => {
     enter("first")
     close("first")
+    for i in 0..16 { _ = call_back("waiting{i}") }
+
     set_disk_fault(:slow(50s))
-    for i in 0..16 { _ = call_back("newcomer{i}") }
+    for i in 0..16 {
+      match rush {
+        :newcomers => _ = call_back("newcomer{i}")
+        :one_newcomer_retrying => _ = call_back("newcomer")
+        :one_leaver_retrying => leave_and_hang_up("waiting0")
+        :leavers_coming_back => {
+          leave_and_hang_up("waiting{i}")
+          _ = call_back("waiting{i}")
+        }
+      }
+    }
+
     expect join("first") == "ADMITTED"
+    _ = send("first", "ASK browse")
+    expect receive("worker") == "REQUEST 1 first browse"
   })
+}
+
+fn leave_and_hang_up(account: Str) {
+  _ = send(account, "JOIN {account} {pass_for(account)}\nLEAVE")
+  close(account)
 }
