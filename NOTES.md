@@ -30,7 +30,7 @@ SPEC.md is silent on these. Each has the answer that the gate gives today.
 - A shopper who is told `ADMITTED` has the whole idle time, which starts again with each `ASK`, reply, `STATUS` or reconnect, and when the gate restarts. Nobody goes idle during a shutdown.
 - A connection that has been replaced is cut off if a line to it takes over 2 seconds to write, even a reply.
 - A `LEAVE` that's waiting for a worker's reply is called off if the account connects again. One that's already being saved goes ahead, and the new connection then joins afresh.
-- Once three quarters of the shoppers' connections are taken, those who aren't inside are told where they stand, and then `BYE crowded`.
+- Once three quarters of the shoppers' connections are taken, those who aren't inside are told where they stand, and then `BYE crowded`. Past seven eighths, which takes a backlog at the disk, newcomers get `BYE unavailable`.
 - An estimate supposes that the limit stays as it is, and that visits last as long as recent ones did (two minutes, at first). Unlike a position, it can grow.
 - While the disk can't be written, nobody new joins, leaves or is admitted. Reconnects and requests go on. A rise of the limit that isn't saved by the next review is forgotten, but a cut isn't.
 - Once the line takes about 70% of the gate's memory, newcomers get `BYE unavailable`, and the sale goes on for the rest.

@@ -10,7 +10,11 @@ pub fn news_for(account: Account) -> tasks.Notify { news.derive_from_text(accoun
 
 pub shared port Presence = SharedState<Roll>
 
-pub type Roll { newest_sessions: Table<Account, Int> = Table(), sessions_opened: Int = 0 }
+pub type Roll {
+  newest_sessions: Table<Account, Int> = Table(),
+  sessions_opened: Int = 0,
+  session_count: Size = 0,
+}
 
 fn Roll.visit_tables(edit self, edit visitor: Visitor) { @newest_sessions.visit(edit visitor) }
 
@@ -24,6 +28,7 @@ pub unique type Session { pub readonly account: Account, number: Int }
 pub fn open_session(account: Account) -> Session {
   number = shared_state.change(Presence, (roll, tx) => {
     roll.sessions_opened += 1
+    roll.session_count += 1
     roll.newest_sessions.put(account, roll.sessions_opened)
     tx.wake_all(news_for(account))
     roll.sessions_opened
@@ -36,12 +41,12 @@ pub fn Session.is_replaced(self) -> Bool {
   shared_state.read(Presence, roll => roll.newest_sessions.get(@account) != @number)
 }
 
-pub fn session_count() -> Size {
-  shared_state.read(Presence, roll => roll.newest_sessions.size())
-}
+// This includes sessions that have been replaced, but still hold a connection.
+pub fn session_count() -> Size { shared_state.read(Presence, roll => roll.session_count) }
 
 fn close_session(account: Account, number: Int) {
   shared_state.change(Presence, (roll, _) => {
+    roll.session_count -= 1
     if roll.newest_sessions.get(account) == number { roll.newest_sessions.remove(account) }
   })
 }

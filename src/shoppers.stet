@@ -31,13 +31,14 @@ pub fn options(max_connections: Int?) -> listener.Options {
   }
 }
 
-// With more sessions than `crowded_above`, those who are only waiting are asked to call back.
-pub type Lobby { pass_key: keys.Key, pub readonly crowded_above: Int }
+// With more sessions than `crowded_above`, those who are only waiting are asked to call back. With
+// more than `full_above`, so is anyone whose JOIN would have to wait for the disk.
+pub type Lobby { pass_key: keys.Key, pub readonly crowded_above: Int, full_above: Int }
 
 // If those who wait could take every connection, later ones couldn't join the draw, and admitted
 // shoppers couldn't reconnect.
 pub fn Lobby.new(pass_key: keys.Key, connections: Int) -> Lobby {
-  Lobby { pass_key, crowded_above: connections * 3 / 4 }
+  Lobby { pass_key, crowded_above: connections * 3 / 4, full_above: connections - connections / 8 }
 }
 
 // Why the gate ends a connection. The shopper is sent the case's name.
@@ -77,19 +78,20 @@ fn tell(edit connection: listener.Connection, session: Session, line: Str) {
 fn join_and_serve(edit connection: listener.Connection, session: Session, lobby: Lobby) -> Goodbye {
   claim never uses listener.Connection.send except [tell]
 
+  account = session.account
+  needs_disk = relay.is_departing(account) or not has_place(account)
+  if needs_disk and presence.session_count() > lobby.full_above { return :unavailable }
+
   // An older connection's LEAVE is either called off or saved, and only then is the place known.
-  news = presence.news_for(session.account)
-  _ = news.wait_until(
-    forever,
-    () => session.is_replaced() or not relay.is_departing(session.account),
-  )
+  news = presence.news_for(account)
+  _ = news.wait_until(forever, () => session.is_replaced() or not relay.is_departing(account))
   if session.is_replaced() { return :replaced }
-  if relay.is_departing(session.account) { return :unavailable }
+  if relay.is_departing(account) { return :unavailable }
 
   // A reconnect has nothing to save, so it doesn't wait for the disk.
-  if database.state().standing(session.account) is none {
+  if not has_place(account) {
     if not config.has_memory_for_growth(spare_memory) { return :unavailable }
-    join(session.account) catch e {
+    join(account) catch e {
       Log.line("can't save an arrival: {e}")
       return :unavailable
     }
@@ -97,6 +99,8 @@ fn join_and_serve(edit connection: listener.Connection, session: Session, lobby:
 
   serve(edit connection, session, lobby)
 }
+
+fn has_place(account: Account) -> Bool { database.state().standing(account) is not none }
 
 fn join(account: Account) {
   // The lot that it offers is drawn just now, evenly from all of them.
