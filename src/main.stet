@@ -44,6 +44,16 @@ claim before relay.ask(account, body) inside shoppers.handle_connection {
     and last protocol.parse_command returned some(:ask(body))
 }
 
+// The opening is set only at the start, and only the doorkeeper's loop sets the limit or admits.
+claim never uses hall.Hall.set_opening except [save_opening]
+claim never uses hall.Hall.set_limit except [doorkeeper.admit_up_to]
+claim never uses hall.Hall.admit except [doorkeeper.admit_up_to]
+claim never uses doorkeeper.admit_up_to except [doorkeeper.keep_admitting]
+
+claim before save_opening(opens) {
+  last cli.read<Options> returned options and opens == options.opens
+}
+
 // Everyone whom the limit can let in has a connection to come in by, with some left for the rest.
 claim before doorkeeper.run(policy) {
   last Options.shopper_connections returned connections and policy.max_limit < connections
