@@ -466,6 +466,20 @@ test "a shutdown waits for the reply to a request that a worker has" {
   })
 }
 
+test "a shutdown that runs out of time tells each shopper whether the store saw their request" {
+  with_gate(limit: 2, () => {
+    for account in ["ann", "bo"] {
+      enter(account)
+      _ = send(account, "ASK pay")
+    }
+
+    send_sigterm()
+    expect receive("ann") == "FAILED unknown\nBYE unavailable"
+    expect receive("bo") == "FAILED unsent\nBYE unavailable"
+    expect receive("worker") == "REQUEST 1 ann pay\nBYE unavailable"
+  })
+}
+
 // ## Leaving with a request under way
 
 // The connection that sent a request reads no more until its reply, so this opens another.

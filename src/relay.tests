@@ -82,13 +82,15 @@ test "requests are held off until the last of an account's departures is over" {
 }
 
 test "a late reply to an abandoned request isn't taken for the next one's" {
-  (_, abandoned) = tasks.all(
+  (cut_short, abandoned) = tasks.all(
     () => tasks.limit_waits(1s, () => ask("ann", "one")),
     () => {
       _ = tasks.sleep(1ms)
       take_job(hall_with("ann")) else panic("nothing is queued")
     },
   )
+  expect cut_short == :unknown
+
   (outcome, _) = tasks.all(
     () => ask("ann", "two"),
     () => {

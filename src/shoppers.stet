@@ -175,6 +175,9 @@ fn seconds_rounded_up(time: Duration) -> Int { time.ms().ceil_div(1000) }
 
 // Returns the line to send back.
 fn ask(account: Account, body: Body) -> Text {
+  // It may be a purchase, so it's never tried again.
+  claim relay.ask.calls.size <= 1
+
   visit = database.state().inside.get(account) else return "FAILED not_admitted\n"
   if not leases.renew(visit) { return "FAILED not_admitted\n" }
   outcome = relay.ask(account, body)
