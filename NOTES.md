@@ -1,14 +1,15 @@
 # Notes
 
 ## Open questions
-SPEC.md is silent on these. Each has the answer that the gate gives today.
+None.
 
-- **Who vouches for an account?** The store does, by signing its name. One person with many store accounts gets a draw for each, and only the store can prevent that.
-- **May an account come back after its turn?** Yes, at the back of the line, as a later arrival. That is a new wait, and never a new draw.
-- **What is an active shopper?** One who was admitted, hasn't left and hasn't gone idle. A visit has no longest time, so a shopper who keeps sending requests, or just `STATUS`, keeps their place in the store. The first ten can stop the whole sale that way, since the limit doesn't rise without replies. The alternative is a longest visit, or not counting `STATUS` and reconnects as activity.
-- **What if a shopper is offline when their turn comes?** They are admitted all the same, and have a short time to connect before they lose the turn. That time runs even if a flood keeps them from connecting. At the lowest limit, no-shows leave the line only about 20 a minute, with the store idle. The alternative is to pass over them, and keep their place.
-- **Must a shopper be able to leave a crowded line?** They can't today, since `BYE crowded` comes before any command is read, so they become a no-show. The alternative is to read one command first.
-- **Should a reply outlive its connection?** It doesn't, so a shopper who is cut off during a purchase has to ask the store how it ended. The alternative is to keep each account's last reply.
+## Settled by the owner
+- A shopper who keeps using the store is active, so a visit has no longest time.
+- A shopper who is offline at their turn is admitted, and never passed over.
+- A reply doesn't outlive its connection, since the store keeps the record of purchases.
+- The store vouches for accounts. One person with many accounts gets a draw for each.
+- An account may come back after its turn, at the end of the line.
+- There's no TLS, passes don't expire, and a worker retires by closing its connection.
 
 ## Rules that must always hold
 1. My account gets one draw, however often I connect, leave or come back, and even if the gate restarts.
