@@ -5,7 +5,7 @@ import sim
 import tasks
 import server/scenarios {
   close, connect_to, move_clock, power_loss, run_command, send_sigterm, set_disk_fault, start, wait,
-  write_bytes,
+  write_bytes, write_bytes_until,
 }
 
 with scenarios
@@ -23,12 +23,13 @@ fn with_gate(
   max_limit: Int? = none,
   window: Duration = 2s,
   idle: Duration = 5m,
+  no_show: Duration = 30s,
   max_connections: Int = 100,
   scene: fn(),
 ) {
   scenarios.run(main, autostart: false, settings: ["PASS_KEY={pass_key}", tokens_setting], () => {
     limits = "--min-limit {limit} --max-limit {max_limit else limit} --step 1 --window {window}"
-    sessions = "--idle {idle} --max-connections {max_connections}"
+    sessions = "--idle {idle} --no-show {no_show} --max-connections {max_connections}"
     flags = "{addresses} {limits} {sessions} --opens {Clock.now() + opens_in}"
     start(flags.words().map(word => "{word}"))
     add_worker("worker")
@@ -896,6 +897,88 @@ test "a long, silent wait costs neither a shopper nor a worker their connection"
     _ = send("ann", "ASK browse")
     echo_requests("worker")
     expect receive("ann") == "REPLY ann browse"
+  })
+}
+
+// ## What counts as activity
+
+fn wait_until(time: MonotonicTime) { wait(max(time - Clock.monotonic(), 0s)) }
+
+// Listens on a connection until it's told that it's in, and returns when that was.
+fn time_of_admission(connection: Str) -> MonotonicTime {
+  told = write_bytes_until(connection, "", 1m, reply => reply.bytes().ends_with("ADMITTED\n"))
+  expect told.bytes().ends_with("ADMITTED\n")
+  Clock.monotonic()
+}
+
+// Runs `poll` each half second until it stops saying ADMITTED, and returns what it said then.
+// Bo has to get the room when it's `due`, or in the two seconds after.
+fn poll_until_visit_ends(due: MonotonicTime, poll: concurrent fn() -> Text) -> Text {
+  (last_reply, handed_over) = tasks.all(
+    () => {
+      var reply = "ADMITTED"
+      while reply == "ADMITTED" and Clock.monotonic() < due + 3s {
+        next = Clock.monotonic() + 500ms
+        reply = poll()
+        wait_until(next)
+      }
+
+      reply
+    },
+    () => time_of_admission("bo"),
+  )
+  expect 0s <= handed_over - due <= 2s
+  last_reply
+}
+
+test "a shopper who only sends STATUS gives way after the idle time" {
+  with_gate(idle: 3s, () => {
+    enter("ann")
+    due = Clock.monotonic() + 3s
+    _ = join("bo")
+    expect poll_until_visit_ends(due, () => send("ann", "STATUS")) == "BYE ended"
+  })
+}
+
+test "a shopper who only reconnects gives way after the idle time" {
+  with_gate(idle: 3s, () => {
+    enter("ann")
+    due = Clock.monotonic() + 3s
+    _ = join("bo")
+    _ = poll_until_visit_ends(due, () => join("ann", on: "ann at {Clock.now()}"))
+    expect position_in(join("ann", on: "ann at last")) == 1
+  })
+}
+
+test "a shopper who polls between requests has the idle time from the last request" {
+  with_gate(idle: 3s, () => {
+    enter("ann")
+    told = Clock.monotonic()
+    _ = join("bo")
+    for tick in 1..=12 {
+      wait_until(told + 500ms * tick)
+      if tick % 4 == 0 {
+        _ = write_bytes("ann", "ASK look\n", 1ms)
+        expect send("worker", "REPLY {tick / 4} seen") == "REQUEST {tick / 4} ann look"
+        expect receive("ann") == "REPLY seen"
+      }
+
+      expect send("ann", "STATUS") == "ADMITTED"
+    }
+
+    expect poll_until_visit_ends(told + 9s, () => send("ann", "STATUS")) == "BYE ended"
+  })
+}
+
+test "a shopper who was offline at their turn has the idle time from when they're told" {
+  with_gate(opens_in: 2s, idle: 3s, no_show: 5s, () => {
+    turn = Clock.monotonic() + 2s
+    expect call_back("ann").starts_with("EARLY ")
+    wait_until(turn + 4s)
+    expect join("ann") == "ADMITTED"
+    due = Clock.monotonic() + 3s
+    _ = join("bo")
+    expect poll_until_visit_ends(due, () => send("ann", "STATUS")) == "BYE ended"
   })
 }
 
