@@ -982,6 +982,64 @@ test "a shopper who was offline at their turn has the idle time from when they'r
   })
 }
 
+type Seconds = Int where 0 <= it <= 8
+type Move = status | reconnect | hang_up | ask(takes: Seconds, is_answered: Bool) | restart
+type Moves = List<(Seconds, Move)> where it.size <= 8
+
+test "whatever else a shopper does, only their first ADMITTED and their requests time the visit" (
+  moves: Moves,
+) {
+  idle = 7s
+  with_gate(idle: idle, () => {
+    enter("ann")
+    var due = Clock.monotonic() + idle, is_told = true, tab: Text? = "ann"
+    _ = join("bo")
+    for i, (pause, move) in moves {
+      if Clock.monotonic() + 1s * pause > due - 500ms { continue }
+      wait(1s * pause)
+      if move is :reconnect or (tab is none and move is :status | :ask(_, _)) {
+        tab = "tab {i}"
+        expect join("ann", on: "tab {i}") == "ADMITTED"
+        if not is_told { due = Clock.monotonic() + idle }
+        is_told = true
+      }
+
+      match (move, tab) {
+        (:status, some(open)) => expect send(open, "STATUS") == "ADMITTED"
+        (:hang_up, some(open)) => close(open)
+        (:ask(takes, is_answered), some(open)) => {
+          ask_slowly(open, 1s * takes, is_answered)
+          due = Clock.monotonic() + idle
+          if not is_answered { add_worker("worker") }
+        }
+        (:restart, _) => {
+          for other in ["worker", "bo"] { close(other) }
+          power_loss()
+          start([])
+          due = Clock.monotonic() + idle
+          is_told = false
+          add_worker("worker")
+          _ = join("bo")
+        }
+        else => {}
+      }
+
+      if move is :hang_up | :restart { tab = none }
+    }
+
+    expect 0s <= time_of_admission("bo") - due <= 2s
+  })
+}
+
+// Sends a request, which the worker holds for a time, and then either answers or drops.
+fn ask_slowly(connection: Str, takes: Duration, is_answered: Bool) {
+  _ = write_bytes(connection, "ASK look\n", 1ms)
+  ["REQUEST", id, ..] = receive("worker").words().list() else panic("not a request")
+  wait(takes)
+  if is_answered { _ = write_bytes("worker", "REPLY {id} seen\n", 1ms) } else { close("worker") }
+  expect receive(connection) == if is_answered { "REPLY seen" } else { "FAILED unknown" }
+}
+
 // ## Running short of connections
 
 // Joins, and hangs up unless that found the account admitted.
