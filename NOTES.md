@@ -19,6 +19,7 @@ None.
 5. Nobody is admitted before the sale opens, or while the store is at its limit.
 6. The limit rises slowly, and only while the store is healthy. It falls sharply when replies lag.
 7. Only an admitted shopper's request reaches the store. It gets there at most once, and its reply goes to nobody else. My room in the store isn't given away while the gate is waiting for that reply.
+8. Once I've been told that I'm in, no amount of polling or reconnecting makes my visit longer or shorter, unless the gate restarts.
 
 ## Other rules
 - An arrival is early if the gate records it before the opening time. Its connection needn't stay open for the draw.
@@ -30,7 +31,8 @@ None.
 - Lag that goes on keeps the limit at no more than half of those still inside. It never goes below `--min-limit`, so that there are replies to time.
 - The limit never rises past three quarters of the shoppers' connections, whatever `--max-limit` is. The gate refuses to start if `--min-limit` is over that.
 - The limit survives a restart. Nobody is admitted while no worker is connected.
-- A shopper who is told `ADMITTED` has the whole idle time, which starts again with each `ASK`, reply, `STATUS` or reconnect, and when the gate restarts. Nobody goes idle during a shutdown.
+- The idle time starts with the first `ADMITTED` that the gate sends in a visit, whether or not it's read. It starts again with each `ASK`, and with its reply or failure. `STATUS` and reconnects don't count.
+- A restart starts everyone's idle time afresh, and the first `ADMITTED` after it counts as a first. Nobody goes idle during a shutdown.
 - A connection that has been replaced is cut off if a line to it takes over 2 seconds to write, even a reply.
 - A `LEAVE` that's waiting for a worker's reply is called off if the account connects again. One that's already being saved goes ahead, and the new connection then joins afresh.
 - Once three quarters of the shoppers' connections are taken, those who aren't inside are told where they stand, and then `BYE crowded`. Past seven eighths, which takes a backlog at the disk, newcomers get `BYE unavailable`.

@@ -15,10 +15,10 @@ test "a lapsed lease can't be renewed, and is reported until its visit has ended
 
 type VisitNumber = Int where 0 <= it <= 2
 type Seconds = Int where 1 <= it <= 4
-type Step = renew(VisitNumber) | pass(Seconds) | check(busy: List<VisitNumber>)
+type Step = tell(VisitNumber) | renew(VisitNumber) | pass(Seconds) | check(busy: List<VisitNumber>)
 
-// `seconds_left` is none until the visit is first renewed or checked.
-data Countdown { seconds_left: Int? = none, is_over: Bool = false }
+// `seconds_left` is none until the visit is first told, renewed or checked.
+data Countdown { seconds_left: Int? = none, is_told: Bool = false, is_over: Bool = false }
 
 test "each visit lapses when a countdown of its own says that it does" (steps: List<Step>) {
   var book = LeaseBook { timeouts: Timeouts { no_show: 2s, idle: 5s } }
@@ -26,6 +26,11 @@ test "each visit lapses when a countdown of its own says that it does" (steps: L
   visits = List.filled_by(3, number => Visit { number, admitted_at: Moment.epoch() })
   for step in steps {
     match step {
+      :tell(number) => {
+        expect book.mark_told(visits[number], now) == not model[number].is_over
+        if not model[number].is_told { model[number].seconds_left = 5 }
+        model[number].is_told = true
+      }
       :renew(number) => {
         expect book.renew(visits[number], now) == not model[number].is_over
         model[number].seconds_left = 5
@@ -42,7 +47,8 @@ test "each visit lapses when a countdown of its own says that it does" (steps: L
           is_busy = busy.any(other => other == number)
           if not is_busy {
             left = countdown.seconds_left else 2
-            countdown = Countdown { seconds_left: left, is_over: countdown.is_over or left <= 0 }
+            countdown.seconds_left = left
+            if left <= 0 { countdown.is_over = true }
           }
 
           expect lapsed.has(number) == (countdown.is_over and not is_busy)

@@ -38,6 +38,18 @@ claim before hall.save_ends_of(visits) inside doorkeeper.end_idle_visits {
     and every entry in visits { lapsed.has(entry.1.number) }
 }
 
+// Nothing renews a lease but an ASK, or the start of the gate.
+claim never uses leases.LeaseBook.renew except [shoppers.ask, leases.new]
+
+claim never uses leases.LeaseBook.start_idle_time except [
+  leases.LeaseBook.renew,
+  leases.LeaseBook.mark_told,
+]
+
+claim before shoppers.ask(_, body) inside shoppers.handle_connection {
+  last protocol.parse_command returned some(:ask(body))
+}
+
 // A request is made only in the name of the account whose pass its connection gave.
 claim before relay.ask(account, body) inside shoppers.handle_connection {
   last passes.verify returned some(account)
@@ -73,7 +85,7 @@ data Options is cli.Cli {
   window: Duration = 2s,              // how often the limit is reviewed
   target: Duration = 500ms,           // how long a reply may take before it counts as slow
   no_show: Duration = 30s,            // how long a turn is held for a shopper who is offline
-  idle: Duration = 5m,                // how long a shopper in the store may be silent
+  idle: Duration = 5m,                // how long a shopper in the store may go without a request
   max_connections: ConnectionCount?,  // for shoppers (as many as fit by default)
 }
 

@@ -821,9 +821,9 @@ test "an active shopper stays, and a silent one gives way to the next" {
   with_gate(idle: 10s, () => {
     enter("ann")
     _ = join("bo")
-    for line in ["ASK browse", "STATUS", "ASK browse"] {
+    for _ in 0..3 {
       wait(7s)
-      _ = tasks.all(() => send("ann", line), () => echo_requests("worker"))
+      _ = tasks.all(() => send("ann", "ASK browse"), () => echo_requests("worker"))
     }
 
     wait(7s)
@@ -919,7 +919,7 @@ fn poll_until_visit_ends(due: MonotonicTime, poll: concurrent fn() -> Text) -> T
       var reply = "ADMITTED"
       while reply == "ADMITTED" and Clock.monotonic() < due + 3s {
         next = Clock.monotonic() + 500ms
-        reply = poll()
+        reply = poll().trim_prefix("ADMITTED\n")  // The goodbye may come right behind an answer.
         wait_until(next)
       }
 

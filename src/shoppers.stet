@@ -125,7 +125,7 @@ fn serve(edit connection: listener.Connection, session: Session, lobby: Lobby) -
     if session.is_replaced() { return :replaced }
     standing = database.state().standing(session.account) else return :ended
     if not knows_of_admission {
-      if standing is :inside(visit) and not leases.renew(visit) { return :ended }
+      if standing is :inside(visit) and not leases.mark_told(visit) { return :ended }
       tell(edit connection, session, describe(standing, Clock.now()))
     }
 
