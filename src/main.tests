@@ -645,6 +645,75 @@ test "a departure that may have been saved isn't answered as if the place were k
   check_departure(() => simulate(replay: faults, () => send("ann", "LEAVE")))
 }
 
+// ## LEAVE as a first line
+
+fn leave_line(account: Str) -> Text { "LEAVE {account} {pass_for(account)}" }
+
+// Takes three quarters of a gate's 16 connections.
+fn crowd_the_gate() {
+  for i in 0..12 { _ = join("crowd{i}") }
+}
+
+test "a shopper can leave a crowded line, but only by their own pass" {
+  with_gate(max_connections: 16, () => {
+    close("worker")
+    crowd_the_gate()
+    for i, account in ["cy", "di"] {
+      reply = call_back(account)
+      expect position_in(reply) == 13 + i and reply.ends_with("\nBYE crowded")
+    }
+
+    expect send("forger", "LEAVE cy {pass_for("di")}") == "BYE bad_pass"
+    expect position_in(call_back("di")) == 14
+    expect send("leaver", leave_line("cy")) == "BYE left"
+    expect position_in(call_back("di")) == 13
+
+    power_loss()
+    start([])
+    expect position_in(call_back("di")) == 13
+  })
+}
+
+test "a LEAVE that's malformed, or from an account with no place, changes nothing" {
+  with_gate(() => {
+    close("worker")
+    _ = join("ann")
+    expect send("zed", leave_line("zed")) == "BYE left"
+    expect position_in(join("bo")) == 2
+    for line in ["LEAVE", "LEAVE ann"] { expect send(line, line) == "BYE bad_line" }
+    expect send("forger", "LEAVE ann {pass_for("bo")}") == "BYE bad_pass"
+    expect position_in(status("ann")) == 1
+  })
+}
+
+test "a first-line LEAVE waits for the request that a worker has" {
+  with_gate(() => {
+    enter("ann")
+    _ = join("bo")
+    _ = send("ann", "ASK buy")
+    expect receive("worker") == "REQUEST 1 ann buy"
+    expect send("leaver", leave_line("ann")) == ""
+    expect position_in(status("bo")) == 1
+
+    _ = send("worker", "REPLY 1 sold")
+    expect receive("ann") == "REPLY sold\nBYE replaced"
+    expect receive("leaver") == "BYE left"
+    expect receive("bo") == "ADMITTED"
+  })
+}
+
+test "a first-line LEAVE takes an early arrival out of the draw" {
+  with_gate(opens_in: 3s, () => {
+    close("worker")
+    for account in ["ann", "bo"] { _ = join(account) }
+    expect send("leaver", leave_line("ann")) == "BYE left"
+    expect receive("ann") == "BYE replaced"
+    wait(3s)
+    expect position_in(status("bo")) == 1
+    expect position_in(join("late")) == 2
+  })
+}
+
 // ## Pacing
 
 // Has "first" send a request that the store answers at once, and waits out the window.
