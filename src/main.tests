@@ -714,6 +714,40 @@ test "a first-line LEAVE takes an early arrival out of the draw" {
   })
 }
 
+type Leaver = stranger | arriving | early | waiting | offline | inside | asking | already_leaving
+
+test "wherever a shopper stands, crowded or not, one line gives up their place for good" {
+  leaver = each(Leaver.all)
+  is_crowded = each(false, true)
+  with_gate(opens_in: if leaver is :early { 10s } else { 0s }, max_connections: 16, () => {
+    if leaver is :inside | :asking { enter("ann") }
+    close("worker")
+    if leaver is :early | :waiting | :offline | :already_leaving { _ = join("ann") }
+    if is_crowded { crowd_the_gate() }
+    if leaver is :arriving | :already_leaving { set_disk_fault(:slow(3s)) }
+    match leaver {
+      :arriving => expect join("ann") == ""
+      :offline => close("ann")
+      :asking => expect send("ann", "ASK buy") == ""
+      :already_leaving => expect send("ann", "LEAVE") == ""
+      :stranger | :early | :waiting | :inside => {}
+    }
+
+    reply = write_bytes("leaver", "{leave_line("ann")}\n", 10s)
+    expect reply.bytes() == "BYE left\n" and reply.is_closed()
+    set_disk_fault(:ok)
+    wait(10s)
+
+    // One shopper gets in, so the last to come has the position of how many others there are.
+    power_loss()
+    start([])
+    add_worker("worker")
+    _ = join("late")
+    wait(1s)
+    expect position_in(status("late")) == if is_crowded { 12 } else { 0 }
+  })
+}
+
 // ## Pacing
 
 // Has "first" send a request that the store answers at once, and waits out the window.
