@@ -20,6 +20,7 @@ None.
 6. The limit rises slowly, and only while the store is healthy. It falls sharply when replies lag.
 7. Only an admitted shopper's request reaches the store. It gets there at most once, and its reply goes to nobody else. My room in the store isn't given away while the gate is waiting for that reply.
 8. Once I've been told that I'm in, no amount of polling or reconnecting makes my visit longer or shorter, unless the gate restarts.
+9. Only someone with my pass can give up my place, and doing so never earns me another draw.
 
 ## Other rules
 - An arrival is early if the gate records it before the opening time. Its connection needn't stay open for the draw.
@@ -35,7 +36,9 @@ None.
 - A restart starts everyone's idle time afresh, and the first `ADMITTED` after it counts as a first. Nobody goes idle during a shutdown.
 - A connection that has been replaced is cut off if a line to it takes over 2 seconds to write, even a reply.
 - A `LEAVE` that's waiting for a worker's reply is called off if the account connects again. One that's already being saved goes ahead, and the new connection then joins afresh.
-- Once three quarters of the shoppers' connections are taken, those who aren't inside are told where they stand, and then `BYE crowded`. Past seven eighths, which takes a backlog at the disk, newcomers get `BYE unavailable`.
+- Once three quarters of the shoppers' connections are taken, those who aren't inside are told where they stand, and then `BYE crowded`. Past seven eighths, which takes a backlog at the disk, newcomers get `BYE unavailable`, and so does a first-line `LEAVE` that has a place to give up.
+- A first-line `LEAVE` replaces an older connection, and waits for a `JOIN` or `LEAVE` that it was saving. With no place to give up, it saves nothing. Like a reconnect, it gets `BYE ended` if the visit has gone idle and that isn't saved yet.
+- A `LEAVE` that's turned away while an earlier one of the account's is under way gets `BYE unknown`, since the place may not be kept.
 - An estimate supposes that the limit stays as it is, and that visits last as long as recent ones did (two minutes, at first). Unlike a position, it can grow.
 - While the disk can't be written, nobody new joins, leaves or is admitted. Reconnects and requests go on. A rise of the limit that isn't saved by the next review is forgotten, but a cut isn't.
 - Once the line takes about 70% of the gate's memory, newcomers get `BYE unavailable`, and the sale goes on for the rest.

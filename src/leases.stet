@@ -35,6 +35,10 @@ pub fn renew(visit: Visit) -> Bool {
   shared_state.change(Leases, (book, _) => book.renew(visit, Clock.monotonic()))
 }
 
+pub fn has_lapsed(visit: Visit) -> Bool {
+  shared_state.read(Leases, book => book.by_visit.get(visit.number) is some(:lapsed))
+}
+
 // Returns the numbers of the visits that have lapsed. `visits` has to be all that are under way,
 // and `busy` the numbers of those that are waiting for a reply.
 pub fn collect_lapsed(visits: [Visit], busy: Set<Int>) -> Set<Int> {

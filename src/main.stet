@@ -17,9 +17,13 @@ import ./relay { Relay }
 import ./shoppers { Lobby }
 import ./workers
 
-// An account joins only by its pass, and only through the function that draws its lot.
+spec fn came_to(purpose: protocol.Purpose) -> Bool {
+  last protocol.parse_greeting returned some(greeting) and greeting.purpose == purpose
+}
+
+// An account joins only by a JOIN with its pass, and only through the function that draws its lot.
 claim before shoppers.join(account) inside shoppers.handle_connection {
-  last passes.verify returned some(account)
+  last passes.verify returned some(account) and came_to(:join)
 }
 
 claim never uses hall.Hall.join except [shoppers.join]
@@ -29,7 +33,8 @@ claim never uses saved_state.Database.change except [save, hall.save_departure, 
 
 // An account departs only if a connection that has its pass has just sent LEAVE.
 claim before hall.save_departure(account) inside shoppers.handle_connection {
-  last passes.verify returned some(account) and last protocol.parse_command returned some(:leave)
+  last passes.verify returned some(account)
+    and (came_to(:leave) or last protocol.parse_command returned some(:leave))
 }
 
 // A visit is ended as idle only if its lease has lapsed.

@@ -3,7 +3,7 @@
 import codec
 import keys
 import settings
-import ./protocol { Account, Join }
+import ./protocol { Account, Greeting }
 
 pub fn load_key() -> keys.Key {
   key = Keys.get("PASS_KEY") else fail settings.invalid("PASS_KEY", "is required")
@@ -12,14 +12,14 @@ pub fn load_key() -> keys.Key {
 }
 
 // Returns the account if its pass is the HMAC-SHA-256 of its name, in hex.
-pub fn verify(key: keys.Key, join: Join) -> Account? {
+pub fn verify(key: keys.Key, greeting: Greeting) -> Account? {
   claim if succeeds and result is some(account) {
-    account == join.account and any keys.verify(_, message, signature) returned some(_) {
-      message == account.bytes and codec.from_hex(join.pass) == signature
+    account == greeting.account and any keys.verify(_, message, signature) returned some(_) {
+      message == account.bytes and codec.from_hex(greeting.pass) == signature
     }
   }
 
-  signature = try codec.from_hex(join.pass)
-  _ = try keys.verify(key, join.account, signature)
-  join.account
+  signature = try codec.from_hex(greeting.pass)
+  _ = try keys.verify(key, greeting.account, signature)
+  greeting.account
 }

@@ -14,9 +14,13 @@ pub type Roll {
   newest_sessions: Table<Account, Int> = Table(),
   sessions_opened: Int = 0,
   session_count: Size = 0,
+  arrivals: Table<Account, Int> = Table(),  // how many of its JOINs are being saved
 }
 
-fn Roll.visit_tables(edit self, edit visitor: Visitor) { @newest_sessions.visit(edit visitor) }
+fn Roll.visit_tables(edit self, edit visitor: Visitor) {
+  @newest_sessions.visit(edit visitor)
+  @arrivals.visit(edit visitor)
+}
 
 pub fn new() -> SharedState<Roll> { shared_state.new(Roll {}, Roll.visit_tables) }
 
@@ -48,5 +52,26 @@ fn close_session(account: Account, number: Int) {
   shared_state.change(Presence, (roll, _) => {
     roll.session_count -= 1
     if roll.newest_sessions.get(account) == number { roll.newest_sessions.remove(account) }
+  })
+}
+
+// A JOIN that's being saved. Until this is dropped, the account may be about to have a place.
+pub unique type Arrival { account: Account } cleanup end_arrival(account)
+
+pub fn begin_arrival(account: Account) -> Arrival {
+  shared_state.change(Presence, (roll, _) => { roll.arrivals.get_or_insert(account, 0) += 1 })
+  Arrival { account }
+}
+
+// The account's connection is woken when this becomes false.
+pub fn is_arriving(account: Account) -> Bool {
+  shared_state.read(Presence, roll => roll.arrivals.has(account))
+}
+
+fn end_arrival(account: Account) {
+  shared_state.change(Presence, (roll, tx) => {
+    roll.arrivals.at_to_edit(account) -= 1
+    if roll.arrivals.at(account) == 0 { roll.arrivals.remove(account) }
+    tx.wake_all(news_for(account))
   })
 }

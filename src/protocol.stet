@@ -13,18 +13,34 @@ pub type Body = Text where it.bytes.all(byte => byte >= ' ' or byte == '\t')
 
 // ## From shoppers
 
-pub data Join { account: Account, pass: Text }
+pub type Purpose = join | leave
 
-pub fn parse_join(line: [u8]) -> Join? {
-  ["JOIN", account, pass] = (try line.utf8()).split(' ').list() else return none
-  Join { account: try Account.of(account), pass }
+// A connection's first line.
+pub data Greeting { purpose: Purpose, account: Account, pass: Text }
+
+pub fn parse_greeting(line: [u8]) -> Greeting? {
+  [verb, account, pass] = (try line.utf8()).split(' ').list() else return none
+  purpose: Purpose = match verb {
+    "JOIN" => :join
+    "LEAVE" => :leave
+    else => return none
+  }
+
+  Greeting { purpose, account: try Account.of(account), pass }
 }
 
-expect parse_join("JOIN ann@example.com 5f") == Join { account: "ann@example.com", pass: "5f" }
-expect parse_join(each("", "JOIN ann", "join ann 5f", "JOIN a b 5f")) is none
-expect parse_join(each("JOIN  5f", "JOIN a\rb 5f", "JOIN é 5f")) is none
-expect parse_join("JOIN {"a".repeat(128)} 5f") is not none
-expect parse_join("JOIN {"a".repeat(129)} 5f") is none
+expect parse_greeting("JOIN ann@example.com 5f")
+  == Greeting { purpose: :join, account: "ann@example.com", pass: "5f" }
+
+expect parse_greeting("LEAVE ann 5f") == Greeting { purpose: :leave, account: "ann", pass: "5f" }
+expect parse_greeting(each("", "join ann 5f", "leave ann 5f", "STATUS ann 5f")) is none
+
+test "JOIN and LEAVE accept the same accounts" {
+  verb = each("JOIN", "LEAVE")
+  expect parse_greeting(verb + each("", " ann", " a b 5f", "  5f", " a\rb 5f", " é 5f")) is none
+  expect parse_greeting("{verb} {"a".repeat(128)} 5f") is not none
+  expect parse_greeting("{verb} {"a".repeat(129)} 5f") is none
+}
 
 // What a shopper may send after joining.
 pub type Command = status | leave | ask(Body)

@@ -162,9 +162,12 @@ pub fn begin_departure(account: Account) -> Departure {
   Departure { account }
 }
 
-// The account's connection is woken when this becomes true.
+// Whether the account has no request and no other departure under way. Its connection is woken
+// when this becomes true.
 pub fn Departure.is_clear(self) -> Bool {
-  shared_state.read(Relay, exchange => not exchange.calls.has(@account))
+  shared_state.read(Relay, exchange => {
+    not exchange.calls.has(@account) and exchange.departures.at(@account) == 1
+  })
 }
 
 // The account's connection is woken when this becomes false.

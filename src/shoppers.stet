@@ -32,7 +32,7 @@ pub fn options(max_connections: Int?) -> listener.Options {
 }
 
 // With more sessions than `crowded_above`, those who are only waiting are asked to call back. With
-// more than `full_above`, so is anyone whose JOIN would have to wait for the disk.
+// more than `full_above`, so is anyone whose first line would have to wait for the disk.
 pub type Lobby { pass_key: keys.Key, pub readonly crowded_above: Int, full_above: Int }
 
 // If those who wait could take every connection, later ones couldn't join the draw, and admitted
@@ -49,14 +49,18 @@ fn Goodbye.line(self) -> Text { "BYE {@name}\n" }
 pub fn handle_connection(edit connection: listener.Connection, lobby: Lobby) {
   connection.mark_idle()
   line = connection.read_line(protocol.max_greeting_size)
-  greeting = protocol.parse_join(line) else return connection.send(Goodbye.bad_line.line())
+  greeting = protocol.parse_greeting(line) else return connection.send(Goodbye.bad_line.line())
   verified = passes.verify(lobby.pass_key, greeting) catch e {
     Log.line("can't check a pass: {e}")
     return connection.send(Goodbye.unavailable.line())
   }
 
   session = presence.open_session(verified else return connection.send(Goodbye.bad_pass.line()))
-  goodbye = join_and_serve(edit connection, session, lobby)
+  goodbye = match greeting.purpose {
+    :join => join_and_serve(edit connection, session, lobby)
+    :leave => leave_without_joining(session, lobby)
+  }
+
   tell(edit connection, session, goodbye.line())
 }
 
@@ -110,6 +114,7 @@ fn join(account: Account) {
 
   claim Random.below(lot_count).calls.size <= 1
 
+  _arrival = presence.begin_arrival(account)
   fresh_lot = Random.below(lot_count)
   save((hall, tx) => hall.join(account, fresh_lot, tx.now))
 }
@@ -191,15 +196,35 @@ fn ask(account: Account, body: Body) -> Text {
   }
 }
 
+fn leave_without_joining(session: Session, lobby: Lobby) -> Goodbye {
+  account = session.account
+  if not has_place(account) and not presence.is_arriving(account) { return :left }
+  if database.state().inside.get(account) is some(visit) and leases.has_lapsed(visit) {
+    return :ended
+  }
+
+  if presence.session_count() > lobby.full_above { return refuse_departure(account) }
+  leave(session)
+}
+
+// `unavailable` says that the place is kept, which an older connection's LEAVE could make untrue.
+fn refuse_departure(account: Account) -> Goodbye {
+  if relay.is_departing(account) { :unknown } else { :unavailable }
+}
+
 // An older connection may have left a request with a worker. That has to end first, or the next
-// shopper would be let in while the store is still working for this one.
+// shopper would be let in while the store is still working for this one. So does a JOIN or a LEAVE
+// that it's saving, since only then is it known whether there's a place to give up.
 fn leave(session: Session) -> Goodbye {
   account = session.account
   departure = relay.begin_departure(account)
-  news = presence.news_for(account)
-  _ = news.wait_until(forever, () => departure.is_clear() or session.is_replaced())
+  is_ready = presence.news_for(account).wait_until(forever, () => {
+    session.is_replaced() or (departure.is_clear() and not presence.is_arriving(account))
+  })
+
   if session.is_replaced() { return :replaced }
-  if not departure.is_clear() { return :unavailable }
+  if not is_ready { return :unavailable }
+  if not has_place(account) { return :left }
 
   save_departure(account) catch e {
     Log.line("can't save a departure: {e}")
