@@ -4,8 +4,8 @@ import sha256
 import sim
 import tasks
 import server/scenarios {
-  close, connect_to, move_clock, power_loss, run_command, send_sigterm, set_disk_fault, start, wait,
-  write_bytes, write_bytes_until,
+  close, connect_to, count_writes_containing, move_clock, power_loss, run_command, send_sigterm,
+  set_disk_fault, start, stored_rows, wait, write_bytes, write_bytes_until,
 }
 
 with scenarios
@@ -745,6 +745,85 @@ test "wherever a shopper stands, crowded or not, one line gives up their place f
     _ = join("late")
     wait(1s)
     expect position_in(status("late")) == if is_crowded { 12 } else { 0 }
+  })
+}
+
+test "a first-line LEAVE neither gives a lot nor changes one" {
+  with_gate(opens_in: 1m, () => {
+    _ = join("ann")
+    saved = stored_rows()
+    expect send("zed", leave_line("zed")) == "BYE left"
+    expect count_writes_containing("zed") == 0 and stored_rows() == saved
+
+    expect send("leaver", leave_line("ann")) == "BYE left"
+    expect stored_rows() != saved
+    _ = join("ann", on: "ann again")
+    expect stored_rows() == saved
+  })
+}
+
+test "a first-line LEAVE withdraws a request that no worker has taken" {
+  with_full_store(() => {
+    close("worker")
+    _ = send("first", "ASK pay")
+    expect send("leaver", leave_line("first")) == "BYE left"
+    expect receive("first") == "FAILED unsent\nBYE replaced"
+  })
+}
+
+test "a first-line LEAVE that's waiting for the store gives way to a newer connection" {
+  comes_back = each(true, false)
+  with_full_store(() => {
+    _ = join("ann")
+    _ = send("first", "ASK pay")
+    expect send("leaver", leave_line("first")) == ""
+    _ = if comes_back { join("first", on: "newer") } else { send("newer", leave_line("first")) }
+    expect receive("leaver") == "BYE replaced"
+
+    echo_requests("worker")
+    expect receive("newer") == if comes_back { "" } else { "BYE left" }
+    expect position_in(status("ann")) == if comes_back { 1 } else { 0 }
+  })
+}
+
+test "with a full disk, a first-line LEAVE is told what became of its place" {
+  with_gate(idle: 3s, () => {
+    enter("ann")
+    for account in ["bo", "cy"] { _ = join(account) }
+    set_disk_fault(:full)
+    wait(5s)
+    expect send("ann leaving", leave_line("ann")) == "BYE ended"
+    expect send("bo leaving", leave_line("bo")) == "BYE unavailable"
+    expect send("zed leaving", leave_line("zed")) == "BYE left"
+
+    set_disk_fault(:ok)
+    wait(3s)
+    expect join("bo", on: "bo again") == "ADMITTED"
+  })
+}
+
+test "whatever fails during a first-line LEAVE, its answer is true" {
+  check_departure(() => simulate(() => send("leaver", leave_line("ann"))))
+}
+
+test "a JOIN that's still being saved gives no place after BYE left, however long the disk takes" {
+  delay = each(2s, 20s, 50s, 3m)
+  with_full_store(() => {
+    set_disk_fault(:slow(delay))
+    _ = join("ann")
+    set_disk_fault(:ok)
+    expect write_bytes("leaver", "{leave_line("ann")}\n", delay).bytes() == "BYE left\n"
+    wait(delay)
+    expect position_in(join("bo")) == 1
+  })
+}
+
+test "three LEAVEs at once give up one place, and each is answered" {
+  with_full_store(() => {
+    for account in ["ann", "bo"] { _ = join(account) }
+    replies = in_many_orders(() => tasks.map_index(3, i => send("tab {i}", leave_line("ann"))))
+    expect replies.has("BYE left") and replies.all(reply => reply is "BYE left" | "BYE replaced")
+    expect position_in(status("bo")) == 1
   })
 }
 
