@@ -1330,3 +1330,19 @@ fn leave_and_hang_up(account: Str) {
   _ = send(account, "JOIN {account} {pass_for(account)}\nLEAVE")
   close(account)
 }
+
+test "a rush to leave behind a stalled disk doesn't shut out the third of three shoppers" {
+  with_gate(limit: 3, max_connections: 16, () => {
+    for account in ["ann", "bo", "cy"] { enter_and_hang_up(account) }
+    for i in 0..16 { _ = call_back("waiting{i}") }
+
+    set_disk_fault(:slow(50s))
+    for i in 0..16 { _ = send("waiting{i}", leave_line("waiting{i}")) }
+    for account in ["ann", "bo", "cy"] { expect join(account) == "ADMITTED" }
+  })
+}
+
+fn enter_and_hang_up(account: Str) {
+  enter(account)
+  close(account)
+}
