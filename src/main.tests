@@ -1346,3 +1346,42 @@ fn enter_and_hang_up(account: Str) {
   enter(account)
   close(account)
 }
+
+test "however many are leaving, and whatever holds them up, everyone inside can connect" {
+  (connections, limit) = each((4, 1), (4, 3), (7, 2), (16, 1), (16, 6), (16, 12))
+  (joins_first, waits_for_store) = (each(false, true), each(false, true))
+  with_gate(limit: limit, max_connections: connections, () => {
+    inside = List.filled_by(limit, i => "inside{i}")
+    for account in inside { enter_and_hang_up(account) }
+    waiting = List.filled_by(connections, i => "waiting{i}")
+    for account in waiting { _ = call_back(account) }
+
+    (leaving, staying) = if waits_for_store {
+      (inside[1..], inside[..1])
+    } else {
+      (waiting[..], inside[..])
+    }
+
+    if waits_for_store {
+      for account in leaving {
+        add_worker("{account}'s worker")
+        _ = send(account, "JOIN {account} {pass_for(account)}\nASK pay")
+      }
+    } else {
+      set_disk_fault(:slow(50s))
+    }
+
+    for account in leaving {
+      line = if joins_first {
+        "JOIN {account} {pass_for(account)}\nLEAVE"
+      } else {
+        leave_line(account)
+      }
+
+      _ = send("{account} leaving", line)
+      close("{account} leaving")
+    }
+
+    for account in staying { expect join(account) == "ADMITTED" }
+  })
+}
