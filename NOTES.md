@@ -1,7 +1,10 @@
 # Notes
 
 ## Open questions
-None.
+Each has the answer that the gate gives today.
+
+- **May a `LEAVE` be turned away when newcomers aren't?** Yes, if it would take a connection that an admitted shopper may need, since rule 10 comes first. That takes many departures at once, and a limit of an eighth of the connections or more.
+- **Should newcomers also leave a connection for each admitted shopper?** Behind a stalled disk they can hold seven eighths, so with a higher limit than the rest, some of those inside can't reconnect. The alternative is to turn newcomers away sooner.
 
 ## Settled by the owner
 - A shopper who keeps using the store is active, so a visit has no longest time.
@@ -21,6 +24,7 @@ None.
 7. Only an admitted shopper's request reaches the store. It gets there at most once, and its reply goes to nobody else. My room in the store isn't given away while the gate is waiting for that reply.
 8. Once I've been told that I'm in, no amount of polling or reconnecting makes my visit longer or shorter, unless the gate restarts.
 9. Only someone with my pass can give up my place, and doing so never earns me another draw.
+10. However many people are leaving, an admitted shopper can still connect.
 
 ## Other rules
 - An arrival is early if the gate records it before the opening time. Its connection needn't stay open for the draw.
@@ -38,6 +42,7 @@ None.
 - A `LEAVE` that's waiting for a worker's reply is called off if the account connects again. One that's already being saved goes ahead, and the new connection then joins afresh.
 - Once three quarters of the shoppers' connections are taken, those who aren't inside are told where they stand, and then `BYE crowded`. Past seven eighths, which takes a backlog at the disk, newcomers get `BYE unavailable`, and so does a first-line `LEAVE` that has a place to give up.
 - A first-line `LEAVE` replaces an older connection, and waits for a `JOIN` or `LEAVE` that it was saving. With no place to give up, it saves nothing. Like a reconnect, it gets `BYE ended` if the visit has gone idle and that isn't saved yet.
+- Those who are leaving may hold all of the connections but one for each room in the store, and one more. Past that, either form of `LEAVE` gets `BYE unavailable`, unless nobody else is leaving, or its shopper is inside with nothing else under way.
 - A `LEAVE` that's turned away while an earlier one of the account's is under way gets `BYE unknown`, since the place may not be kept.
 - An estimate supposes that the limit stays as it is, and that visits last as long as recent ones did (two minutes, at first). Unlike a position, it can grow.
 - While the disk can't be written, nobody new joins, leaves or is admitted. Reconnects and requests go on. A rise of the limit that isn't saved by the next review is forgotten, but a cut isn't.

@@ -33,6 +33,7 @@ pub type Exchange {
   calls: Table<Account, Call> = Table(),
   queue: KeyQueue<Account> = KeyQueue(),
   departures: Table<Account, Int> = Table(),  // how many of its connections are trying to leave
+  departure_count: Size = 0,
   calls_made: Int = 0,
   worker_count: Size = 0,
   target: Duration,
@@ -82,6 +83,10 @@ pub fn ask(account: Account, body: Body) -> Outcome {
     :sent => :unknown
     :settled(outcome) => outcome
   }
+}
+
+pub fn has_call(account: Account) -> Bool {
+  shared_state.read(Relay, exchange => exchange.calls.has(account))
 }
 
 pub fn accounts_with_calls() -> List<Account> {
@@ -155,6 +160,7 @@ pub unique type Departure { account: Account } cleanup end_departure(account)
 
 pub fn begin_departure(account: Account) -> Departure {
   shared_state.change(Relay, (exchange, tx) => {
+    exchange.departure_count += 1
     exchange.departures.get_or_insert(account, 0) += 1
     exchange.withdraw_queued(edit tx, account)
   })
@@ -175,8 +181,13 @@ pub fn is_departing(account: Account) -> Bool {
   shared_state.read(Relay, exchange => exchange.departures.has(account))
 }
 
+pub fn departure_count() -> Size {
+  shared_state.read(Relay, exchange => exchange.departure_count)
+}
+
 fn end_departure(account: Account) {
   shared_state.change(Relay, (exchange, tx) => {
+    exchange.departure_count -= 1
     exchange.departures.at_to_edit(account) -= 1
     if exchange.departures.at(account) == 0 { exchange.departures.remove(account) }
     tx.wake_all(presence.news_for(account))

@@ -33,12 +33,22 @@ pub fn options(max_connections: Int?) -> listener.Options {
 
 // With more sessions than `crowded_above`, those who are only waiting are asked to call back. With
 // more than `full_above`, so is anyone whose first line would have to wait for the disk.
-pub type Lobby { pass_key: keys.Key, pub readonly crowded_above: Int, full_above: Int }
+pub type Lobby {
+  pass_key: keys.Key,
+  connections: Int,
+  pub readonly crowded_above: Int,
+  full_above: Int,
+}
 
 // If those who wait could take every connection, later ones couldn't join the draw, and admitted
 // shoppers couldn't reconnect.
 pub fn Lobby.new(pass_key: keys.Key, connections: Int) -> Lobby {
-  Lobby { pass_key, crowded_above: connections * 3 / 4, full_above: connections - connections / 8 }
+  Lobby {
+    pass_key,
+    connections,
+    crowded_above: connections * 3 / 4,
+    full_above: connections - connections / 8,
+  }
 }
 
 // Why the gate ends a connection. The shopper is sent the case's name.
@@ -141,7 +151,7 @@ fn serve(edit connection: listener.Connection, session: Session, lobby: Lobby) -
     match protocol.parse_command(line) else return :bad_line {
       :status => knows_of_admission = false
       :ask(body) => tell(edit connection, session, ask(session.account, body))
-      :leave => return leave(session)
+      :leave => return leave(session, lobby)
     }
   }
 }
@@ -204,7 +214,18 @@ fn leave_without_joining(session: Session, lobby: Lobby) -> Goodbye {
   }
 
   if presence.session_count() > lobby.full_above { return refuse_departure(account) }
-  leave(session)
+  leave(session, lobby)
+}
+
+// A departure holds its connection for as long as the disk or the store takes. So departures leave
+// a connection for each room in the store, and one for reconnecting, though one may always go
+// ahead.
+fn can_spare_connection(account: Account, lobby: Lobby) -> Bool {
+  hall = database.state()
+  uses_own_room =
+    hall.inside.has(account) and not relay.has_call(account) and not relay.is_departing(account)
+  rooms = max(hall.limit, hall.inside.size())
+  uses_own_room or relay.departure_count() < max(lobby.connections - rooms - 1, 1)
 }
 
 // `unavailable` says that the place is kept, which an older connection's LEAVE could make untrue.
@@ -215,8 +236,9 @@ fn refuse_departure(account: Account) -> Goodbye {
 // An older connection may have left a request with a worker. That has to end first, or the next
 // shopper would be let in while the store is still working for this one. So does a JOIN or a LEAVE
 // that it's saving, since only then is it known whether there's a place to give up.
-fn leave(session: Session) -> Goodbye {
+fn leave(session: Session, lobby: Lobby) -> Goodbye {
   account = session.account
+  if not can_spare_connection(account, lobby) { return refuse_departure(account) }
   departure = relay.begin_departure(account)
   is_ready = presence.news_for(account).wait_until(forever, () => {
     session.is_replaced() or (departure.is_clear() and not presence.is_arriving(account))
