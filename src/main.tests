@@ -1385,3 +1385,35 @@ test "however many are leaving, and whatever holds them up, everyone inside can 
     for account in staying { expect join(account) == "ADMITTED" }
   })
 }
+
+test "in a crowd behind a stalled disk, a LEAVE that's turned away keeps its place" {
+  with_gate(max_connections: 16, () => {
+    enter_and_hang_up("first")
+    accounts = ["ann", "bo", "cy"]
+    for account in accounts { _ = call_back(account) }
+    crowd_the_gate()
+
+    set_disk_fault(:slow(10s))
+    expect accounts.map(account => send(account, leave_line(account)))
+      == ["", "", "BYE unavailable"]
+    expect call_back("newcomer") == "BYE unavailable"
+    expect send("ann again", leave_line("ann")) == "BYE unknown"
+    expect send("zed", leave_line("zed")) == "BYE left"
+    expect join("first") == "ADMITTED"
+
+    set_disk_fault(:ok)
+    wait(10s)
+    for account in ["ann", "bo"] { expect receive(account) == "BYE left" }
+    expect position_in(join("cy", on: "cy again")) == 1
+  })
+}
+
+test "everyone who is connected can leave at once, from the line or from the store" {
+  with_gate(limit: each(1, 12), max_connections: 16, () => {
+    crowd_the_gate()
+    set_disk_fault(:slow(3s))
+    _ = tasks.map_index(12, i => send("crowd{i}", "LEAVE"))
+    wait(10s)
+    for i in 0..12 { expect receive("crowd{i}") == "BYE left" }
+  })
+}

@@ -58,9 +58,13 @@ fn connect(port: net.Port) -> Client {
   Client { socket, connection }
 }
 
-pub fn join(account: Str) -> Client {
+pub fn join(account: Str) -> Client { greet("JOIN", account) }
+
+pub fn leave(account: Str) -> Client { greet("LEAVE", account) }
+
+fn greet(verb: Str, account: Str) -> Client {
   var shopper = connect(shopper_port())
-  shopper.send("JOIN {account} {codec.hex(sha256.hmac(pass_key, account).to_send())}")
+  shopper.send("{verb} {account} {codec.hex(sha256.hmac(pass_key, account).to_send())}")
   shopper
 }
 
