@@ -40,7 +40,7 @@ Each has the answer that the gate gives today.
 - A restart starts everyone's idle time afresh, and the first `ADMITTED` after it counts as a first. Nobody goes idle during a shutdown.
 - A connection that has been replaced is cut off if a line to it takes over 2 seconds to write, even a reply.
 - A `LEAVE` that's waiting for a worker's reply is called off if the account connects again. One that's already being saved goes ahead, and the new connection then joins afresh.
-- Once three quarters of the shoppers' connections are taken, those who aren't inside are told where they stand, and then `BYE crowded`. Past seven eighths, which takes a backlog at the disk, newcomers get `BYE unavailable`, and so does a first-line `LEAVE` that has a place to give up.
+- Once three quarters of the shoppers' connections are taken, those who aren't inside are told where they stand, and then `BYE crowded`. Those already connected go at their next update, so an admitted shopper who finds the gate full may have to try again in 5 seconds. Past seven eighths, which takes a backlog at the disk, newcomers get `BYE unavailable`, and so does a first-line `LEAVE` that has a place to give up.
 - A first-line `LEAVE` replaces an older connection, and waits for a `JOIN` or `LEAVE` that it was saving. With no place to give up, it saves nothing. Like a reconnect, it gets `BYE ended` if the visit has gone idle and that isn't saved yet.
 - Those who are leaving may hold all of the connections but one for each room in the store, and one more. Past that, either form of `LEAVE` gets `BYE unavailable`, unless nobody else is leaving, or its shopper is inside with nothing else under way.
 - A `LEAVE` that's turned away while an earlier one of the account's is under way gets `BYE unknown`, since the place may not be kept.
