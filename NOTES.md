@@ -3,11 +3,12 @@
 ## Open questions
 Each has the answer that the gate gives today.
 
-- **May a `LEAVE` be turned away when newcomers aren't?** Yes, if it would take a connection that an admitted shopper may need, since rule 10 comes first. That takes many departures at once, and a limit of an eighth of the connections or more.
-- **Should newcomers also leave a connection for each admitted shopper?** Behind a stalled disk they can hold seven eighths, so with a higher limit than the rest, some of those inside can't reconnect. The alternative is to turn newcomers away sooner.
+- **What does `STATUS` get between `time_up` or `done` and the saving of that end?** Nothing until the `BYE`, which waits for the disk. After an idle end it gets `BYE ended` at once.
+- **Should a crash undo a `DONE` that wasn't saved yet?** It does, since each visit whose end wasn't saved starts afresh. With a healthy disk, that's about the last second's. So a store that allows one purchase has to check that itself.
 
 ## Settled by the owner
-- A shopper who keeps using the store is active, so a visit has no longest time.
+- A `LEAVE` may be turned away when newcomers aren't, if it would take a connection that an admitted shopper may need.
+- Newcomers needn't leave a connection for each admitted shopper. Behind a stalled disk they can hold seven eighths.
 - A shopper who is offline at their turn is admitted, and never passed over.
 - A reply doesn't outlive its connection, since the store keeps the record of purchases.
 - The store vouches for accounts. One person with many accounts gets a draw for each.
@@ -18,13 +19,15 @@ Each has the answer that the gate gives today.
 1. My account gets one draw, however often I connect, leave or come back, and even if the gate restarts.
 2. Everyone who came early has the same chance, and is ahead of everyone who came later.
 3. Once the order is drawn, my position never gets worse, and nobody behind me is admitted before me. I stay in line until I'm admitted or ask to leave.
-4. Lowering the limit never throws me out of the store. My visit ends only when I leave or go idle.
+4. My visit ends only when I leave, go idle, use up the time that I was told, or the store says that I'm done. Lowering the limit never shortens it.
 5. Nobody is admitted before the sale opens, or while the store is at its limit.
 6. The limit rises slowly, and only while the store is healthy. It falls sharply when replies lag.
 7. Only an admitted shopper's request reaches the store. It gets there at most once, and its reply goes to nobody else. My room in the store isn't given away while the gate is waiting for that reply.
 8. Once I've been told that I'm in, no amount of polling or reconnecting makes my visit longer or shorter, unless the gate restarts.
 9. Only someone with my pass can give up my place, and doing so never earns me another draw.
 10. However many people are leaving, an admitted shopper can still connect.
+11. No request that I make after my time is up, or after I'm done, reaches the store in that visit. Short of a restart, my time is never more than `--max-visit` plus one `--checkout`.
+12. Running out of time never cuts off a request that I made in time.
 
 ## Other rules
 - An arrival is early if the gate records it before the opening time. Its connection needn't stay open for the draw.
@@ -37,11 +40,13 @@ Each has the answer that the gate gives today.
 - The limit never rises past three quarters of the shoppers' connections, whatever `--max-limit` is. The gate refuses to start if `--min-limit` is over that.
 - The limit survives a restart. Nobody is admitted while no worker is connected.
 - The idle time starts with the first `ADMITTED` that the gate sends in a visit, whether or not it's read. It starts again with each `ASK`, and with its reply or failure. `STATUS` and reconnects don't count.
-- A restart starts everyone's idle time afresh, and the first `ADMITTED` after it counts as a first. Nobody goes idle during a shutdown.
+- A restart starts everyone's idle time afresh, and the first `ADMITTED` after it counts as a first. Nobody goes idle or loses their visit to the time limit during a shutdown, but a `DONE` is still saved.
+- A request is made when the gate reads it. So one that was sent behind another is too late if the time runs out before the first is answered. One that's read before the visit's first `ADMITTED` gets `FAILED not_admitted`, since the time hasn't started.
+- A `LEAVE` on a connection that was open before `time_up` or `done` gets `BYE left`, unless the end was saved before it was read. If the disk fails, it waits for the end to be saved, since there's no place to keep.
 - A connection that has been replaced is cut off if a line to it takes over 2 seconds to write, even a reply.
-- A `LEAVE` that's waiting for a worker's reply is called off if the account connects again. One that's already being saved goes ahead, and the new connection then joins afresh.
+- A `LEAVE` that's waiting for a worker's reply is called off if the account connects again. One that's already being saved goes ahead, and the new connection then joins afresh, unless the visit was already over.
 - Once three quarters of the shoppers' connections are taken, those who aren't inside are told where they stand, and then `BYE crowded`. Those already connected go at their next update, so an admitted shopper who finds the gate full may have to try again in 5 seconds. Past seven eighths, which takes a backlog at the disk, newcomers get `BYE unavailable`, and so does a first-line `LEAVE` that has a place to give up.
-- A first-line `LEAVE` replaces an older connection, and waits for a `JOIN` or `LEAVE` that it was saving. With no place to give up, it saves nothing. Like a reconnect, it gets `BYE ended` if the visit has gone idle and that isn't saved yet.
+- A first-line `LEAVE` replaces an older connection, and waits for a `JOIN` or `LEAVE` that it was saving. With no place to give up, it saves nothing. Like a reconnect, it gets `BYE ended`, `time_up` or `done` if the visit is over and that isn't saved yet.
 - Those who are leaving may hold all of the connections but one for each room in the store, and one more. Past that, either form of `LEAVE` gets `BYE unavailable`, unless nobody else is leaving, or its shopper is inside with nothing else under way.
 - A `LEAVE` that's turned away while an earlier one of the account's is under way gets `BYE unknown`, since the place may not be kept.
 - An estimate supposes that the limit stays as it is, and that visits last as long as recent ones did (two minutes, at first). Unlike a position, it can grow.
