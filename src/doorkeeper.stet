@@ -1,4 +1,4 @@
-// The background work that opens the sale, sets the limit, lets shoppers in and ends idle visits.
+// The background work that opens the sale, sets the limit, lets shoppers in and ends visits.
 import tasks
 import server/listener
 import server/saved_state
@@ -11,11 +11,11 @@ import ./relay
 
 const tick = 100ms
 const pause_after_failure = 1s
-const idle_check_interval = 1s
+const lapse_check_interval = 1s
 const max_endings_per_change = 1000
 
 pub fn run(policy: Policy) {
-  _ = tasks.all(() => keep_admitting(policy), keep_ending_idle_visits)
+  _ = tasks.all(() => keep_admitting(policy), keep_ending_visits)
 }
 
 // ## The way in
@@ -99,25 +99,32 @@ fn has_work(limit: Limit, is_store_up: Bool) -> Bool {
 
 // ## The way out
 
-fn keep_ending_idle_visits() {
+fn keep_ending_visits() {
   // Once a shutdown has closed the listeners, a shopper has no way to be active.
-  while tasks.sleep(idle_check_interval) is :woke and not listener.is_draining() {
-    end_idle_visits() catch e { Log.line("can't end idle visits: {e}") }
+  while tasks.sleep(lapse_check_interval) is :woke and not listener.is_draining() {
+    end_lapsed_visits() catch e { Log.line("can't end visits: {e}") }
   }
 }
 
-fn end_idle_visits() {
-  idle = find_idle_visits()
-  for batch in idle.chunks(max_endings_per_change) {
+fn end_lapsed_visits() {
+  over = dismiss_lapsed_visits()
+  for batch in over.chunks(max_endings_per_change) {
     save_ends_of(batch)
     for (account, _) in batch { presence.news_for(account).wake_all() }
   }
 }
 
-fn find_idle_visits() -> List<(Account, Visit)> {
+// Returns the visits whose ends have to be saved, and leaves each reason with its connection.
+fn dismiss_lapsed_visits() -> List<(Account, Visit)> {
   hall = database.state()
   busy = relay.accounts_with_calls().filter_map(account => hall.inside.get(account)?.number)
   lapsed = leases.collect_lapsed(hall.inside.all().values(), Set.of(busy))
   if lapsed.is_empty() { return [] }
-  hall.inside.all().to_list().filter(((_, visit)) => lapsed.has(visit.number))
+  var over = List<(Account, Visit)>()
+  for (account, visit) in hall.inside.all().to_list() {
+    presence.note_ending(account, lapsed.get(visit.number) else continue)
+    over.push((account, visit))
+  }
+
+  over
 }

@@ -1,16 +1,24 @@
-// Decides which visits have gone idle. A visit holds a lease that its shopper renews by using the
-// store. Leases aren't saved, so a request never waits for the disk.
+// Decides which visits are over. A visit holds a lease that its shopper renews by using the store,
+// up to any time limit. Leases aren't saved, so a request never waits for the disk.
 import shared_state { SharedState, Table, Visitor }
 import ./hall { Visit }
 
 pub data Timeouts {
   no_show: Duration,  // for a shopper who was offline when they were admitted
   idle: Duration,
+  max_visit: Duration?,
 }
 
-// A lapse is final, so that no request can start while the end of the visit is being saved.
-// `is_told` is whether the shopper has been sent ADMITTED since the gate started.
-type Lease = until(deadline: MonotonicTime, is_told: Bool) | lapsed
+// Why a visit is over, if its shopper didn't leave.
+pub type Ending = idle | time_up
+
+data Lease {
+  idle_at: MonotonicTime,
+  told_at: MonotonicTime? = none,  // when ADMITTED was first sent, since the gate started
+
+  // A lapse is final, so that no request can start while the end of the visit is being saved.
+  lapse: Ending? = none,
+}
 
 pub shared port Leases = SharedState<LeaseBook>
 
@@ -21,68 +29,102 @@ fn LeaseBook.visit_tables(edit self, edit visitor: Visitor) { @by_visit.visit(ed
 // `visits` were under way before a restart. Their idle time starts afresh.
 pub fn new(timeouts: Timeouts, visits: [Visit]) -> SharedState<LeaseBook> {
   var book = LeaseBook { timeouts }
-  for visit in visits { _ = book.renew(visit, Clock.monotonic()) }
+  for visit in visits { book.renew(visit, Clock.monotonic()) }
   shared_state.new(book, LeaseBook.visit_tables)
 }
 
-// Call this before each ADMITTED. Returns false if it's too late to send one.
-pub fn mark_told(visit: Visit) -> Bool {
-  shared_state.change(Leases, (book, _) => book.mark_told(visit, Clock.monotonic()))
+// Call this before each ADMITTED. Returns when the visit's time is up, if there's a limit.
+pub fn mark_told(visit: Visit, now: MonotonicTime) -> MonotonicTime? {
+  shared_state.change(Leases, (book, _) => {
+    book.mark_told(visit, now)
+    book.by_visit.at(visit.number).time_up_at(book.timeouts)
+  })
 }
 
-// Returns false if it's too late.
-pub fn renew(visit: Visit) -> Bool {
+pub fn may_ask(visit: Visit) -> Bool {
+  now = Clock.monotonic()
+  shared_state.read(Leases, book => book.may_ask(visit, now))
+}
+
+pub fn renew(visit: Visit) {
   shared_state.change(Leases, (book, _) => book.renew(visit, Clock.monotonic()))
 }
 
-pub fn has_lapsed(visit: Visit) -> Bool {
-  shared_state.read(Leases, book => book.by_visit.get(visit.number) is some(:lapsed))
+// Returns why a visit is over, if it is. `is_busy` is whether it's waiting for a reply.
+pub fn ending(visit: Visit, is_busy: Bool, now: MonotonicTime) -> Ending? {
+  shared_state.read(Leases, book => book.ending(visit, is_busy, now))
 }
 
-// Returns the numbers of the visits that have lapsed. `visits` has to be all that are under way,
-// and `busy` the numbers of those that are waiting for a reply.
-pub fn collect_lapsed(visits: [Visit], busy: Set<Int>) -> Set<Int> {
+// Returns the visits that have lapsed, by number. `visits` has to be all that are under way, and
+// `busy` the numbers of those that are waiting for a reply.
+pub fn collect_lapsed(visits: [Visit], busy: Set<Int>) -> Map<Int, Ending> {
   shared_state.change(Leases, (book, _) => book.collect_lapsed(visits, busy, Clock.monotonic()))
 }
 
-fn LeaseBook.is_told(self, number: Int) -> Bool { @by_visit.get(number) is some(:until(_, true)) }
+fn Lease.time_up_at(self, timeouts: Timeouts) -> MonotonicTime? {
+  (try @told_at) + (try timeouts.max_visit)
+}
 
-fn LeaseBook.mark_told(edit self, visit: Visit, now: MonotonicTime) -> Bool {
-  // The first ADMITTED starts the whole idle time, and a later one changes nothing.
-  claim result == ((old self).by_visit.get(visit.number) is not some(:lapsed))
-  claim if (old self).by_visit.get(visit.number) is none | some(:until(_, false)) {
-    @by_visit.get(visit.number) is some(:until(deadline, true)) and deadline == now + @timeouts.idle
+fn Lease.is_out_of_time(self, timeouts: Timeouts, now: MonotonicTime) -> Bool {
+  @time_up_at(timeouts) is some(end) and now >= end
+}
+
+// Whichever end was due first gives the reason, and the time limit wins a tie.
+fn Lease.due_ending(self, timeouts: Timeouts, now: MonotonicTime) -> Ending? {
+  if @lapse is not none { return @lapse }
+  if @is_out_of_time(timeouts, min(now, @idle_at)) { return :time_up }
+  if now >= @idle_at { :idle } else { none }
+}
+
+fn LeaseBook.mark_told(edit self, visit: Visit, now: MonotonicTime) {
+  // The first ADMITTED starts the visit's time and the whole idle time. A later one changes
+  // nothing.
+  spec was = (old self).by_visit.get(visit.number)
+  claim if was?.told_at is none and was?.lapse is none {
+    @by_visit.get(visit.number) is some(lease)
+      and lease.told_at == now
+      and lease.idle_at == now + @timeouts.idle
+      and lease.lapse is none
   } else {
     identical(self, old self)
   }
 
-  @is_told(visit.number) or @start_idle_time(visit, now, is_told: true)
+  known = @by_visit.get(visit.number)
+  if known?.told_at is not none or known?.lapse is not none { return }
+  @start_idle_time(visit, now)
+  @by_visit.at_to_edit(visit.number).told_at = now
 }
 
-fn LeaseBook.renew(edit self, visit: Visit, now: MonotonicTime) -> Bool {
-  // Unless the lease has lapsed, the whole idle time starts again.
-  claim result == ((old self).by_visit.get(visit.number) is not some(:lapsed))
-  claim if result {
-    @by_visit.get(visit.number) is some(:until(deadline, _)) and deadline == now + @timeouts.idle
-  }
-
-  claim @is_told(visit.number) == (old self).is_told(visit.number)
-
-  @start_idle_time(visit, now, @is_told(visit.number))
+fn LeaseBook.may_ask(self, visit: Visit, now: MonotonicTime) -> Bool {
+  lease = @by_visit.get(visit.number) else return false
+  lease.told_at is not none and lease.lapse is none and not lease.is_out_of_time(@timeouts, now)
 }
 
-fn LeaseBook.start_idle_time(edit self, visit: Visit, now: MonotonicTime, is_told: Bool) -> Bool {
-  if @by_visit.get(visit.number) is some(:lapsed) { return false }
-  @by_visit.put(visit.number, :until(now + @timeouts.idle, is_told))
-  true
+fn LeaseBook.renew(edit self, visit: Visit, now: MonotonicTime) {
+  // The whole idle time starts again, but that doesn't undo a lapse.
+  spec was = (old self).by_visit.get(visit.number)
+  claim @by_visit.get(visit.number) is some(lease)
+    and lease.idle_at == now + @timeouts.idle
+    and lease.told_at == was?.told_at
+    and lease.lapse == was?.lapse
+
+  @start_idle_time(visit, now)
 }
 
-spec fn has_run_out(lease: Lease?, now: MonotonicTime) -> Bool {
-  match lease {
-    none => false
-    some(:until(deadline, _)) => now >= deadline
-    some(:lapsed) => true
-  }
+fn LeaseBook.start_idle_time(edit self, visit: Visit, now: MonotonicTime) {
+  idle_at = now + @timeouts.idle
+  @by_visit.get_or_insert(visit.number, Lease { idle_at }).idle_at = idle_at
+}
+
+// The time limit holds from its very moment, while going idle waits for `collect_lapsed`.
+fn LeaseBook.ending(self, visit: Visit, is_busy: Bool, now: MonotonicTime) -> Ending? {
+  lease = try @by_visit.get(visit.number)
+  if is_busy or not lease.is_out_of_time(@timeouts, now) { return lease.lapse }
+  lease.due_ending(@timeouts, now)
+}
+
+spec fn LeaseBook.is_due(self, number: Int, reason: Ending, now: MonotonicTime) -> Bool {
+  @by_visit.get(number) is some(lease) and lease.due_ending(@timeouts, now) == reason
 }
 
 fn LeaseBook.collect_lapsed(
@@ -90,32 +132,32 @@ fn LeaseBook.collect_lapsed(
   visits: [Visit],
   busy: Set<Int>,
   now: MonotonicTime,
-) -> Set<Int> {
-  // A visit lapses only if its time has run out, and never while it's waiting for the store.
-  claim every number in result {
-    has_run_out((old self).by_visit.get(number), now) and not busy.has(number)
+) -> Map<Int, Ending> {
+  // A visit lapses only if its end is due, and never while it's waiting for the store.
+  claim every number, reason in result {
+    (old self).is_due(number, reason, now) and not busy.has(number)
   }
 
   numbers = Set.of(visits.map(visit => visit.number))
-  var lapsed = Set<Int>()
+  var lapsed = Map<Int, Ending>()
   quiet = numbers.difference(busy)
   for number in quiet {
-    invariant every other in lapsed {
-      has_run_out((old self).by_visit.get(other), now) and not busy.has(other)
+    invariant every other, reason in lapsed {
+      (old self).is_due(other, reason, now) and not busy.has(other)
     }
 
     invariant every other: Int {
       if _rest.has(other) { @by_visit.get(other) == (old self).by_visit.get(other) }
     }
 
-    match @by_visit.get(number) {
-      none => @by_visit.put(number, :until(now + @timeouts.no_show, is_told: false))
-      some(:until(deadline, _)) if now < deadline => {}
-      some(_) => {
-        @by_visit.put(number, :lapsed)
-        lapsed.add(number)
-      }
+    lease = @by_visit.get(number) else {
+      @by_visit.put(number, Lease { idle_at: now + @timeouts.no_show })
+      continue
     }
+
+    lapse = lease.due_ending(@timeouts, now) else continue
+    @by_visit.put(number, Lease { ..lease, lapse })
+    lapsed[number] = lapse
   }
 
   @by_visit.retain((number, _) => numbers.has(number))

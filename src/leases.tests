@@ -1,12 +1,14 @@
 test "a lapsed lease can't be renewed, and is reported until its visit has ended" {
-  var book = LeaseBook { timeouts: Timeouts { no_show: 1s, idle: 5s } }
+  var book = LeaseBook { timeouts: Timeouts { no_show: 1s, idle: 5s, max_visit: none } }
   visit = Visit { number: 1, admitted_at: Moment.epoch() }
   start = Clock.monotonic()
-  expect book.renew(visit, start)
+  book.mark_told(visit, start)
+  expect book.may_ask(visit, start)
   expect book.collect_lapsed([visit], Set(), start + 4999ms).is_empty()
   expect book.collect_lapsed([visit], Set(), start + 5s).keys() == [1]
 
-  expect not book.renew(visit, start + 5s)
+  book.renew(visit, start + 5s)
+  expect not book.may_ask(visit, start + 5s)
   expect book.collect_lapsed([visit], Set(), start + 6s).keys() == [1]
   expect book.collect_lapsed([], Set(), start + 7s).is_empty() and book.by_visit.is_empty()
 }
@@ -17,28 +19,54 @@ type VisitNumber = Int where 0 <= it <= 2
 type Seconds = Int where 1 <= it <= 4
 type Step = tell(VisitNumber) | renew(VisitNumber) | pass(Seconds) | check(busy: List<VisitNumber>)
 
-// `seconds_left` is none until the visit is first told, renewed or checked.
-data Countdown { seconds_left: Int? = none, is_told: Bool = false, is_over: Bool = false }
+// `idle_left` is none until the visit is first told, renewed or checked, and `time_left` until it's
+// told of a limit. Both are in seconds, and go on counting below 0.
+data Countdown {
+  idle_left: Int? = none,
+  time_left: Int? = none,
+  is_told: Bool = false,
+  end: Ending? = none,
+}
+
+fn Countdown.has_no_time(self) -> Bool { @time_left is some(left) and left <= 0 }
+
+fn Countdown.first_to_run_out(self) -> Ending? {
+  match (@time_left, @idle_left) {
+    (some(time), some(idle)) if time <= 0 and time <= idle => :time_up
+    (_, some(idle)) if idle <= 0 => :idle
+    else => none
+  }
+}
 
 test "each visit lapses when a countdown of its own says that it does" (steps: List<Step>) {
-  var book = LeaseBook { timeouts: Timeouts { no_show: 2s, idle: 5s } }
+  max_visit: Int? = each(none, 3, 5, 8)
+  var book = LeaseBook {
+    timeouts: Timeouts { no_show: 2s, idle: 5s, max_visit: max_visit.map(seconds => 1s * seconds) },
+  }
+
   var now = Clock.monotonic(), model = List.filled(3, Countdown {})
   visits = List.filled_by(3, number => Visit { number, admitted_at: Moment.epoch() })
   for step in steps {
     match step {
       :tell(number) => {
-        expect book.mark_told(visits[number], now) == not model[number].is_over
-        if not model[number].is_told { model[number].seconds_left = 5 }
-        model[number].is_told = true
+        book.mark_told(visits[number], now)
+        edit countdown = model[number]
+        if not countdown.is_told {
+          countdown.idle_left = 5
+          countdown.time_left = max_visit
+        }
+
+        countdown.is_told = true
       }
       :renew(number) => {
-        expect book.renew(visits[number], now) == not model[number].is_over
-        model[number].seconds_left = 5
+        book.renew(visits[number], now)
+        model[number].idle_left = 5
       }
       :pass(seconds) => {
         now += 1s * seconds
         for edit countdown in model {
-          countdown.seconds_left = countdown.seconds_left.map(left => left - seconds)
+          countdown.idle_left = countdown.idle_left.map(left => left - seconds)
+          countdown.time_left = countdown.time_left.map(left => left - seconds)
         }
       }
       :check(busy) => {
@@ -46,14 +74,21 @@ test "each visit lapses when a countdown of its own says that it does" (steps: L
         for number, edit countdown in model {
           is_busy = busy.any(other => other == number)
           if not is_busy {
-            left = countdown.seconds_left else 2
-            countdown.seconds_left = left
-            if left <= 0 { countdown.is_over = true }
+            countdown.idle_left = countdown.idle_left else 2
+            countdown.end = countdown.end else countdown.first_to_run_out()
           }
 
-          expect lapsed.has(number) == (countdown.is_over and not is_busy)
+          expect lapsed.get(number) == if is_busy { none } else { countdown.end }
         }
       }
+    }
+
+    for number, countdown in model {
+      is_over = countdown.end is not none or countdown.has_no_time()
+      reason = countdown.end else countdown.first_to_run_out()
+      expect book.may_ask(visits[number], now) == (countdown.is_told and not is_over)
+      expect book.ending(visits[number], false, now) == if is_over { reason } else { none }
+      expect book.ending(visits[number], true, now) == countdown.end
     }
   }
 }

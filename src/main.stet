@@ -28,7 +28,7 @@ claim before shoppers.join(account) inside shoppers.handle_connection {
 
 claim never uses hall.Hall.join except [shoppers.join]
 
-// Only a departure or the end of an idle visit can cost anyone their place.
+// Only a departure or the end of a lapsed visit can cost anyone their place.
 claim never uses saved_state.Database.change except [save, hall.save_departure, hall.save_ends_of]
 
 // An account departs only if a connection that has its pass has just sent LEAVE.
@@ -37,8 +37,8 @@ claim before hall.save_departure(account) inside shoppers.handle_connection {
     and (came_to(:leave) or last protocol.parse_command returned some(:leave))
 }
 
-// A visit is ended as idle only if its lease has lapsed.
-claim before hall.save_ends_of(visits) inside doorkeeper.end_idle_visits {
+// The doorkeeper ends a visit only if its lease has lapsed.
+claim before hall.save_ends_of(visits) inside doorkeeper.end_lapsed_visits {
   last leases.collect_lapsed returned lapsed
     and every entry in visits { lapsed.has(entry.1.number) }
 }
@@ -91,6 +91,7 @@ data Options is cli.Cli {
   target: Duration = 500ms,           // how long a reply may take before it counts as slow
   no_show: Duration = 30s,            // how long a turn is held for a shopper who is offline
   idle: Duration = 5m,                // how long a shopper in the store may go without a request
+  max_visit: Duration?,               // how long a visit may last (no limit by default)
   max_connections: ConnectionCount?,  // for shoppers (as many as fit by default)
 }
 
@@ -114,7 +115,11 @@ fn Options.policy(self, lobby: Lobby) -> Policy {
 fn Options.timeouts(self) -> leases.Timeouts {
   if @no_show <= 0s { fail cli.invalid("gate", "--no-show has to be over 0s") }
   if @idle <= 0s { fail cli.invalid("gate", "--idle has to be over 0s") }
-  leases.Timeouts { no_show: @no_show, idle: @idle }
+  if @max_visit is some(time) and time <= 0s {
+    fail cli.invalid("gate", "--max-visit has to be over 0s")
+  }
+
+  leases.Timeouts { no_show: @no_show, idle: @idle, max_visit: @max_visit }
 }
 
 // How many shoppers can be connected at once. `effective_max_connections` supposes that a listener

@@ -25,12 +25,13 @@ fn with_gate(
   idle: Duration = 5m,
   no_show: Duration = 30s,
   max_connections: Int = 100,
+  more_flags: Str = "",
   scene: fn(),
 ) {
   scenarios.run(main, autostart: false, settings: ["PASS_KEY={pass_key}", tokens_setting], () => {
     limits = "--min-limit {limit} --max-limit {max_limit else limit} --step 1 --window {window}"
     sessions = "--idle {idle} --no-show {no_show} --max-connections {max_connections}"
-    flags = "{addresses} {limits} {sessions} --opens {Clock.now() + opens_in}"
+    flags = "{addresses} {limits} {sessions} {more_flags} --opens {Clock.now() + opens_in}"
     start(flags.words().map(word => "{word}"))
     add_worker("worker")
     scene()
@@ -975,6 +976,7 @@ test "the gate doesn't start with settings that make no sense" {
     "--window 0s",
     "--target 0s",
     "--idle 0s",
+    "--max-visit 0s",
     "--min-limit 4 --max-connections 4",
   )
   scenarios.run(main, autostart: false, settings: ["PASS_KEY={pass_key}", tokens_setting], () => {
@@ -1220,6 +1222,151 @@ fn ask_slowly(connection: Str, takes: Duration, is_answered: Bool) {
   wait(takes)
   if is_answered { _ = write_bytes("worker", "REPLY {id} seen\n", 1ms) } else { close("worker") }
   expect receive(connection) == if is_answered { "REPLY seen" } else { "FAILED unknown" }
+}
+
+// ## The time limit
+
+// Sends a line without listening for an answer.
+fn post(connection: Str, line: Str) { expect write_bytes(connection, "{line}\n", 0s).bytes() == "" }
+
+fn next_lines(connection: Str) -> Text {
+  write_bytes(connection, "", 1m).bytes().utf8_lossy().trim_end()
+}
+
+// When the lines that were just read arrived, since a read ends with 100 ms of silence.
+fn heard_at() -> MonotonicTime { Clock.monotonic() - 100ms }
+
+// Returns what a shopper is told when their wait is over.
+fn admission(connection: Str) -> Text {
+  told = write_bytes_until(connection, "", 1m, reply => reply.bytes().contains("ADMITTED"))
+  told.bytes().utf8_lossy().lines().last() else ""
+}
+
+// Starts a sale with room for one. Ann has been told `greeting` at the time that `scene` is given,
+// and Bo waits.
+fn with_visit(flags: Str, greeting: Str, idle: Duration = 5m, scene: fn(MonotonicTime)) {
+  with_gate(opens_in: 1.25s, idle: idle, more_flags: flags, () => {
+    _ = join("ann")
+    expect admission("ann") == greeting
+    told = heard_at()
+    _ = join("bo")
+    scene(told)
+  })
+}
+
+// The connection has to be sent just this line, when it's `due` or in the two seconds after.
+fn expect_goodbye(connection: Str, line: Str, due: MonotonicTime) {
+  expect next_lines(connection) == line
+  expect 0s <= heard_at() - due <= 2s
+}
+
+// Has Ann send a request, and the worker take it.
+fn start_request(id: Int, on: Str = "ann") {
+  post(on, "ASK pay")
+  expect next_lines("worker") == "REQUEST {id} ann pay"
+}
+
+test "a visit counts down from its first ADMITTED, and ends when its time is up" {
+  with_visit("--max-visit 4s", "ADMITTED 4", told => {
+    wait_until(told + 1.5s)
+    expect send("ann", "STATUS") == "ADMITTED 3"
+    wait_until(told + 2.5s)
+    expect join("ann", on: "ann again") == "ADMITTED 2"
+    wait_until(told + 3.5s)
+    start_request(1, on: "ann again")
+    post("worker", "REPLY 1 sold")
+    expect receive("ann again") == "REPLY sold"
+
+    wait_until(told + 4.2s)
+    expect send("ann again", "ASK more") == "FAILED not_admitted"
+    expect_goodbye("ann again", "BYE time_up", told + 4s)
+    expect admission("bo") == "ADMITTED 4"
+    expect receive("worker") == ""
+    expect position_in(join("ann", on: "ann at last")) == 1
+  })
+}
+
+test "a shopper who asks without a pause is out of time as soon as any other" {
+  with_visit("--max-visit 4s", "ADMITTED 4", told => {
+    post("ann", "ASK look\n".repeat(100).trim_end())
+    var answered = 0, last_asked_at = told
+    while receive("worker") != "" {
+      last_asked_at = heard_at()
+      answered += 1
+      post("worker", "REPLY {answered} seen")
+    }
+
+    // Each round takes just over 100 ms.
+    expect 3.89s < last_asked_at - told < 4s
+    expect admission("bo") == "ADMITTED 4"
+    expect 4s <= heard_at() - told <= 6s
+    refusals = "FAILED not_admitted\n".repeat(100 - answered)
+    expect receive("ann") == "{"REPLY seen\n".repeat(answered)}{refusals}BYE time_up"
+  })
+}
+
+test "a visit that's out of time lasts until its request is answered" {
+  with_visit("--max-visit 2s", "ADMITTED 2", told => {
+    wait_until(told + 1s)
+    start_request(1)
+    wait_until(told + 4.5s)
+    expect join("ann", on: "ann again") == "ADMITTED 0"
+    expect send("ann again", "ASK more") == "FAILED busy"
+    expect position_in(status("bo")) == 1
+
+    wait_until(told + 5s)
+    post("worker", "REPLY 1 sold")
+    expect receive("ann") == "REPLY sold\nBYE replaced"
+    expect_goodbye("ann again", "BYE time_up", told + 5s)
+    expect admission("bo") == "ADMITTED 2"
+  })
+}
+
+test "a request that's still queued when the time runs out is carried through" {
+  outcome = each("REPLY sold", "FAILED unknown", "FAILED unsent")
+  with_visit("--max-visit 2s", "ADMITTED 2", idle: 1s, told => {
+    close("worker")
+    _ = send("ann", "ASK pay")
+    wait_until(told + 7s)
+    if outcome != "FAILED unsent" {
+      connect_to("worker", 9000)
+      expect send("worker", "WORKER {worker_token}") == "READY\nREQUEST 1 ann pay"
+      if outcome == "REPLY sold" { post("worker", "REPLY 1 sold") } else { close("worker") }
+    }
+
+    expect next_lines("ann") == outcome
+    expect_goodbye("ann", "BYE time_up", heard_at())
+  })
+}
+
+test "whichever end was due first gives the reason, and the time limit wins a tie" {
+  (idle, goodbye) = each((3999ms, "BYE ended"), (4s, "BYE time_up"), (4001ms, "BYE time_up"))
+  asks_too_late = each(false, true)
+  with_visit("--max-visit 4s", "ADMITTED 4", idle: idle, told => {
+    if asks_too_late {
+      wait_until(told + 4s)
+      expect send("ann", "ASK pay") == "FAILED not_admitted"
+    }
+
+    expect_goodbye("ann", goodbye, told + min(idle, 4s))
+  })
+}
+
+test "a shopper who is offline at their turn has the no-show time, and then their whole visit" {
+  comes_back = each(true, false)
+  with_gate(opens_in: 2s, no_show: 10s, more_flags: "--max-visit 2s", () => {
+    _ = call_back("ann")
+    wait(10s)
+    expect position_in(join("bo")) == 1
+    due = Clock.monotonic() + 2s
+    if comes_back {
+      expect join("ann") == "ADMITTED 2"
+      expect_goodbye("ann", "BYE time_up", due)
+    }
+
+    expect admission("bo") == "ADMITTED 2"
+    expect 0s <= heard_at() - due <= 2s
+  })
 }
 
 // ## Running short of connections

@@ -1,6 +1,7 @@
 // Tracks which accounts are connected. None of this is saved.
 import shared_state { SharedState, Table, Visitor }
 import tasks
+import ./leases { Ending }
 import ./protocol { Account }
 
 const news = tasks.Notify.new()
@@ -15,11 +16,13 @@ pub type Roll {
   sessions_opened: Int = 0,
   session_count: Size = 0,
   arrivals: Table<Account, Int> = Table(),  // how many of its JOINs are being saved
+  endings: Table<Int, Ending> = Table(),    // by session
 }
 
 fn Roll.visit_tables(edit self, edit visitor: Visitor) {
   @newest_sessions.visit(edit visitor)
   @arrivals.visit(edit visitor)
+  @endings.visit(edit visitor)
 }
 
 pub fn new() -> SharedState<Roll> { shared_state.new(Roll {}, Roll.visit_tables) }
@@ -45,12 +48,25 @@ pub fn Session.is_replaced(self) -> Bool {
   shared_state.read(Presence, roll => roll.newest_sessions.get(@account) != @number)
 }
 
+// Keeps the reason for the account's connection, which may be busy until long after the lease is
+// gone.
+pub fn note_ending(account: Account, ending: Ending) {
+  shared_state.change(Presence, (roll, _) => {
+    if roll.newest_sessions.get(account) is some(number) { roll.endings.put(number, ending) }
+  })
+}
+
+pub fn Session.ending(self) -> Ending? {
+  shared_state.read(Presence, roll => roll.endings.get(@number))
+}
+
 // This includes sessions that have been replaced, but still hold a connection.
 pub fn session_count() -> Size { shared_state.read(Presence, roll => roll.session_count) }
 
 fn close_session(account: Account, number: Int) {
   shared_state.change(Presence, (roll, _) => {
     roll.session_count -= 1
+    roll.endings.remove(number)
     if roll.newest_sessions.get(account) == number { roll.newest_sessions.remove(account) }
   })
 }

@@ -4,7 +4,7 @@ import tasks
 import server/config
 import server/listener
 import ./hall { database, lot_count, save, save_departure, Standing }
-import ./leases
+import ./leases { Ending }
 import ./passes
 import ./presence { Session }
 import ./protocol { Account, Body }
@@ -52,9 +52,23 @@ pub fn Lobby.new(pass_key: keys.Key, connections: Int) -> Lobby {
 }
 
 // Why the gate ends a connection. The shopper is sent the case's name.
-type Goodbye = bad_line | bad_pass | unavailable | crowded | replaced | left | ended | unknown
+type Goodbye =
+  | bad_line
+  | bad_pass
+  | unavailable
+  | crowded
+  | replaced
+  | left
+  | ended
+  | time_up
+  | unknown
 
 fn Goodbye.line(self) -> Text { "BYE {@name}\n" }
+
+table goodbye_for(ending: Ending) -> Goodbye {
+  :idle    => :ended
+  :time_up => :time_up
+}
 
 pub fn handle_connection(edit connection: listener.Connection, lobby: Lobby) {
   connection.mark_idle()
@@ -66,9 +80,10 @@ pub fn handle_connection(edit connection: listener.Connection, lobby: Lobby) {
   }
 
   session = presence.open_session(verified else return connection.send(Goodbye.bad_pass.line()))
-  goodbye = match greeting.purpose {
-    :join => join_and_serve(edit connection, session, lobby)
-    :leave => leave_without_joining(session, lobby)
+  goodbye = match (unsaved_ending(session.account, Clock.monotonic()), greeting.purpose) {
+    (some(ending), _) => goodbye_for(ending)
+    (none, :join) => join_and_serve(edit connection, session, lobby)
+    (none, :leave) => leave_without_joining(session, lobby)
   }
 
   tell(edit connection, session, goodbye.line())
@@ -116,6 +131,11 @@ fn join_and_serve(edit connection: listener.Connection, session: Session, lobby:
 
 fn has_place(account: Account) -> Bool { database.state().standing(account) is not none }
 
+// Returns why the account's visit is over, if the saved hall still has it inside.
+fn unsaved_ending(account: Account, now: MonotonicTime) -> Ending? {
+  leases.ending(try database.state().inside.get(account), relay.has_call(account), now)
+}
+
 fn join(account: Account) {
   // The lot that it offers is drawn just now, evenly from all of them.
   claim before hall.Hall.join(_, joining, lot, _) {
@@ -131,17 +151,27 @@ fn join(account: Account) {
 
 fn serve(edit connection: listener.Connection, session: Session, lobby: Lobby) -> Goodbye {
   // A shopper is told their own standing, as it was last looked up.
-  claim before describe(told, _) {
+  claim before describe(told, _, _) {
     last hall.Hall.standing(_, session.account) returned some(found) and found == told
   }
 
   var knows_of_admission = false
   loop {
     if session.is_replaced() { return :replaced }
-    standing = database.state().standing(session.account) else return :ended
+    standing = database.state().standing(session.account)
+      else return goodbye_for(session.ending() else return :ended)
+
     if not knows_of_admission {
-      if standing is :inside(visit) and not leases.mark_told(visit) { return :ended }
-      tell(edit connection, session, describe(standing, Clock.now()))
+      now = Clock.monotonic()
+      match unsaved_ending(session.account, now) {
+        none => {
+          time_up_at = if standing is :inside(visit) { leases.mark_told(visit, now) } else { none }
+          time_left = time_up_at.map(end => end - now)
+          tell(edit connection, session, describe(standing, Clock.now(), time_left))
+        }
+        some(:idle) => return :ended
+        some(:time_up) => {}  // The answer is the goodbye, once the end is saved.
+      }
     }
 
     knows_of_admission = standing is :inside(_)
@@ -174,19 +204,21 @@ fn has_news(session: Session, was_inside: Bool) -> Bool {
   session.is_replaced() or database.state().inside.has(session.account) != was_inside
 }
 
-fn describe(standing: Standing, now: Moment) -> Text {
+fn describe(standing: Standing, now: Moment, time_left: Duration?) -> Text {
   claim if standing is :waiting(position, _) { result.starts_with("WAITING {position} ") }
-  claim (result == "ADMITTED\n") == (standing is :inside(_))
+  claim result.starts_with("ADMITTED") == (standing is :inside(_))
+  claim (result == "ADMITTED\n") == (standing is :inside(_) and time_left is none)
 
   match standing {
     // The draw is saved a moment after it's due, and the countdown stays at 0 until then.
     :early(opens) => "EARLY {seconds_rounded_up(max(opens - now, 0s))}\n"
     :waiting(position, estimate) => "WAITING {position} {seconds_rounded_up(estimate)}\n"
+    :inside(_) if time_left is some(time) => "ADMITTED {seconds_rounded_up(max(time, 0s))}\n"
     :inside(_) => "ADMITTED\n"
   }
 }
 
-fn seconds_rounded_up(time: Duration) -> Int { time.ms().ceil_div(1000) }
+fn seconds_rounded_up(time: Duration) -> Int { time.micros().ceil_div(1_000_000) }
 
 // Returns the line to send back.
 fn ask(account: Account, body: Body) -> Text {
@@ -194,9 +226,13 @@ fn ask(account: Account, body: Body) -> Text {
   claim relay.ask.calls.size <= 1
 
   visit = database.state().inside.get(account) else return "FAILED not_admitted\n"
-  if not leases.renew(visit) { return "FAILED not_admitted\n" }
+  if not leases.may_ask(visit) {
+    return if relay.has_call(account) { "FAILED busy\n" } else { "FAILED not_admitted\n" }
+  }
+
+  leases.renew(visit)
   outcome = relay.ask(account, body)
-  _ = leases.renew(visit)  // The wait for the store wasn't idle time.
+  leases.renew(visit)  // The wait for the store wasn't idle time.
 
   match outcome {
     :replied(reply) => "REPLY {reply}\n"
@@ -209,10 +245,6 @@ fn ask(account: Account, body: Body) -> Text {
 fn leave_without_joining(session: Session, lobby: Lobby) -> Goodbye {
   account = session.account
   if not has_place(account) and not presence.is_arriving(account) { return :left }
-  if database.state().inside.get(account) is some(visit) and leases.has_lapsed(visit) {
-    return :ended
-  }
-
   if presence.session_count() > lobby.full_above { return refuse_departure(account) }
   leave(session, lobby)
 }
