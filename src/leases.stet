@@ -7,6 +7,7 @@ pub data Timeouts {
   no_show: Duration,  // for a shopper who was offline when they were admitted
   idle: Duration,
   max_visit: Duration?,
+  checkout: Duration,  // added to `max_visit`, once in a visit
 }
 
 // Why a visit is over, if its shopper didn't leave.
@@ -15,6 +16,7 @@ pub type Ending = idle | time_up
 data Lease {
   idle_at: MonotonicTime,
   told_at: MonotonicTime? = none,  // when ADMITTED was first sent, since the gate started
+  has_checkout: Bool = false,
 
   // A lapse is final, so that no request can start while the end of the visit is being saved.
   lapse: Ending? = none,
@@ -26,10 +28,15 @@ pub type LeaseBook { timeouts: Timeouts, by_visit: Table<Int, Lease> = Table() }
 
 fn LeaseBook.visit_tables(edit self, edit visitor: Visitor) { @by_visit.visit(edit visitor) }
 
-// `visits` were under way before a restart. Their idle time starts afresh.
+// `visits` were under way before a restart. They start afresh, and since any of them may have been
+// checking out, they all have that time added.
 pub fn new(timeouts: Timeouts, visits: [Visit]) -> SharedState<LeaseBook> {
   var book = LeaseBook { timeouts }
-  for visit in visits { book.renew(visit, Clock.monotonic()) }
+  for visit in visits {
+    book.renew(visit, Clock.monotonic())
+    book.add_checkout(visit)
+  }
+
   shared_state.new(book, LeaseBook.visit_tables)
 }
 
@@ -41,13 +48,16 @@ pub fn mark_told(visit: Visit, now: MonotonicTime) -> MonotonicTime? {
   })
 }
 
-pub fn may_ask(visit: Visit) -> Bool {
-  now = Clock.monotonic()
-  shared_state.read(Leases, book => book.may_ask(visit, now))
+pub fn may_ask(visit: Visit, at: MonotonicTime) -> Bool {
+  shared_state.read(Leases, book => book.may_ask(visit, at))
 }
 
 pub fn renew(visit: Visit) {
   shared_state.change(Leases, (book, _) => book.renew(visit, Clock.monotonic()))
+}
+
+pub fn add_checkout(visit: Visit) {
+  shared_state.change(Leases, (book, _) => book.add_checkout(visit))
 }
 
 // Returns why a visit is over, if it is. `is_busy` is whether it's waiting for a reply.
@@ -62,7 +72,8 @@ pub fn collect_lapsed(visits: [Visit], busy: Set<Int>) -> Map<Int, Ending> {
 }
 
 fn Lease.time_up_at(self, timeouts: Timeouts) -> MonotonicTime? {
-  (try @told_at) + (try timeouts.max_visit)
+  end = (try @told_at) + (try timeouts.max_visit)
+  if @has_checkout { end + timeouts.checkout } else { end }
 }
 
 fn Lease.is_out_of_time(self, timeouts: Timeouts, now: MonotonicTime) -> Bool {
@@ -114,6 +125,10 @@ fn LeaseBook.renew(edit self, visit: Visit, now: MonotonicTime) {
 fn LeaseBook.start_idle_time(edit self, visit: Visit, now: MonotonicTime) {
   idle_at = now + @timeouts.idle
   @by_visit.get_or_insert(visit.number, Lease { idle_at }).idle_at = idle_at
+}
+
+fn LeaseBook.add_checkout(edit self, visit: Visit) {
+  if edit @by_visit.get_to_edit(visit.number) is some(lease) { lease.has_checkout = true }
 }
 
 // The time limit holds from its very moment, while going idle waits for `collect_lapsed`.

@@ -1,5 +1,8 @@
 test "a lapsed lease can't be renewed, and is reported until its visit has ended" {
-  var book = LeaseBook { timeouts: Timeouts { no_show: 1s, idle: 5s, max_visit: none } }
+  var book = LeaseBook {
+    timeouts: Timeouts { no_show: 1s, idle: 5s, max_visit: none, checkout: 2s },
+  }
+
   visit = Visit { number: 1, admitted_at: Moment.epoch() }
   start = Clock.monotonic()
   book.mark_told(visit, start)
@@ -17,7 +20,13 @@ test "a lapsed lease can't be renewed, and is reported until its visit has ended
 
 type VisitNumber = Int where 0 <= it <= 2
 type Seconds = Int where 1 <= it <= 4
-type Step = tell(VisitNumber) | renew(VisitNumber) | pass(Seconds) | check(busy: List<VisitNumber>)
+
+type Step =
+  | tell(VisitNumber)
+  | renew(VisitNumber)
+  | check_out(VisitNumber)
+  | pass(Seconds)
+  | check(busy: List<VisitNumber>)
 
 // `idle_left` is none until the visit is first told, renewed or checked, and `time_left` until it's
 // told of a limit. Both are in seconds, and go on counting below 0.
@@ -25,6 +34,7 @@ data Countdown {
   idle_left: Int? = none,
   time_left: Int? = none,
   is_told: Bool = false,
+  has_checked_out: Bool = false,
   end: Ending? = none,
 }
 
@@ -41,7 +51,12 @@ fn Countdown.first_to_run_out(self) -> Ending? {
 test "each visit lapses when a countdown of its own says that it does" (steps: List<Step>) {
   max_visit: Int? = each(none, 3, 5, 8)
   var book = LeaseBook {
-    timeouts: Timeouts { no_show: 2s, idle: 5s, max_visit: max_visit.map(seconds => 1s * seconds) },
+    timeouts: Timeouts {
+      no_show: 2s,
+      idle: 5s,
+      max_visit: max_visit.map(seconds => 1s * seconds),
+      checkout: 2s,
+    },
   }
 
   var now = Clock.monotonic(), model = List.filled(3, Countdown {})
@@ -62,6 +77,16 @@ test "each visit lapses when a countdown of its own says that it does" (steps: L
         book.renew(visits[number], now)
         model[number].idle_left = 5
       }
+      :check_out(number) if model[number].is_told => {
+        book.add_checkout(visits[number])
+        edit countdown = model[number]
+        if not countdown.has_checked_out {
+          countdown.time_left = countdown.time_left.map(left => left + 2)
+        }
+
+        countdown.has_checked_out = true
+      }
+      :check_out(_) => {}  // Nobody can ask before they're told.
       :pass(seconds) => {
         now += 1s * seconds
         for edit countdown in model {

@@ -92,6 +92,7 @@ data Options is cli.Cli {
   no_show: Duration = 30s,            // how long a turn is held for a shopper who is offline
   idle: Duration = 5m,                // how long a shopper in the store may go without a request
   max_visit: Duration?,               // how long a visit may last (no limit by default)
+  checkout: Duration = 5m,            // how much time the store's CHECKOUT adds to a visit
   max_connections: ConnectionCount?,  // for shoppers (as many as fit by default)
 }
 
@@ -115,11 +116,12 @@ fn Options.policy(self, lobby: Lobby) -> Policy {
 fn Options.timeouts(self) -> leases.Timeouts {
   if @no_show <= 0s { fail cli.invalid("gate", "--no-show has to be over 0s") }
   if @idle <= 0s { fail cli.invalid("gate", "--idle has to be over 0s") }
+  if @checkout <= 0s { fail cli.invalid("gate", "--checkout has to be over 0s") }
   if @max_visit is some(time) and time <= 0s {
     fail cli.invalid("gate", "--max-visit has to be over 0s")
   }
 
-  leases.Timeouts { no_show: @no_show, idle: @idle, max_visit: @max_visit }
+  leases.Timeouts { no_show: @no_show, idle: @idle, max_visit: @max_visit, checkout: @checkout }
 }
 
 // How many shoppers can be connected at once. `effective_max_connections` supposes that a listener

@@ -977,6 +977,7 @@ test "the gate doesn't start with settings that make no sense" {
     "--target 0s",
     "--idle 0s",
     "--max-visit 0s",
+    "--checkout 0s",
     "--min-limit 4 --max-connections 4",
   )
   scenarios.run(main, autostart: false, settings: ["PASS_KEY={pass_key}", tokens_setting], () => {
@@ -1366,6 +1367,95 @@ test "a shopper who is offline at their turn has the no-show time, and then thei
 
     expect admission("bo") == "ADMITTED 2"
     expect 0s <= heard_at() - due <= 2s
+  })
+}
+
+// ## Checkout
+
+// Has Ann check out a second and a half into a visit of four, which adds three more.
+fn with_checkout(idle: Duration = 5m, scene: fn(MonotonicTime)) {
+  with_visit("--max-visit 4s --checkout 3s", "ADMITTED 4", idle: idle, told => {
+    wait_until(told + 1.4s)
+    start_request(1)
+    wait_until(told + 1.5s)
+    post("worker", "CHECKOUT 1 card?")
+    expect receive("ann") == "REPLY card?\nADMITTED 6"
+    scene(told)
+  })
+}
+
+test "a checkout adds time once in a visit" {
+  with_checkout(told => {
+    wait_until(told + 5.5s)
+    start_request(2)
+    post("worker", "CHECKOUT 2 card?")
+    expect receive("ann") == "REPLY card?"
+    expect send("ann", "STATUS") == "ADMITTED 2"
+    expect_goodbye("ann", "BYE time_up", told + 7s)
+  })
+}
+
+test "a shopper who is checking out can still go idle" {
+  with_checkout(idle: 2s, told => expect_goodbye("ann", "BYE ended", told + 3.5s))
+}
+
+test "a checkout counts even if the time ran out during its request" {
+  with_visit("--max-visit 2s --checkout 6s", "ADMITTED 2", told => {
+    wait_until(told + 1s)
+    start_request(1)
+    wait_until(told + 4.5s)
+    post("worker", "CHECKOUT 1 card?")
+    expect receive("ann") == "REPLY card?\nADMITTED 4"
+
+    wait_until(told + 6s)
+    start_request(2)
+    post("worker", "REPLY 2 sold")
+    expect receive("ann") == "REPLY sold"
+    expect_goodbye("ann", "BYE time_up", told + 8s)
+  })
+}
+
+test "a checkout that leaves no time brings no ADMITTED" {
+  with_visit("--max-visit 2s --checkout 1s", "ADMITTED 2", told => {
+    wait_until(told + 1s)
+    start_request(1)
+    wait_until(told + 4.5s)
+    post("worker", "CHECKOUT 1 card?")
+    expect receive("ann") == "REPLY card?"
+    expect_goodbye("ann", "BYE time_up", told + 4.5s)
+  })
+}
+
+test "the added time is told to the account's current connection, even in the middle of a line" {
+  beginning = each("", "STA")
+  with_visit("--max-visit 4s", "ADMITTED 4", _ => {
+    start_request(1)
+    expect join("ann", on: "ann again") == "ADMITTED 4"
+    _ = write_bytes("ann again", beginning, 1ms)
+    post("worker", "CHECKOUT 1 card?")
+    expect receive("ann again") == "ADMITTED 304"
+    expect receive("ann") == "REPLY card?\nBYE replaced"
+  })
+}
+
+test "after a restart, a visit starts afresh with its checkout time, and the next one without" {
+  with_visit("--max-visit 4s --checkout 3s", "ADMITTED 4", told => {
+    wait_until(told + 2s)
+    for connection in ["ann", "bo", "worker"] { close(connection) }
+    power_loss()
+    wait(8s)
+    start([])
+    add_worker("worker")
+    _ = join("bo")
+    wait(each(1s, 1m))
+
+    due = Clock.monotonic() + 7s
+    expect join("ann") == "ADMITTED 7"
+    start_request(1)
+    post("worker", "CHECKOUT 1 card?")
+    expect receive("ann") == "REPLY card?"
+    expect_goodbye("ann", "BYE time_up", due)
+    expect admission("bo") == "ADMITTED 4"
   })
 }
 

@@ -61,16 +61,32 @@ expect parse_command(each("", "ASK", "LEAVE now", "ASK a\rREQUEST 2 bo buy")) is
 
 pub fn parse_worker_token(line: [u8]) -> Str? { (try line.utf8()).strip_prefix("WORKER ") }
 
-pub data Reply { id: Int, body: Body }
+// What a reply says about the visit.
+pub type ReplyKind = plain | checkout
+
+pub data Reply { kind: ReplyKind, id: Int, body: Body }
 
 pub fn parse_reply(line: [u8]) -> Reply? {
-  (id, body) = (try (try line.utf8()).strip_prefix("REPLY ")).cut(' ')
-  Reply { id: try id.to_int(), body: try Body.of(try body) }
+  (verb, rest) = (try line.utf8()).cut(' ')
+  kind: ReplyKind = match verb {
+    "REPLY" => :plain
+    "CHECKOUT" => :checkout
+    else => return none
+  }
+
+  (id, body) = (try rest).cut(' ')
+  Reply { kind, id: try id.to_int(), body: try Body.of(try body) }
 }
 
-expect parse_reply(each("REPLY 7", "REPLY x ok", "REPLY 7 a\rADMITTED", "7 ok")) is none
+expect parse_reply(each("7 ok", "checkout 7 ok")) is none
+
+test "every kind of reply is checked in the same way" {
+  verb = each("REPLY", "CHECKOUT")
+  expect parse_reply(verb + each("", " 7", " x ok", " 7 a\rADMITTED")) is none
+}
 
 test "a body is carried unchanged" (id: Size, body: Body) {
   expect parse_command("ASK {body}") == :ask(body)
-  expect parse_reply("REPLY {id} {body}") == Reply { id, body }
+  expect parse_reply("REPLY {id} {body}") == Reply { kind: :plain, id, body }
+  expect parse_reply("CHECKOUT {id} {body}") == Reply { kind: :checkout, id, body }
 }

@@ -5,7 +5,7 @@ import tasks
 import ./hall { Hall }
 import ./pacing { Timings }
 import ./presence
-import ./protocol { Account, Body }
+import ./protocol { Account, Body, ReplyKind }
 
 // How long a request may wait for a free worker.
 const queue_timeout = 10s
@@ -16,7 +16,7 @@ const call_settled = tasks.Notify.new()
 pub data Request { id: Int, account: Account, body: Body }
 
 pub type Outcome =
-  | replied(Body)
+  | replied(Body, ReplyKind)
   | busy       // The account's previous request is still under way.
   | unsent     // No worker took it in time, so it's safe to send again.
   | withdrawn  // Its shopper began to leave before a worker took it.
@@ -126,7 +126,7 @@ fn Exchange.close(edit self, edit tx: Tx, account: Account, now: MonotonicTime) 
   // withdrawal in that time.
   claim if (old self).calls.get(account) is some(ended) {
     is_in_time = now - ended.asked_at <= @target
-    is_timely = is_in_time and ended.stage is :settled(:replied(_))
+    is_timely = is_in_time and ended.stage is :settled(:replied(_, _))
     is_excused = is_in_time and ended.stage is :settled(:withdrawn)
     was = (old self).timings.get(account) else Timings {}
     @timings.get(account) is some(counted)
@@ -142,7 +142,7 @@ fn Exchange.close(edit self, edit tx: Tx, account: Account, now: MonotonicTime) 
   var timings = @timings_of(account)
   match call.stage {
     _ if call.is_older_than(@target, now) => timings.slow += 1
-    :settled(:replied(_)) => timings.timely += 1
+    :settled(:replied(_, _)) => timings.timely += 1
     :settled(:withdrawn) => {}  // That says nothing about the store.
     else => timings.slow += 1
   }
@@ -239,8 +239,8 @@ pub fn take_job(saved: Hall) -> Job? {
   Job { request: try request }
 }
 
-pub fn Job.answer(take self, body: Body) {
-  settle(@request, :replied(body))
+pub fn Job.answer(take self, body: Body, kind: ReplyKind) {
+  settle(@request, :replied(body, kind))
   @cancel_cleanup()
 }
 

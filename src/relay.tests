@@ -6,14 +6,19 @@ with Relay = new(target)
 
 // Has Ann send a request, which a worker takes after `queued` and holds for `held`. The worker
 // then answers it, or drops it if there's no `reply`.
-fn carry(queued: Duration = 1ms, held: Duration = 0s, reply: Body? = "ok") -> Outcome {
+fn carry(
+  queued: Duration = 1ms,
+  held: Duration = 0s,
+  reply: Body? = "ok",
+  kind: ReplyKind = :plain,
+) -> Outcome {
   (outcome, _) = tasks.all(
     () => ask("ann", "browse"),
     () => {
       _ = tasks.sleep(queued)
       job = take_job(hall_with("ann")) else panic("nothing is queued")
       _ = tasks.sleep(held)
-      if reply is some(body) { job.answer(body) }
+      if reply is some(body) { job.answer(body, kind) }
     },
   )
   outcome
@@ -21,10 +26,11 @@ fn carry(queued: Duration = 1ms, held: Duration = 0s, reply: Body? = "ok") -> Ou
 
 test "a request's time is its wait for a worker plus the worker's own" {
   queued = each(1ms, 250ms, 499ms)
-  expect carry(queued, held: target - queued) == :replied("ok")
+  kind = each(ReplyKind.all)
+  expect carry(queued, held: target - queued, kind: kind) == :replied("ok", kind)
   expect take_timings() == [Timings { timely: 1 }]
 
-  expect carry(queued, held: target - queued + 1ms) == :replied("ok")
+  expect carry(queued, held: target - queued + 1ms, kind: kind) == :replied("ok", kind)
   expect take_timings() == [Timings { slow: 1 }]
   expect take_timings() == []
 }
@@ -78,7 +84,7 @@ test "requests are held off until the last of an account's departures is over" {
   expect ask("ann", "browse") == :withdrawn
 
   _ = take first
-  expect carry() == :replied("ok")
+  expect carry() == :replied("ok", :plain)
 }
 
 test "a late reply to an abandoned request isn't taken for the next one's" {
@@ -96,9 +102,9 @@ test "a late reply to an abandoned request isn't taken for the next one's" {
     () => {
       _ = tasks.sleep(1ms)
       job = take_job(hall_with("ann")) else panic("nothing is queued")
-      settle(abandoned.request, :replied("to one"))
-      job.answer("to two")
+      settle(abandoned.request, :replied("to one", :plain))
+      job.answer("to two", :plain)
     },
   )
-  expect outcome == :replied("to two")
+  expect outcome == :replied("to two", :plain)
 }

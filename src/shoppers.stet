@@ -3,11 +3,11 @@ import keys
 import tasks
 import server/config
 import server/listener
-import ./hall { database, lot_count, save, save_departure, Standing }
+import ./hall { database, lot_count, save, save_departure, Standing, Visit }
 import ./leases { Ending }
 import ./passes
 import ./presence { Session }
-import ./protocol { Account, Body }
+import ./protocol { Account, Body, ReplyKind }
 import ./relay
 
 // How often someone who is waiting is told where they stand.
@@ -155,18 +155,18 @@ fn serve(edit connection: listener.Connection, session: Session, lobby: Lobby) -
     last hall.Hall.standing(_, session.account) returned some(found) and found == told
   }
 
-  var knows_of_admission = false
+  var knows_of_admission = false, told_end: MonotonicTime? = none
   loop {
     if session.is_replaced() { return :replaced }
     standing = database.state().standing(session.account)
       else return goodbye_for(session.ending() else return :ended)
 
-    if not knows_of_admission {
+    if not knows_of_admission or has_more_time(session.account, told_end) {
       now = Clock.monotonic()
       match unsaved_ending(session.account, now) {
         none => {
-          time_up_at = if standing is :inside(visit) { leases.mark_told(visit, now) } else { none }
-          time_left = time_up_at.map(end => end - now)
+          if standing is :inside(visit) { told_end = leases.mark_told(visit, now) }
+          time_left = told_end.map(end => end - now)
           tell(edit connection, session, describe(standing, Clock.now(), time_left))
         }
         some(:idle) => return :ended
@@ -177,7 +177,7 @@ fn serve(edit connection: listener.Connection, session: Session, lobby: Lobby) -
     knows_of_admission = standing is :inside(_)
     if not knows_of_admission and presence.session_count() > lobby.crowded_above { return :crowded }
 
-    line = next_line(edit connection, session, was_inside: knows_of_admission) else continue
+    line = next_line(edit connection, session, knows_of_admission, told_end) else continue
     match protocol.parse_command(line) else return :bad_line {
       :status => knows_of_admission = false
       :ask(body) => tell(edit connection, session, ask(session.account, body))
@@ -191,17 +191,34 @@ fn next_line(
   edit connection: listener.Connection,
   session: Session,
   was_inside: Bool,
+  told_end: MonotonicTime?,
 ) -> List<u8>? {
   connection.mark_idle()
   news = presence.news_for(session.account)
-  woken_by =
-    connection.wait_for_input_or(news, update_interval, () => has_news(session, was_inside))
+  woken_by = connection.wait_for_input_or(
+    news,
+    update_interval,
+    () => has_news(session, was_inside, told_end),
+  )
   if woken_by is not :input { return none }
-  connection.read_line_or(protocol.max_command_size, news, () => has_news(session, was_inside))
+  connection.read_line_or(
+    protocol.max_command_size,
+    news,
+    () => has_news(session, was_inside, told_end),
+  )
 }
 
-fn has_news(session: Session, was_inside: Bool) -> Bool {
-  session.is_replaced() or database.state().inside.has(session.account) != was_inside
+fn has_news(session: Session, was_inside: Bool, told_end: MonotonicTime?) -> Bool {
+  session.is_replaced()
+    or database.state().inside.has(session.account) != was_inside
+    or has_more_time(session.account, told_end)
+}
+
+// Whether a checkout has moved the visit's end past the one that was told, with some time left.
+fn has_more_time(account: Account, told_end: MonotonicTime?) -> Bool {
+  told_end is some(end)
+    and database.state().inside.get(account) is some(visit)
+    and leases.may_ask(visit, at: max(end, Clock.monotonic()))
 }
 
 fn describe(standing: Standing, now: Moment, time_left: Duration?) -> Text {
@@ -226,19 +243,34 @@ fn ask(account: Account, body: Body) -> Text {
   claim relay.ask.calls.size <= 1
 
   visit = database.state().inside.get(account) else return "FAILED not_admitted\n"
-  if not leases.may_ask(visit) {
+  if not leases.may_ask(visit, Clock.monotonic()) {
     return if relay.has_call(account) { "FAILED busy\n" } else { "FAILED not_admitted\n" }
   }
 
   leases.renew(visit)
   outcome = relay.ask(account, body)
+
+  // Nothing below may wait, or the visit could lapse before its checkout counts.
   leases.renew(visit)  // The wait for the store wasn't idle time.
 
   match outcome {
-    :replied(reply) => "REPLY {reply}\n"
+    :replied(reply, kind) => {
+      apply_reply(account, visit, kind)
+      "REPLY {reply}\n"
+    }
     :busy => "FAILED busy\n"
     :unsent | :withdrawn => "FAILED unsent\n"
     :unknown => "FAILED unknown\n"
+  }
+}
+
+fn apply_reply(account: Account, visit: Visit, kind: ReplyKind) {
+  match kind {
+    :plain => {}
+    :checkout => {
+      leases.add_checkout(visit)
+      presence.news_for(account).wake_all()
+    }
   }
 }
 

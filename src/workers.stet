@@ -46,10 +46,11 @@ fn serve(edit connection: listener.Connection) {
   }
 
   // A request is answered only by a reply that has its id.
-  claim before relay.Job.answer(job, body) {
+  claim before relay.Job.answer(job, body, kind) {
     last protocol.parse_reply returned some(reply)
       and reply.id == job.request.id
       and reply.body == body
+      and reply.kind == kind
   }
 
   _worker = relay.add_worker()
@@ -72,7 +73,7 @@ fn serve(edit connection: listener.Connection) {
 
     // A worker that's out of step could otherwise send one shopper's reply to another.
     if reply.id != job.request.id { break }
-    job.answer(reply.body)
+    job.answer(reply.body, reply.kind)
   }
 
   connection.send("BYE bad_line\n")
