@@ -11,7 +11,7 @@ pub data Timeouts {
 }
 
 // Why a visit is over, if its shopper didn't leave.
-pub type Ending = idle | time_up
+pub type Ending = idle | time_up | done
 
 data Lease {
   idle_at: MonotonicTime,
@@ -58,6 +58,10 @@ pub fn renew(visit: Visit) {
 
 pub fn add_checkout(visit: Visit) {
   shared_state.change(Leases, (book, _) => book.add_checkout(visit))
+}
+
+pub fn mark_done(visit: Visit) {
+  shared_state.change(Leases, (book, _) => book.mark_done(visit))
 }
 
 // Returns why a visit is over, if it is. `is_busy` is whether it's waiting for a reply.
@@ -129,6 +133,11 @@ fn LeaseBook.start_idle_time(edit self, visit: Visit, now: MonotonicTime) {
 
 fn LeaseBook.add_checkout(edit self, visit: Visit) {
   if edit @by_visit.get_to_edit(visit.number) is some(lease) { lease.has_checkout = true }
+}
+
+fn LeaseBook.mark_done(edit self, visit: Visit) {
+  edit lease = @by_visit.get_to_edit(visit.number) else return
+  if lease.lapse is none { lease.lapse = :done }
 }
 
 // The time limit holds from its very moment, while going idle waits for `collect_lapsed`.

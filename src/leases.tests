@@ -25,6 +25,7 @@ type Step =
   | tell(VisitNumber)
   | renew(VisitNumber)
   | check_out(VisitNumber)
+  | finish(VisitNumber)
   | pass(Seconds)
   | check(busy: List<VisitNumber>)
 
@@ -86,7 +87,11 @@ test "each visit lapses when a countdown of its own says that it does" (steps: L
 
         countdown.has_checked_out = true
       }
-      :check_out(_) => {}  // Nobody can ask before they're told.
+      :finish(number) if model[number].is_told => {
+        book.mark_done(visits[number])
+        model[number].end = model[number].end else Ending.done
+      }
+      :check_out(_) | :finish(_) => {}  // Nobody can ask before they're told.
       :pass(seconds) => {
         now += 1s * seconds
         for edit countdown in model {

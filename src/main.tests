@@ -1234,7 +1234,8 @@ fn next_lines(connection: Str) -> Text {
   write_bytes(connection, "", 1m).bytes().utf8_lossy().trim_end()
 }
 
-// When the lines that were just read arrived, since a read ends with 100 ms of silence.
+// When the lines that were just read arrived, since a read of an open connection ends with 100 ms
+// of silence.
 fn heard_at() -> MonotonicTime { Clock.monotonic() - 100ms }
 
 // Returns what a shopper is told when their wait is over.
@@ -1257,8 +1258,9 @@ fn with_visit(flags: Str, greeting: Str, idle: Duration = 5m, scene: fn(Monotoni
 
 // The connection has to be sent just this line, when it's `due` or in the two seconds after.
 fn expect_goodbye(connection: Str, line: Str, due: MonotonicTime) {
-  expect next_lines(connection) == line
-  expect 0s <= heard_at() - due <= 2s
+  reply = write_bytes(connection, "", 1m)
+  expect reply.bytes() == "{line}\n" and reply.is_closed()
+  expect 0s <= Clock.monotonic() - due <= 2s
 }
 
 // Has Ann send a request, and the worker take it.
@@ -1456,6 +1458,163 @@ test "after a restart, a visit starts afresh with its checkout time, and the nex
     expect receive("ann") == "REPLY card?"
     expect_goodbye("ann", "BYE time_up", due)
     expect admission("bo") == "ADMITTED 4"
+  })
+}
+
+// ## DONE
+
+test "with no time limit, a checkout is a plain reply, and DONE ends the visit for good" {
+  with_visit("", "ADMITTED", _ => {
+    start_request(1)
+    post("worker", "CHECKOUT 1 card?")
+    expect receive("ann") == "REPLY card?"
+
+    post("ann", "ASK pay\nASK more")
+    expect receive("worker") == "REQUEST 2 ann pay"
+    due = Clock.monotonic()
+    post("worker", "DONE 2 paid")
+    expect receive("ann") == "REPLY paid\nFAILED not_admitted"
+    expect_goodbye("ann", "BYE done", due)
+    expect admission("bo") == "ADMITTED"
+    expect receive("worker") == ""
+
+    power_loss()
+    start([])
+    expect join("bo", on: "bo again") == "ADMITTED"
+    expect position_in(join("ann", on: "ann again")) == 1
+  })
+}
+
+test "DONE says goodbye on the account's current connection, and gives away one room" {
+  is_leaving = each(false, true)
+  with_visit("", "ADMITTED", _ => {
+    _ = join("cy")
+    start_request(1)
+    _ = if is_leaving { send("newer", leave_line("ann")) } else { join("ann", on: "newer") }
+    due = Clock.monotonic()
+    post("worker", "DONE 1 paid")
+    expect receive("ann") == "REPLY paid\nBYE replaced"
+    expect_goodbye("newer", if is_leaving { "BYE left" } else { "BYE done" }, due)
+    expect admission("bo") == "ADMITTED"
+    wait(3s)
+    expect position_in(status("cy")) == 1
+  })
+}
+
+test "DONE gives the reason even if the time ran out during its request" {
+  with_visit("--max-visit 2s", "ADMITTED 2", told => {
+    start_request(1)
+    wait_until(told + 5s)
+    post("worker", "DONE 1 paid")
+    expect receive("ann") == "REPLY paid"
+    expect_goodbye("ann", "BYE done", told + 5s)
+  })
+}
+
+test "a DONE or a CHECKOUT for another request changes nothing" {
+  line = each("DONE 2 paid", "CHECKOUT 2 card?")
+  with_visit("--max-visit 10s", "ADMITTED 10", told => {
+    start_request(1)
+    expect send("worker", line) == "BYE bad_line"
+    expect receive("ann") == "FAILED unknown"
+    wait_until(told + 3.5s)
+    expect send("ann", "STATUS") == "ADMITTED 7"
+  })
+}
+
+// ## While the end of a visit is being saved
+
+type End = time_up | done
+
+// Has Ann's time run out during a request, unless the worker is to say that she's done. `scene`
+// is given the verb for the worker's answer.
+fn with_last_request(end: End, scene: fn(Str)) {
+  with_visit("--max-visit 2s", "ADMITTED 2", _ => {
+    start_request(1)
+    if end is :time_up { wait(2s) }
+    scene(if end is :done { "DONE" } else { "REPLY" })
+  })
+}
+
+test "the goodbye and the room wait for the disk, but the reply and new connections don't" {
+  (end, is_full) = (each(End.all), each(true, false))
+  newer = each("", "JOIN", "LEAVE")
+  with_last_request(end, verb => {
+    set_disk_fault(if is_full { :full } else { :slow(10s) })
+    post("worker", "{verb} 1 paid")
+    expect receive("ann") == "REPLY paid"
+    for _ in 0..3 {
+      expect send("ann", "ASK more") == "FAILED not_admitted"
+      expect send("ann", "STATUS") == ""
+    }
+
+    if newer != "" {
+      expect send("newer", "{newer} ann {pass_for("ann")}") == "BYE {end.name}"
+    }
+
+    expect position_in(status("bo")) == 1
+
+    set_disk_fault(:ok)
+    expect admission("bo") == "ADMITTED 2"
+    expect receive("ann") == if newer == "" { "BYE {end.name}" } else { "BYE replaced" }
+    expect position_in(join("ann", on: "ann at last")) == 1
+    expect receive("worker") == ""
+  })
+}
+
+test "a connection that's opened just as the time is up gets only the goodbye" {
+  with_visit("--max-visit 2s", "ADMITTED 2", told => {
+    wait_until(told + 2s)
+    expect send("newer", "JOIN ann {pass_for("ann")}\nASK more") == "BYE time_up"
+    expect Clock.monotonic() - told < 2.1s
+    expect receive("worker") == ""
+  })
+}
+
+test "a shopper who is slow to read their last reply is still told why the visit ended" {
+  end = each(End.all)
+  body = "x".repeat(network_buffer * 2)
+  with_last_request(end, verb => {
+    _ = send("worker", "{verb} 1 {body}")
+    expect admission("bo") == "ADMITTED 2"
+    wait(15s)
+    expect receive("ann") == "REPLY {body}\nBYE {end.name}"
+  })
+}
+
+test "no request that races the last reply of a visit reaches the store" {
+  end = each(End.all)
+  with_last_request(end, verb => {
+    add_worker("spare")
+    (_, replies) = in_many_orders(
+      () => tasks.all(
+        () => { expect send("worker", "{verb} 1 paid") == "" },
+        () => tasks.map_index(3, i => send("tab {i}", "JOIN ann {pass_for("ann")}\nASK more")),
+      )
+    )
+    expect not replies.has("")
+    expect receive("ann").starts_with("REPLY paid")
+    expect admission("bo") == "ADMITTED 2"
+    expect receive("worker") + receive("spare") == ""
+  })
+}
+
+test "whatever fails, a connection that waited for its goodbye is told only of a saved end" {
+  end = each(End.all)
+  with_last_request(end, verb => {
+    sim.set_max_delay(500ms)
+    told = simulate(() => {
+      _ = send("worker", "{verb} 1 paid")
+      wait(2s)
+      receive("ann")
+    })
+
+    wait(1s)
+    power_loss()
+    start([])
+    if told.ends_with("BYE {end.name}") {
+      expect join("ann", on: "ann again").starts_with("WAITING ")
+    }
   })
 }
 

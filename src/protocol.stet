@@ -62,7 +62,7 @@ expect parse_command(each("", "ASK", "LEAVE now", "ASK a\rREQUEST 2 bo buy")) is
 pub fn parse_worker_token(line: [u8]) -> Str? { (try line.utf8()).strip_prefix("WORKER ") }
 
 // What a reply says about the visit.
-pub type ReplyKind = plain | checkout
+pub type ReplyKind = plain | checkout | done
 
 pub data Reply { kind: ReplyKind, id: Int, body: Body }
 
@@ -71,6 +71,7 @@ pub fn parse_reply(line: [u8]) -> Reply? {
   kind: ReplyKind = match verb {
     "REPLY" => :plain
     "CHECKOUT" => :checkout
+    "DONE" => :done
     else => return none
   }
 
@@ -81,7 +82,7 @@ pub fn parse_reply(line: [u8]) -> Reply? {
 expect parse_reply(each("7 ok", "checkout 7 ok")) is none
 
 test "every kind of reply is checked in the same way" {
-  verb = each("REPLY", "CHECKOUT")
+  verb = each("REPLY", "CHECKOUT", "DONE")
   expect parse_reply(verb + each("", " 7", " x ok", " 7 a\rADMITTED")) is none
 }
 
@@ -89,4 +90,5 @@ test "a body is carried unchanged" (id: Size, body: Body) {
   expect parse_command("ASK {body}") == :ask(body)
   expect parse_reply("REPLY {id} {body}") == Reply { kind: :plain, id, body }
   expect parse_reply("CHECKOUT {id} {body}") == Reply { kind: :checkout, id, body }
+  expect parse_reply("DONE {id} {body}") == Reply { kind: :done, id, body }
 }

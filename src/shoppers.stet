@@ -61,6 +61,7 @@ type Goodbye =
   | left
   | ended
   | time_up
+  | done
   | unknown
 
 fn Goodbye.line(self) -> Text { "BYE {@name}\n" }
@@ -68,6 +69,7 @@ fn Goodbye.line(self) -> Text { "BYE {@name}\n" }
 table goodbye_for(ending: Ending) -> Goodbye {
   :idle    => :ended
   :time_up => :time_up
+  :done    => :done
 }
 
 pub fn handle_connection(edit connection: listener.Connection, lobby: Lobby) {
@@ -170,7 +172,7 @@ fn serve(edit connection: listener.Connection, session: Session, lobby: Lobby) -
           tell(edit connection, session, describe(standing, Clock.now(), time_left))
         }
         some(:idle) => return :ended
-        some(:time_up) => {}  // The answer is the goodbye, once the end is saved.
+        some(:time_up | :done) => {}  // The answer is the goodbye, once the end is saved.
       }
     }
 
@@ -250,7 +252,7 @@ fn ask(account: Account, body: Body) -> Text {
   leases.renew(visit)
   outcome = relay.ask(account, body)
 
-  // Nothing below may wait, or the visit could lapse before its checkout counts.
+  // Nothing below may wait, or the visit could lapse before a CHECKOUT, or ask again after a DONE.
   leases.renew(visit)  // The wait for the store wasn't idle time.
 
   match outcome {
@@ -271,6 +273,7 @@ fn apply_reply(account: Account, visit: Visit, kind: ReplyKind) {
       leases.add_checkout(visit)
       presence.news_for(account).wake_all()
     }
+    :done => leases.mark_done(visit)
   }
 }
 
