@@ -1562,6 +1562,29 @@ test "the goodbye and the room wait for the disk, but the reply and new connecti
   })
 }
 
+test "a LEAVE that waited for a visit's last reply isn't told that its place is kept" {
+  end = each(End.all)
+  with_last_request(end, verb => {
+    expect send("leaver", leave_line("ann")) == ""
+    set_disk_fault(:full)
+    post("worker", "{verb} 1 paid")
+    wait(5s)
+    expect receive("leaver") == ""
+
+    set_disk_fault(:ok)
+    expect_goodbye("leaver", "BYE left", Clock.monotonic())
+    expect admission("bo") == "ADMITTED 2"
+  })
+}
+
+test "a LEAVE that was sent behind a visit's last request is answered as a LEAVE" {
+  with_last_request(each(End.all), verb => {
+    post("ann", "LEAVE")
+    post("worker", "{verb} 1 paid")
+    expect receive("ann") == "REPLY paid\nBYE left"
+  })
+}
+
 test "a connection that's opened just as the time is up gets only the goodbye" {
   with_visit("--max-visit 2s", "ADMITTED 2", told => {
     wait_until(told + 2s)

@@ -317,7 +317,26 @@ fn leave(session: Session, lobby: Lobby) -> Goodbye {
 
   save_departure(account) catch e {
     Log.line("can't save a departure: {e}")
+    if unsaved_ending(account, Clock.monotonic()) is some(:time_up | :done) {
+      return wait_for_saved_end(session)
+    }
+
     return if e.had_no_effect() { :unavailable } else { :unknown }
+  }
+
+  :left
+}
+
+// The visit is over, so there's no place to keep, and the doorkeeper keeps trying to save that.
+fn wait_for_saved_end(session: Session) -> Goodbye {
+  account = session.account
+  while has_place(account) {
+    if session.is_replaced() { return :replaced }
+    if tasks.is_canceled() { return :unknown }
+
+    // Nobody is woken if a change that failed turns out to have been saved.
+    _ = presence.news_for(account)
+      .wait_until(update_interval, () => session.is_replaced() or not has_place(account))
   }
 
   :left
