@@ -100,9 +100,12 @@ fn has_work(limit: Limit, is_store_up: Bool) -> Bool {
 // ## The way out
 
 fn keep_ending_visits() {
-  // Once a shutdown has closed the listeners, a shopper has no way to be active.
-  while tasks.sleep(lapse_check_interval) is :woke and not listener.is_draining() {
-    end_lapsed_visits() catch e { Log.line("can't end visits: {e}") }
+  var is_running = true
+  while is_running {
+    is_running = tasks.sleep(lapse_check_interval) is :woke
+
+    // The last round follows the last reply, so that a shutdown doesn't forget a DONE.
+    as_cleanup(end_lapsed_visits) catch e { Log.line("can't end visits: {e}") }
   }
 }
 
@@ -118,7 +121,10 @@ fn end_lapsed_visits() {
 fn dismiss_lapsed_visits() -> List<(Account, Visit)> {
   hall = database.state()
   busy = relay.accounts_with_calls().filter_map(account => hall.inside.get(account)?.number)
-  lapsed = leases.collect_lapsed(hall.inside.all().values(), Set.of(busy))
+
+  // Once a shutdown has closed the listeners, a shopper can't use their time, so none runs out.
+  now = if listener.is_draining() { MonotonicTime.distant_past() } else { Clock.monotonic() }
+  lapsed = leases.collect_lapsed(hall.inside.all().values(), Set.of(busy), now)
   if lapsed.is_empty() { return [] }
   var over = List<(Account, Visit)>()
   for (account, visit) in hall.inside.all().to_list() {

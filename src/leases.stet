@@ -71,8 +71,8 @@ pub fn ending(visit: Visit, is_busy: Bool, now: MonotonicTime) -> Ending? {
 
 // Returns the visits that have lapsed, by number. `visits` has to be all that are under way, and
 // `busy` the numbers of those that are waiting for a reply.
-pub fn collect_lapsed(visits: [Visit], busy: Set<Int>) -> Map<Int, Ending> {
-  shared_state.change(Leases, (book, _) => book.collect_lapsed(visits, busy, Clock.monotonic()))
+pub fn collect_lapsed(visits: [Visit], busy: Set<Int>, now: MonotonicTime) -> Map<Int, Ending> {
+  shared_state.change(Leases, (book, _) => book.collect_lapsed(visits, busy, now))
 }
 
 fn Lease.time_up_at(self, timeouts: Timeouts) -> MonotonicTime? {

@@ -1641,6 +1641,51 @@ test "whatever fails, a connection that waited for its goodbye is told only of a
   })
 }
 
+// ## The end of a visit, in a shutdown
+
+test "a shutdown saves a DONE, even if its shopper has closed the tab" {
+  has_closed = each(false, true)
+  with_visit("", "ADMITTED", _ => {
+    start_request(1)
+    if has_closed { close("ann") }
+    _ = tasks.all(
+      () => send_sigterm(),
+      () => {
+        wait(1s)
+        post("worker", "DONE 1 paid")
+      },
+    )
+    if not has_closed { expect receive("ann") == "REPLY paid\nBYE done" }
+
+    start([])
+    expect join("ann", on: "ann again").starts_with("WAITING ")
+  })
+}
+
+test "a DONE that can't be saved doesn't stop a shutdown, and its visit starts afresh" {
+  with_last_request(:done, verb => {
+    set_disk_fault(:full)
+    _ = send("worker", "{verb} 1 paid")
+    send_sigterm()
+    expect receive("ann") == "REPLY paid\nBYE unavailable"
+
+    set_disk_fault(:ok)
+    start([])
+    expect join("ann", on: "ann again") == "ADMITTED 302"
+  })
+}
+
+test "nobody loses their visit to time that passes during a shutdown" {
+  with_gate(limit: 2, more_flags: "--max-visit 4s --checkout 3s", () => {
+    for account in ["ann", "bo"] { _ = join(account) }
+    wait(1s)
+    _ = send("ann", "ASK pay")  // The shutdown waits for this.
+    send_sigterm()
+    start([])
+    for account in ["ann", "bo"] { expect join(account, on: "{account} again") == "ADMITTED 7" }
+  })
+}
+
 // ## Running short of connections
 
 // Joins, and hangs up unless that found the account admitted.

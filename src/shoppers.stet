@@ -195,7 +195,11 @@ fn next_line(
   was_inside: Bool,
   told_end: MonotonicTime?,
 ) -> List<u8>? {
-  connection.mark_idle()
+  // A shutdown waits for the goodbye that follows a DONE.
+  if unsaved_ending(session.account, Clock.monotonic()) is not some(:done) {
+    connection.mark_idle()
+  }
+
   news = presence.news_for(session.account)
   woken_by = connection.wait_for_input_or(
     news,
