@@ -1522,6 +1522,94 @@ test "a DONE or a CHECKOUT for another request changes nothing" {
   })
 }
 
+// ## Every way to end a visit, together
+
+type TimedMove = status | reconnect | ask(takes: Seconds, kind: protocol.ReplyKind) | restart
+type TimedMoves = List<(Seconds, TimedMove)> where it.size <= 8
+
+// The test's clock and the gate's are read a few milliseconds apart, which may cross a second.
+fn says_time_left(line: Str, left: Duration) -> Bool {
+  [left - 25ms, left + 25ms].any(time => line == "ADMITTED {time.ms().ceil_div(1000)}")
+}
+
+test "whatever a shopper and the store do, a visit ends when and why it should" (
+  moves: TimedMoves,
+) {
+  (idle, max_visit, checkout) = (7s, 12s, 9s)
+  with_visit("--max-visit {max_visit} --checkout {checkout}", "ADMITTED 12", idle: idle, told => {
+    var idle_at = told + idle, time_up_at = told + max_visit, has_checkout = false
+    for (pause, move) in moves {
+      if Clock.monotonic() + 1s * pause > min(idle_at, time_up_at) - 500ms { continue }
+      wait(1s * pause)
+      match move {
+        :status => expect says_time_left(send("ann", "STATUS"), time_up_at - heard_at())
+        :reconnect => {
+          close("ann")
+          expect says_time_left(join("ann"), time_up_at - heard_at())
+        }
+        :ask(takes, kind) => {
+          post("ann", "ASK pay")
+          ["REQUEST", id, ..] = receive("worker").words().list() else panic("not a request")
+          wait(1s * takes)
+          replied_at = Clock.monotonic()
+          post("worker", "{if kind is :plain { "REPLY" } else { kind.name.upper_ascii() }} {id} ok")
+          idle_at = replied_at + idle
+          if kind is :checkout and not has_checkout {
+            time_up_at += checkout
+            has_checkout = true
+            expect receive("ann").lines() is ["REPLY ok", update]
+              and says_time_left(update, time_up_at - replied_at)
+          } else if kind is :done or replied_at > time_up_at - 500ms {
+            // The goodbye may come right behind the reply.
+            (reason, due) = if kind is :done {
+              ("done", replied_at)
+            } else {
+              ("time_up", max(replied_at, time_up_at))
+            }
+
+            rest = write_bytes_until("ann", "", 1m, reply => reply.is_closed())
+            expect rest.bytes() == "REPLY ok\nBYE {reason}\n"
+              and 0s <= Clock.monotonic() - due <= 2s
+            return
+          } else {
+            expect receive("ann") == "REPLY ok"
+          }
+        }
+        :restart => {
+          for connection in ["ann", "worker"] { close(connection) }
+          power_loss()
+          start([])
+          add_worker("worker")
+          idle_at = Clock.monotonic() + idle
+          time_up_at = Clock.monotonic() + max_visit + checkout
+          has_checkout = true
+          expect join("ann") == "ADMITTED 21"
+        }
+      }
+    }
+
+    expect_goodbye(
+      "ann",
+      if time_up_at <= idle_at { "BYE time_up" } else { "BYE ended" },
+      min(idle_at, time_up_at),
+    )
+  })
+}
+
+test "a cut of the limit doesn't shorten a visit" {
+  with_gate(max_limit: 100, more_flags: "--max-visit 20s", () => {
+    expect (join("first") + receive("first")).ends_with("ADMITTED 20")
+    _ = join("ann")
+    (_, told) = tasks.all(healthy_window, () => {
+      expect admission("ann") == "ADMITTED 20"
+      heard_at()
+    })
+
+    _ = send("first", "ASK browse")  // The store hangs, so the limit falls to one.
+    expect_goodbye("ann", "BYE time_up", told + 20s)
+  })
+}
+
 // ## While the end of a visit is being saved
 
 type End = time_up | done
