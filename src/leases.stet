@@ -25,6 +25,26 @@ data Lease {
 pub shared port Leases = SharedState<LeaseBook>
 
 pub type LeaseBook { timeouts: Timeouts, by_visit: Table<Int, Lease> = Table() }
+  // A visit's time is never started again or cut short, and a lapse is never undone.
+  claim every method except [visit_tables] {
+    @timeouts == old @timeouts and every number: Int {
+      if (old self).by_visit.get(number) is some(was) and @by_visit.get(number) is some(lease) {
+        lease.follows(was)
+      }
+    }
+  }
+
+spec fn Lease.follows(self, was: Lease) -> Bool {
+  (was.told_at is none or @told_at == was.told_at)
+    and (@has_checkout or not was.has_checkout)
+    and (was.lapse is none or @lapse == was.lapse)
+}
+
+spec fn Lease.is_used_up_by(self, timeouts: Timeouts, time: MonotonicTime) -> Bool {
+  @told_at is some(start)
+    and timeouts.max_visit is some(length)
+    and time >= start + length + (if @has_checkout { timeouts.checkout } else { 0s })
+}
 
 fn LeaseBook.visit_tables(edit self, edit visitor: Visitor) { @by_visit.visit(edit visitor) }
 
@@ -99,6 +119,7 @@ fn LeaseBook.mark_told(edit self, visit: Visit, now: MonotonicTime) {
     @by_visit.get(visit.number) is some(lease)
       and lease.told_at == now
       and lease.idle_at == now + @timeouts.idle
+      and lease.has_checkout == (was?.has_checkout else false)
       and lease.lapse is none
   } else {
     identical(self, old self)
@@ -111,6 +132,18 @@ fn LeaseBook.mark_told(edit self, visit: Visit, now: MonotonicTime) {
 }
 
 fn LeaseBook.may_ask(self, visit: Visit, now: MonotonicTime) -> Bool {
+  spec known = @by_visit.get(visit.number)
+  claim result
+    == (known is some(held)
+      and held.told_at is not none
+      and held.lapse is none
+      and not held.is_used_up_by(@timeouts, now))
+
+  // Whatever has happened in a visit, it has no more than the limit and one checkout to ask in.
+  claim if result and @timeouts.max_visit is some(length) and @timeouts.checkout > 0s {
+    known?.told_at is some(start) and now < start + length + @timeouts.checkout
+  }
+
   lease = @by_visit.get(visit.number) else return false
   lease.told_at is not none and lease.lapse is none and not lease.is_out_of_time(@timeouts, now)
 }
@@ -121,6 +154,7 @@ fn LeaseBook.renew(edit self, visit: Visit, now: MonotonicTime) {
   claim @by_visit.get(visit.number) is some(lease)
     and lease.idle_at == now + @timeouts.idle
     and lease.told_at == was?.told_at
+    and lease.has_checkout == (was?.has_checkout else false)
     and lease.lapse == was?.lapse
 
   @start_idle_time(visit, now)
@@ -136,19 +170,31 @@ fn LeaseBook.add_checkout(edit self, visit: Visit) {
 }
 
 fn LeaseBook.mark_done(edit self, visit: Visit) {
+  claim every time: MonotonicTime { not @may_ask(visit, time) }
+
   edit lease = @by_visit.get_to_edit(visit.number) else return
   if lease.lapse is none { lease.lapse = :done }
 }
 
 // The time limit holds from its very moment, while going idle waits for `collect_lapsed`.
 fn LeaseBook.ending(self, visit: Visit, is_busy: Bool, now: MonotonicTime) -> Ending? {
+  // Nobody is sent away early, or for want of time while they're waiting for the store.
+  claim if result is some(reason) { @is_due(visit.number, reason, now) }
+  claim if is_busy { result == @by_visit.get(visit.number)?.lapse }
+
   lease = try @by_visit.get(visit.number)
   if is_busy or not lease.is_out_of_time(@timeouts, now) { return lease.lapse }
   lease.due_ending(@timeouts, now)
 }
 
 spec fn LeaseBook.is_due(self, number: Int, reason: Ending, now: MonotonicTime) -> Bool {
-  @by_visit.get(number) is some(lease) and lease.due_ending(@timeouts, now) == reason
+  @by_visit.get(number) is some(lease) and match reason {
+    _ if lease.lapse is not none => lease.lapse == reason
+    :idle => now >= lease.idle_at and not lease.is_used_up_by(@timeouts, lease.idle_at)
+    :time_up =>
+      lease.is_used_up_by(@timeouts, now) and lease.is_used_up_by(@timeouts, lease.idle_at)
+    :done => false
+  }
 }
 
 fn LeaseBook.collect_lapsed(
@@ -172,6 +218,12 @@ fn LeaseBook.collect_lapsed(
 
     invariant every other: Int {
       if _rest.has(other) { @by_visit.get(other) == (old self).by_visit.get(other) }
+    }
+
+    invariant every other: Int {
+      if (old self).by_visit.get(other) is some(was) {
+        @by_visit.get(other) is some(kept) and kept.follows(was)
+      }
     }
 
     lease = @by_visit.get(number) else {

@@ -51,6 +51,13 @@ claim never uses leases.LeaseBook.start_idle_time except [
   leases.LeaseBook.mark_told,
 ]
 
+// Only a reply can finish a visit, and only a reply or the start of the gate can add to its time.
+claim never uses leases.LeaseBook.mark_done except [shoppers.ask]
+claim never uses leases.LeaseBook.add_checkout except [shoppers.ask, leases.new]
+
+// No request goes around the check of its lease.
+claim never uses relay.ask except [shoppers.ask]
+
 claim before shoppers.ask(_, body) inside shoppers.handle_connection {
   last protocol.parse_command returned some(:ask(body))
 }

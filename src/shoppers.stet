@@ -3,6 +3,7 @@ import keys
 import tasks
 import server/config
 import server/listener
+import server/saved_state
 import ./hall { database, lot_count, save, save_departure, Standing, Visit }
 import ./leases { Ending }
 import ./passes
@@ -247,6 +248,24 @@ fn seconds_rounded_up(time: Duration) -> Int { time.micros().ceil_div(1_000_000)
 fn ask(account: Account, body: Body) -> Text {
   // It may be a purchase, so it's never tried again.
   claim relay.ask.calls.size <= 1
+
+  // The lease of this account's visit has just allowed it.
+  claim before relay.ask(_, _) {
+    last saved_state.Database<hall.Hall>.state returned saved
+      and saved.inside.row(account) is some(own)
+      and any Clock.monotonic() returned now { leases.may_ask(own, now) returned true }
+  }
+
+  // The store's say is always heeded, for the visit that asked, and never made up.
+  claim after relay.ask(_, _) returned :replied(_, :done) { leases.mark_done called }
+  claim after relay.ask(_, _) returned :replied(_, :checkout) { leases.add_checkout called }
+  claim before leases.mark_done(asking) {
+    leases.may_ask(asking, _) returned true and last relay.ask returned :replied(_, :done)
+  }
+
+  claim before leases.add_checkout(asking) {
+    leases.may_ask(asking, _) returned true and last relay.ask returned :replied(_, :checkout)
+  }
 
   visit = database.state().inside.get(account) else return "FAILED not_admitted\n"
   if not leases.may_ask(visit, Clock.monotonic()) {
