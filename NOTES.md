@@ -3,8 +3,7 @@
 ## Open questions
 Each has the answer that the gate gives today.
 
-- **What does `STATUS` get between `time_up` or `done` and the saving of that end?** Nothing until the `BYE`, which waits for the disk. After an idle end it gets `BYE ended` at once.
-- **Should a crash undo a `DONE` that wasn't saved yet?** It does, since each visit whose end wasn't saved starts afresh. With a healthy disk, that's about the last second's. So a store that allows one purchase has to check that itself.
+- **Should a store that's still lagging at `RESUME` be refilled?** It is, at once and up to the held limit, since lag during a pause doesn't cut the limit. The cut comes at the next review, up to a window later, and ejects nobody.
 
 ## Settled by the owner
 - A `LEAVE` may be turned away when newcomers aren't, if it would take a connection that an admitted shopper may need.
@@ -14,6 +13,8 @@ Each has the answer that the gate gives today.
 - The store vouches for accounts. One person with many accounts gets a draw for each.
 - An account may come back after its turn, at the end of the line.
 - There's no TLS, passes don't expire, and a worker retires by closing its connection.
+- Between `time_up` or `done` and the saving of that end, `STATUS` gets nothing until the `BYE`. After an idle end it gets `BYE ended` at once.
+- A crash undoes a `DONE` that wasn't saved yet, so a store that allows one purchase has to check that itself.
 
 ## Rules that must always hold
 1. My account gets one draw, however often I connect, leave or come back, and even if the gate restarts.
@@ -21,13 +22,15 @@ Each has the answer that the gate gives today.
 3. Once the order is drawn, my position never gets worse, and nobody behind me is admitted before me. I stay in line until I'm admitted or ask to leave.
 4. My visit ends only when I leave, go idle, use up the time that I was told, or the store says that I'm done. Lowering the limit never shortens it.
 5. Nobody is admitted before the sale opens, or while the store is at its limit.
-6. The limit rises slowly, and only while the store is healthy. It falls sharply when replies lag.
+6. The limit rises slowly, and only while the store is healthy. It falls sharply when replies lag. During a pause it's held, and does neither.
 7. Only an admitted shopper's request reaches the store. It gets there at most once, and its reply goes to nobody else. My room in the store isn't given away while the gate is waiting for that reply.
 8. Once I've been told that I'm in, no amount of polling or reconnecting makes my visit longer or shorter, unless the gate restarts.
 9. Only someone with my pass can give up my place, and doing so never earns me another draw.
 10. However many people are leaving, an admitted shopper can still connect.
 11. No request that I make after my time is up, or after I'm done, reaches the store in that visit. Short of a restart, my time is never more than `--max-visit` plus one `--checkout`.
 12. Running out of time never cuts off a request that I made in time.
+13. Once the store has been told `BYE paused`, nobody is admitted until it sends `RESUME`, even if the gate restarts.
+14. Pausing and resuming cost nobody their place in line, or their visit.
 
 ## Other rules
 - An arrival is early if the gate records it before the opening time. Its connection needn't stay open for the draw.
@@ -39,6 +42,9 @@ Each has the answer that the gate gives today.
 - Lag that goes on keeps the limit at no more than half of those still inside. It never goes below `--min-limit`, so that there are replies to time.
 - The limit never rises past three quarters of the shoppers' connections, whatever `--max-limit` is. The gate refuses to start if `--min-limit` is over that.
 - The limit survives a restart. Nobody is admitted while no worker is connected.
+- A pause begins and ends when that's saved. Whoever was admitted before it is inside, even if they're only told so during it.
+- A request that ends during a pause isn't counted in any review. A review that falls due during one is dropped with its window's timings, and the next is a whole window after `RESUME`.
+- A cut that was chosen before a pause still stands if it wasn't saved yet. A restart moves even a held limit to within `--min-limit` and `--max-limit`.
 - The idle time starts with the first `ADMITTED` that the gate sends in a visit, whether or not it's read. It starts again with each `ASK`, and with its reply or failure. `STATUS` and reconnects don't count.
 - A restart starts everyone's idle time afresh, and the first `ADMITTED` after it counts as a first. Nobody goes idle or loses their visit to the time limit during a shutdown, but a `DONE` is still saved.
 - A request is made when the gate reads it. So one that was sent behind another is too late if the time runs out before the first is answered. One that's read before the visit's first `ADMITTED` gets `FAILED not_admitted`, since the time hasn't started.
