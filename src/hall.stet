@@ -43,6 +43,7 @@ pub type Hall {
 
   pub readonly inside: store.Table<Account, Visit> = store.Table(),
   pub readonly limit: Limit = 1,
+  pub readonly is_paused: Bool = false,
   visits_started: Int = 0,
   average_visit: AverageVisit = AverageVisit {},
 }
@@ -120,6 +121,10 @@ pub Hall is saved_state.Stored {
     is_within_limit = admits_nobody or (after.is_drawn and after.inside.size() <= after.limit)
     kept_limit = tx.keeps_rule("nobody is admitted early, or past the limit", is_within_limit)
     proved require kept_limit
+
+    heeds_pause = admits_nobody or not (before.is_paused or after.is_paused)
+    kept_pause = tx.keeps_rule("nobody is admitted during a pause", heeds_pause)
+    proved require kept_pause
 
     ejects_nobody = after.inside.all_old_rows(before.inside, _ => false)
     kept_shoppers =
@@ -307,7 +312,16 @@ pub fn Hall.set_limit(edit self, limit: Limit) {
   @limit = limit
 }
 
-pub fn Hall.can_admit(self) -> Bool { @is_drawn and @inside.size() < @limit and @line.size() > 0 }
+pub fn Hall.set_paused(edit self, is_paused: Bool) {
+  // Nothing else changes, so nobody loses their place or their visit.
+  claim identical(self, Hall { ..old self, is_paused })
+
+  @is_paused = is_paused
+}
+
+pub fn Hall.can_admit(self) -> Bool {
+  @is_drawn and not @is_paused and @inside.size() < @limit and @line.size() > 0
+}
 
 // Moves accounts from the front of the line into the store while it has room, and returns them.
 pub fn Hall.admit(edit self, now: Moment) -> List<Account> {
@@ -318,8 +332,8 @@ pub fn Hall.admit(edit self, now: Moment) -> List<Account> {
 
   claim every account: Account { keeps_place(old self, self, account) }
 
-  // Nobody is kept waiting outside an open store that has room.
-  claim if @is_drawn and old @inside.size() < @limit and old @line.size() > 0 {
+  // Nobody is kept waiting outside an open store that has room, unless it has asked for a pause.
+  claim if @is_drawn and not @is_paused and old @inside.size() < @limit and old @line.size() > 0 {
     @inside.size() > old @inside.size()
   }
 

@@ -86,7 +86,14 @@ test "in a long line with tied lots, a position counts the lower lots" {
 
 type Shopper = ann | bo | cy | di | ed
 type SmallLimit = Int where 1 <= it <= 3
-type Step = join(Shopper, luck: u8) | leave(Shopper) | open | set_limit(SmallLimit) | admit
+
+type Step =
+  | join(Shopper, luck: u8)
+  | leave(Shopper)
+  | open
+  | set_limit(SmallLimit)
+  | set_paused(Bool)
+  | admit
 
 // The sale as SPEC.md tells it: a list that's put in the order of its lots at the opening.
 data Model {
@@ -95,6 +102,7 @@ data Model {
   inside: List<Text> = [],
   limit: Int = 1,
   is_open: Bool = false,
+  is_paused: Bool = false,
 }
 
 // No two shoppers get the same lot.
@@ -118,7 +126,9 @@ fn Model.apply(edit self, step: Step) {
       @is_open = true
     }
     :set_limit(limit) => @limit = limit
+    :set_paused(is_paused) => @is_paused = is_paused
     :admit => {
+      if @is_paused { return }
       while @is_open and @inside.size < @limit and not @line.is_empty() {
         @inside.push(@line.remove(0))
       }
@@ -139,6 +149,7 @@ test "everyone stands where a plain list says that they do" (
       :leave(shopper) => hall.leave(shopper.name, now)
       :open => hall.draw_if_due(now)
       :set_limit(limit) => hall.set_limit(limit)
+      :set_paused(is_paused) => hall.set_paused(is_paused)
       :admit => _ = hall.admit(now)
     }
 
@@ -187,6 +198,19 @@ test "each rule refuses a change that breaks it" {
     hall.set_limit(2)
     hall.leave("ann", opening)
   })
+}
+
+test "the rules refuse an admission in a pause, even by the change that begins or ends it" {
+  (was_paused, is_paused) = (each(false, true), each(false, true))
+  var before = Hall { opens: opening, is_paused: was_paused }
+  before.join("ann", 0, opening)
+  is_admitted = is_allowed_from(before, opening, hall => {
+    hall.set_paused(false)
+    _ = hall.admit(opening)
+    hall.set_paused(is_paused)
+  })
+
+  expect is_admitted == (not was_paused and not is_paused)
 }
 
 test "the rules allow lots until the opening, and the draw from then on" {

@@ -12,8 +12,9 @@ with scenarios
 
 const pass_key = "the key for this sale's passes"
 const worker_token = "a-token-for-the-store"
+const other_token = "a-token-for-the-office"
 const addresses = "--listen 127.0.0.1:8090 --workers 127.0.0.1:9000"
-const tokens_setting: Text = "WORKER_TOKENS=store:{worker_token}"
+const tokens_setting: Text = "WORKER_TOKENS=store:{worker_token},office:{other_token}"
 
 // Starts the gate, for a sale that opens after `opens_in` with room for `limit` shoppers, and
 // connects "worker". The limit is fixed, unless there's a `max_limit`.
@@ -1967,5 +1968,60 @@ test "everyone who is connected can leave at once, from the line or from the sto
     _ = tasks.map_index(12, i => send("crowd{i}", "LEAVE"))
     wait(10s)
     for i in 0..12 { expect receive("crowd{i}") == "BYE left" }
+  })
+}
+
+// ## Pausing
+
+// Sends a first line to the workers' address, and returns the goodbye.
+fn tell_gate(line: Str, on: Str = "store") -> Text {
+  connect_to(on, 9000)
+  reply = write_bytes(on, "{line}\n", 1m)
+  expect reply.is_closed()
+  close(on)
+  reply.bytes().utf8_lossy().trim_end()
+}
+
+fn pause_line() { expect tell_gate("PAUSE {worker_token}") == "BYE paused" }
+
+fn resume_line() { expect tell_gate("RESUME {worker_token}") == "BYE resumed" }
+
+// Starts a sale with room for one. Ann is inside, and Bo and then Cy wait.
+fn with_two_waiting(scene: fn()) {
+  with_visit("", "ADMITTED", _ => {
+    _ = join("cy")
+    scene()
+  })
+}
+
+fn expect_admission_soon(connection: Str, line: Str = "ADMITTED") {
+  since = Clock.monotonic()
+  expect admission(connection) == line and Clock.monotonic() - since <= 2s
+}
+
+test "a pause holds the door until RESUME, and those inside carry on" {
+  with_two_waiting(() => {
+    pause_line()
+    start_request(1)
+    post("worker", "REPLY 1 sold")
+    expect receive("ann") == "REPLY sold"
+    expect send("ann", "LEAVE") == "BYE left"
+    wait(3s)
+    expect position_in(status("bo")) == 1
+
+    resume_line()
+    expect_admission_soon("bo")
+    expect position_in(status("cy")) == 1
+  })
+}
+
+test "a connection that pauses or resumes isn't a worker, and is read no further" {
+  with_gate(() => {
+    close("worker")
+    _ = join("ann")
+    expect tell_gate("PAUSE {worker_token}\nRESUME {worker_token}") == "BYE paused"
+    expect tell_gate("RESUME {worker_token}\nWORKER {worker_token}") == "BYE resumed"
+    wait(3s)
+    expect position_in(status("ann")) == 1
   })
 }

@@ -59,7 +59,30 @@ expect parse_command(each("", "ASK", "LEAVE now", "ASK a\rREQUEST 2 bo buy")) is
 
 // ## From workers
 
-pub fn parse_worker_token(line: [u8]) -> Str? { (try line.utf8()).strip_prefix("WORKER ") }
+pub type StorePurpose = work | pause | resume
+
+// The first line of a connection to the workers' address.
+pub data StoreGreeting { purpose: StorePurpose, token: Text }
+
+pub fn parse_store_greeting(line: [u8]) -> StoreGreeting? {
+  (verb, token) = (try line.utf8()).cut(' ')
+  purpose: StorePurpose = match verb {
+    "WORKER" => :work
+    "PAUSE" => :pause
+    "RESUME" => :resume
+    else => return none
+  }
+
+  StoreGreeting { purpose, token: try token }
+}
+
+expect parse_store_greeting(each("", "WORKER", "PAUSE", "RESUME", "pause 5f", "PAUSED 5f")) is none
+
+test "every first line from the store carries its token unchanged" (token: Text) {
+  expect parse_store_greeting("WORKER {token}") == StoreGreeting { purpose: :work, token }
+  expect parse_store_greeting("PAUSE {token}") == StoreGreeting { purpose: :pause, token }
+  expect parse_store_greeting("RESUME {token}") == StoreGreeting { purpose: :resume, token }
+}
 
 // What a reply says about the visit.
 pub type ReplyKind = plain | checkout | done

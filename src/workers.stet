@@ -1,10 +1,11 @@
-// Handles one store worker's connection, which carries one request at a time.
+// Handles one connection from the store. It either pauses or resumes the line, or is a worker's,
+// which carries one request at a time.
 import tasks
 import server/auth_throttle
 import server/config
 import server/listener
 import server/saved_state
-import ./hall { database, Hall }
+import ./hall { database, Hall, save }
 import ./protocol
 import ./relay
 
@@ -22,12 +23,30 @@ pub const options: listener.Options = listener.Options {
 pub fn handle_connection(edit connection: listener.Connection, tokens: config.Tokens) {
   connection.mark_idle()
   line = connection.read_line(protocol.max_greeting_size)
-  token = protocol.parse_worker_token(line) else return connection.send("BYE bad_line\n")
-  match auth_throttle.verify_token_text(connection.socket, token, tokens) {
-    :valid(_) => serve(edit connection)
+  greeting = protocol.parse_store_greeting(line) else return connection.send("BYE bad_line\n")
+  match auth_throttle.verify_token_text(connection.socket, greeting.token, tokens) {
+    :valid(_) => match greeting.purpose {
+      :work => serve(edit connection)
+      :pause => connection.send(save_pause(is_paused: true))
+      :resume => connection.send(save_pause(is_paused: false))
+    }
     :invalid => connection.send("BYE bad_token\n")
     :try_later => connection.send("BYE unavailable\n")
   }
+}
+
+// Returns the line to send back. Even a repeat waits its turn at the disk, since the opposite
+// change may be on its way there.
+fn save_pause(is_paused: Bool) -> Text {
+  save((hall, tx) => {
+    tx.allow_when_full()
+    hall.set_paused(is_paused)
+  }) catch e {
+    Log.line("can't save a pause or its end: {e}")
+    return "BYE unknown\n"
+  }
+
+  if is_paused { "BYE paused\n" } else { "BYE resumed\n" }
 }
 
 fn serve(edit connection: listener.Connection) {
