@@ -223,17 +223,18 @@ pub fn Hall.draw_if_due(edit self, now: Moment) {
 // The front of the line is position 1.
 pub type Standing =
   | early(opens: Moment)
-  | waiting(position: Int, estimate: Duration)
+  | waiting(position: Int, estimate: Duration, is_paused: Bool)
   | inside(Visit)
 
 pub fn Hall.standing(self, account: Account) -> Standing? {
   // Nobody learns how their lot fell until the draw.
-  claim if not @is_drawn { result is not some(:waiting(_, _)) }
+  claim if not @is_drawn { result is not some(:waiting(_, _, _)) }
 
   claim match (@inside.row(account), @line.row(account)) {
     (some(visit), _) => result == :inside(visit)
-    (none, some(place)) if @is_drawn =>
-      result is some(:waiting(position, _)) and position == @count_in_index(place) + 1
+    (none, some(place)) if @is_drawn => result is some(:waiting(position, _, is_paused))
+      and position == @count_in_index(place) + 1
+      and is_paused == @is_paused
     (none, some(_)) => result == :early(@opens)
     (none, none) => result is none
   }
@@ -242,7 +243,7 @@ pub fn Hall.standing(self, account: Account) -> Standing? {
   place = try @line.get(account)
   if not @is_drawn { return :early(@opens) }
   position = @count_in_index(place) + 1
-  :waiting(position, @average_visit.wait_at(position, @inside.size(), @limit))
+  :waiting(position, @average_visit.wait_at(position, @inside.size(), @limit), @is_paused)
 }
 
 fn Hall.count_in_index(self, place: Place) -> Size {
@@ -260,8 +261,8 @@ pub proof fn position_never_gets_worse(before: Hall, after: Hall, account: Accou
   require every place: Place { before.count_in_index(place) == before.count_ahead(place) }
   require every place: Place { after.count_in_index(place) == after.count_ahead(place) }
 
-  claim if before.standing(account) is some(:waiting(was, _)) {
-    if after.standing(account) is some(:waiting(now, _)) { now <= was }
+  claim if before.standing(account) is some(:waiting(was, _, _)) {
+    if after.standing(account) is some(:waiting(now, _, _)) { now <= was }
   }
 }
 

@@ -3,7 +3,7 @@ const early = opening - 1ms
 
 fn positions(hall: Hall, accounts: [Account]) -> List<Int> {
   accounts.map(account => {
-    some(:waiting(position, _)) = hall.standing(account) else panic("not waiting")
+    some(:waiting(position, _, _)) = hall.standing(account) else panic("not waiting")
     position
   })
 }
@@ -157,8 +157,9 @@ test "everyone stands where a plain list says that they do" (
       expect match hall.standing(shopper.name) {
         none => not (model.line + model.inside).has(shopper.name)
         some(:early(_)) => not model.is_open and model.line.has(shopper.name)
-        some(:waiting(position, _)) =>
-          model.is_open and model.line.find(shopper.name) == position - 1
+        some(:waiting(position, _, is_paused)) => model.is_open
+          and model.line.find(shopper.name) == position - 1
+          and is_paused == model.is_paused
         some(:inside(_)) => model.inside.has(shopper.name)
       }
     }

@@ -2002,16 +2002,17 @@ fn expect_admission_soon(connection: Str, line: Str = "ADMITTED") {
 test "a pause holds the door until RESUME, and those inside carry on" {
   with_two_waiting(() => {
     pause_line()
+    expect status("bo") == "WAITING 1 120 paused"
     start_request(1)
     post("worker", "REPLY 1 sold")
     expect receive("ann") == "REPLY sold"
     expect send("ann", "LEAVE") == "BYE left"
     wait(3s)
-    expect position_in(status("bo")) == 1
+    expect status("bo") == "WAITING 1 0 paused"
 
     resume_line()
     expect_admission_soon("bo")
-    expect position_in(status("cy")) == 1
+    expect status("cy").words().list() is ["WAITING", "1", _]
   })
 }
 
@@ -2022,6 +2023,110 @@ test "a connection that pauses or resumes isn't a worker, and is read no further
     expect tell_gate("PAUSE {worker_token}\nRESUME {worker_token}") == "BYE paused"
     expect tell_gate("RESUME {worker_token}\nWORKER {worker_token}") == "BYE resumed"
     wait(3s)
-    expect position_in(status("ann")) == 1
+    expect status("ann") == "WAITING 1 0"
+  })
+}
+
+test "people join and leave during a pause, and one RESUME with any token ends it" {
+  with_two_waiting(() => {
+    resume_line()
+    for _ in 0..2 { pause_line() }
+    expect join("di") == "WAITING 3 360 paused"
+    expect send("bo", "LEAVE") == "BYE left"
+    expect status("di") == "WAITING 2 240 paused"
+
+    expect tell_gate("RESUME {other_token}") == "BYE resumed"
+    expect status("di") == "WAITING 2 240"
+  })
+}
+
+test "those who wait learn of a pause, and of its end, at their next update" {
+  with_two_waiting(() => {
+    pause_line()
+    expect next_lines("bo") == "WAITING 1 120 paused"
+    resume_line()
+    expect next_lines("bo") == "WAITING 1 120"
+    expect receive("ann") == ""
+  })
+}
+
+fn crash_and_restart() {
+  close("worker")
+  power_loss()
+  start([])
+  add_worker("worker")
+}
+
+test "a pause outlasts a crash, and so does its end" {
+  with_two_waiting(() => {
+    pause_line()
+    expect send("ann", "LEAVE") == "BYE left"
+    crash_and_restart()
+    wait(3s)
+    expect join("bo", on: "bo again") == "WAITING 1 0 paused"
+    resume_line()
+    expect_admission_soon("bo again")
+
+    crash_and_restart()
+    expect join("cy", on: "cy again").words().list() is ["WAITING", "1", _]
+  })
+}
+
+test "the draw is held on time during a pause" {
+  with_gate(opens_in: 3s, () => {
+    opening = Clock.monotonic() + 3s
+    pause_line()
+    early = ["ann", "bo"]
+    for account in early { expect join(account) == "EARLY 3" }
+    wait_until(opening + 2s)
+    told = early.map(account => status(account))
+    expect told.sorted() == ["WAITING 1 0 paused", "WAITING 2 120 paused"]
+    expect join("cy") == "WAITING 3 240 paused"
+
+    resume_line()
+    expect_admission_soon(if position_in(told[0]) == 1 { "ann" } else { "bo" })
+  })
+}
+
+test "a visit's time keeps running during a pause" {
+  with_visit("--max-visit 3s", "ADMITTED 3", told => {
+    _ = join("cy")
+    wait_until(told + 1s)
+    pause_line()
+    expect_goodbye("ann", "BYE time_up", told + 3s)
+    wait(1s)
+    expect status("bo") == "WAITING 1 0 paused"
+    expect join("ann", on: "ann again").words().list() is ["WAITING", "3", _, "paused"]
+
+    resume_line()
+    expect_admission_soon("bo", "ADMITTED 3")
+  })
+}
+
+test "whoever was offline at a turn before the pause is inside, with the usual time to come" {
+  comes_back = each(true, false)
+  with_two_waiting(() => {
+    close("bo")
+    _ = send("ann", "LEAVE")
+    wait(1s)
+    pause_line()
+    wait(if comes_back { 27s } else { 32s })
+    expect position_in(join("bo")) == if comes_back { 0 } else { 2 }
+    expect position_in(status("cy")) == 1
+  })
+}
+
+test "only a first line with a valid token, on the workers' address, pauses or resumes" {
+  (verb, bo_is_told) = each(("PAUSE", "WAITING 1 120"), ("RESUME", "WAITING 1 120 paused"))
+  with_two_waiting(() => {
+    if verb == "RESUME" { pause_line() }
+    expect tell_gate("{verb} a-guess") == "BYE bad_token"
+    expect status("bo") == bo_is_told
+    expect tell_gate(verb) == "BYE bad_line"
+    expect status("bo") == bo_is_told
+    for connection in ["stranger", "cy", "worker"] {
+      expect send(connection, "{verb} {worker_token}") == "BYE bad_line"
+      expect status("bo") == bo_is_told
+    }
   })
 }

@@ -229,14 +229,15 @@ fn has_more_time(account: Account, told_end: MonotonicTime?) -> Bool {
 }
 
 fn describe(standing: Standing, now: Moment, time_left: Duration?) -> Text {
-  claim if standing is :waiting(position, _) { result.starts_with("WAITING {position} ") }
+  claim if standing is :waiting(position, _, _) { result.starts_with("WAITING {position} ") }
   claim result.starts_with("ADMITTED") == (standing is :inside(_))
   claim (result == "ADMITTED\n") == (standing is :inside(_) and time_left is none)
 
   match standing {
     // The draw is saved a moment after it's due, and the countdown stays at 0 until then.
     :early(opens) => "EARLY {seconds_rounded_up(max(opens - now, 0s))}\n"
-    :waiting(position, estimate) => "WAITING {position} {seconds_rounded_up(estimate)}\n"
+    :waiting(position, estimate, is_paused) =>
+      "WAITING {position} {seconds_rounded_up(estimate)}{if is_paused { " paused" } else { "" }}\n"
     :inside(_) if time_left is some(time) => "ADMITTED {seconds_rounded_up(max(time, 0s))}\n"
     :inside(_) => "ADMITTED\n"
   }
