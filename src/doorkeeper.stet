@@ -30,9 +30,14 @@ fn keep_admitting(policy: Policy) {
 
   // The bounds may have changed since the limit was saved.
   var limit: Limit = database.state().limit.clamp(policy.min_limit, policy.max_limit)
-  var window_start = Clock.monotonic()
+  var window_start = Clock.monotonic(), is_window_held = false
   while tasks.sleep(tick) is :woke {
-    if Clock.monotonic() - window_start >= policy.window {
+    is_review_due = Clock.monotonic() - window_start >= policy.window
+
+    // A window that ends in a pause keeps starting again, so the store has a whole one to refill
+    // in. A cut to half of an emptied store would lose the pace.
+    is_window_held = database.state().is_paused and (is_review_due or is_window_held)
+    if is_review_due or is_window_held {
       window_start = Clock.monotonic()
       limit = review_limit(policy, limit)
     }
@@ -45,7 +50,13 @@ fn keep_admitting(policy: Policy) {
 }
 
 fn review_limit(policy: Policy, limit: Limit) -> Limit {
-  claim last pacing.next_limit returned result
+  // A pause holds the limit, but for a rise that was never saved.
+  claim last saved_state.Database<Hall>.state returned saved
+    and if saved.is_paused {
+      result == min(limit, max(saved.limit, policy.min_limit))
+    } else {
+      last pacing.next_limit returned result
+    }
 
   // The choice starts from no more than the saved limit, and has the real crowd and timings.
   claim before pacing.next_limit(used, from, crowd, timings) {
@@ -64,6 +75,7 @@ fn review_limit(policy: Policy, limit: Limit) -> Limit {
 
   // A rise that couldn't be saved let nobody in, so the store hasn't earned another on top of it.
   tried: Limit = hall.limit.clamp(policy.min_limit, limit)
+  if hall.is_paused { return tried }
   next = pacing.next_limit(policy, tried, crowd, pacing.combine(shoppers))
   if next != limit {
     delayed = shoppers.count(own => own.slow > 0)

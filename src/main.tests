@@ -22,6 +22,7 @@ fn with_gate(
   opens_in: Duration = 0s,
   limit: Int = 1,
   max_limit: Int? = none,
+  step: Int = 1,
   window: Duration = 2s,
   idle: Duration = 5m,
   no_show: Duration = 30s,
@@ -30,7 +31,8 @@ fn with_gate(
   scene: fn(),
 ) {
   scenarios.run(main, autostart: false, settings: ["PASS_KEY={pass_key}", tokens_setting], () => {
-    limits = "--min-limit {limit} --max-limit {max_limit else limit} --step 1 --window {window}"
+    limits =
+      "--min-limit {limit} --max-limit {max_limit else limit} --step {step} --window {window}"
     sessions = "--idle {idle} --no-show {no_show} --max-connections {max_connections}"
     flags = "{addresses} {limits} {sessions} {more_flags} --opens {Clock.now() + opens_in}"
     start(flags.words().map(word => "{word}"))
@@ -2128,5 +2130,142 @@ test "only a first line with a valid token, on the workers' address, pauses or r
       expect send(connection, "{verb} {worker_token}") == "BYE bad_line"
       expect status("bo") == bo_is_told
     }
+  })
+}
+
+// ## The limit during a pause
+
+// Has Ann send a request, which the worker answers at once. It takes a fifth of a second.
+fn ask_quickly() { ask_slowly("ann", 0s, is_answered: true) }
+
+fn count_admitted(accounts: [Text]) -> Int {
+  accounts.count(account => status(account) == "ADMITTED")
+}
+
+// Starts a sale whose limit is 2, and rises by 2. Ann and Bo are inside, and nobody has asked yet.
+// `scene` is given the ten who wait.
+fn with_rising_limit(window: Duration = 1s, scene: fn([Text])) {
+  with_gate(limit: 2, max_limit: 50, step: 2, window: window, () => {
+    for account in ["ann", "bo"] { enter(account) }
+    waiting = List.filled_by(10, i => "waiting{i}")
+    for account in waiting { _ = join(account) }
+    scene(waiting)
+  })
+}
+
+// Lets the first four of those who wait in, under a limit of 6.
+fn raise_limit_twice(waiting: [Text]) {
+  for pair in waiting[..4].chunks(2) {
+    ask_quickly()
+    for account in pair { expect admission(account) == "ADMITTED" }
+  }
+}
+
+test "quick replies during a pause don't raise the limit, and those after it do" {
+  with_rising_limit(waiting => {
+    pause_line()
+    for _ in 0..25 { ask_quickly() }
+    wait(3s)
+    resume_line()
+    wait(3s)
+    expect count_admitted(waiting) == 0
+
+    expect send("bo", "LEAVE") == "BYE left"
+    wait(3s)
+    expect count_admitted(waiting) == 1
+    ask_quickly()
+    expect_admission_soon(waiting[2])
+    expect count_admitted(waiting) == 3
+  })
+}
+
+test "a reply just before RESUME doesn't count and one just after does, however short the pause" {
+  length = each(0s, 350ms, 700ms, 3s)
+  asks_after = each(false, true)
+  with_rising_limit(waiting => {
+    pause_line()
+    wait(length)
+    start_request(1)
+    post("worker", "REPLY 1 seen")
+    wait(1ms)
+    resume_line()
+    if asks_after {
+      expect receive("ann") == "REPLY seen"
+      ask_quickly()
+    }
+
+    wait(3s)
+    expect count_admitted(waiting) == if asks_after { 2 } else { 0 }
+  })
+}
+
+test "a store that lags and empties during a pause is refilled to the limit that it had" {
+  (is_answered, crashes) = (each(true, false), each(false, true))
+  with_rising_limit(waiting => {
+    raise_limit_twice(waiting)
+    pause_line()
+    for account in waiting[..4] { expect send(account, "LEAVE") == "BYE left" }
+    ask_slowly("ann", 5s, is_answered)
+    if not is_answered { add_worker("worker") }
+    if crashes { crash_and_restart() }
+    resume_line()
+
+    wait(3s)
+    expect waiting[4..].map(account => position_in(join(account, on: "{account} again")))
+      == [0, 0, 0, 0, 1, 2]
+  })
+}
+
+test "lag that outlasts a pause cuts the limit to half of the refilled store" {
+  length = each(20..30)
+  with_rising_limit(waiting => {
+    raise_limit_twice(waiting)
+    pause_line()
+    for account in waiting[..4] { expect send(account, "LEAVE") == "BYE left" }
+    start_request(3)
+    wait(100ms * length)
+    resume_line()
+    wait(1.5s)
+    post("worker", "REPLY 3 at last")
+    wait(2s)
+
+    // Six are inside, so the next gets in when the fourth of them leaves.
+    for account in waiting[4..8] {
+      expect position_in(status(waiting[8])) == 1
+      expect status(account) == "ADMITTED" and send(account, "LEAVE") == "BYE left"
+      wait(1s)
+    }
+
+    expect count_admitted(waiting[8..]) == 1
+  })
+}
+
+test "neither a needless RESUME nor a brief pause puts off the window's review" {
+  pauses = each(false, true)
+  with_rising_limit(window: 10s, waiting => {
+    ask_quickly()
+    for _ in 0..7 {
+      if pauses { pause_line() }
+      wait(200ms)
+      resume_line()
+      wait(1.3s)
+    }
+
+    expect count_admitted(waiting) == 2
+  })
+}
+
+test "a cut that couldn't be saved before a pause still holds after it" {
+  with_rising_limit(waiting => {
+    raise_limit_twice(waiting)
+    set_disk_fault(:full)
+    ask_slowly("ann", 3s, is_answered: true)
+    set_disk_fault(:ok)
+    pause_line()
+    for account in waiting[..4] { expect send(account, "LEAVE") == "BYE left" }
+    wait(2s)
+    resume_line()
+    wait(3s)
+    expect count_admitted(waiting[4..]) == 1
   })
 }

@@ -1,8 +1,10 @@
+import system { FakeDisk }
 import ./hall { hall_with }
 
 const target = 500ms
 
-with Relay = new(target)
+with Fs, Disk, FileInfo, FileControl = FakeDisk.new()
+with Relay = new(target), saved_state.Store = database.open_in("data")
 
 // Has Ann send a request, which a worker takes after `queued` and holds for `held`. The worker
 // then answers it, or drops it if there's no `reply`.
