@@ -4,8 +4,8 @@ import sha256
 import sim
 import tasks
 import server/scenarios {
-  close, connect_to, count_writes_containing, move_clock, power_loss, run_command, send_sigterm,
-  set_disk_fault, start, stored_rows, wait, write_bytes, write_bytes_until,
+  close, connect_to, count_writes_containing, kill, move_clock, power_loss, run_command,
+  send_sigterm, set_disk_fault, start, stored_rows, wait, write_bytes, write_bytes_until,
 }
 
 with scenarios
@@ -2267,5 +2267,164 @@ test "a cut that couldn't be saved before a pause still holds after it" {
     resume_line()
     wait(3s)
     expect count_admitted(waiting[4..]) == 1
+  })
+}
+
+// ## Pausing in a race, or on a bad disk
+
+test "with a failing disk, PAUSE and RESUME get BYE unknown, and can be sent again" {
+  is_full = each(true, false)
+  (verb, goodbye, bo_is_told) = each(
+    ("PAUSE", "BYE paused", "WAITING 1 120 paused"),
+    ("RESUME", "BYE resumed", "WAITING 1 120"),
+  )
+  with_two_waiting(() => {
+    if verb == "RESUME" { pause_line() }
+    set_disk_fault(if is_full { :full } else { :error })
+    for _ in 0..2 { expect tell_gate("{verb} {worker_token}") == "BYE unknown" }
+    set_disk_fault(:ok)
+    wait(5s)
+    expect tell_gate("{verb} {worker_token}") == goodbye
+
+    crash_and_restart()
+    expect join("bo", on: "bo again") == bo_is_told
+  })
+}
+
+test "a PAUSE behind a RESUME that's still being saved isn't taken for a repeat" {
+  delay = each(1s, 20s, 50s)
+  with_two_waiting(() => {
+    pause_line()
+    expect send("ann", "LEAVE") == "BYE left"
+    set_disk_fault(:slow(delay))
+    _ = tasks.all(resume_line, () => {
+      _ = tasks.sleep(500ms)
+      set_disk_fault(:ok)
+      expect tell_gate("PAUSE {worker_token}", on: "office") == "BYE paused"
+    })
+
+    wait(3s)
+    expect status("bo") == "WAITING 1 0 paused"
+  })
+}
+
+test "a repeated PAUSE isn't answered until the first is saved" {
+  with_two_waiting(() => {
+    set_disk_fault(:slow(10s))
+    connect_to("office", 9000)
+    expect send("office", "PAUSE {other_token}") == ""
+    pause_line()
+    set_disk_fault(:ok)
+    crash_and_restart()
+    expect join("bo", on: "bo again") == "WAITING 1 120 paused"
+  })
+}
+
+test "whoever isn't in by BYE paused stays out, however a departure and an arrival race it" {
+  lead = each(0ms, 50ms, 100ms)
+  with_two_waiting(() => {
+    _ = in_many_orders(
+      () => tasks.all(
+        () => { expect send("ann", "LEAVE") == "BYE left" },
+        () => join("di"),
+        () => {
+          _ = tasks.sleep(lead)
+          pause_line()
+        },
+      )
+    )
+
+    saved = stored_rows()
+    wait(3s)
+    expect stored_rows() == saved
+    positions = ["bo", "cy", "di"].map(account => position_in(status(account)))
+    expect positions == [0, 1, 2] or positions == [1, 2, 3]
+  })
+}
+
+test "PAUSE and RESUME at once are each answered, and cost nobody their place or visit" {
+  with_two_waiting(() => {
+    replies = in_many_orders(() => tasks.map_index(4, i => {
+      tell_gate("{if i % 2 == 0 { "PAUSE" } else { "RESUME" }} {worker_token}", on: "store {i}")
+    }))
+
+    expect replies == ["BYE paused", "BYE resumed", "BYE paused", "BYE resumed"]
+    expect ["ann", "bo", "cy"].map(account => position_in(status(account))) == [0, 1, 2]
+  })
+}
+
+// Sends each verb in turn, and returns the last answer, which a fault may have cut off.
+fn try_each(verbs: [Str]) -> Text {
+  var told = ""
+  for verb in verbs {
+    connection = "store at {Clock.now()}"
+    connect_to(connection, 9000)
+    told = write_bytes(connection, "{verb} {worker_token}\n", 1m).bytes().utf8_lossy()
+  }
+
+  told
+}
+
+// Checks the store's last answer against what the door does after a crash.
+fn check_pause(was_paused: Bool, tell: fn() -> Text) {
+  with_two_waiting(() => {
+    if was_paused { pause_line() }
+    sim.set_max_delay(500ms)
+    told = tell()
+
+    wait(1s)
+    crash_and_restart()
+    accounts = ["ann", "bo", "cy"]
+    expect accounts.map(account => position_in(join(account, on: "{account} again"))) == [0, 1, 2]
+    expect send("ann again", "LEAVE") == "BYE left"
+    wait(2s)
+    if told == "BYE paused\n" { expect status("bo again") == "WAITING 1 0 paused" }
+    if told == "BYE resumed\n" { expect status("bo again") == "ADMITTED" }
+  })
+}
+
+test "whatever fails, the last BYE paused or BYE resumed is true, and everyone keeps their place" {
+  verbs = each(["RESUME", "PAUSE"], ["PAUSE", "PAUSE"], ["PAUSE", "RESUME"])
+  check_pause(was_paused: verbs[0] == "RESUME", () => simulate(() => try_each(verbs)))
+}
+
+test "a RESUME that may have been saved doesn't undo a later BYE paused" {
+  is_disk_back = each(true, false)
+  check_pause(was_paused: true, () => {
+    set_disk_fault(:error)
+    expect try_each(["RESUME"]) == "BYE unknown\n"
+    if is_disk_back { set_disk_fault(:ok) }
+    wait(5s)
+    told = try_each(["PAUSE"])
+    expect told == if is_disk_back { "BYE paused\n" } else { "BYE unknown\n" }
+
+    // Unlike a power failure, this keeps what was written and never synced.
+    kill()
+    set_disk_fault(:ok)
+    start([])
+    told
+  })
+}
+
+test "a repeat gets the same answer on a full disk" {
+  with_two_waiting(() => {
+    pause_line()
+    set_disk_fault(:full)
+    expect join("di") == "BYE unavailable"
+    pause_line()
+  })
+}
+
+test "a shutdown answers a PAUSE that's being saved, and the pause outlasts it" {
+  with_two_waiting(() => {
+    set_disk_fault(:slow(3s))
+    _ = tasks.all(pause_line, () => {
+      _ = tasks.sleep(1s)
+      set_disk_fault(:ok)
+      send_sigterm()
+    })
+
+    start([])
+    expect join("bo", on: "bo again") == "WAITING 1 120 paused"
   })
 }
