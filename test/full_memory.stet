@@ -32,6 +32,9 @@ fn main() {
 
   _ = tasks.map_index(doors, door => fill_line(door))
 
+  gate.pause()
+  gate.resume()
+
   for i, account in ["ann", "bo"] {
     var shopper = enter(account)
     shopper.send("ASK buy lamp")

@@ -75,6 +75,16 @@ pub fn add_worker() -> Client {
   worker
 }
 
+pub fn pause() { tell("PAUSE", "BYE paused") }
+
+pub fn resume() { tell("RESUME", "BYE resumed") }
+
+fn tell(verb: Str, goodbye: Str) {
+  var store = connect(worker_port())
+  store.send("{verb} {worker_token}")
+  store.expect_line(goodbye)
+}
+
 pub fn Client.send(edit self, line: Str) { @connection.send("{line}\n") }
 
 pub fn Client.read_line(edit self) -> Text { @connection.read_line(max_reply_size).utf8_lossy() }
