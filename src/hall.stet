@@ -141,8 +141,9 @@ pub Hall is saved_state.Stored {
 
 // ## Saving a change
 //
-// `rules` can't see why a change was made, so it can't say who may lose their place. Instead, there
-// are only these three ways to save, and main.stet claims when the last two are used.
+// `rules` can't see why a change was made, so it can't say who may lose their place, or when a
+// pause may end. Instead, there are only these four ways to save, and main.stet claims when the
+// last three are used.
 
 // If the account was waiting, it has the same place or has been admitted.
 spec fn keeps_place(before: Hall, after: Hall, account: Account) -> Bool {
@@ -159,7 +160,8 @@ fn holds(fact: ProofOnly<Bool>) {
   proved require fact
 }
 
-// Saves a change, which has to be proved to drop nobody from the line or the store.
+// Saves a change, which has to be proved to drop nobody from the line or the store, and neither
+// to begin nor to end a pause.
 pub inline fn save<T: Copy + Owned, E: Copy + Owned>(change: saved_state.Edit<Hall, T, E>) -> T {
   database.change(rules.no_caller(), (hall, tx) => hall.keeping_everyone(edit tx, change))
 }
@@ -172,6 +174,7 @@ inline fn Hall.keeping_everyone<T: Copy + Owned, E: Copy + Owned>(
   value = change(edit self, edit tx)
   holds(proof_only(every account: Account { keeps_place(old self, self, account) }))
   holds(proof_only(every account: Account { keeps_visit(old self, self, account) }))
+  holds(proof_only(@is_paused == old @is_paused))
   value
 }
 
@@ -181,6 +184,7 @@ pub fn save_departure(account: Account) {
     claim hall.line.row(account) is none and hall.inside.row(account) is none
     claim every other: Account { other == account or keeps_place(old hall, hall, other) }
     claim every other: Account { other == account or keeps_visit(old hall, hall, other) }
+    claim hall.is_paused == (old hall).is_paused
 
     hall.leave(account, tx.now)
   })
@@ -196,8 +200,23 @@ pub fn save_ends_of(visits: [(Account, Visit)]) {
       }
     }
 
+    claim hall.is_paused == (old hall).is_paused
+
     tx.allow_when_full()
     hall.end_visits(visits, tx.now)
+  })
+}
+
+// Even a repeat waits its turn at the disk, since the opposite change may be on its way there.
+pub fn save_pause(is_paused: Bool) {
+  claim if succeeds { saved_state.Database.change returned _ }
+
+  database.change(rules.no_caller(), (hall, tx) => {
+    // Nothing else changes, so nobody loses their place or their visit.
+    claim identical(hall, Hall { ..old hall, is_paused })
+
+    tx.allow_when_full()
+    hall.is_paused = is_paused
   })
 }
 
@@ -311,13 +330,6 @@ pub fn Hall.set_limit(edit self, limit: Limit) {
   claim identical(self, Hall { ..old self, limit })
 
   @limit = limit
-}
-
-pub fn Hall.set_paused(edit self, is_paused: Bool) {
-  // Nothing else changes, so nobody loses their place or their visit.
-  claim identical(self, Hall { ..old self, is_paused })
-
-  @is_paused = is_paused
 }
 
 pub fn Hall.can_admit(self) -> Bool {

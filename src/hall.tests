@@ -149,7 +149,7 @@ test "everyone stands where a plain list says that they do" (
       :leave(shopper) => hall.leave(shopper.name, now)
       :open => hall.draw_if_due(now)
       :set_limit(limit) => hall.set_limit(limit)
-      :set_paused(is_paused) => hall.set_paused(is_paused)
+      :set_paused(is_paused) => hall.is_paused = is_paused
       :admit => _ = hall.admit(now)
     }
 
@@ -206,9 +206,9 @@ test "the rules refuse an admission in a pause, even by the change that begins o
   var before = Hall { opens: opening, is_paused: was_paused }
   before.join("ann", 0, opening)
   is_admitted = is_allowed_from(before, opening, hall => {
-    hall.set_paused(false)
+    hall.is_paused = false
     _ = hall.admit(opening)
-    hall.set_paused(is_paused)
+    hall.is_paused = is_paused
   })
 
   expect is_admitted == (not was_paused and not is_paused)

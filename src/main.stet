@@ -3,6 +3,7 @@ import cli
 import net
 import system
 import tasks
+import server/auth_throttle
 import server/config
 import server/listener
 import server/saved_state
@@ -29,7 +30,12 @@ claim before shoppers.join(account) inside shoppers.handle_connection {
 claim never uses hall.Hall.join except [shoppers.join]
 
 // Only a departure or the end of a lapsed visit can cost anyone their place.
-claim never uses saved_state.Database.change except [save, hall.save_departure, hall.save_ends_of]
+claim never uses saved_state.Database.change except [
+  save,
+  hall.save_departure,
+  hall.save_ends_of,
+  hall.save_pause,
+]
 
 // An account departs only if a connection that has its pass has just sent LEAVE.
 claim before hall.save_departure(account) inside shoppers.handle_connection {
@@ -73,6 +79,13 @@ claim never uses hall.Hall.set_opening except [save_opening]
 claim never uses hall.Hall.set_limit except [doorkeeper.admit_up_to]
 claim never uses hall.Hall.admit except [doorkeeper.admit_up_to]
 claim never uses doorkeeper.admit_up_to except [doorkeeper.keep_admitting]
+
+// A pause begins only by a PAUSE with a valid token, and ends only by such a RESUME.
+claim before hall.save_pause(is_paused) inside workers.handle_connection {
+  last protocol.parse_store_greeting returned some(greeting)
+    and greeting.purpose == (if is_paused { :pause } else { :resume })
+    and last auth_throttle.verify_token_text(_, greeting.token, _) returned :valid(_)
+}
 
 claim before save_opening(opens) {
   last cli.read<Options> returned options and opens == options.opens

@@ -230,6 +230,7 @@ fn has_more_time(account: Account, told_end: MonotonicTime?) -> Bool {
 
 fn describe(standing: Standing, now: Moment, time_left: Duration?) -> Text {
   claim if standing is :waiting(position, _, _) { result.starts_with("WAITING {position} ") }
+  claim if standing is :waiting(_, _, true) { result.ends_with(" paused\n") }
   claim result.starts_with("ADMITTED") == (standing is :inside(_))
   claim (result == "ADMITTED\n") == (standing is :inside(_) and time_left is none)
 

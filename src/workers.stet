@@ -5,7 +5,7 @@ import server/auth_throttle
 import server/config
 import server/listener
 import server/saved_state
-import ./hall { database, Hall, save }
+import ./hall { database, Hall, save_pause }
 import ./protocol
 import ./relay
 
@@ -27,21 +27,21 @@ pub fn handle_connection(edit connection: listener.Connection, tokens: config.To
   match auth_throttle.verify_token_text(connection.socket, greeting.token, tokens) {
     :valid(_) => match greeting.purpose {
       :work => serve(edit connection)
-      :pause => connection.send(save_pause(is_paused: true))
-      :resume => connection.send(save_pause(is_paused: false))
+      :pause => connection.send(set_pause(is_paused: true))
+      :resume => connection.send(set_pause(is_paused: false))
     }
     :invalid => connection.send("BYE bad_token\n")
     :try_later => connection.send("BYE unavailable\n")
   }
 }
 
-// Returns the line to send back. Even a repeat waits its turn at the disk, since the opposite
-// change may be on its way there.
-fn save_pause(is_paused: Bool) -> Text {
-  save((hall, tx) => {
-    tx.allow_when_full()
-    hall.set_paused(is_paused)
-  }) catch e {
+// Returns the line to send back.
+fn set_pause(is_paused: Bool) -> Text {
+  // The store is told of a pause, or of its end, exactly when that has been saved.
+  claim (result == "BYE paused\n") == (save_pause(true) returned _)
+  claim (result == "BYE resumed\n") == (save_pause(false) returned _)
+
+  save_pause(is_paused) catch e {
     Log.line("can't save a pause or its end: {e}")
     return "BYE unknown\n"
   }
