@@ -2270,6 +2270,101 @@ test "a cut that couldn't be saved before a pause still holds after it" {
   })
 }
 
+// ## Lag around a pause
+
+fn saved_limit() -> Int {
+  [row] = stored_rows("limit") else panic("no limit is saved")
+  row.value.to_int() else panic("not a limit")
+}
+
+fn count_inside() -> Size { stored_rows("inside").size }
+
+// Starts a sale in which one quick reply has just taken the limit from 2 to `limit`, and filled the
+// store. `scene` is given everyone but Ann, in the order that they came, and the time of the rise.
+fn with_risen_limit(limit: Int, shoppers: Int, window: Duration, scene: fn([Text], MonotonicTime)) {
+  with_gate(
+    limit: 2,
+    max_limit: limit,
+    step: limit,
+    window: window,
+    max_connections: 400,
+    more_flags: "--target 200ms",
+    () => {
+      enter("ann")
+      others = List.filled_by(shoppers - 1, i => "shopper{i}")
+      for account in others { _ = join(account) }
+      ask_quickly()
+      expect admission(others[1]) == "ADMITTED"
+      rise = heard_at()
+      expect saved_limit() == limit and count_inside() == limit
+      scene(others, rise)
+    },
+  )
+}
+
+fn leave_together(accounts: [Text]) {
+  goodbyes = tasks.map(accounts, account => send(account, "LEAVE"))
+  expect goodbyes.all(goodbye => goodbye.ends_with("BYE left"))
+}
+
+test "lag in a pause cuts the limit to half of those who were inside when it began" {
+  (takes, refilled_to) = each((500ms, 10), (0s, 20))
+  crashes = each(false, true)
+  with_risen_limit(20, shoppers: 60, window: 1s, (others, _) => {
+    pause_line()
+    leave_together(others[..15])
+    until = Clock.monotonic() + 5s
+    while Clock.monotonic() < until { ask_slowly("ann", takes, is_answered: true) }
+    wait(2s)
+    if crashes { crash_and_restart() }
+    resume_line()
+    wait(3s)
+    expect count_inside() == refilled_to
+  })
+}
+
+test "a store that keeps lagging ends at the minimum, however often it pauses" {
+  set_time_limit(120s)
+  pauses = each(false, true)
+  with_risen_limit(40, shoppers: 200, window: 2s, (others, rise) => {
+    _ = tasks.all(
+      () => {
+        var gone = 0
+        for second in 0..20 {
+          wait_until(rise + 1s * second)
+          if pauses and second % 4 == 0 { pause_line() }
+          if pauses and second % 4 == 3 { resume_line() }
+          leaving = min(count_inside() - 1, 5)
+          leave_together(others[gone..gone + leaving])
+          gone += leaving
+        }
+      },
+      () => while Clock.monotonic() < rise + 20s { ask_slowly("ann", 500ms, is_answered: true) },
+    )
+    expect saved_limit() == 2
+  })
+}
+
+test "lag in a pause brings the same cut wherever RESUME falls" {
+  resumes_after = each(3.5s, 3.96s, 3.98s, 4s, 4.5s)
+  with_risen_limit(20, shoppers: 60, window: 4s, (others, rise) => {
+    wait_until(rise + 200ms)
+    pause_line()
+    leave_together(others[..19])
+    _ = tasks.all(
+      () => ask_slowly("ann", 5s, is_answered: true),
+      () => {
+        wait_until(rise + resumes_after)
+        resume_line()
+      },
+    )
+
+    wait_until(rise + 6s)
+    expect saved_limit() == 10
+    expect if resumes_after == 4.5s { count_inside() == 10 } else { count_inside() >= 10 }
+  })
+}
+
 // ## Pausing in a race, or on a bad disk
 
 test "with a failing disk, PAUSE and RESUME get BYE unknown, and can be sent again" {
