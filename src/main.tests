@@ -2281,11 +2281,17 @@ fn count_inside() -> Size { stored_rows("inside").size }
 
 // Starts a sale in which one quick reply has just taken the limit from 2 to `limit`, and filled the
 // store. `scene` is given everyone but Ann, in the order that they came, and the time of the rise.
-fn with_risen_limit(limit: Int, shoppers: Int, window: Duration, scene: fn([Text], MonotonicTime)) {
+fn with_risen_limit(
+  limit: Int,
+  shoppers: Int,
+  window: Duration,
+  max_limit: Int? = none,
+  scene: fn([Text], MonotonicTime),
+) {
   with_gate(
     limit: 2,
-    max_limit: limit,
-    step: limit,
+    max_limit: max_limit else limit,
+    step: limit - 2,
     window: window,
     max_connections: 400,
     more_flags: "--target 200ms",
@@ -2362,6 +2368,90 @@ test "lag in a pause brings the same cut wherever RESUME falls" {
     wait_until(rise + 6s)
     expect saved_limit() == 10
     expect if resumes_after == 4.5s { count_inside() == 10 } else { count_inside() >= 10 }
+  })
+}
+
+type StoreMove = pause | resume | three_leave | quick_reply | slow_reply
+type WindowMoves = List<StoreMove> where it.size <= 5
+
+// Each window has its moves, and perhaps a RESUME in its last moment.
+type Windows = List<(WindowMoves, Bool)> where it.size <= 3
+
+// The limit as the owner tells it, for a line that never runs out.
+data Pace {
+  limit: Int = 12,
+  inside: Int = 12,
+  is_paused: Bool = false,
+  inside_at_pause: Int = 0,
+  was_paused: Bool = false,  // This and the rest are of the current window.
+  quick: Int = 0,
+  slow: Int = 0,
+}
+
+fn Pace.apply(edit self, move: StoreMove) {
+  match move {
+    :pause => {
+      if not @is_paused { @inside_at_pause = @inside }
+      @is_paused = true
+      @was_paused = true
+    }
+    :resume => @is_paused = false
+    :three_leave => @inside = max(@inside - 3, 1)
+    :quick_reply => @quick += 1
+    :slow_reply => @slow += 1
+  }
+
+  if not @is_paused { @inside = max(@inside, @limit) }
+}
+
+fn Pace.after_review(self) -> Pace {
+  half = (if @was_paused { max(@inside_at_pause, @inside) } else { @inside }) / 2
+  limit = if @slow * 10 > @slow + @quick {
+    max(min(half, @limit), 2)
+  } else if @quick > 0 and not @was_paused {
+    min(@limit + 10, 14)
+  } else {
+    @limit
+  }
+
+  inside = if @is_paused { @inside } else { max(@inside, limit) }
+  Pace { ..self, limit, inside, was_paused: @is_paused, quick: 0, slow: 0 }
+}
+
+test "whatever the store does, each review sets the limit that the owner would" (windows: Windows) {
+  set_time_limit(120s)
+  shoppers = 15 + 3 * windows.sum(((moves, _)) => moves.count(move => move is :three_leave))
+  with_risen_limit(12, shoppers, window: 4s, max_limit: 14, (others, rise) => {
+    var pace = Pace {}, gone = 0
+    for i, (moves, resumes_late) in windows {
+      review = rise + 4s * (i + 1)
+      for move in moves {
+        match move {
+          :pause => pause_line()
+          :resume => resume_line()
+          :three_leave => {
+            leaving = min(pace.inside - 1, 3)
+            leave_together(others[gone..gone + leaving])
+            gone += leaving
+          }
+          :quick_reply => ask_quickly()
+          :slow_reply => ask_slowly("ann", 200ms, is_answered: true)
+        }
+
+        pace.apply(move)
+        wait(150ms)
+      }
+
+      if resumes_late {
+        wait_until(review - 20ms)
+        resume_line()
+        pace.is_paused = false  // The review comes before the store is refilled.
+      }
+
+      wait_until(review + 150ms)
+      pace = pace.after_review()
+      expect (saved_limit(), count_inside()) == (pace.limit, pace.inside)
+    }
   })
 }
 
