@@ -1,9 +1,7 @@
 # Notes
 
 ## Open questions
-Each has the answer that the gate gives today.
-
-- **Should a store that's still lagging at `RESUME` be refilled?** It is, at once and up to the held limit, since lag during a pause doesn't cut the limit. The cut comes at the next review, up to a window later, and ejects nobody.
+None.
 
 ## Settled by the owner
 - A `LEAVE` may be turned away when newcomers aren't, if it would take a connection that an admitted shopper may need.
@@ -22,7 +20,7 @@ Each has the answer that the gate gives today.
 3. Once the order is drawn, my position never gets worse, and nobody behind me is admitted before me. I stay in line until I'm admitted or ask to leave.
 4. My visit ends only when I leave, go idle, use up the time that I was told, or the store says that I'm done. Lowering the limit never shortens it.
 5. Nobody is admitted before the sale opens, or while the store is at its limit.
-6. The limit rises slowly, and only while the store is healthy. It falls sharply when replies lag. During a pause it's held, and does neither.
+6. The limit rises slowly, and only while the store is healthy. It falls sharply when replies lag, paused or not. It never rises during a pause, and pausing alone never lowers it.
 7. Only an admitted shopper's request reaches the store. It gets there at most once, and its reply goes to nobody else. My room in the store isn't given away while the gate is waiting for that reply.
 8. Once I've been told that I'm in, no amount of polling or reconnecting makes my visit longer or shorter, unless the gate restarts.
 9. Only someone with my pass can give up my place, and doing so never earns me another draw.
@@ -43,7 +41,7 @@ Each has the answer that the gate gives today.
 - The limit never rises past three quarters of the shoppers' connections, whatever `--max-limit` is. The gate refuses to start if `--min-limit` is over that.
 - The limit survives a restart. Nobody is admitted while no worker is connected.
 - A pause begins and ends when that's saved. Whoever was admitted before it is inside, even if they're only told so during it.
-- A request that ends during a pause isn't counted in any review. A review that falls due during one is dropped with its window's timings, and the next is a whole window after `RESUME`.
+- The count of who was inside when a pause began outlasts a restart.
 - A cut that was chosen before a pause still stands if it wasn't saved yet. A restart moves even a held limit to within `--min-limit` and `--max-limit`.
 - The idle time starts with the first `ADMITTED` that the gate sends in a visit, whether or not it's read. It starts again with each `ASK`, and with its reply or failure. `STATUS` and reconnects don't count.
 - A restart starts everyone's idle time afresh, and the first `ADMITTED` after it counts as a first. Nobody goes idle or loses their visit to the time limit during a shutdown, but a `DONE` is still saved.

@@ -20,6 +20,17 @@ pub fn run(policy: Policy) {
 
 // ## The way in
 
+// The time since the last review.
+data Window { start: MonotonicTime, pauses_ended: Int }
+
+fn Window.starting_now() -> Window {
+  Window { start: Clock.monotonic(), pauses_ended: database.state().pauses_ended }
+}
+
+fn Window.has_been_paused(self, hall: Hall) -> Bool {
+  hall.is_paused or hall.pauses_ended != @pauses_ended
+}
+
 fn keep_admitting(policy: Policy) {
   // Shoppers are admitted under the limit that the latest review chose.
   claim before admit_up_to(applied) {
@@ -30,16 +41,11 @@ fn keep_admitting(policy: Policy) {
 
   // The bounds may have changed since the limit was saved.
   var limit: Limit = database.state().limit.clamp(policy.min_limit, policy.max_limit)
-  var window_start = Clock.monotonic(), is_window_held = false
+  var window = Window.starting_now()
   while tasks.sleep(tick) is :woke {
-    is_review_due = Clock.monotonic() - window_start >= policy.window
-
-    // A window that ends in a pause keeps starting again, so the store has a whole one to refill
-    // in. A cut to half of an emptied store would lose the pace.
-    is_window_held = database.state().is_paused and (is_review_due or is_window_held)
-    if is_review_due or is_window_held {
-      window_start = Clock.monotonic()
-      limit = review_limit(policy, limit)
+    if Clock.monotonic() - window.start >= policy.window {
+      limit = review_limit(policy, limit, window)
+      window = Window.starting_now()
     }
 
     admit_up_to(limit) catch e {
@@ -49,14 +55,8 @@ fn keep_admitting(policy: Policy) {
   }
 }
 
-fn review_limit(policy: Policy, limit: Limit) -> Limit {
-  // A pause holds the limit, but for a rise that was never saved.
-  claim last saved_state.Database<Hall>.state returned saved
-    and if saved.is_paused {
-      result == min(limit, max(saved.limit, policy.min_limit))
-    } else {
-      last pacing.next_limit returned result
-    }
+fn review_limit(policy: Policy, limit: Limit, window: Window) -> Limit {
+  claim last pacing.next_limit returned result
 
   // The choice starts from no more than the saved limit, and has the real crowd and timings.
   claim before pacing.next_limit(used, from, crowd, timings) {
@@ -66,16 +66,25 @@ fn review_limit(policy: Policy, limit: Limit) -> Limit {
       and last saved_state.Database<Hall>.state returned saved
       and crowd.inside == saved.inside.size()
       and crowd.waiting == saved.line_length()
+      and (if saved.is_paused or saved.pauses_ended != window.pauses_ended {
+        crowd.inside_at_pause == saved.inside_at_pause
+      } else {
+        crowd.inside_at_pause is none
+      })
       and from <= min(limit, max(saved.limit, policy.min_limit))
   }
 
   hall = database.state()
-  crowd = Crowd { inside: hall.inside.size(), waiting: hall.line_length() }
+  crowd = Crowd {
+    inside: hall.inside.size(),
+    waiting: hall.line_length(),
+    inside_at_pause: if window.has_been_paused(hall) { hall.inside_at_pause } else { none },
+  }
+
   shoppers = relay.take_timings()
 
   // A rise that couldn't be saved let nobody in, so the store hasn't earned another on top of it.
   tried: Limit = hall.limit.clamp(policy.min_limit, limit)
-  if hall.is_paused { return tried }
   next = pacing.next_limit(policy, tried, crowd, pacing.combine(shoppers))
   if next != limit {
     delayed = shoppers.count(own => own.slow > 0)

@@ -44,6 +44,8 @@ pub type Hall {
   pub readonly inside: store.Table<Account, Visit> = store.Table(),
   pub readonly limit: Limit = 1,
   pub readonly is_paused: Bool = false,
+  pub readonly inside_at_pause: Size = 0,  // when the latest pause began
+  pub readonly pauses_ended: Int = 0,
   visits_started: Int = 0,
   average_visit: AverageVisit = AverageVisit {},
 }
@@ -81,6 +83,17 @@ spec fn nobody_is_overtaken(before: Hall, after: Hall) -> Bool {
       }
     }
   }
+}
+
+// A pause's count is taken as it begins, so neither emptying nor a repeated PAUSE lowers it.
+spec fn pauses_are_recorded(before: Hall, after: Hall) -> Bool {
+  after.pauses_ended == before.pauses_ended + Int(before.is_paused and not after.is_paused)
+    and if after.is_paused and not before.is_paused {
+      after.inside_at_pause == before.inside.size()
+    } else {
+      after.inside_at_pause == before.inside_at_pause
+        or before.inside_at_pause < after.inside_at_pause <= before.inside.size()
+    }
 }
 
 pub Hall is saved_state.Stored {
@@ -135,6 +148,7 @@ pub Hall is saved_state.Stored {
       proved require if before.is_valid() { after.is_valid() }
       proved require if before.is_valid() and before.is_drawn { nobody_falls_back(before, after) }
       proved require if before.is_valid() { nobody_is_overtaken(before, after) }
+      proved require pauses_are_recorded(before, after)
     }
   }
 }
@@ -212,11 +226,16 @@ pub fn save_pause(is_paused: Bool) {
   claim if succeeds { saved_state.Database.change returned _ }
 
   database.change(rules.no_caller(), (hall, tx) => {
-    // Nothing else changes, so nobody loses their place or their visit.
-    claim identical(hall, Hall { ..old hall, is_paused })
+    // Only the record of pauses changes, so nobody loses their place or their visit.
+    claim identical(hall, Hall {
+      ..old hall,
+      is_paused,
+      inside_at_pause: hall.inside_at_pause,
+      pauses_ended: hall.pauses_ended,
+    })
 
     tx.allow_when_full()
-    hall.is_paused = is_paused
+    hall.set_paused(is_paused)
   })
 }
 
@@ -330,6 +349,23 @@ pub fn Hall.set_limit(edit self, limit: Limit) {
   claim identical(self, Hall { ..old self, limit })
 
   @limit = limit
+}
+
+fn Hall.set_paused(edit self, is_paused: Bool) {
+  match (@is_paused, is_paused) {
+    (false, true) => @inside_at_pause = @inside.size()
+    (true, false) => @pauses_ended += 1
+    (false, false) | (true, true) => {}
+  }
+
+  @is_paused = is_paused
+}
+
+// Whether the pause was saved by a release that didn't count who was inside.
+pub fn Hall.has_uncounted_pause(self) -> Bool { @is_paused and @inside_at_pause < @inside.size() }
+
+pub fn Hall.count_pause(edit self) {
+  if @has_uncounted_pause() { @inside_at_pause = @inside.size() }
 }
 
 pub fn Hall.can_admit(self) -> Bool {

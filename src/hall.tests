@@ -71,6 +71,14 @@ test "the late end of an old visit doesn't end the account's next" {
   expect hall.inside.has("ann")
 }
 
+test "a pause that was saved with no count is counted once" {
+  var hall = Hall { ..hall_with("ann"), is_paused: true }
+  hall.count_pause()
+  hall.leave("ann", opening)
+  hall.count_pause()
+  expect hall.inside_at_pause == 1
+}
+
 test "in a long line with tied lots, a position counts the lower lots" {
   lots = List.filled_by(1200, i => i * 7919 % 1000)
   var hall = Hall { opens: opening }
@@ -149,7 +157,7 @@ test "everyone stands where a plain list says that they do" (
       :leave(shopper) => hall.leave(shopper.name, now)
       :open => hall.draw_if_due(now)
       :set_limit(limit) => hall.set_limit(limit)
-      :set_paused(is_paused) => hall.is_paused = is_paused
+      :set_paused(is_paused) => hall.set_paused(is_paused)
       :admit => _ = hall.admit(now)
     }
 

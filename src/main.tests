@@ -2179,7 +2179,7 @@ test "quick replies during a pause don't raise the limit, and those after it do"
   })
 }
 
-test "a reply just before RESUME doesn't count and one just after does, however short the pause" {
+test "a reply just before RESUME earns no rise, and one a window later does, after any pause" {
   length = each(0s, 350ms, 700ms, 3s)
   asks_after = each(false, true)
   with_rising_limit(waiting => {
@@ -2191,6 +2191,7 @@ test "a reply just before RESUME doesn't count and one just after does, however 
     resume_line()
     if asks_after {
       expect receive("ann") == "REPLY seen"
+      wait(1s)
       ask_quickly()
     }
 
@@ -2199,7 +2200,7 @@ test "a reply just before RESUME doesn't count and one just after does, however 
   })
 }
 
-test "a store that lags and empties during a pause is refilled to the limit that it had" {
+test "a store that lags and empties during a pause is refilled to half of what it held" {
   (is_answered, crashes) = (each(true, false), each(false, true))
   with_rising_limit(waiting => {
     raise_limit_twice(waiting)
@@ -2212,11 +2213,11 @@ test "a store that lags and empties during a pause is refilled to the limit that
 
     wait(3s)
     expect waiting[4..].map(account => position_in(join(account, on: "{account} again")))
-      == [0, 0, 0, 0, 1, 2]
+      == [0, 1, 2, 3, 4, 5]
   })
 }
 
-test "lag that outlasts a pause cuts the limit to half of the refilled store" {
+test "lag that outlasts a pause cuts the limit again once the store is refilled" {
   length = each(20..30)
   with_rising_limit(waiting => {
     raise_limit_twice(waiting)
@@ -2229,18 +2230,15 @@ test "lag that outlasts a pause cuts the limit to half of the refilled store" {
     post("worker", "REPLY 3 at last")
     wait(2s)
 
-    // Six are inside, so the next gets in when the fourth of them leaves.
-    for account in waiting[4..8] {
-      expect position_in(status(waiting[8])) == 1
-      expect status(account) == "ADMITTED" and send(account, "LEAVE") == "BYE left"
-      wait(1s)
-    }
-
-    expect count_admitted(waiting[8..]) == 1
+    // The first cut left room for one beside Ann and Bo, and the second leaves none.
+    expect count_admitted(waiting[4..]) == 1
+    expect send(waiting[4], "LEAVE") == "BYE left"
+    wait(1s)
+    expect count_admitted(waiting[5..]) == 0
   })
 }
 
-test "neither a needless RESUME nor a brief pause puts off the window's review" {
+test "a brief pause costs its window's rise, and a needless RESUME doesn't" {
   pauses = each(false, true)
   with_rising_limit(window: 10s, waiting => {
     ask_quickly()
@@ -2251,7 +2249,7 @@ test "neither a needless RESUME nor a brief pause puts off the window's review" 
       wait(1.3s)
     }
 
-    expect count_admitted(waiting) == 2
+    expect count_admitted(waiting) == if pauses { 0 } else { 2 }
   })
 }
 

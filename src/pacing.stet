@@ -48,34 +48,56 @@ pub fn combine(shoppers: [Timings]) -> Timings {
   total
 }
 
-pub data Crowd { inside: Size, waiting: Size }
+pub data Crowd {
+  inside: Size,
+  waiting: Size,
+  inside_at_pause: Size? = none,  // if any part of the window was paused
+}
 
 pub fn next_limit(policy: Policy, limit: Limit, crowd: Crowd, timings: Timings) -> Limit {
   require policy.min_limit <= limit <= policy.max_limit
 
   spec lags = timings.slow * 10 > timings.slow + timings.timely
   spec is_healthy = timings.timely > 0 and not lags
+  spec lagging_crowd = max(crowd.inside, crowd.inside_at_pause else 0)
 
   claim policy.min_limit <= result <= policy.max_limit
 
-  // It rises exactly when the store is healthy and more room is wanted, and by a step at most.
+  // It rises exactly when the store is healthy and unpaused and more room is wanted, and by a step
+  // at most.
   claim (result > limit)
-    == (is_healthy and crowd.inside + crowd.waiting > limit and limit < policy.max_limit)
+    == (is_healthy
+      and crowd.inside_at_pause is none
+      and crowd.inside + crowd.waiting > limit
+      and limit < policy.max_limit)
   claim result <= limit + policy.step
 
   // Only lag lowers it, and then to no more than half of the crowd that caused the lag.
   claim if lags {
-    result == policy.min_limit or result * 2 <= crowd.inside
+    result == policy.min_limit or result * 2 <= lagging_crowd
   } else {
     result >= limit
   }
 
-  // A lagging store is given no more shoppers, unless it's below the minimum.
-  claim if lags and crowd.inside >= policy.min_limit { result <= crowd.inside }
+  // A lagging store is given no more shoppers than that, unless it's below the minimum.
+  claim if lags and lagging_crowd >= policy.min_limit { result <= lagging_crowd }
+
+  // However empty a pause has left the store, a cut takes no more than half of what it had.
+  claim if result < limit and crowd.inside_at_pause is some(count) { result >= count / 2 }
 
   // Nobody is ejected, so lag outlasts a cut. Halving the limit itself in each window would soon
   // take it to the minimum, however slight the overload was.
-  if timings.is_lagging() { return (crowd.inside / 2).clamp(policy.min_limit, limit) }
+  if timings.is_lagging() {
+    load = if crowd.inside_at_pause is some(count) {
+      max(count, crowd.inside)
+    } else {
+      crowd.inside
+    }
+
+    return (load / 2).clamp(policy.min_limit, limit)
+  }
+
+  if crowd.inside_at_pause is not none { return limit }
 
   // Silence says nothing about the store, and nor does a limit that was never reached.
   if timings.timely == 0 or crowd.inside + crowd.waiting <= limit { return limit }

@@ -21,6 +21,13 @@ test "lag that outlasts a cut only lowers the limit as the store empties" {
   expect next_limit(policy, 40, Crowd { inside: 60, waiting: 9 }, lag) == 30
 }
 
+test "after a pause, a cut is to half of the larger crowd, within the limit and the minimum" {
+  (inside_at_pause, inside, cut) = each((61, 0, 30), (30, 61, 30), (100, 5, 40), (19, 0, 10))
+  crowd = Crowd { inside, waiting: 1000, inside_at_pause }
+  expect next_limit(policy, 40, crowd, Timings { slow: 1 }) == cut
+  expect next_limit(policy, 40, crowd, Timings { timely: each(0, 1) }) == 40
+}
+
 test "shoppers who all fare alike lag when over a tenth of their requests are slow" {
   count = each(1, 7, 1000)
   expect not combine(List.filled(count, Timings { timely: 9, slow: 1 })).is_lagging()

@@ -2,8 +2,7 @@
 // each from when it was asked. So the wait for a free worker counts as lag.
 import shared_state { KeyQueue, SharedState, Table, Tx, Visitor }
 import tasks
-import server/saved_state
-import ./hall { database, Hall }
+import ./hall { Hall }
 import ./pacing { Timings }
 import ./presence
 import ./protocol { Account, Body, ReplyKind }
@@ -101,10 +100,7 @@ fn OpenCall.stage(self) -> Stage {
 }
 
 fn close_call(account: Account) {
-  is_paused = database.state().is_paused
-  shared_state.change(Relay, (exchange, tx) => {
-    exchange.close(edit tx, account, Clock.monotonic(), is_paused)
-  })
+  shared_state.change(Relay, (exchange, tx) => exchange.close(edit tx, account, Clock.monotonic()))
 }
 
 // Queues a request, or returns why it can't.
@@ -125,10 +121,10 @@ fn Exchange.submit(edit self, account: Account, body: Body) -> Outcome? {
   none
 }
 
-fn Exchange.close(edit self, edit tx: Tx, account: Account, now: MonotonicTime, is_paused: Bool) {
+fn Exchange.close(edit self, edit tx: Tx, account: Account, now: MonotonicTime) {
   // Only a reply within the target of the asking is timely. Any other end is slow, but for a
   // withdrawal in that time.
-  claim if not is_paused and (old self).calls.get(account) is some(ended) {
+  claim if (old self).calls.get(account) is some(ended) {
     is_in_time = now - ended.asked_at <= @target
     is_timely = is_in_time and ended.stage is :settled(:replied(_, _))
     is_excused = is_in_time and ended.stage is :settled(:withdrawn)
@@ -138,9 +134,9 @@ fn Exchange.close(edit self, edit tx: Tx, account: Account, now: MonotonicTime, 
       and counted.slow == was.slow + Int(not is_timely and not is_excused)
   }
 
-  // It counts for nobody else, and during a pause for nobody at all.
+  // It counts for nobody else.
   claim every other: Account {
-    (other == account and not is_paused) or @timings.get(other) == (old self).timings.get(other)
+    other == account or @timings.get(other) == (old self).timings.get(other)
   }
 
   call = @calls.at(account)
@@ -152,7 +148,7 @@ fn Exchange.close(edit self, edit tx: Tx, account: Account, now: MonotonicTime, 
     else => timings.slow += 1
   }
 
-  if not is_paused { @timings.put(account, timings) }
+  @timings.put(account, timings)
   @calls.remove(account)
   @queue.remove(account)
   if @departures.has(account) { tx.wake_all(presence.news_for(account)) }

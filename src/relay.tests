@@ -1,10 +1,8 @@
-import system { FakeDisk }
 import ./hall { hall_with }
 
 const target = 500ms
 
-with Fs, Disk, FileInfo, FileControl = FakeDisk.new()
-with Relay = new(target), saved_state.Store = database.open_in("data")
+with Relay = new(target)
 
 // Has Ann send a request, which a worker takes after `queued` and holds for `held`. The worker
 // then answers it, or drops it if there's no `reply`.
