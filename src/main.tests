@@ -2491,6 +2491,25 @@ test "a PAUSE behind a RESUME that's still being saved isn't taken for a repeat"
   })
 }
 
+test "a review that falls due while PAUSE is being saved doesn't raise the limit" {
+  length = each(5s, 300ms)
+  with_rising_limit(window: 2s, waiting => {
+    ask_quickly()
+    expect admission(waiting[0]) == "ADMITTED"
+    rise = heard_at()
+    ask_quickly()
+    wait_until(rise + 1.8s)
+    set_disk_fault(:slow(500ms))
+    pause_line()
+    set_disk_fault(:ok)
+
+    wait(length)
+    resume_line()
+    wait(5s)
+    expect (saved_limit(), count_inside()) == (4, 4)
+  })
+}
+
 test "a repeated PAUSE isn't answered until the first is saved" {
   with_two_waiting(() => {
     set_disk_fault(:slow(10s))
