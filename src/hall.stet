@@ -139,6 +139,10 @@ pub Hall is saved_state.Stored {
     kept_pause = tx.keeps_rule("nobody is admitted during a pause", heeds_pause)
     proved require kept_pause
 
+    limit_is_held = after.limit <= before.limit or not (before.is_paused or after.is_paused)
+    kept_hold = tx.keeps_rule("the limit doesn't rise during a pause", limit_is_held)
+    proved require kept_hold
+
     ejects_nobody = after.inside.all_old_rows(before.inside, _ => false)
     kept_shoppers =
       tx.keeps_rule("a new limit ejects nobody", after.limit == before.limit or ejects_nobody)

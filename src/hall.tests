@@ -222,6 +222,12 @@ test "the rules refuse an admission in a pause, even by the change that begins o
   expect is_admitted == (not was_paused and not is_paused)
 }
 
+test "the rules refuse a rise of the limit in a pause, and allow a cut" {
+  before = Hall { opens: opening, limit: 2, is_paused: true }
+  limit = each(1, 2, 3)
+  expect is_allowed_from(before, early, hall => hall.set_limit(limit)) == (limit <= 2)
+}
+
 test "the rules allow lots until the opening, and the draw from then on" {
   now = each(early, opening)
   before = Hall { opens: opening }
