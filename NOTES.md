@@ -42,7 +42,8 @@ None.
 - The limit survives a restart. Nobody is admitted while no worker is connected.
 - A pause begins and ends when that's saved. Whoever was admitted before it is inside, even if they're only told so during it.
 - The count of who was inside when a pause began outlasts a restart.
-- A cut that was chosen before a pause still stands if it wasn't saved yet. A restart moves even a held limit to within `--min-limit` and `--max-limit`.
+- A cut that was chosen before a pause still stands if it wasn't saved yet. A rise doesn't, though the log has shown it.
+- A restart moves the limit to within `--min-limit` and `--max-limit`. In a pause, a rise to a higher minimum waits for `RESUME`.
 - The idle time starts with the first `ADMITTED` that the gate sends in a visit, whether or not it's read. It starts again with each `ASK`, and with its reply or failure. `STATUS` and reconnects don't count.
 - A restart starts everyone's idle time afresh, and the first `ADMITTED` after it counts as a first. Nobody goes idle or loses their visit to the time limit during a shutdown, but a `DONE` is still saved.
 - A request is made when the gate reads it. So one that was sent behind another is too late if the time runs out before the first is answered. One that's read before the visit's first `ADMITTED` gets `FAILED not_admitted`, since the time hasn't started.

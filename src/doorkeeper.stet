@@ -33,25 +33,29 @@ fn Window.has_been_paused(self, hall: Hall) -> Bool {
 
 fn keep_admitting(policy: Policy) {
   // Shoppers are admitted under the limit that the latest review chose.
-  claim before admit_up_to(applied) {
+  claim before admit_up_to(applied, _, _) {
     not review_limit called or last review_limit returned applied
   }
 
-  claim before admit_up_to(applied) { applied <= policy.max_limit }
+  claim before admit_up_to(applied, _, _) { applied <= policy.max_limit }
 
   // The bounds may have changed since the limit was saved.
   var limit: Limit = database.state().limit.clamp(policy.min_limit, policy.max_limit)
   var window = Window.starting_now()
-  while tasks.sleep(tick) is :woke {
+
+  // The first round doesn't wait, so that a new sale has saved its limit before any pause holds it.
+  loop {
     if Clock.monotonic() - window.start >= policy.window {
       limit = review_limit(policy, limit, window)
       window = Window.starting_now()
     }
 
-    admit_up_to(limit) catch e {
+    admit_up_to(limit, policy, window) catch e {
       Log.line("can't admit anyone: {e}")
       _ = tasks.sleep(pause_after_failure)
     }
+
+    if tasks.sleep(tick) is not :woke { return }
   }
 }
 
@@ -98,19 +102,28 @@ fn review_limit(policy: Policy, limit: Limit, window: Window) -> Limit {
 
 // The limit is saved in the same change as the admissions, so if a cut can't be saved, nobody gets
 // in under the old limit.
-fn admit_up_to(limit: Limit) {
+fn admit_up_to(limit: Limit, policy: Policy, window: Window) {
   is_store_up = relay.has_workers()
-  if not has_work(limit, is_store_up) { return }
+  if not has_work(limit_to_save(limit, policy, window, database.state()), is_store_up) { return }
   admitted = save((hall, tx) => {
-    claim hall.limit == limit
+    // Only a pause keeps the limit from being saved as it was chosen, and only if it's a rise.
+    claim min(limit, (old hall).limit) <= hall.limit <= limit
+    claim hall.limit == limit or hall.is_paused or hall.pauses_ended != window.pauses_ended
 
     tx.allow_when_full()
     hall.draw_if_due(tx.now)
-    hall.set_limit(limit)
+    hall.set_limit(limit_to_save(limit, policy, window, hall))
     if is_store_up { hall.admit(tx.now) } else { [] }
   })
 
   for account in admitted { presence.news_for(account).wake_all() }
+}
+
+// A pause that reaches the disk ahead of a rise calls it off. A rise to the minimum only waits.
+fn limit_to_save(chosen: Limit, policy: Policy, window: Window, hall: Hall) -> Limit {
+  if hall.is_paused { return min(chosen, hall.limit) }
+  if window.has_been_paused(hall) { return min(chosen, max(hall.limit, policy.min_limit)) }
+  chosen
 }
 
 fn has_work(limit: Limit, is_store_up: Bool) -> Bool {

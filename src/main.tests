@@ -2369,6 +2369,23 @@ test "lag in a pause brings the same cut wherever RESUME falls" {
   })
 }
 
+test "a pause holds even a new sale's first limit, and a higher minimum waits for its end" {
+  with_gate(opens_in: 1h, limit: 2, window: 1m, () => {
+    pause_line()
+    expect saved_limit() == 2
+
+    power_loss()
+    start(
+      "{addresses} --min-limit 5 --window 1m --opens {Clock.now()}".words().map(word => "{word}")
+    )
+    wait(1s)
+    expect saved_limit() == 2
+    resume_line()
+    wait(1s)
+    expect saved_limit() == 5
+  })
+}
+
 type StoreMove = pause | resume | three_leave | quick_reply | slow_reply
 type WindowMoves = List<StoreMove> where it.size <= 5
 
