@@ -485,6 +485,19 @@ test "a shutdown that runs out of time tells each shopper whether the store saw 
   })
 }
 
+test "an unfinished line has 30 seconds, or until a shutdown ends" {
+  with_full_store(() => {
+    _ = join("ann")
+    began = Clock.monotonic()
+    for _ in 0..3 { expect write_bytes("ann", "S", 9s).bytes() == "" }
+    expect_goodbye("ann", "BYE too_slow", began + 30s)
+
+    _ = write_bytes("first", "STA", 1s)
+    send_sigterm()
+    expect receive("first") == "BYE unavailable"
+  })
+}
+
 // ## Leaving with a request under way
 
 // The connection that sent a request reads no more until its reply, so this opens another.
@@ -583,6 +596,38 @@ test "a shopper whose departure can't be saved is still inside, and can go on sh
     expect join("first", on: "first again") == "ADMITTED"
     _ = send("first again", "ASK browse")
     expect receive("worker") == "REQUEST 1 first browse"
+  })
+}
+
+// ## Leaving on the connection that asked
+
+// Starts a sale in which Bo is inside, and the only worker is holding Ann's request.
+fn with_busy_worker(scene: fn()) {
+  with_gate(limit: 2, () => {
+    for account in ["ann", "bo"] { enter(account) }
+    start_request(1)
+    scene()
+  })
+}
+
+test "a LEAVE withdraws a request that's waiting on the same connection" {
+  statuses = each(0, 1, 1000)
+  with_busy_worker(() => {
+    post("bo", "ASK buy lamp")
+    wait(500ms)
+    expect send("bo", "{"STATUS\n".repeat(statuses)}LEAVE")
+      == "FAILED unsent\n{"ADMITTED\n".repeat(statuses)}BYE left"
+    expect send("worker", "REPLY 1 seen") == ""
+  })
+}
+
+test "a LEAVE that comes after a worker has taken the request waits for its reply" {
+  with_busy_worker(() => {
+    expect send("bo", "ASK buy lamp") == ""
+    expect send("worker", "REPLY 1 seen") == "REQUEST 2 bo buy lamp"
+    expect send("bo", "LEAVE") == ""
+    post("worker", "REPLY 2 sold")
+    expect receive("bo") == "REPLY sold\nBYE left"
   })
 }
 

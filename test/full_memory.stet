@@ -17,16 +17,10 @@ fn fill_line(door: Int) {
   panic("the line never filled")
 }
 
-fn enter(account: Str) -> Client {
-  var shopper = gate.join(account)
-  while shopper.read_line() != "ADMITTED" {}
-  shopper
-}
-
 fn main() {
   process = gate.start("--opens {Clock.now()} --min-limit 1 --max-limit 1", memory: "16M")
   var worker = gate.add_worker()
-  _ = enter("ann")
+  _ = gate.enter("ann")
   var bo = gate.join("bo")
   bo.expect_line("WAITING 1 120")
 
@@ -36,7 +30,7 @@ fn main() {
   gate.resume()
 
   for i, account in ["ann", "bo"] {
-    var shopper = enter(account)
+    var shopper = gate.enter(account)
     shopper.send("ASK buy lamp")
     worker.expect_line("REQUEST {i + 1} {account} buy lamp")
     worker.send("REPLY {i + 1} sold")

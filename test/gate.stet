@@ -60,6 +60,12 @@ fn connect(port: net.Port) -> Client {
 
 pub fn join(account: Str) -> Client { greet("JOIN", account) }
 
+pub fn enter(account: Str) -> Client {
+  var shopper = join(account)
+  while shopper.read_line() != "ADMITTED" {}
+  shopper
+}
+
 pub fn leave(account: Str) -> Client { greet("LEAVE", account) }
 
 fn greet(verb: Str, account: Str) -> Client {
@@ -86,6 +92,11 @@ fn tell(verb: Str, goodbye: Str) {
 }
 
 pub fn Client.send(edit self, line: Str) { @connection.send("{line}\n") }
+
+pub fn Client.stop_sending(edit self) {
+  @connection.flush()
+  Net.shutdown(@socket)
+}
 
 pub fn Client.read_line(edit self) -> Text { @connection.read_line(max_reply_size).utf8_lossy() }
 
