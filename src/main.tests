@@ -631,6 +631,59 @@ test "a LEAVE that comes after a worker has taken the request waits for its repl
   })
 }
 
+table Sent | line: Str {
+  status   | "STATUS"
+  ask      | "ASK more"
+  leave    | "LEAVE"
+  nonsense | "LEAVES"
+}
+
+type SentLines = List<Sent> where it.size <= 6
+type PieceSize = Int where 1 <= it <= 80
+
+// Returns what Bo is owed for these lines, if all have arrived before the worker is free.
+fn answers_to(lines: [Sent]) -> List<Text> {
+  var answers = List<Text>()
+  for i, sent in lines {
+    is_withdrawn = lines[i + 1..].filter(later => later is not :status).first() == :leave
+    match sent {
+      :status => answers.push("ADMITTED")
+      :ask => answers.push(if is_withdrawn { "FAILED unsent" } else { "REPLY bo more" })
+      :leave => return answers + ["BYE left"]
+      :nonsense => return answers + ["BYE bad_line"]
+    }
+  }
+
+  answers
+}
+
+test "whatever follows a request, the store sees just what wasn't withdrawn" (
+  between: SentLines,
+  piece_size: PieceSize,
+  has_cr: Bool,
+) {
+  lines = [Sent.ask] + between + [Sent.leave]
+  input = lines.map(sent => "{sent.line}{if has_cr { "\r" } else { "" }}\n").join("")
+  with_busy_worker(() => {
+    var told = List<u8>()
+    for piece in input.bytes.chunks(piece_size) {
+      told += write_bytes("bo", piece, 1ms).bytes()
+      if told.contains("BYE") { break }
+    }
+
+    var request = send("worker", "REPLY 1 seen"), seen = 0
+    while request.strip_prefix("REQUEST ") is some(rest) {
+      seen += 1
+      request = send("worker", "REPLY {rest}")
+    }
+
+    if not told.contains("BYE") { told.extend(receive("bo")) }
+    answers = answers_to(lines)
+    expect told.trim_end().utf8_lossy() == answers.join("\n")
+    expect seen == answers.count(answer => answer.starts_with("REPLY"))
+  })
+}
+
 // ## Leaving while the disk is slow or failing
 
 test "a shopper who comes back while their departure is being saved is in the draw" {
