@@ -49,6 +49,7 @@ None.
 - A request is made when the gate reads it. So one that was sent behind another is too late if the time runs out before the first is answered. One that's read before the visit's first `ADMITTED` gets `FAILED not_admitted`, since the time hasn't started.
 - A `LEAVE` on a connection that was open before `time_up` or `done` gets `BYE left`, unless the end was saved before it was read. If the disk fails, it waits for the end to be saved, since there's no place to keep.
 - A connection that has been replaced is cut off if a line to it takes over 2 seconds to write, even a reply.
+- A `LEAVE` on a connection that has been replaced withdraws that connection's request, but doesn't give up the place.
 - A `LEAVE` that's waiting for a worker's reply is called off if the account connects again. One that's already being saved goes ahead, and the new connection then joins afresh, unless the visit was already over.
 - Once three quarters of the shoppers' connections are taken, those who aren't inside are told where they stand, and then `BYE crowded`. Those already connected go at their next update, so an admitted shopper who finds the gate full may have to try again in 5 seconds. Past seven eighths, which takes a backlog at the disk, newcomers get `BYE unavailable`, and so does a first-line `LEAVE` that has a place to give up.
 - A first-line `LEAVE` replaces an older connection, and waits for a `JOIN` or `LEAVE` that it was saving. With no place to give up, it saves nothing. Like a reconnect, it gets `BYE ended`, `time_up` or `done` if the visit is over and that isn't saved yet.

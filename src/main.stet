@@ -64,12 +64,12 @@ claim never uses leases.LeaseBook.add_checkout except [shoppers.ask, leases.new]
 // No request goes around the check of its lease.
 claim never uses relay.ask except [shoppers.ask]
 
-claim before shoppers.ask(_, body) inside shoppers.handle_connection {
+claim before shoppers.ask(_, body, _, _) inside shoppers.handle_connection {
   last protocol.parse_command returned some(:ask(body))
 }
 
 // A request is made only in the name of the account whose pass its connection gave.
-claim before relay.ask(account, body) inside shoppers.handle_connection {
+claim before relay.ask(account, body, _) inside shoppers.handle_connection {
   last passes.verify returned some(account)
     and last protocol.parse_command returned some(:ask(body))
 }

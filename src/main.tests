@@ -500,7 +500,6 @@ test "an unfinished line has 30 seconds, or until a shutdown ends" {
 
 // ## Leaving with a request under way
 
-// The connection that sent a request reads no more until its reply, so this opens another.
 fn leave_on_second_connection(account: Str) -> Text {
   expect join(account, on: "{account} again") == "ADMITTED"
   send("{account} again", "LEAVE")

@@ -65,15 +65,22 @@ pub fn new(target: Duration) -> SharedState<Exchange> {
 
 // Carries a request to a worker, and waits for its outcome even if the shopper disconnects.
 // Otherwise they could load the store with any number of requests, by reconnecting.
-pub fn ask(account: Account, body: Body) -> Outcome {
+//
+// `is_called_off` may wait while the call is queued. If it returns true and no worker has taken the
+// request, that's withdrawn.
+pub fn ask<E>(account: Account, body: Body, is_called_off: fn(OpenCall) -> Bool fails E) -> Outcome
+    fails E {
   refusal = shared_state.change(Relay, (exchange, _) => exchange.submit(account, body))
   if refusal is some(outcome) { return outcome }
 
-  call = OpenCall { account }
+  call = OpenCall { account, deadline: Clock.monotonic() + queue_timeout }
   request_queued.wake_one()
+  if is_called_off(call) {
+    shared_state.change(Relay, (exchange, tx) => exchange.withdraw_queued(edit tx, account))
+  }
 
-  settled = call_settled.derive_from_text(account)
-  if not settled.wait_until(queue_timeout, () => call.stage() is :settled(_)) {
+  settled = call.news()
+  if not settled.wait_until(call.deadline - Clock.monotonic(), () => call.stage() is :settled(_)) {
     // A worker's connection settles each call that it takes, and has its own time limit.
     _ = settled.wait_until(forever, () => call.stage() is not :sent)
   }
@@ -93,7 +100,16 @@ pub fn accounts_with_calls() -> List<Account> {
   shared_state.read(Relay, exchange => exchange.calls.keys())
 }
 
-unique type OpenCall { account: Account } cleanup close_call(account)
+// A worker has to take it by `deadline`.
+pub unique type OpenCall { account: Account, pub readonly deadline: MonotonicTime }
+  cleanup close_call(account)
+
+// This is woken when the call is settled.
+pub fn OpenCall.news(self) -> tasks.Notify { call_settled.derive_from_text(@account) }
+
+pub fn OpenCall.is_queued(self) -> Bool {
+  shared_state.read(Relay, exchange => exchange.queue.has(@account))
+}
 
 fn OpenCall.stage(self) -> Stage {
   shared_state.read(Relay, exchange => exchange.calls.at(@account).stage)

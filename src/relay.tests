@@ -13,7 +13,7 @@ fn carry(
   kind: ReplyKind = :plain,
 ) -> Outcome {
   (outcome, _) = tasks.all(
-    () => ask("ann", "browse"),
+    () => ask("ann", "browse", _ => false),
     () => {
       _ = tasks.sleep(queued)
       job = take_job(hall_with("ann")) else panic("nothing is queued")
@@ -42,7 +42,7 @@ test "a request that fails at once is slow" {
 
 test "a request that no worker takes is slow in each window once it's overdue" {
   (outcome, windows) = tasks.all(
-    () => ask("ann", "browse"),
+    () => ask("ann", "browse", _ => false),
     () => [target, 1ms, 2s].map(length => {
       _ = tasks.sleep(length)
       take_timings().sum(own => own.slow)
@@ -55,7 +55,7 @@ test "a request that no worker takes is slow in each window once it's overdue" {
 test "a withdrawn request counts only if it was overdue" {
   (queued, slow) = each((target, 0), (target + 1ms, 1))
   (outcome, _) = tasks.all(
-    () => ask("ann", "browse"),
+    () => ask("ann", "browse", _ => false),
     () => {
       _ = tasks.sleep(queued)
       _ = begin_departure("ann")
@@ -68,7 +68,7 @@ test "a withdrawn request counts only if it was overdue" {
 
 test "a queued request is withdrawn if its shopper turns out to have gone" {
   (outcome, _) = tasks.all(
-    () => ask("ann", "browse"),
+    () => ask("ann", "browse", _ => false),
     () => {
       _ = tasks.sleep(1ms)
       expect take_job(hall_with("bo")) is none
@@ -81,7 +81,7 @@ test "a queued request is withdrawn if its shopper turns out to have gone" {
 test "requests are held off until the last of an account's departures is over" {
   first = begin_departure("ann")
   _ = begin_departure("ann")
-  expect ask("ann", "browse") == :withdrawn
+  expect ask("ann", "browse", _ => false) == :withdrawn
 
   _ = take first
   expect carry() == :replied("ok", :plain)
@@ -89,7 +89,7 @@ test "requests are held off until the last of an account's departures is over" {
 
 test "a late reply to an abandoned request isn't taken for the next one's" {
   (cut_short, abandoned) = tasks.all(
-    () => tasks.limit_waits(1s, () => ask("ann", "one")),
+    () => tasks.limit_waits(1s, () => ask("ann", "one", _ => false)),
     () => {
       _ = tasks.sleep(1ms)
       take_job(hall_with("ann")) else panic("nothing is queued")
@@ -98,7 +98,7 @@ test "a late reply to an abandoned request isn't taken for the next one's" {
   expect cut_short == :unknown
 
   (outcome, _) = tasks.all(
-    () => ask("ann", "two"),
+    () => ask("ann", "two", _ => false),
     () => {
       _ = tasks.sleep(1ms)
       job = take_job(hall_with("ann")) else panic("nothing is queued")

@@ -5,6 +5,7 @@ import server/config
 import server/listener
 import server/saved_state
 import ./hall { database, lot_count, save, save_departure, Standing, Visit }
+import ./inbox { Inbox, line_timeout }
 import ./leases { Ending }
 import ./passes
 import ./presence { Session }
@@ -24,7 +25,7 @@ pub fn options(max_connections: Int?) -> listener.Options {
   listener.Options {
     max_connections,
     files_per_connection: 0,
-    request_read_timeout: 30s,
+    request_read_timeout: line_timeout,
     shutdown_timeout: 8s,
 
     // A join is light work. Holding new callers back made a rush five times slower to take in.
@@ -158,6 +159,7 @@ fn serve(edit connection: listener.Connection, session: Session, lobby: Lobby) -
     last hall.Hall.standing(_, session.account) returned some(found) and found == told
   }
 
+  var input = Inbox()
   var knows_of_admission = false, told_end: MonotonicTime? = none
   loop {
     if session.is_replaced() { return :replaced }
@@ -180,10 +182,14 @@ fn serve(edit connection: listener.Connection, session: Session, lobby: Lobby) -
     knows_of_admission = standing is :inside(_)
     if not knows_of_admission and presence.session_count() > lobby.crowded_above { return :crowded }
 
-    line = next_line(edit connection, session, knows_of_admission, told_end) else continue
+    line =
+      next_line(edit connection, edit input, session, knows_of_admission, told_end) else continue
     match protocol.parse_command(line) else return :bad_line {
       :status => knows_of_admission = false
-      :ask(body) => tell(edit connection, session, ask(session.account, body))
+      :ask(body) => {
+        answer = ask(session.account, body, edit connection, edit input)
+        tell(edit connection, session, answer)
+      }
       :leave => return leave(session, lobby)
     }
   }
@@ -192,6 +198,7 @@ fn serve(edit connection: listener.Connection, session: Session, lobby: Lobby) -
 // Returns none if there's news for the shopper first, or it's time for an update.
 fn next_line(
   edit connection: listener.Connection,
+  edit input: Inbox,
   session: Session,
   was_inside: Bool,
   told_end: MonotonicTime?,
@@ -201,16 +208,10 @@ fn next_line(
     connection.mark_idle()
   }
 
-  news = presence.news_for(session.account)
-  woken_by = connection.wait_for_input_or(
-    news,
+  input.next_line(
+    edit connection,
+    presence.news_for(session.account),
     update_interval,
-    () => has_news(session, was_inside, told_end),
-  )
-  if woken_by is not :input { return none }
-  connection.read_line_or(
-    protocol.max_command_size,
-    news,
     () => has_news(session, was_inside, told_end),
   )
 }
@@ -247,20 +248,25 @@ fn describe(standing: Standing, now: Moment, time_left: Duration?) -> Text {
 fn seconds_rounded_up(time: Duration) -> Int { time.micros().ceil_div(1_000_000) }
 
 // Returns the line to send back.
-fn ask(account: Account, body: Body) -> Text {
+fn ask(
+  account: Account,
+  body: Body,
+  edit connection: listener.Connection,
+  edit input: Inbox,
+) -> Text {
   // It may be a purchase, so it's never tried again.
   claim relay.ask.calls.size <= 1
 
   // The lease of this account's visit has just allowed it.
-  claim before relay.ask(_, _) {
+  claim before relay.ask(_, _, _) {
     last saved_state.Database<hall.Hall>.state returned saved
       and saved.inside.row(account) is some(own)
       and any Clock.monotonic() returned now { leases.may_ask(own, now) returned true }
   }
 
   // The store's say is always heeded, for the visit that asked, and never made up.
-  claim after relay.ask(_, _) returned :replied(_, :done) { leases.mark_done called }
-  claim after relay.ask(_, _) returned :replied(_, :checkout) { leases.add_checkout called }
+  claim after relay.ask(_, _, _) returned :replied(_, :done) { leases.mark_done called }
+  claim after relay.ask(_, _, _) returned :replied(_, :checkout) { leases.add_checkout called }
   claim before leases.mark_done(asking) {
     leases.may_ask(asking, _) returned true and last relay.ask returned :replied(_, :done)
   }
@@ -275,7 +281,7 @@ fn ask(account: Account, body: Body) -> Text {
   }
 
   leases.renew(visit)
-  outcome = relay.ask(account, body)
+  outcome = relay.ask(account, body, call => input.wait_for_leave(edit connection, call))
 
   // Nothing below may wait, or the visit could lapse before a CHECKOUT, or ask again after a DONE.
   leases.renew(visit)  // The wait for the store wasn't idle time.

@@ -1,0 +1,82 @@
+// Reads a shopper's lines in order, and can look ahead for a LEAVE while a request is waiting.
+import tasks
+import server/listener
+import ./lines { Line }
+import ./protocol
+import ./relay { OpenCall }
+
+// How long a line may take to arrive once it has begun.
+pub const line_timeout = 30s
+
+pub type Inbox {
+  statuses: Size = 0,  // how many STATUS lines were passed over on the way to `line`
+  line: Line = Line(),
+}
+
+pub fn Inbox.new() -> Inbox { Inbox {} }
+
+// Returns none if there's news first, or no line has begun within `timeout`.
+pub fn Inbox.next_line(
+  edit self,
+  edit connection: listener.Connection,
+  news: tasks.Notify,
+  timeout: Duration,
+  has_news: concurrent nonblocking fn() -> Bool,
+) -> List<u8>? {
+  if @statuses > 0 {
+    @statuses -= 1
+    return copy "STATUS".bytes
+  }
+
+  has_begun = @line.is_whole or not @line.bytes.is_empty()
+  if not has_begun and connection.wait_for_input_or(news, timeout, has_news) is not :input {
+    return none
+  }
+
+  deadline = Clock.monotonic() + line_timeout
+  while not @line.is_whole {
+    match connection.wait_for_input_or(news, deadline - Clock.monotonic(), has_news) {
+      :input => @line.read_piece(edit connection, protocol.max_command_size)
+      :condition_met => return none
+      :timed_out => fail listener.EndReason.idle
+    }
+  }
+
+  replace(edit @line, Line()).into_bytes()
+}
+
+// Waits while the call is queued, and returns whether the next line other than STATUS is LEAVE.
+// Those lines are still to be read by `next_line`, as is the end of the connection.
+pub fn Inbox.wait_for_leave(
+  edit self,
+  edit connection: listener.Connection,
+  call: OpenCall,
+) -> Bool {
+  loop {
+    if connection.buffered_size() == 0 {
+      // A flood of STATUS never has to wait for input, and would hold up everyone else.
+      if @statuses > 0 { _ = tasks.yield_now() }
+
+      time_left = call.deadline - Clock.monotonic()
+      if time_left <= 0s or not call.is_queued() { return false }
+      woken_by = connection.wait_for_input_or(
+        call.news(),
+        time_left,
+        () => not call.is_queued(),
+      ) catch _ {
+        return false
+      }
+
+      if woken_by is not :input { return false }
+    }
+
+    if @line.bytes.size + connection.buffered().find_or_end('\n') > "STATUS\r".size { return false }
+    @line.read_piece(edit connection, protocol.max_command_size)
+    if not @line.is_whole { continue }
+
+    command = protocol.parse_command(@line.bytes)
+    if command is not some(:status) { return command is some(:leave) }
+    @statuses += 1
+    @line = Line()
+  }
+}
