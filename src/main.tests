@@ -2744,3 +2744,32 @@ test "a shutdown answers a PAUSE that's being saved, and the pause outlasts it" 
     expect join("bo", on: "bo again") == "WAITING 1 120 paused"
   })
 }
+
+// ## A stalled disk
+
+// Has Ann ask once a second until that time. Each answer has to come within the second.
+fn keep_asking(until: MonotonicTime) {
+  while Clock.monotonic() < until {
+    next = Clock.monotonic() + 1s
+    ask_quickly()
+    wait_until(next)
+    expect Clock.monotonic() - next < 100ms
+  }
+}
+
+// Makes each sync take that long, and has a newcomer's save wait for one.
+fn stall_a_sync(length: Duration) {
+  set_disk_fault(:slow(length))
+  expect join("di") == ""
+}
+
+test "a sync that's stalled when the gate is a minute old holds up no request" {
+  with_gate(idle: 20s, () => {
+    started = Clock.monotonic()
+    enter("ann")
+    keep_asking(until: started + 55s)
+    stall_a_sync(30s)
+    keep_asking(until: started + 90s)
+    expect status("ann") == "ADMITTED"
+  })
+}
