@@ -2773,3 +2773,56 @@ test "a sync that's stalled when the gate is a minute old holds up no request" {
     expect status("ann") == "ADMITTED"
   })
 }
+
+test "whenever a sync stalls, requests, reconnects and new workers are answered" {
+  (age, length) = each((1s, 2m), (59s, 10s), (2m, 1h), (1h, 25h))
+  has_restarted = each(false, true)
+  with_gate(idle: 24h, () => {
+    enter("ann")
+    if has_restarted { crash_and_restart() }
+    wait(age)
+    stall_a_sync(length)
+    for _ in 0..8 {
+      due = Clock.monotonic() + length / 10
+      wait(length / 10, jumps: 400)
+      for connection in ["ann", "worker"] { close(connection) }
+      add_worker("worker")
+      expect join("ann") == "ADMITTED"
+      ask_quickly()
+      expect Clock.monotonic() - due < 1s
+    }
+  })
+}
+
+type FreezeSeconds = Int where 1 <= it <= 100
+
+test "a freeze counts toward nobody's idle or no-show time" (
+  quiet_for: Seconds,
+  frozen_for: FreezeSeconds,
+  is_offline: Bool,
+) {
+  with_gate(opens_in: 2s, idle: 10s, no_show: 10s, () => {
+    turn = Clock.monotonic() + 2s
+    _ = if is_offline { call_back("ann") } else { join("ann") }
+    wait_until(turn + 200ms)
+    _ = join("bo")
+    wait(1s * quiet_for)
+    sim.block_core(1s * frozen_for)
+    expect 0s <= time_of_admission("bo") - (turn + 10s + 1s * frozen_for) <= 2.5s
+  })
+}
+
+test "a shopper who asked just before a freeze, or in one, gets the reply and stays" {
+  asks_first = each(false, true)
+  length = each(25s, 2m)
+  with_gate(idle: 20s, () => {
+    enter("ann")
+    if asks_first { start_request(1) }
+    if asks_first { post("worker", "REPLY 1 ann pay") } else { post("ann", "ASK pay") }
+    sim.block_core(length)
+
+    echo_requests("worker")
+    wait(2s)
+    expect send("ann", "STATUS") == "REPLY ann pay\nADMITTED"
+  })
+}
