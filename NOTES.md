@@ -1,7 +1,9 @@
 # Notes
 
 ## Open questions
-None.
+Each has the answer that the gate gives today.
+
+- **Does an account that has left have to be erased from the folder by some time?** It isn't, until the journal has grown enough to be rewritten. Rewriting it on a schedule would freeze the gate on a stalled disk.
 
 ## Settled by the owner
 - A `LEAVE` may be turned away when newcomers aren't, if it would take a connection that an admitted shopper may need.

@@ -16,6 +16,7 @@ import ./presence { Presence }
 import ./protocol
 import ./relay { Relay }
 import ./shoppers { Lobby }
+import ./upkeep
 import ./workers
 
 spec fn came_to(purpose: protocol.Purpose) -> Bool {
@@ -225,7 +226,7 @@ fn main() {
     with Leases = leases.new(timeouts, visits),
         Presence = presence.new(),
         Relay = relay.new(policy.target) {
-      database.upkeep().run(() => serve(options, policy, lobby, tokens))
+      upkeep.run(() => serve(options, policy, lobby, tokens))
     }
   }
 }
