@@ -31,6 +31,7 @@ Each has the answer that the gate gives today.
 12. Running out of time never cuts off a request that I made in time.
 13. Once the store has been told `BYE paused`, nobody is admitted until it sends `RESUME`, even if the gate restarts.
 14. Pausing and resuming cost nobody their place in line, or their visit.
+15. A stalled disk never ends my visit as idle while I keep asking.
 
 ## Other rules
 - An arrival is early if the gate records it before the opening time. Its connection needn't stay open for the draw.

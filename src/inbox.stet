@@ -1,6 +1,7 @@
 // Reads a shopper's lines in order, and can look ahead for a LEAVE while a request is waiting.
 import tasks
 import server/listener
+import ./freezes { Deadline }
 import ./lines { Line }
 import ./protocol
 import ./relay { OpenCall }
@@ -33,13 +34,10 @@ pub fn Inbox.next_line(
     return none
   }
 
-  deadline = Clock.monotonic() + line_timeout
+  deadline = Deadline.after(line_timeout)
   while not @line.is_whole {
-    match connection.wait_for_input_or(news, deadline - Clock.monotonic(), has_news) {
-      :input => @line.read_piece(edit connection, protocol.max_command_size)
-      :condition_met => return none
-      :timed_out => fail listener.EndReason.idle
-    }
+    if not lines.wait_for_piece(edit connection, deadline, news, has_news) { return none }
+    @line.read_piece(edit connection, protocol.max_command_size)
   }
 
   replace(edit @line, Line()).into_bytes()

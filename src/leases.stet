@@ -1,6 +1,7 @@
 // Decides which visits are over. A visit holds a lease that its shopper renews by using the store,
 // up to any time limit. Leases aren't saved, so a request never waits for the disk.
 import shared_state { SharedState, Table, Visitor }
+import ./freezes { Freezes }
 import ./hall { Visit }
 
 pub data Timeouts {
@@ -24,7 +25,11 @@ data Lease {
 
 pub shared port Leases = SharedState<LeaseBook>
 
-pub type LeaseBook { timeouts: Timeouts, by_visit: Table<Int, Lease> = Table() }
+pub type LeaseBook {
+  timeouts: Timeouts,
+  by_visit: Table<Int, Lease> = Table(),
+  frozen: Duration = 0s,  // the length of the freezes that have been allowed for
+}
   // A visit's time is never started again or cut short, and a lapse is never undone.
   claim every method except [visit_tables] {
     @timeouts == old @timeouts and every number: Int {
@@ -62,6 +67,7 @@ pub fn new(timeouts: Timeouts, visits: [Visit]) -> SharedState<LeaseBook> {
 
 // Call this before each ADMITTED. Returns when the visit's time is up, if there's a limit.
 pub fn mark_told(visit: Visit, now: MonotonicTime) -> MonotonicTime? {
+  allow_for_freezes()
   shared_state.change(Leases, (book, _) => {
     book.mark_told(visit, now)
     book.by_visit.at(visit.number).time_up_at(book.timeouts)
@@ -73,6 +79,7 @@ pub fn may_ask(visit: Visit, at: MonotonicTime) -> Bool {
 }
 
 pub fn renew(visit: Visit) {
+  allow_for_freezes()
   shared_state.change(Leases, (book, _) => book.renew(visit, Clock.monotonic()))
 }
 
@@ -86,13 +93,22 @@ pub fn mark_done(visit: Visit) {
 
 // Returns why a visit is over, if it is. `is_busy` is whether it's waiting for a reply.
 pub fn ending(visit: Visit, is_busy: Bool, now: MonotonicTime) -> Ending? {
+  allow_for_freezes()
   shared_state.read(Leases, book => book.ending(visit, is_busy, now))
 }
 
 // Returns the visits that have lapsed, by number. `visits` has to be all that are under way, and
 // `busy` the numbers of those that are waiting for a reply.
 pub fn collect_lapsed(visits: [Visit], busy: Set<Int>, now: MonotonicTime) -> Map<Int, Ending> {
+  allow_for_freezes()
   shared_state.change(Leases, (book, _) => book.collect_lapsed(visits, busy, now))
+}
+
+// Call this before an idle or no-show time is set or read.
+fn allow_for_freezes() {
+  frozen = Freezes.total()
+  if shared_state.read(Leases, book => book.frozen) == frozen { return }
+  shared_state.change(Leases, (book, _) => book.allow_for_freezes(frozen))
 }
 
 fn Lease.time_up_at(self, timeouts: Timeouts) -> MonotonicTime? {
@@ -163,6 +179,19 @@ fn LeaseBook.renew(edit self, visit: Visit, now: MonotonicTime) {
 fn LeaseBook.start_idle_time(edit self, visit: Visit, now: MonotonicTime) {
   idle_at = now + @timeouts.idle
   @by_visit.get_or_insert(visit.number, Lease { idle_at }).idle_at = idle_at
+}
+
+fn LeaseBook.allow_for_freezes(edit self, frozen: Duration) {
+  delay = frozen - replace(edit @frozen, frozen)
+  for number in @by_visit.keys() {
+    invariant every other: Int {
+      if (old self).by_visit.get(other) is some(was) {
+        @by_visit.get(other) is some(kept) and kept.follows(was)
+      }
+    }
+
+    @by_visit.at_to_edit(number).idle_at += delay
+  }
 }
 
 fn LeaseBook.add_checkout(edit self, visit: Visit) {

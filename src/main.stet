@@ -8,6 +8,7 @@ import server/config
 import server/listener
 import server/saved_state
 import ./doorkeeper
+import ./freezes { Freezes }
 import ./hall { AlreadyOpen, database, Limit, save }
 import ./leases { Leases }
 import ./pacing { Policy }
@@ -57,6 +58,9 @@ claim never uses leases.LeaseBook.start_idle_time except [
   leases.LeaseBook.renew,
   leases.LeaseBook.mark_told,
 ]
+
+// Nothing else puts off an idle or no-show time but a freeze.
+claim never uses leases.LeaseBook.allow_for_freezes except [leases.allow_for_freezes]
 
 // Only a reply can finish a visit, and only a reply or the start of the gate can add to its time.
 claim never uses leases.LeaseBook.mark_done except [shoppers.ask]
@@ -223,10 +227,11 @@ fn main() {
     save_opening(options.opens)
     if database.state().has_uncounted_pause() { save((hall, _) => hall.count_pause()) }
     visits = database.state().inside.all().values()
-    with Leases = leases.new(timeouts, visits),
+    with Freezes = freezes.new(),
+        Leases = leases.new(timeouts, visits),
         Presence = presence.new(),
         Relay = relay.new(policy.target) {
-      upkeep.run(() => serve(options, policy, lobby, tokens))
+      upkeep.run(() => freezes.watch_during(() => serve(options, policy, lobby, tokens)))
     }
   }
 }

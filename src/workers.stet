@@ -5,11 +5,14 @@ import server/auth_throttle
 import server/config
 import server/listener
 import server/saved_state
+import ./freezes { Deadline }
 import ./hall { database, Hall, save_pause }
+import ./lines { Line }
 import ./protocol
 import ./relay
 
 const reply_timeout = 30s
+const no_news = tasks.Notify.new()
 
 pub const options: listener.Options = listener.Options {
   max_connections: 1000,
@@ -83,12 +86,12 @@ fn serve(edit connection: listener.Connection) {
     if unasked is not none { break }
 
     job = relay.take_job(database.state()) else continue
-    line = tasks.limit_waits(reply_timeout, () => {
+    deadline = Deadline.after(reply_timeout)
+    tasks.limit_waits(reply_timeout, () => {
       connection.send("REQUEST {job.request.id} {job.request.account} {job.request.body}\n")
-      connection.read_line(protocol.max_reply_size)
     })
 
-    reply = protocol.parse_reply(line) else break
+    reply = protocol.parse_reply(read_reply(edit connection, deadline)) else break
 
     // A worker that's out of step could otherwise send one shopper's reply to another.
     if reply.id != job.request.id { break }
@@ -96,4 +99,14 @@ fn serve(edit connection: listener.Connection) {
   }
 
   connection.send("BYE bad_line\n")
+}
+
+fn read_reply(edit connection: listener.Connection, deadline: Deadline) -> List<u8> {
+  var line = Line()
+  while not line.is_whole {
+    _ = lines.wait_for_piece(edit connection, deadline, no_news, () => false)
+    line.read_piece(edit connection, protocol.max_reply_size)
+  }
+
+  line.into_bytes()
 }
