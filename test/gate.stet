@@ -4,6 +4,7 @@ import exec
 import net
 import settings
 import sha256
+import tasks
 import server/listener { Connection }
 
 const pass_key = "the key for this sale's passes"
@@ -81,6 +82,35 @@ pub fn add_worker() -> Client {
   worker
 }
 
+// Runs `scene` while that many workers answer, and then stops the gate. Each has to stay connected.
+// A request's first word is the size of its reply.
+pub fn with_workers<E>(process: exec.Child, count: Size, scene: fn() fails E) {
+  _ = tasks.all(
+    () => {
+      scene()
+      stop(process)
+    },
+    () => tasks.each_index(count, _ => work() catch _ { panic("a worker was cut off") }),
+  )
+}
+
+fn work() {
+  var worker = add_worker()
+  loop {
+    line = worker.read_line()
+    if line == "BYE unavailable" and is_stopping() { return }
+    ["REQUEST", id, _, size, ..] = line.words().list() else panic("a worker was sent away")
+    worker.send("REPLY {id} {"x".repeat(size.to_int() else panic("not a size"))}")
+  }
+}
+
+fn is_stopping() -> Bool {
+  _ = connect(worker_port()) catch _ { return true }
+  false
+}
+
+pub fn is_reply(line: Str, size: Size) -> Bool { line == "REPLY {"x".repeat(size)}" }
+
 pub fn pause() { tell("PAUSE", "BYE paused") }
 
 pub fn resume() { tell("RESUME", "BYE resumed") }
@@ -99,6 +129,18 @@ pub fn Client.stop_sending(edit self) {
 }
 
 pub fn Client.read_line(edit self) -> Text { @connection.read_line(max_reply_size).utf8_lossy() }
+
+// Reads at 250 KB a second. Nothing may follow the line.
+pub fn Client.read_line_slowly(edit self) -> Text {
+  var line = List<u8>()
+  while not line.ends_with("\n") {
+    piece = @connection.read_some(25_000)
+    line.extend(piece)
+    _ = tasks.sleep(4us * piece.size)
+  }
+
+  line.trim_end().utf8_lossy()
+}
 
 pub fn Client.expect_line(edit self, expected: Str) {
   if @read_line() != expected { panic("the gate sent the wrong line") }
