@@ -123,6 +123,11 @@ fn tell(verb: Str, goodbye: Str) {
 
 pub fn Client.send(edit self, line: Str) { @connection.send("{line}\n") }
 
+pub fn Client.send_bytes(edit self, bytes: [u8]) {
+  @connection.send(bytes)
+  @connection.flush()
+}
+
 pub fn Client.stop_sending(edit self) {
   @connection.flush()
   Net.shutdown(@socket)
