@@ -3,6 +3,7 @@
 ## Open questions
 Each has the answer that the gate gives today.
 
+- **Should the line give up memory so that every connection fits?** It does, since a full line and a flood of connections together cut off workers. Where memory is what limits the connections, as in 256 MB, that about halves the longest line. A lower `--max-connections` gives it back.
 - **Does an account that has left have to be erased from the folder by some time?** It isn't, until the journal has grown enough to be rewritten. Rewriting it on a schedule would freeze the gate on a stalled disk.
 
 ## Settled by the owner
@@ -32,6 +33,7 @@ Each has the answer that the gate gives today.
 13. Once the store has been told `BYE paused`, nobody is admitted until it sends `RESUME`, even if the gate restarts.
 14. Pausing and resuming cost nobody their place in line, or their visit.
 15. A stalled disk never ends my visit as idle while I keep asking.
+16. Nothing that shoppers send, or are slow to read, costs a worker its connection.
 
 ## Other rules
 - An arrival is early if the gate records it before the opening time. Its connection needn't stay open for the draw.
@@ -60,5 +62,6 @@ Each has the answer that the gate gives today.
 - A `LEAVE` that's turned away while an earlier one of the account's is under way gets `BYE unknown`, since the place may not be kept.
 - An estimate supposes that the limit stays as it is, and that visits last as long as recent ones did (two minutes, at first). Unlike a position, it can grow.
 - While the disk can't be written, nobody new joins, leaves or is admitted. Reconnects and requests go on. A rise of the limit that isn't saved by the next review is forgotten, but a cut isn't.
-- Once the line takes about 70% of the gate's memory, newcomers get `BYE unavailable`, and the sale goes on for the rest.
+- Once the line and 12 KB for each possible connection take about 70% of the gate's memory, newcomers get `BYE unavailable`, and the sale goes on for the rest. If most connections are then sending more than they read, long replies wait until some close.
+- A wait for memory is part of a request's time, so it can count as lag.
 - `--opens` can be changed until the draw. After it, the gate refuses to start on that folder with another time.

@@ -3,15 +3,24 @@ import tasks
 import server/listener
 import ./freezes { Deadline }
 import ./lines { Line }
+import ./memory { Pool, Room }
 import ./protocol
 import ./relay { OpenCall }
 
 // How long a line may take to arrive once it has begun.
 pub const line_timeout = 30s
 
-pub type Inbox {
+// A line of up to this size needs no room in a pool.
+const max_small_line_size = 1 << 10
+
+pub type Input =
+  | line(List<u8>)
+  | dropped_request  // There was no room for it.
+
+pub unique type Inbox {
   statuses: Size = 0,  // how many STATUS lines were passed over on the way to `line`
   line: Line = Line(),
+  room: Room? = none,  // for a long line, until it has been answered
 }
 
 pub fn Inbox.new() -> Inbox { Inbox {} }
@@ -20,16 +29,18 @@ pub fn Inbox.new() -> Inbox { Inbox {} }
 pub fn Inbox.next_line(
   edit self,
   edit connection: listener.Connection,
+  pool: Pool,
   news: tasks.Notify,
   timeout: Duration,
   has_news: concurrent nonblocking fn() -> Bool,
-) -> List<u8>? {
+) -> Input? {
+  if @line.size <= max_small_line_size { @room = none }
   if @statuses > 0 {
     @statuses -= 1
-    return copy "STATUS".bytes
+    return :line(copy "STATUS".bytes)
   }
 
-  has_begun = @line.is_whole or not @line.bytes.is_empty()
+  has_begun = @line.is_whole or @line.size > 0
   if not has_begun and connection.wait_for_input_or(news, timeout, has_news) is not :input {
     return none
   }
@@ -38,9 +49,17 @@ pub fn Inbox.next_line(
   while not @line.is_whole {
     if not lines.wait_for_piece(edit connection, deadline, news, has_news) { return none }
     @line.read_piece(edit connection, protocol.max_command_size)
+    if @line.bytes.size > max_small_line_size { @find_room(pool) }
   }
 
-  replace(edit @line, Line()).into_bytes()
+  line = replace(edit @line, Line())
+  if line.is_cut and line.bytes == "ASK " { :dropped_request } else { :line(line.into_bytes()) }
+}
+
+fn Inbox.find_room(edit self, pool: Pool) {
+  @room = none
+  @room = memory.reserve(pool, @line.size * 2)  // A request is copied into the queue.
+  if @room is none { @line.cut_to("ASK ".size) }
 }
 
 // Waits while the call is queued, and returns whether the next line other than STATUS is LEAVE.
@@ -53,10 +72,12 @@ pub fn Inbox.wait_for_leave(
   loop {
     if connection.buffered_size() == 0 {
       // A flood of STATUS never has to wait for input, and would hold up everyone else.
-      if @statuses > 0 { _ = tasks.yield_now() }
+      if @statuses > 0 {
+        _ = tasks.yield_now()
+        if Clock.monotonic() >= call.deadline or not call.is_queued() { return false }
+      }
 
       time_left = call.deadline - Clock.monotonic()
-      if time_left <= 0s or not call.is_queued() { return false }
       woken_by = connection.wait_for_input_or(
         call.news(),
         time_left,
@@ -68,7 +89,7 @@ pub fn Inbox.wait_for_leave(
       if woken_by is not :input { return false }
     }
 
-    if @line.bytes.size + connection.buffered().find_or_end('\n') > "STATUS\r".size { return false }
+    if @line.size + connection.buffered().find_or_end('\n') > "STATUS\r".size { return false }
     @line.read_piece(edit connection, protocol.max_command_size)
     if not @line.is_whole { continue }
 

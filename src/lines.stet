@@ -1,23 +1,38 @@
 // Gathers a line as its pieces arrive, for a reader that has something to decide between them.
+// Unlike `Connection.read_line`, it doesn't leave the connection with a buffer as large as the
+// line.
 import tasks
 import server/listener
 import ./freezes { Deadline }
 
-// `bytes` leaves out the line's ending once it's whole.
-pub type Line { pub readonly bytes: List<u8> = [], pub readonly is_whole: Bool = false }
+pub type Line {
+  pub readonly bytes: List<u8> = [],  // without the line's ending, once it's whole
+  pub readonly size: Size = 0,        // of all that has arrived
+  pub readonly is_whole: Bool = false,
+  pub readonly is_cut: Bool = false,
+  ends_in_cr: Bool = false,
+}
 
 pub fn Line.new() -> Line { Line {} }
 
 // Takes what the connection has buffered of this line.
 pub fn Line.read_piece(edit self, edit connection: listener.Connection, max_size: Size) {
   (piece, rest) = connection.buffered().cut('\n')
-  @bytes.extend(piece)
+  if not @is_cut { @bytes.extend(piece) }
+  if piece.last() is some(byte) { @ends_in_cr = byte == '\r' }
+  @size += piece.size
   @is_whole = rest is not none
   connection.skip(piece.size + Int(@is_whole))
 
-  size = @bytes.size - Int(@bytes.ends_with("\r"))
+  size = @size - Int(@ends_in_cr)
   if size > max_size { fail listener.EndReason.too_long }
   if @is_whole { @bytes.truncate(size) }
+}
+
+// Frees all but its first bytes, and keeps no more.
+pub fn Line.cut_to(edit self, size: Size) {
+  @bytes = copy @bytes.first_items(size)
+  @is_cut = true
 }
 
 pub fn Line.into_bytes(take self) -> List<u8> { take @bytes }
@@ -29,10 +44,11 @@ pub fn wait_for_piece(
   news: tasks.Notify,
   has_news: concurrent nonblocking fn() -> Bool,
 ) -> Bool {
-  while deadline.time_left() > 0s {
-    woken_by = connection.wait_for_input_or(news, deadline.time_left(), has_news)
-    if woken_by is not :timed_out { return woken_by is :input }
+  while connection.buffered_size() == 0 {
+    time_left = deadline.time_left()
+    if time_left <= 0s { fail listener.EndReason.idle }
+    if connection.wait_for_input_or(news, time_left, has_news) is :condition_met { return false }
   }
 
-  fail listener.EndReason.idle
+  true
 }

@@ -11,6 +11,7 @@ import ./doorkeeper
 import ./freezes { Freezes }
 import ./hall { AlreadyOpen, database, Limit, save }
 import ./leases { Leases }
+import ./memory { Memory }
 import ./pacing { Policy }
 import ./passes
 import ./presence { Presence }
@@ -229,6 +230,7 @@ fn main() {
     visits = database.state().inside.all().values()
     with Freezes = freezes.new(),
         Leases = leases.new(timeouts, visits),
+        Memory = memory.new(),
         Presence = presence.new(),
         Relay = relay.new(policy.target) {
       upkeep.run(() => freezes.watch_during(() => serve(options, policy, lobby, tokens)))

@@ -1,5 +1,6 @@
 // These tests run the real main on a simulated network, disk and clock.
 import codec
+import runtime
 import sha256
 import sim
 import tasks
@@ -162,6 +163,19 @@ test "a bad command costs a shopper their connection, but not their place" {
 
     expect join("first", on: "first again") == "ADMITTED"
     expect position_in(join("ann", on: "ann again")) == 1
+  })
+}
+
+test "a line's ending doesn't count toward its size, even if it arrives apart" {
+  (extra, ending) = (each(0, 1), each("", "\r"))
+  body = "x".repeat(protocol.max_command_size - "ASK ".size + extra)
+  with_full_store(() => {
+    told = write_bytes("first", "ASK {body}{ending}", 1s).bytes()
+    expect told == if extra == 0 { "" } else { "BYE too_long\n" }
+    if extra == 0 {
+      post("first", "")
+      expect receive("worker") == "REQUEST 1 first {body}"
+    }
   })
 }
 
@@ -2824,5 +2838,38 @@ test "a shopper who asked just before a freeze, or in one, gets the reply and st
     echo_requests("worker")
     wait(2s)
     expect send("ann", "STATUS") == "REPLY ann pay\nADMITTED"
+  })
+}
+
+// ## Running short of memory
+
+test "a long line that there's no room for is refused, and the connection carries on" {
+  long = "x".repeat(60_000)
+  with_full_store(() => {
+    _ = join("ann")
+    runtime.simulate_memory_shortage(true)
+    expect send("first", "ASK {long}\nSTATUS") == "FAILED unsent\nADMITTED"
+    expect send("ann", "ASK {long}") == "FAILED not_admitted\nWAITING 1 120"
+    expect send("ann", "LEAVE {long}") == "BYE bad_line"
+
+    runtime.simulate_memory_shortage(false)
+    post("first", "ASK {long}")
+    echo_requests("worker")
+    expect receive("first") == "REPLY first {long}"
+  })
+}
+
+test "a long reply waits for room, and that isn't part of its worker's time" {
+  body = "x".repeat(60_000)
+  with_visit("", "ADMITTED", _ => {
+    start_request(1)
+    runtime.simulate_memory_shortage(true)
+    expect write_bytes("worker", "REPLY 1 {body}", 2m).bytes() == ""
+
+    runtime.simulate_memory_shortage(false)
+    wait(20s)
+    expect send("worker", "!") == ""
+    expect receive("ann") == "REPLY {body}!"
+    start_request(2)
   })
 }

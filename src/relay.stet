@@ -3,6 +3,7 @@
 import shared_state { KeyQueue, SharedState, Table, Tx, Visitor }
 import tasks
 import ./hall { Hall }
+import ./memory
 import ./pacing { Timings }
 import ./presence
 import ./protocol { Account, Body, ReplyKind }
@@ -16,7 +17,7 @@ const call_settled = tasks.Notify.new()
 pub data Request { id: Int, account: Account, body: Body }
 
 pub type Outcome =
-  | replied(Body, ReplyKind)
+  | replied(Frozen<Body>, ReplyKind)
   | busy       // The account's previous request is still under way.
   | unsent     // No worker took it in time, so it's safe to send again.
   | withdrawn  // Its shopper began to leave before a worker took it.
@@ -115,8 +116,20 @@ fn OpenCall.stage(self) -> Stage {
   shared_state.read(Relay, exchange => exchange.calls.at(@account).stage)
 }
 
+// A reply counts against the memory for replies while its call has it.
+fn Exchange.reply_size(self, account: Account) -> Size {
+  some(:settled(:replied(body, _))) = @calls.get(account)?.stage else return 0
+  body.value.size
+}
+
 fn close_call(account: Account) {
-  shared_state.change(Relay, (exchange, tx) => exchange.close(edit tx, account, Clock.monotonic()))
+  freed = shared_state.change(Relay, (exchange, tx) => {
+    size = exchange.reply_size(account)
+    exchange.close(edit tx, account, Clock.monotonic())
+    size
+  })
+
+  memory.release(:replies, freed)
 }
 
 // Queues a request, or returns why it can't.
@@ -256,13 +269,19 @@ pub fn take_job(saved: Hall) -> Job? {
   Job { request: try request }
 }
 
-pub fn Job.answer(take self, body: Body, kind: ReplyKind) {
-  settle(@request, :replied(body, kind))
+pub fn Job.answer(take self, take body: Body, kind: ReplyKind) {
+  settle(@request, :replied(Frozen.of(body), kind))
   @cancel_cleanup()
 }
 
 fn settle(request: Request, outcome: Outcome) {
-  shared_state.change(Relay, (exchange, tx) => exchange.settle(edit tx, request, outcome))
+  added = shared_state.change(Relay, (exchange, tx) => {
+    size_before = exchange.reply_size(request.account)
+    exchange.settle(edit tx, request, outcome)
+    exchange.reply_size(request.account) - size_before
+  })
+
+  memory.hold(:replies, added)
 }
 
 fn Exchange.take_request(edit self, edit tx: Tx, saved: Hall) -> Request? {

@@ -2,7 +2,7 @@ import ./hall { hall_with }
 
 const target = 500ms
 
-with Relay = new(target)
+with Relay = new(target), memory.Memory = memory.new()
 
 // Has Ann send a request, which a worker takes after `queued` and holds for `held`. The worker
 // then answers it, or drops it if there's no `reply`.
@@ -27,10 +27,10 @@ fn carry(
 test "a request's time is its wait for a worker plus the worker's own" {
   queued = each(1ms, 250ms, 499ms)
   kind = each(ReplyKind.all)
-  expect carry(queued, held: target - queued, kind: kind) == :replied("ok", kind)
+  expect carry(queued, held: target - queued, kind: kind) == :replied(Frozen.of("ok"), kind)
   expect take_timings() == [Timings { timely: 1 }]
 
-  expect carry(queued, held: target - queued + 1ms, kind: kind) == :replied("ok", kind)
+  expect carry(queued, held: target - queued + 1ms, kind: kind) == :replied(Frozen.of("ok"), kind)
   expect take_timings() == [Timings { slow: 1 }]
   expect take_timings() == []
 }
@@ -84,7 +84,7 @@ test "requests are held off until the last of an account's departures is over" {
   expect ask("ann", "browse", _ => false) == :withdrawn
 
   _ = take first
-  expect carry() == :replied("ok", :plain)
+  expect carry() == :replied(Frozen.of("ok"), :plain)
 }
 
 test "a late reply to an abandoned request isn't taken for the next one's" {
@@ -102,9 +102,11 @@ test "a late reply to an abandoned request isn't taken for the next one's" {
     () => {
       _ = tasks.sleep(1ms)
       job = take_job(hall_with("ann")) else panic("nothing is queued")
-      settle(abandoned.request, :replied("to one", :plain))
+      settle(abandoned.request, :replied(Frozen.of("to one"), :plain))
       job.answer("to two", :plain)
+      expect memory.Memory.held_by(:replies) == "to two".size
     },
   )
-  expect outcome == :replied("to two", :plain)
+  expect outcome == :replied(Frozen.of("to two"), :plain)
+  expect memory.Memory.held_by(:replies) == 0
 }

@@ -5,8 +5,9 @@ import server/config
 import server/listener
 import server/saved_state
 import ./hall { database, lot_count, save, save_departure, Standing, Visit }
-import ./inbox { Inbox, line_timeout }
+import ./inbox { Inbox, Input, line_timeout }
 import ./leases { Ending }
+import ./memory
 import ./passes
 import ./presence { Session }
 import ./protocol { Account, Body, ReplyKind }
@@ -17,9 +18,12 @@ const update_interval = 5s
 
 const replaced_write_timeout = 2s
 
-// The line stops growing this much short of the library's limit, to leave room for sessions,
-// replies and the store's own buffers.
-const spare_memory = 8 << 20
+// About how much memory a quiet connection takes, and how much of that the library counts with the
+// line's.
+const connection_size = 12 << 10
+const long_lived_session_size = 8 << 10
+
+const min_spare_memory = 8 << 20
 
 pub fn options(max_connections: Int?) -> listener.Options {
   listener.Options {
@@ -51,6 +55,13 @@ pub fn Lobby.new(pass_key: keys.Key, connections: Int) -> Lobby {
     crowded_above: connections * 3 / 4,
     full_above: connections - connections / 8,
   }
+}
+
+// The line stops growing this much short of the library's limit, to leave room for every
+// connection, for replies and for the store's own buffers.
+fn Lobby.spare_memory(self) -> Int {
+  uncounted = @connections * connection_size - presence.session_count() * long_lived_session_size
+  max(uncounted + memory.headroom_to_copy(protocol.max_reply_size), min_spare_memory)
 }
 
 // Why the gate ends a connection. The shopper is sent the case's name.
@@ -96,6 +107,7 @@ pub fn handle_connection(edit connection: listener.Connection, lobby: Lobby) {
 // Sends a line, but gives up soon after the session is replaced. Otherwise one account could hold
 // every connection, by reading from none of them.
 fn tell(edit connection: listener.Connection, session: Session, line: Str) {
+  _room = memory.occupy(:replies, line.size)
   tasks.cancel_when(
     () => {
       connection.send(line)
@@ -123,7 +135,7 @@ fn join_and_serve(edit connection: listener.Connection, session: Session, lobby:
 
   // A reconnect has nothing to save, so it doesn't wait for the disk.
   if not has_place(account) {
-    if not config.has_memory_for_growth(spare_memory) { return :unavailable }
+    if not config.has_memory_for_growth(lobby.spare_memory()) { return :unavailable }
     join(account) catch e {
       Log.line("can't save an arrival: {e}")
       return :unavailable
@@ -182,9 +194,17 @@ fn serve(edit connection: listener.Connection, session: Session, lobby: Lobby) -
     knows_of_admission = standing is :inside(_)
     if not knows_of_admission and presence.session_count() > lobby.crowded_above { return :crowded }
 
-    line =
-      next_line(edit connection, edit input, session, knows_of_admission, told_end) else continue
-    match protocol.parse_command(line) else return :bad_line {
+    command = match next_line(edit connection, edit input, session, knows_of_admission, told_end) {
+      none => continue
+      some(:line(line)) => protocol.parse_command(line) else return :bad_line
+      some(:dropped_request) => {
+        reason = if knows_of_admission { "unsent" } else { "not_admitted" }
+        tell(edit connection, session, "FAILED {reason}\n")
+        continue
+      }
+    }
+
+    match command {
       :status => knows_of_admission = false
       :ask(body) => {
         answer = ask(session.account, body, edit connection, edit input)
@@ -202,7 +222,7 @@ fn next_line(
   session: Session,
   was_inside: Bool,
   told_end: MonotonicTime?,
-) -> List<u8>? {
+) -> Input? {
   // A shutdown waits for the goodbye that follows a DONE.
   if unsaved_ending(session.account, Clock.monotonic()) is not some(:done) {
     connection.mark_idle()
@@ -210,6 +230,7 @@ fn next_line(
 
   input.next_line(
     edit connection,
+    if was_inside { :requests } else { :unadmitted_lines },
     presence.news_for(session.account),
     update_interval,
     () => has_news(session, was_inside, told_end),

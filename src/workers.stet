@@ -8,11 +8,15 @@ import server/saved_state
 import ./freezes { Deadline }
 import ./hall { database, Hall, save_pause }
 import ./lines { Line }
+import ./memory { Room }
 import ./protocol
 import ./relay
 
 const reply_timeout = 30s
 const no_news = tasks.Notify.new()
+
+// A reply of up to this size never waits for memory.
+const max_small_reply_size = 16 << 10
 
 pub const options: listener.Options = listener.Options {
   max_connections: 1000,
@@ -80,18 +84,18 @@ fn serve(edit connection: listener.Connection) {
   connection.idle_timeout = forever
   loop {
     connection.mark_idle()
-    unasked = connection.read_line_or(
-      protocol.max_reply_size, relay.request_queued, relay.has_queued_request,
-    )
+    unasked =
+      connection.read_line_or(protocol.max_reply_size, relay.request_queued, has_request_to_take)
     if unasked is not none { break }
 
     job = relay.take_job(database.state()) else continue
-    deadline = Deadline.after(reply_timeout)
+    var deadline = Deadline.after(reply_timeout)
     tasks.limit_waits(reply_timeout, () => {
       connection.send("REQUEST {job.request.id} {job.request.account} {job.request.body}\n")
     })
 
-    reply = protocol.parse_reply(read_reply(edit connection, deadline)) else break
+    var room: Room? = none
+    reply = protocol.parse_reply(read_reply(edit connection, edit deadline, edit room)) else break
 
     // A worker that's out of step could otherwise send one shopper's reply to another.
     if reply.id != job.request.id { break }
@@ -101,11 +105,24 @@ fn serve(edit connection: listener.Connection) {
   connection.send("BYE bad_line\n")
 }
 
-fn read_reply(edit connection: listener.Connection, deadline: Deadline) -> List<u8> {
+fn has_request_to_take() -> Bool { relay.has_queued_request() and memory.has_room_for_replies() }
+
+// The rest of a long reply is left with the worker until there's room, which isn't the worker's
+// time.
+fn read_reply(
+  edit connection: listener.Connection,
+  edit deadline: Deadline,
+  edit room: Room?,
+) -> List<u8> {
   var line = Line()
   while not line.is_whole {
     _ = lines.wait_for_piece(edit connection, deadline, no_news, () => false)
     line.read_piece(edit connection, protocol.max_reply_size)
+    if line.size > max_small_reply_size {
+      time_left = deadline.time_left()
+      if not memory.wait_to_read_reply(edit room, line.size) { fail listener.EndReason.draining }
+      deadline = Deadline.after(time_left)
+    }
   }
 
   line.into_bytes()

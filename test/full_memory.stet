@@ -33,8 +33,9 @@ fn main() {
     var shopper = gate.enter(account)
     shopper.send("ASK buy lamp")
     worker.expect_line("REQUEST {i + 1} {account} buy lamp")
-    worker.send("REPLY {i + 1} sold")
-    shopper.expect_line("REPLY sold")
+    receipt = if i == 0 { "sold" } else { "sold".pad_end(1_000_000, '.') }
+    worker.send("REPLY {i + 1} {receipt}")
+    shopper.expect_line("REPLY {receipt}")
     shopper.send("LEAVE")
     shopper.expect_line("BYE left")
   }
