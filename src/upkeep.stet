@@ -29,11 +29,16 @@ fn keep_maintaining() {
 // Each round begins with the same warning about backups.
 shared type LogWithoutRepeats { last_line: Text = "" }
 
+fn LogWithoutRepeats.is_new(edit self, line: Str) -> Bool { replace(edit @last_line, line) != line }
+
 LogWithoutRepeats is Log {
   fn line(edit self, line: LogLine) {
-    if replace(edit @last_line, line.unquoted()) != @last_line { Log.line(line) }
+    if @is_new(line.unquoted()) { Log.line(line) }
   }
 
-  fn record(self, record: system.LogRecord) { Log.record(record) }
+  fn record(edit self, record: system.LogRecord) {
+    if @is_new(record.text().unquoted()) { Log.record(record) }
+  }
+
   fn is_enabled(self, level: system.LogLevel) -> Bool { Log.is_enabled(level) }
 }
