@@ -62,6 +62,6 @@ Each has the answer that the gate gives today.
 - A `LEAVE` that's turned away while an earlier one of the account's is under way gets `BYE unknown`, since the place may not be kept.
 - An estimate supposes that the limit stays as it is, and that visits last as long as recent ones did (two minutes, at first). Unlike a position, it can grow.
 - While the disk can't be written, nobody new joins, leaves or is admitted. Reconnects and requests go on. A rise of the limit that isn't saved by the next review is forgotten, but a cut isn't.
-- Once the line and 12 KB for each possible connection take about 70% of the gate's memory, newcomers get `BYE unavailable`, and the sale goes on for the rest. If most connections are then sending more than they read, long replies wait until some close.
+- Once the line and 12 KB for each possible connection take about 70% of the gate's memory, newcomers get `BYE unavailable`, and the sale goes on for the rest. While memory is too short for the longest reply, most of those who wait are told `BYE crowded`. If those inside are using it, long replies wait until some of them disconnect.
 - A wait for memory is part of a request's time, so it can count as lag.
 - `--opens` can be changed until the draw. After it, the gate refuses to start on that folder with another time.

@@ -5,12 +5,13 @@ import tasks
 import ./protocol
 import ./relay
 
-// A pool may hold one part in `parts` of the memory. It also has to leave `spare` bytes under the
-// three quarters, for the copies that are made of a reply, and for the pools below it.
+// A pool may hold one part in `parts` of the memory. It also has to leave enough to copy the
+// longest reply, and `spare` bytes more for the pools below it, or replies could wait for each
+// other forever.
 pub table Pool     | parts: Int | spare: Size {
-  unadmitted_lines | 32         | 6 << 20
-  requests         | 8          | 5 << 20
-  replies          | 4          | 4 << 20
+  unadmitted_lines | 32         | 2 << 20
+  requests         | 8          | 1 << 20
+  replies          | 4          | 0
 }
 
 // Nobody is woken when memory outside the pools is freed.
@@ -40,8 +41,9 @@ pub fn occupy(pool: Pool, bytes: Size) -> Room {
 pub fn reserve(pool: Pool, bytes: Size) -> Room? {
   total = Memory.held_by(pool) + bytes
 
-  // What's in use is only sampled, and may not show any of the pool yet.
-  if total > pool.capacity() or total + attainable(pool.spare) > headroom() { return none }
+  // What's in use may not show any of the pool yet, and allocating adds up to a quarter.
+  needed = total + total / 4 + pool.spare + headroom_to_copy(protocol.max_reply_size)
+  if total > pool.capacity() or needed > headroom() { return none }
   occupy(pool, bytes)
 }
 
@@ -68,10 +70,13 @@ fn headroom() -> Int {
 
 // The runtime counts both what a task holds and what it asks for twice. And a rush of connections
 // can take megabytes before the next sample shows it.
-pub fn headroom_to_copy(size: Size) -> Int { attainable(size * 5 + min(limit() / 16, 16 << 20)) }
+fn headroom_to_copy(size: Size) -> Int { attainable(size * 5 + min(limit() / 16, 16 << 20)) }
 
 // A very small gate would wait forever for more than this.
 fn attainable(margin: Int) -> Int { min(margin, limit() / 8) }
+
+// Whether the longest reply would have to wait to be copied.
+pub fn is_short() -> Bool { headroom() < headroom_to_copy(protocol.max_reply_size) }
 
 // Whether a worker should be given another request. A quarter of the pool is kept for the replies
 // that are already on their way.

@@ -18,11 +18,8 @@ const update_interval = 5s
 
 const replaced_write_timeout = 2s
 
-// About how much memory a quiet connection takes, and how much of that the library counts with the
-// line's.
-const connection_size = 12 << 10
-const long_lived_session_size = 8 << 10
-
+const connection_size = 12 << 10  // about how much memory a quiet one takes
+const room_for_replies = 3 << 20
 const min_spare_memory = 8 << 20
 
 pub fn options(max_connections: Int?) -> listener.Options {
@@ -60,8 +57,15 @@ pub fn Lobby.new(pass_key: keys.Key, connections: Int) -> Lobby {
 // The line stops growing this much short of the library's limit, to leave room for every
 // connection, for replies and for the store's own buffers.
 fn Lobby.spare_memory(self) -> Int {
-  uncounted = @connections * connection_size - presence.session_count() * long_lived_session_size
-  max(uncounted + memory.headroom_to_copy(protocol.max_reply_size), min_spare_memory)
+  unused = @connections - presence.session_count()
+  max(unused * connection_size + room_for_replies, min_spare_memory)
+}
+
+// With a full line, those who wait could keep a long reply from ever finding room. A few of them
+// can't.
+fn Lobby.is_crowded(self) -> Bool {
+  sessions = presence.session_count()
+  sessions > @crowded_above or (sessions > @crowded_above / 4 and memory.is_short())
 }
 
 // Why the gate ends a connection. The shopper is sent the case's name.
@@ -192,7 +196,7 @@ fn serve(edit connection: listener.Connection, session: Session, lobby: Lobby) -
     }
 
     knows_of_admission = standing is :inside(_)
-    if not knows_of_admission and presence.session_count() > lobby.crowded_above { return :crowded }
+    if not knows_of_admission and lobby.is_crowded() { return :crowded }
 
     command = match next_line(edit connection, edit input, session, knows_of_admission, told_end) {
       none => continue

@@ -6,9 +6,11 @@ import ./gate { Client }
 const crowd_size = 100_000
 const doors = 50
 
+fn account_at(door: Int, turn: Int) -> Text { "{door}-{turn}-".pad_end(128, 'x') }
+
 fn fill_line(door: Int) {
   for i in 0..crowd_size / doors {
-    var shopper = gate.join("{door}-{i}-".pad_end(128, 'x'))
+    var shopper = gate.join(account_at(door, i))
     line = shopper.read_line()
     if line == "BYE unavailable" { return }
     if not line.starts_with("WAITING ") { panic("a newcomer was sent the wrong line") }
@@ -17,7 +19,7 @@ fn fill_line(door: Int) {
   panic("the line never filled")
 }
 
-fn main() {
+fn buy_in_turn() {
   process = gate.start("--opens {Clock.now()} --min-limit 1 --max-limit 1", memory: "16M")
   var worker = gate.add_worker()
   _ = gate.enter("ann")
@@ -41,4 +43,26 @@ fn main() {
   }
 
   gate.stop(process)
+}
+
+// Those in a full line all connect at once, and a long reply still finds room.
+fn fetch_in_a_crowd() {
+  flags = "--opens {Clock.now()} --min-limit 1 --max-limit 1 --data crowd"
+  gate.with_workers(gate.start(flags, memory: "64M"), 1, () => {
+    var ann = gate.enter("ann")
+    _ = tasks.map_index(doors, door => fill_line(door))
+    _crowd = tasks.map_index(1500, max_tasks: doors, i => {
+      var shopper = gate.join(account_at(i % doors, i / doors))
+      _ = shopper.read_line()
+      shopper
+    })
+
+    ann.send("ASK 1000000")
+    if not gate.is_reply(ann.read_line(), 1_000_000) { panic("a reply was lost") }
+  })
+}
+
+fn main() {
+  buy_in_turn()
+  fetch_in_a_crowd()
 }
