@@ -16,6 +16,9 @@ Each has the answer that the gate gives today.
 - There's no TLS, passes don't expire, and a worker retires by closing its connection.
 - Between `time_up` or `done` and the saving of that end, `STATUS` gets nothing until the `BYE`. After an idle end it gets `BYE ended` at once.
 - A crash undoes a `DONE` that wasn't saved yet, so a store that allows one purchase has to check that itself.
+- An unfinished line can hold a crowded gate's connection for 30 seconds.
+- A turn can run out during a pause, and a restart gives a no-show the whole idle time.
+- An outage counts toward the length of a visit, and so toward the estimates.
 
 ## Rules that must always hold
 1. My account gets one draw, however often I connect, leave or come back, and even if the gate restarts.
