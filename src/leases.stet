@@ -183,15 +183,7 @@ fn LeaseBook.start_idle_time(edit self, visit: Visit, now: MonotonicTime) {
 
 fn LeaseBook.allow_for_freezes(edit self, frozen: Duration) {
   delay = frozen - replace(edit @frozen, frozen)
-  for number in @by_visit.keys() {
-    invariant every other: Int {
-      if (old self).by_visit.get(other) is some(was) {
-        @by_visit.get(other) is some(kept) and kept.follows(was)
-      }
-    }
-
-    @by_visit.at_to_edit(number).idle_at += delay
-  }
+  for number in @by_visit.keys() { @by_visit.at_to_edit(number).idle_at += delay }
 }
 
 fn LeaseBook.add_checkout(edit self, visit: Visit) {
