@@ -62,7 +62,7 @@ fn keep_admitting(policy: Policy) {
 fn review_limit(policy: Policy, limit: Limit, window: Window) -> Limit {
   claim last pacing.next_limit returned result
 
-  // The choice starts from no more than the saved limit, and has the real crowd and timings.
+  // The choice starts from the limit, less any unsaved rise, and has the real crowd and timings.
   claim before pacing.next_limit(used, from, crowd, timings) {
     used == policy
       and last relay.take_timings returned shoppers
@@ -75,7 +75,7 @@ fn review_limit(policy: Policy, limit: Limit, window: Window) -> Limit {
       } else {
         crowd.inside_at_pause is none
       })
-      and from <= min(limit, max(saved.limit, policy.min_limit))
+      and from == min(limit, max(saved.limit, policy.min_limit))
   }
 
   hall = database.state()
