@@ -13,6 +13,8 @@ pub const line_timeout = 30s
 // A line of up to this size needs no room in a pool.
 const max_small_line_size = 1 << 10
 
+const statuses_per_turn = 1000
+
 pub type Input =
   | line(List<u8>)
   | dropped_request  // There was no room for it.
@@ -71,12 +73,6 @@ pub fn Inbox.wait_for_leave(
 ) -> Bool {
   loop {
     if connection.buffered_size() == 0 {
-      // A flood of STATUS never has to wait for input, and would hold up everyone else.
-      if @statuses > 0 {
-        _ = tasks.yield_now()
-        if Clock.monotonic() >= call.deadline or not call.is_queued() { return false }
-      }
-
       time_left = call.deadline - Clock.monotonic()
       woken_by = connection.wait_for_input_or(
         call.news(),
@@ -97,5 +93,11 @@ pub fn Inbox.wait_for_leave(
     if command is not some(:status) { return command is some(:leave) }
     @statuses += 1
     @line = Line()
+
+    // A flood of STATUS never has to wait for input, and would hold up everyone else.
+    if @statuses % statuses_per_turn == 0 {
+      _ = tasks.yield_now()
+      if Clock.monotonic() >= call.deadline or not call.is_queued() { return false }
+    }
   }
 }

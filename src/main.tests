@@ -634,6 +634,16 @@ test "a LEAVE withdraws a request that's waiting on the same connection" {
   })
 }
 
+test "a second ASK waits for the first's answer, and is then withdrawn by a LEAVE behind it" {
+  with_busy_worker(() => {
+    expect send("bo", "ASK one\nASK two\nSTATUS") == ""
+    expect send("bo", "LEAVE") == ""
+    expect send("worker", "REPLY 1 seen") == "REQUEST 2 bo one"
+    expect send("worker", "REPLY 2 sold") == ""
+    expect receive("bo") == "REPLY sold\nFAILED unsent\nADMITTED\nBYE left"
+  })
+}
+
 test "a LEAVE that comes after a worker has taken the request waits for its reply" {
   with_busy_worker(() => {
     expect send("bo", "ASK buy lamp") == ""
