@@ -1,11 +1,5 @@
 # Notes
 
-## Open questions
-Each has the answer that the gate gives today.
-
-- **Should the line give up memory so that every connection fits?** It does, since a full line and a flood of connections together cut off workers. Where memory is what limits the connections, as in 256 MB, that about halves the longest line. A lower `--max-connections` gives it back.
-- **Does an account that has left have to be erased from the folder by some time?** It isn't, until the journal has grown enough to be rewritten. Rewriting it on a schedule would freeze the gate on a stalled disk.
-
 ## Settled by the owner
 - A `LEAVE` may be turned away when newcomers aren't, if it would take a connection that an admitted shopper may need.
 - Newcomers needn't leave a connection for each admitted shopper. Behind a stalled disk they can hold seven eighths.
