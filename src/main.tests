@@ -1,86 +1,22 @@
 // These tests run the real main on a simulated network, disk and clock.
-import codec
 import runtime
-import sha256
 import sim
 import tasks
 import server/scenarios {
   close, connect_to, count_writes_containing, kill, move_clock, power_loss, run_command,
   send_sigterm, set_disk_fault, start, stored_rows, wait, write_bytes, write_bytes_until,
 }
+import ./scenes/helpers {
+  add_worker, addresses, admission, ask_quickly, ask_slowly, call_back, count_admitted,
+  count_inside, crash_and_restart, crowd_the_gate, echo_requests, enter, expect_admission_soon,
+  expect_goodbye, healthy_window, heard_at, in_many_orders, join, leave_line, network_buffer,
+  next_lines, other_token, pass_for, pass_key, pause_line, position_in, post, raise_limit_twice,
+  receive, resume_line, saved_limit, Seconds, send, start_request, status, tell_gate,
+  time_of_admission, tokens_setting, wait_until, with_full_store, with_gate, with_risen_limit,
+  with_rising_limit, with_two_waiting, with_visit, worker_token,
+}
 
 with scenarios
-
-const pass_key = "the key for this sale's passes"
-const worker_token = "a-token-for-the-store"
-const other_token = "a-token-for-the-office"
-const addresses = "--listen 127.0.0.1:8090 --workers 127.0.0.1:9000"
-const tokens_setting: Text = "WORKER_TOKENS=store:{worker_token},office:{other_token}"
-
-// Starts the gate, for a sale that opens after `opens_in` with room for `limit` shoppers, and
-// connects "worker". The limit is fixed, unless there's a `max_limit`.
-fn with_gate(
-  opens_in: Duration = 0s,
-  limit: Int = 1,
-  max_limit: Int? = none,
-  step: Int = 1,
-  window: Duration = 2s,
-  idle: Duration = 5m,
-  no_show: Duration = 30s,
-  max_connections: Int = 100,
-  more_flags: Str = "",
-  scene: fn(),
-) {
-  scenarios.run(main, autostart: false, settings: ["PASS_KEY={pass_key}", tokens_setting], () => {
-    limits =
-      "--min-limit {limit} --max-limit {max_limit else limit} --step {step} --window {window}"
-    sessions = "--idle {idle} --no-show {no_show} --max-connections {max_connections}"
-    flags = "{addresses} {limits} {sessions} {more_flags} --opens {Clock.now() + opens_in}"
-    start(flags.words().map(word => "{word}"))
-    add_worker("worker")
-    scene()
-  })
-}
-
-fn add_worker(connection: Str) {
-  connect_to(connection, 9000)
-  expect send(connection, "WORKER {worker_token}") == "READY"
-}
-
-// Starts a sale that has room for one shopper, and lets in the account "first".
-fn with_full_store(scene: fn()) {
-  with_gate(() => {
-    enter("first")
-    scene()
-  })
-}
-
-// Sends a line on the named connection, and returns what arrives within a second.
-fn send(connection: Str, line: Str) -> Text {
-  write_bytes(connection, "{line}\n", 1s).bytes().utf8_lossy().trim_end()
-}
-
-fn receive(connection: Str) -> Text {
-  write_bytes(connection, "", 1s).bytes().utf8_lossy().trim_end()
-}
-
-// Varies the order of tasks. Left alone, the simulator's delays can add up to more than the second
-// for which `send` listens, and a reply that's only late would look like none.
-fn in_many_orders<T: Owned>(race: fn() -> T) -> T {
-  sim.set_max_delay(5ms)
-  simulate(only: [], race)
-}
-
-fn pass_for(account: Str) -> Text { codec.hex(sha256.hmac(pass_key, account).to_send()) }
-
-// Connects as an account. The connection has the account's name, unless it's given another.
-fn join(account: Str, on: Str? = none) -> Text {
-  send(on else account, "JOIN {account} {pass_for(account)}")
-}
-
-fn enter(account: Str) {
-  if not join(account).ends_with("ADMITTED") { expect receive(account) == "ADMITTED" }
-}
 
 test "arrivals line up in order, and keep their places through a power failure" {
   with_full_store(() => {
@@ -192,19 +128,6 @@ test "an account that connects three times at once gets one place, and keeps one
 }
 
 // ## The draw
-
-// Reads what a connection has been sent so far, and then asks where it stands.
-fn status(connection: Str) -> Text {
-  _ = write_bytes(connection, "", 1ms)
-  send(connection, "STATUS").lines().last() else ""
-}
-
-// Someone who has been admitted counts as 0.
-fn position_in(reply: Str) -> Int {
-  if reply == "ADMITTED" { return 0 }
-  ["WAITING", position, ..] = reply.words().list() else panic("not waiting")
-  position.to_int() else panic("not a position")
-}
 
 test "early arrivals are shuffled, and later ones line up behind them" {
   with_gate(opens_in: 10s, () => {
@@ -381,12 +304,6 @@ test "only an admitted shopper's request reaches the store" {
     expect send("worker", "REPLY 1 sold") == ""
     expect receive("first") == "REPLY sold"
   })
-}
-
-// Plays a worker that answers each request with its account and body, until none comes.
-fn echo_requests(worker: Str) {
-  var line = receive(worker)
-  while line.strip_prefix("REQUEST ") is some(request) { line = send(worker, "REPLY {request}") }
 }
 
 test "shoppers who ask at once each get their own reply" {
@@ -772,13 +689,6 @@ test "a departure that may have been saved isn't answered as if the place were k
 
 // ## LEAVE as a first line
 
-fn leave_line(account: Str) -> Text { "LEAVE {account} {pass_for(account)}" }
-
-// Takes three quarters of a gate's 16 connections.
-fn crowd_the_gate() {
-  for i in 0..12 { _ = join("crowd{i}") }
-}
-
 test "a shopper can leave a crowded line, but only by their own pass" {
   with_gate(max_connections: 16, () => {
     close("worker")
@@ -953,11 +863,6 @@ test "three LEAVEs at once give up one place, and each is answered" {
 }
 
 // ## Pacing
-
-// Has "first" send a request that the store answers at once, and waits out the window.
-fn healthy_window() {
-  _ = tasks.all(() => send("first", "ASK browse"), () => echo_requests("worker"), () => wait(2s))
-}
 
 test "the limit climbs a step for each healthy window, and lag halves it without ejecting anyone" {
   with_gate(max_limit: 100, () => {
@@ -1211,15 +1116,6 @@ test "a long, silent wait costs neither a shopper nor a worker their connection"
 
 // ## What counts as activity
 
-fn wait_until(time: MonotonicTime) { wait(max(time - Clock.monotonic(), 0s)) }
-
-// Listens on a connection until it's told that it's in, and returns when that was.
-fn time_of_admission(connection: Str) -> MonotonicTime {
-  told = write_bytes_until(connection, "", 1m, reply => reply.bytes().ends_with("ADMITTED\n"))
-  expect told.bytes().ends_with("ADMITTED\n")
-  Clock.monotonic()
-}
-
 // Runs `poll` each half second until it stops saying ADMITTED, and returns what it said then.
 // Bo has to get the room when it's `due`, or in the two seconds after.
 fn poll_until_visit_ends(due: MonotonicTime, poll: concurrent fn() -> Text) -> Text {
@@ -1291,7 +1187,6 @@ test "a shopper who was offline at their turn has the idle time from when they'r
   })
 }
 
-type Seconds = Int where 0 <= it <= 8
 type Move = status | reconnect | hang_up | ask(takes: Seconds, is_answered: Bool) | restart
 type Moves = List<(Seconds, Move)> where it.size <= 8
 
@@ -1340,58 +1235,7 @@ test "whatever else a shopper does, only their first ADMITTED and their requests
   })
 }
 
-// Sends a request, which the worker holds for a time, and then either answers or drops.
-fn ask_slowly(connection: Str, takes: Duration, is_answered: Bool) {
-  _ = write_bytes(connection, "ASK look\n", 1ms)
-  ["REQUEST", id, ..] = receive("worker").words().list() else panic("not a request")
-  wait(takes)
-  if is_answered { _ = write_bytes("worker", "REPLY {id} seen\n", 1ms) } else { close("worker") }
-  expect receive(connection) == if is_answered { "REPLY seen" } else { "FAILED unknown" }
-}
-
 // ## The time limit
-
-// Sends a line without listening for an answer.
-fn post(connection: Str, line: Str) { expect write_bytes(connection, "{line}\n", 0s).bytes() == "" }
-
-fn next_lines(connection: Str) -> Text {
-  write_bytes(connection, "", 1m).bytes().utf8_lossy().trim_end()
-}
-
-// When the lines that were just read arrived, since a read of an open connection ends with 100 ms
-// of silence.
-fn heard_at() -> MonotonicTime { Clock.monotonic() - 100ms }
-
-// Returns what a shopper is told when their wait is over.
-fn admission(connection: Str) -> Text {
-  told = write_bytes_until(connection, "", 1m, reply => reply.bytes().contains("ADMITTED"))
-  told.bytes().utf8_lossy().lines().last() else ""
-}
-
-// Starts a sale with room for one. Ann has been told `greeting` at the time that `scene` is given,
-// and Bo waits.
-fn with_visit(flags: Str, greeting: Str, idle: Duration = 5m, scene: fn(MonotonicTime)) {
-  with_gate(opens_in: 1.25s, idle: idle, more_flags: flags, () => {
-    _ = join("ann")
-    expect admission("ann") == greeting
-    told = heard_at()
-    _ = join("bo")
-    scene(told)
-  })
-}
-
-// The connection has to be sent just this line, when it's `due` or in the two seconds after.
-fn expect_goodbye(connection: Str, line: Str, due: MonotonicTime) {
-  reply = write_bytes(connection, "", 1m)
-  expect reply.bytes() == "{line}\n" and reply.is_closed()
-  expect 0s <= Clock.monotonic() - due <= 2s
-}
-
-// Has Ann send a request, and the worker take it.
-fn start_request(id: Int, on: Str = "ann") {
-  post(on, "ASK pay")
-  expect next_lines("worker") == "REQUEST {id} ann pay"
-}
 
 test "a visit counts down from its first ADMITTED, and ends when its time is up" {
   with_visit("--max-visit 4s", "ADMITTED 4", told => {
@@ -1900,13 +1744,6 @@ test "nobody loses their visit to time that passes during a shutdown" {
 
 // ## Running short of connections
 
-// Joins, and hangs up unless that found the account admitted.
-fn call_back(account: Str) -> Text {
-  reply = join(account)
-  if reply != "ADMITTED" { close(account) }
-  reply
-}
-
 test "nobody is given a turn that there's no connection to take" {
   with_gate(max_limit: 100, max_connections: 4, () => {
     enter("first")
@@ -1928,9 +1765,6 @@ test "nobody is given a turn that there's no connection to take" {
     expect ["c", "d"].all(account => call_back(account) == "ADMITTED")
   })
 }
-
-// The simulated network holds this much unread output.
-const network_buffer = 64 << 10
 
 // Asks, and has the store answer with a line of `size` bytes, which is left unread.
 fn leave_reply_unread(connection: Str, size: Size, next_lines: Str = "") {
@@ -2096,32 +1930,6 @@ test "everyone who is connected can leave at once, from the line or from the sto
 
 // ## Pausing
 
-// Sends a first line to the workers' address, and returns the goodbye.
-fn tell_gate(line: Str, on: Str = "store") -> Text {
-  connect_to(on, 9000)
-  reply = write_bytes(on, "{line}\n", 1m)
-  expect reply.is_closed()
-  close(on)
-  reply.bytes().utf8_lossy().trim_end()
-}
-
-fn pause_line() { expect tell_gate("PAUSE {worker_token}") == "BYE paused" }
-
-fn resume_line() { expect tell_gate("RESUME {worker_token}") == "BYE resumed" }
-
-// Starts a sale with room for one. Ann is inside, and Bo and then Cy wait.
-fn with_two_waiting(scene: fn()) {
-  with_visit("", "ADMITTED", _ => {
-    _ = join("cy")
-    scene()
-  })
-}
-
-fn expect_admission_soon(connection: Str, line: Str = "ADMITTED") {
-  since = Clock.monotonic()
-  expect admission(connection) == line and Clock.monotonic() - since <= 2s
-}
-
 test "a pause holds the door until RESUME, and those inside carry on" {
   with_two_waiting(() => {
     pause_line()
@@ -2171,13 +1979,6 @@ test "those who wait learn of a pause, and of its end, at their next update" {
     expect next_lines("bo") == "WAITING 1 120"
     expect receive("ann") == ""
   })
-}
-
-fn crash_and_restart() {
-  close("worker")
-  power_loss()
-  start([])
-  add_worker("worker")
 }
 
 test "a pause outlasts a crash, and so does its end" {
@@ -2255,32 +2056,6 @@ test "only a first line with a valid token, on the workers' address, pauses or r
 }
 
 // ## The limit during a pause
-
-// Has Ann send a request, which the worker answers at once. It takes a fifth of a second.
-fn ask_quickly() { ask_slowly("ann", 0s, is_answered: true) }
-
-fn count_admitted(accounts: [Text]) -> Int {
-  accounts.count(account => status(account) == "ADMITTED")
-}
-
-// Starts a sale whose limit is 2, and rises by 2. Ann and Bo are inside, and nobody has asked yet.
-// `scene` is given the ten who wait.
-fn with_rising_limit(window: Duration = 1s, scene: fn([Text])) {
-  with_gate(limit: 2, max_limit: 50, step: 2, window: window, () => {
-    for account in ["ann", "bo"] { enter(account) }
-    waiting = List.filled_by(10, i => "waiting{i}")
-    for account in waiting { _ = join(account) }
-    scene(waiting)
-  })
-}
-
-// Lets the first four of those who wait in, under a limit of 6.
-fn raise_limit_twice(waiting: [Text]) {
-  for pair in waiting[..4].chunks(2) {
-    ask_quickly()
-    for account in pair { expect admission(account) == "ADMITTED" }
-  }
-}
 
 test "quick replies during a pause don't raise the limit, and those after it do" {
   with_rising_limit(waiting => {
@@ -2390,42 +2165,6 @@ test "a cut that couldn't be saved before a pause still holds after it" {
 }
 
 // ## Lag around a pause
-
-fn saved_limit() -> Int {
-  [row] = stored_rows("limit") else panic("no limit is saved")
-  row.value.to_int() else panic("not a limit")
-}
-
-fn count_inside() -> Size { stored_rows("inside").size }
-
-// Starts a sale in which one quick reply has just taken the limit from 2 to `limit`, and filled the
-// store. `scene` is given everyone but Ann, in the order that they came, and the time of the rise.
-fn with_risen_limit(
-  limit: Int,
-  shoppers: Int,
-  window: Duration,
-  max_limit: Int? = none,
-  scene: fn([Text], MonotonicTime),
-) {
-  with_gate(
-    limit: 2,
-    max_limit: max_limit else limit,
-    step: limit - 2,
-    window: window,
-    max_connections: 400,
-    more_flags: "--target 200ms",
-    () => {
-      enter("ann")
-      others = List.filled_by(shoppers - 1, i => "shopper{i}")
-      for account in others { _ = join(account) }
-      ask_quickly()
-      expect admission(others[1]) == "ADMITTED"
-      rise = heard_at()
-      expect saved_limit() == limit and count_inside() == limit
-      scene(others, rise)
-    },
-  )
-}
 
 fn leave_together(accounts: [Text]) {
   goodbyes = tasks.map(accounts, account => send(account, "LEAVE"))

@@ -1,0 +1,302 @@
+// What the scenes in this folder share. A scene runs the real main on a simulated network, disk and
+// clock. It names each connection, and a shopper's usually has the name of their account.
+import codec
+import sha256
+import sim
+import tasks
+import server/scenarios {
+  close, connect_to, power_loss, start, stored_rows, wait, write_bytes, write_bytes_until,
+}
+import ../main
+
+with scenarios
+
+// ## Starting the gate
+
+pub const pass_key = "the key for this sale's passes"
+pub const worker_token = "a-token-for-the-store"
+pub const other_token = "a-token-for-the-office"
+pub const addresses = "--listen 127.0.0.1:8090 --workers 127.0.0.1:9000"
+pub const tokens_setting: Text = "WORKER_TOKENS=store:{worker_token},office:{other_token}"
+
+// Starts the gate, for a sale that opens after `opens_in` with room for `limit` shoppers, and
+// connects "worker". The limit is fixed, unless there's a `max_limit`.
+pub fn with_gate(
+  opens_in: Duration = 0s,
+  limit: Int = 1,
+  max_limit: Int? = none,
+  step: Int = 1,
+  window: Duration = 2s,
+  idle: Duration = 5m,
+  no_show: Duration = 30s,
+  max_connections: Int = 100,
+  more_flags: Str = "",
+  scene: fn(),
+) {
+  scenarios.run(
+    main.main,
+    autostart: false,
+    settings: ["PASS_KEY={pass_key}", tokens_setting],
+    () => {
+      limits =
+        "--min-limit {limit} --max-limit {max_limit else limit} --step {step} --window {window}"
+      sessions = "--idle {idle} --no-show {no_show} --max-connections {max_connections}"
+      flags = "{addresses} {limits} {sessions} {more_flags} --opens {Clock.now() + opens_in}"
+      start(flags.words().map(word => "{word}"))
+      add_worker("worker")
+      scene()
+    },
+  )
+}
+
+pub fn add_worker(connection: Str) {
+  connect_to(connection, 9000)
+  expect send(connection, "WORKER {worker_token}") == "READY"
+}
+
+// Starts a sale that has room for one shopper, and lets in the account "first".
+pub fn with_full_store(scene: fn()) {
+  with_gate(() => {
+    enter("first")
+    scene()
+  })
+}
+
+// Starts a sale with room for one. Ann has been told `greeting` at the time that `scene` is given,
+// and Bo waits.
+pub fn with_visit(flags: Str, greeting: Str, idle: Duration = 5m, scene: fn(MonotonicTime)) {
+  with_gate(opens_in: 1.25s, idle: idle, more_flags: flags, () => {
+    _ = join("ann")
+    expect admission("ann") == greeting
+    told = heard_at()
+    _ = join("bo")
+    scene(told)
+  })
+}
+
+// Starts a sale with room for one. Ann is inside, and Bo and then Cy wait.
+pub fn with_two_waiting(scene: fn()) {
+  with_visit("", "ADMITTED", _ => {
+    _ = join("cy")
+    scene()
+  })
+}
+
+pub fn crash_and_restart() {
+  close("worker")
+  power_loss()
+  start([])
+  add_worker("worker")
+}
+
+// ## Sending and listening
+
+// Sends a line on the named connection, and returns what arrives within a second.
+pub fn send(connection: Str, line: Str) -> Text {
+  write_bytes(connection, "{line}\n", 1s).bytes().utf8_lossy().trim_end()
+}
+
+// Sends a line without listening for an answer.
+pub fn post(connection: Str, line: Str) {
+  expect write_bytes(connection, "{line}\n", 0s).bytes() == ""
+}
+
+pub fn receive(connection: Str) -> Text {
+  write_bytes(connection, "", 1s).bytes().utf8_lossy().trim_end()
+}
+
+pub fn next_lines(connection: Str) -> Text {
+  write_bytes(connection, "", 1m).bytes().utf8_lossy().trim_end()
+}
+
+// When the lines that were just read arrived, since a read of an open connection ends with 100 ms
+// of silence.
+pub fn heard_at() -> MonotonicTime { Clock.monotonic() - 100ms }
+
+// The connection has to be sent just this line, when it's `due` or in the two seconds after.
+pub fn expect_goodbye(connection: Str, line: Str, due: MonotonicTime) {
+  reply = write_bytes(connection, "", 1m)
+  expect reply.bytes() == "{line}\n" and reply.is_closed()
+  expect 0s <= Clock.monotonic() - due <= 2s
+}
+
+// The simulated network holds this much unread output.
+pub const network_buffer = 64 << 10
+
+// ## Time and races
+
+pub fn wait_until(time: MonotonicTime) { wait(max(time - Clock.monotonic(), 0s)) }
+
+// Varies the order of tasks. Left alone, the simulator's delays can add up to more than the second
+// for which `send` listens, and a reply that's only late would look like none.
+pub fn in_many_orders<T: Owned>(race: fn() -> T) -> T {
+  sim.set_max_delay(5ms)
+  simulate(only: [], race)
+}
+
+pub type Seconds = Int where 0 <= it <= 8
+
+// ## Shoppers
+
+pub fn pass_for(account: Str) -> Text { codec.hex(sha256.hmac(pass_key, account).to_send()) }
+
+pub fn leave_line(account: Str) -> Text { "LEAVE {account} {pass_for(account)}" }
+
+// Connects as an account. The connection has the account's name, unless it's given another.
+pub fn join(account: Str, on: Str? = none) -> Text {
+  send(on else account, "JOIN {account} {pass_for(account)}")
+}
+
+pub fn enter(account: Str) {
+  if not join(account).ends_with("ADMITTED") { expect receive(account) == "ADMITTED" }
+}
+
+// Joins, and hangs up unless that found the account admitted.
+pub fn call_back(account: Str) -> Text {
+  reply = join(account)
+  if reply != "ADMITTED" { close(account) }
+  reply
+}
+
+// Takes three quarters of a gate's 16 connections.
+pub fn crowd_the_gate() {
+  for i in 0..12 { _ = join("crowd{i}") }
+}
+
+// Reads what a connection has been sent so far, and then asks where it stands.
+pub fn status(connection: Str) -> Text {
+  _ = write_bytes(connection, "", 1ms)
+  send(connection, "STATUS").lines().last() else ""
+}
+
+// Someone who has been admitted counts as 0.
+pub fn position_in(reply: Str) -> Int {
+  if reply == "ADMITTED" { return 0 }
+  ["WAITING", position, ..] = reply.words().list() else panic("not waiting")
+  position.to_int() else panic("not a position")
+}
+
+// Returns what a shopper is told when their wait is over.
+pub fn admission(connection: Str) -> Text {
+  told = write_bytes_until(connection, "", 1m, reply => reply.bytes().contains("ADMITTED"))
+  told.bytes().utf8_lossy().lines().last() else ""
+}
+
+// Listens on a connection until it's told that it's in, and returns when that was.
+pub fn time_of_admission(connection: Str) -> MonotonicTime {
+  told = write_bytes_until(connection, "", 1m, reply => reply.bytes().ends_with("ADMITTED\n"))
+  expect told.bytes().ends_with("ADMITTED\n")
+  Clock.monotonic()
+}
+
+pub fn expect_admission_soon(connection: Str, line: Str = "ADMITTED") {
+  since = Clock.monotonic()
+  expect admission(connection) == line and Clock.monotonic() - since <= 2s
+}
+
+// ## Requests
+
+// Has Ann send a request, and the worker take it.
+pub fn start_request(id: Int, on: Str = "ann") {
+  post(on, "ASK pay")
+  expect next_lines("worker") == "REQUEST {id} ann pay"
+}
+
+// Plays a worker that answers each request with its account and body, until none comes.
+pub fn echo_requests(worker: Str) {
+  var line = receive(worker)
+  while line.strip_prefix("REQUEST ") is some(request) { line = send(worker, "REPLY {request}") }
+}
+
+// Sends a request, which the worker holds for a time, and then either answers or drops.
+pub fn ask_slowly(connection: Str, takes: Duration, is_answered: Bool) {
+  _ = write_bytes(connection, "ASK look\n", 1ms)
+  ["REQUEST", id, ..] = receive("worker").words().list() else panic("not a request")
+  wait(takes)
+  if is_answered { _ = write_bytes("worker", "REPLY {id} seen\n", 1ms) } else { close("worker") }
+  expect receive(connection) == if is_answered { "REPLY seen" } else { "FAILED unknown" }
+}
+
+// Has Ann send a request, which the worker answers at once. It takes a fifth of a second.
+pub fn ask_quickly() { ask_slowly("ann", 0s, is_answered: true) }
+
+// ## Pausing
+
+// Sends a first line to the workers' address, and returns the goodbye.
+pub fn tell_gate(line: Str, on: Str = "store") -> Text {
+  connect_to(on, 9000)
+  reply = write_bytes(on, "{line}\n", 1m)
+  expect reply.is_closed()
+  close(on)
+  reply.bytes().utf8_lossy().trim_end()
+}
+
+pub fn pause_line() { expect tell_gate("PAUSE {worker_token}") == "BYE paused" }
+
+pub fn resume_line() { expect tell_gate("RESUME {worker_token}") == "BYE resumed" }
+
+// ## The limit
+
+// Starts a sale whose limit is 2, and rises by 2. Ann and Bo are inside, and nobody has asked yet.
+// `scene` is given the ten who wait.
+pub fn with_rising_limit(window: Duration = 1s, scene: fn([Text])) {
+  with_gate(limit: 2, max_limit: 50, step: 2, window: window, () => {
+    for account in ["ann", "bo"] { enter(account) }
+    waiting = List.filled_by(10, i => "waiting{i}")
+    for account in waiting { _ = join(account) }
+    scene(waiting)
+  })
+}
+
+// Lets the first four of those who wait in, under a limit of 6.
+pub fn raise_limit_twice(waiting: [Text]) {
+  for pair in waiting[..4].chunks(2) {
+    ask_quickly()
+    for account in pair { expect admission(account) == "ADMITTED" }
+  }
+}
+
+// Starts a sale in which one quick reply has just taken the limit from 2 to `limit`, and filled the
+// store. `scene` is given everyone but Ann, in the order that they came, and the time of the rise.
+pub fn with_risen_limit(
+  limit: Int,
+  shoppers: Int,
+  window: Duration,
+  max_limit: Int? = none,
+  scene: fn([Text], MonotonicTime),
+) {
+  with_gate(
+    limit: 2,
+    max_limit: max_limit else limit,
+    step: limit - 2,
+    window: window,
+    max_connections: 400,
+    more_flags: "--target 200ms",
+    () => {
+      enter("ann")
+      others = List.filled_by(shoppers - 1, i => "shopper{i}")
+      for account in others { _ = join(account) }
+      ask_quickly()
+      expect admission(others[1]) == "ADMITTED"
+      rise = heard_at()
+      expect saved_limit() == limit and count_inside() == limit
+      scene(others, rise)
+    },
+  )
+}
+
+// Has "first" send a request that the store answers at once, and waits out the window.
+pub fn healthy_window() {
+  _ = tasks.all(() => send("first", "ASK browse"), () => echo_requests("worker"), () => wait(2s))
+}
+
+pub fn count_admitted(accounts: [Text]) -> Int {
+  accounts.count(account => status(account) == "ADMITTED")
+}
+
+pub fn saved_limit() -> Int {
+  [row] = stored_rows("limit") else panic("no limit is saved")
+  row.value.to_int() else panic("not a limit")
+}
+
+pub fn count_inside() -> Size { stored_rows("inside").size }
