@@ -7,13 +7,13 @@ import server/scenarios {
   send_sigterm, set_disk_fault, start, stored_rows, wait, write_bytes, write_bytes_until,
 }
 import ./scenes/helpers {
-  add_worker, addresses, admission, ask_quickly, ask_slowly, call_back, count_admitted,
-  count_inside, crash_and_restart, crowd_the_gate, echo_requests, enter, expect_admission_soon,
-  expect_goodbye, healthy_window, heard_at, in_many_orders, join, leave_line, network_buffer,
-  next_lines, other_token, pass_for, pass_key, pause_line, position_in, post, raise_limit_twice,
-  receive, resume_line, saved_limit, Seconds, send, start_request, status, tell_gate,
-  time_of_admission, tokens_setting, wait_until, with_full_store, with_gate, with_risen_limit,
-  with_rising_limit, with_two_waiting, with_visit, worker_token,
+  add_worker, addresses, admission, call_back, count_admitted, count_inside, crash_and_restart,
+  crowd_the_gate, echo_requests, enter, expect_admission, expect_goodbye, healthy_window, heard_at,
+  in_many_orders, join, join_greeting, leave_greeting, network_buffer, next_lines, next_request_id,
+  other_token, pass_for, pass_key, pause_sale, position_in, post, raise_limit_twice, receive,
+  resume_sale, round_trip, saved_limit, Seconds, send, start_request, status, tell_gate,
+  tokens_setting, wait_until, with_full_store, with_gate, with_risen_limit, with_rising_limit,
+  with_two_waiting, with_visit, worker_token,
 }
 
 with scenarios
@@ -32,7 +32,7 @@ test "arrivals line up in order, and keep their places through a power failure" 
 
 test "a line that isn't a command closes the connection" {
   with_gate(() => {
-    reply = write_bytes("stranger", "HELLO\nJOIN ann {pass_for("ann")}\n", 1s)
+    reply = write_bytes("stranger", "HELLO\n{join_greeting("ann")}\n", 1s)
     expect reply.bytes() == "BYE bad_line\n"
     expect reply.is_closed()
   })
@@ -487,7 +487,7 @@ test "no request can start while its shopper's departure is being saved" {
     _ = join("ann")
     set_disk_fault(:slow(3s))
     expect send("first", "LEAVE") == ""
-    expect send("first again", "JOIN first {pass_for("first")}\nASK buy lamp") == ""
+    expect send("first again", "{join_greeting("first")}\nASK buy lamp") == ""
     set_disk_fault(:ok)
     wait(3s)
     expect receive("first") == "BYE left"
@@ -505,8 +505,7 @@ test "a request that races its shopper's departure either ends first or is never
       () => tasks.all(
         () => tasks.map(accounts, account => send(account, "ASK pay")),
         () => tasks.map(accounts, account => {
-          send("{account} again", "JOIN {account} {pass_for(account)}\nLEAVE")
-            + receive("{account} again")
+          send("{account} again", "{join_greeting(account)}\nLEAVE") + receive("{account} again")
         }),
       )
     )
@@ -632,7 +631,7 @@ test "a shopper who comes back while their departure is being saved is in the dr
     set_disk_fault(:slow(3s))
     expect send("ann", "LEAVE") == ""
     set_disk_fault(:ok)
-    told = write_bytes("ann again", "JOIN ann {pass_for("ann")}\n", 10s).bytes()
+    told = write_bytes("ann again", "{join_greeting("ann")}\n", 10s).bytes()
     expect told.starts_with("EARLY ")
     close("ann again")
 
@@ -652,7 +651,7 @@ test "whatever place a shopper is told of after a LEAVE, they still have it late
       () => send(account, "LEAVE"),
       () => {
         _ = tasks.sleep(pause)
-        write_bytes("again", "JOIN {account} {pass_for(account)}\n", 10s).bytes().utf8_lossy()
+        write_bytes("again", "{join_greeting(account)}\n", 10s).bytes().utf8_lossy()
       },
     )
     close("again")
@@ -700,7 +699,7 @@ test "a shopper can leave a crowded line, but only by their own pass" {
 
     expect send("forger", "LEAVE cy {pass_for("di")}") == "BYE bad_pass"
     expect position_in(call_back("di")) == 14
-    expect send("leaver", leave_line("cy")) == "BYE left"
+    expect send("leaver", leave_greeting("cy")) == "BYE left"
     expect position_in(call_back("di")) == 13
 
     power_loss()
@@ -713,7 +712,7 @@ test "a LEAVE that's malformed, or from an account with no place, changes nothin
   with_gate(() => {
     close("worker")
     _ = join("ann")
-    expect send("zed", leave_line("zed")) == "BYE left"
+    expect send("zed", leave_greeting("zed")) == "BYE left"
     expect position_in(join("bo")) == 2
     for line in ["LEAVE", "LEAVE ann"] { expect send(line, line) == "BYE bad_line" }
     expect send("forger", "LEAVE ann {pass_for("bo")}") == "BYE bad_pass"
@@ -727,7 +726,7 @@ test "a first-line LEAVE waits for the request that a worker has" {
     _ = join("bo")
     _ = send("ann", "ASK buy")
     expect receive("worker") == "REQUEST 1 ann buy"
-    expect send("leaver", leave_line("ann")) == ""
+    expect send("leaver", leave_greeting("ann")) == ""
     expect position_in(status("bo")) == 1
 
     _ = send("worker", "REPLY 1 sold")
@@ -741,7 +740,7 @@ test "a first-line LEAVE takes an early arrival out of the draw" {
   with_gate(opens_in: 3s, () => {
     close("worker")
     for account in ["ann", "bo"] { _ = join(account) }
-    expect send("leaver", leave_line("ann")) == "BYE left"
+    expect send("leaver", leave_greeting("ann")) == "BYE left"
     expect receive("ann") == "BYE replaced"
     wait(3s)
     expect position_in(status("bo")) == 1
@@ -768,7 +767,7 @@ test "wherever a shopper stands, crowded or not, one line gives up their place f
       :stranger | :early | :waiting | :inside => {}
     }
 
-    reply = write_bytes("leaver", "{leave_line("ann")}\n", 10s)
+    reply = write_bytes("leaver", "{leave_greeting("ann")}\n", 10s)
     expect reply.bytes() == "BYE left\n" and reply.is_closed()
     set_disk_fault(:ok)
     wait(10s)
@@ -787,10 +786,10 @@ test "a first-line LEAVE neither gives a lot nor changes one" {
   with_gate(opens_in: 1m, () => {
     _ = join("ann")
     saved = stored_rows()
-    expect send("zed", leave_line("zed")) == "BYE left"
+    expect send("zed", leave_greeting("zed")) == "BYE left"
     expect count_writes_containing("zed") == 0 and stored_rows() == saved
 
-    expect send("leaver", leave_line("ann")) == "BYE left"
+    expect send("leaver", leave_greeting("ann")) == "BYE left"
     expect stored_rows() != saved
     _ = join("ann", on: "ann again")
     expect stored_rows() == saved
@@ -801,7 +800,7 @@ test "a first-line LEAVE withdraws a request that no worker has taken" {
   with_full_store(() => {
     close("worker")
     _ = send("first", "ASK pay")
-    expect send("leaver", leave_line("first")) == "BYE left"
+    expect send("leaver", leave_greeting("first")) == "BYE left"
     expect receive("first") == "FAILED unsent\nBYE replaced"
   })
 }
@@ -811,8 +810,8 @@ test "a first-line LEAVE that's waiting for the store gives way to a newer conne
   with_full_store(() => {
     _ = join("ann")
     _ = send("first", "ASK pay")
-    expect send("leaver", leave_line("first")) == ""
-    _ = if comes_back { join("first", on: "newer") } else { send("newer", leave_line("first")) }
+    expect send("leaver", leave_greeting("first")) == ""
+    _ = if comes_back { join("first", on: "newer") } else { send("newer", leave_greeting("first")) }
     expect receive("leaver") == "BYE replaced"
 
     echo_requests("worker")
@@ -827,9 +826,9 @@ test "with a full disk, a first-line LEAVE is told what became of its place" {
     for account in ["bo", "cy"] { _ = join(account) }
     set_disk_fault(:full)
     wait(5s)
-    expect send("ann leaving", leave_line("ann")) == "BYE ended"
-    expect send("bo leaving", leave_line("bo")) == "BYE unavailable"
-    expect send("zed leaving", leave_line("zed")) == "BYE left"
+    expect send("ann leaving", leave_greeting("ann")) == "BYE ended"
+    expect send("bo leaving", leave_greeting("bo")) == "BYE unavailable"
+    expect send("zed leaving", leave_greeting("zed")) == "BYE left"
 
     set_disk_fault(:ok)
     wait(3s)
@@ -838,7 +837,7 @@ test "with a full disk, a first-line LEAVE is told what became of its place" {
 }
 
 test "whatever fails during a first-line LEAVE, its answer is true" {
-  check_departure(() => simulate(() => send("leaver", leave_line("ann"))))
+  check_departure(() => simulate(() => send("leaver", leave_greeting("ann"))))
 }
 
 test "a JOIN that's still being saved gives no place after BYE left, however long the disk takes" {
@@ -847,7 +846,7 @@ test "a JOIN that's still being saved gives no place after BYE left, however lon
     set_disk_fault(:slow(delay))
     _ = join("ann")
     set_disk_fault(:ok)
-    expect write_bytes("leaver", "{leave_line("ann")}\n", delay).bytes() == "BYE left\n"
+    expect write_bytes("leaver", "{leave_greeting("ann")}\n", delay).bytes() == "BYE left\n"
     wait(delay)
     expect position_in(join("bo")) == 1
   })
@@ -856,7 +855,7 @@ test "a JOIN that's still being saved gives no place after BYE left, however lon
 test "three LEAVEs at once give up one place, and each is answered" {
   with_full_store(() => {
     for account in ["ann", "bo"] { _ = join(account) }
-    replies = in_many_orders(() => tasks.map_index(3, i => send("tab {i}", leave_line("ann"))))
+    replies = in_many_orders(() => tasks.map_index(3, i => send("tab {i}", leave_greeting("ann"))))
     expect replies.has("BYE left") and replies.all(reply => reply is "BYE left" | "BYE replaced")
     expect position_in(status("bo")) == 1
   })
@@ -1119,7 +1118,7 @@ test "a long, silent wait costs neither a shopper nor a worker their connection"
 // Runs `poll` each half second until it stops saying ADMITTED, and returns what it said then.
 // Bo has to get the room when it's `due`, or in the two seconds after.
 fn poll_until_visit_ends(due: MonotonicTime, poll: concurrent fn() -> Text) -> Text {
-  (last_reply, handed_over) = tasks.all(
+  (last_reply, _) = tasks.all(
     () => {
       var reply = "ADMITTED"
       while reply == "ADMITTED" and Clock.monotonic() < due + 3s {
@@ -1130,9 +1129,8 @@ fn poll_until_visit_ends(due: MonotonicTime, poll: concurrent fn() -> Text) -> T
 
       reply
     },
-    () => time_of_admission("bo"),
+    () => expect_admission("bo", due),
   )
-  expect 0s <= handed_over - due <= 2s
   last_reply
 }
 
@@ -1212,7 +1210,7 @@ test "whatever else a shopper does, only their first ADMITTED and their requests
         (:status, some(open)) => expect send(open, "STATUS") == "ADMITTED"
         (:hang_up, some(open)) => close(open)
         (:ask(takes, is_answered), some(open)) => {
-          ask_slowly(open, 1s * takes, is_answered)
+          round_trip(open, 1s * takes, is_answered)
           due = Clock.monotonic() + idle
           if not is_answered { add_worker("worker") }
         }
@@ -1231,7 +1229,7 @@ test "whatever else a shopper does, only their first ADMITTED and their requests
       if move is :hang_up | :restart { tab = none }
     }
 
-    expect 0s <= time_of_admission("bo") - due <= 2s
+    expect_admission("bo", due)
   })
 }
 
@@ -1458,7 +1456,7 @@ test "DONE says goodbye on the account's current connection, and gives away one 
   with_visit("", "ADMITTED", _ => {
     _ = join("cy")
     start_request(1)
-    _ = if is_leaving { send("newer", leave_line("ann")) } else { join("ann", on: "newer") }
+    _ = if is_leaving { send("newer", leave_greeting("ann")) } else { join("ann", on: "newer") }
     due = Clock.monotonic()
     post("worker", "DONE 1 paid")
     expect receive("ann") == "REPLY paid\nBYE replaced"
@@ -1517,7 +1515,7 @@ test "whatever a shopper and the store do, a visit ends when and why it should" 
         }
         :ask(takes, kind) => {
           post("ann", "ASK pay")
-          ["REQUEST", id, ..] = receive("worker").words().list() else panic("not a request")
+          id = next_request_id()
           wait(1s * takes)
           replied_at = Clock.monotonic()
           post("worker", "{if kind is :plain { "REPLY" } else { kind.name.upper_ascii() }} {id} ok")
@@ -1621,7 +1619,7 @@ test "the goodbye and the room wait for the disk, but the reply and new connecti
 test "a LEAVE that waited for a visit's last reply isn't told that its place is kept" {
   end = each(End.all)
   with_last_request(end, verb => {
-    expect send("leaver", leave_line("ann")) == ""
+    expect send("leaver", leave_greeting("ann")) == ""
     set_disk_fault(:full)
     post("worker", "{verb} 1 paid")
     wait(5s)
@@ -1644,7 +1642,7 @@ test "a LEAVE that was sent behind a visit's last request is answered as a LEAVE
 test "a connection that's opened just as the time is up gets only the goodbye" {
   with_visit("--max-visit 2s", "ADMITTED 2", told => {
     wait_until(told + 2s)
-    expect send("newer", "JOIN ann {pass_for("ann")}\nASK more") == "BYE time_up"
+    expect send("newer", "{join_greeting("ann")}\nASK more") == "BYE time_up"
     expect Clock.monotonic() - told < 2.1s
     expect receive("worker") == ""
   })
@@ -1668,7 +1666,7 @@ test "no request that races the last reply of a visit reaches the store" {
     (_, replies) = in_many_orders(
       () => tasks.all(
         () => { expect send("worker", "{verb} 1 paid") == "" },
-        () => tasks.map_index(3, i => send("tab {i}", "JOIN ann {pass_for("ann")}\nASK more")),
+        () => tasks.map_index(3, i => send("tab {i}", "{join_greeting("ann")}\nASK more")),
       )
     )
     expect not replies.has("")
@@ -1769,7 +1767,7 @@ test "nobody is given a turn that there's no connection to take" {
 // Asks, and has the store answer with a line of `size` bytes, which is left unread.
 fn leave_reply_unread(connection: Str, size: Size, next_lines: Str = "") {
   _ = write_bytes(connection, "ASK catalog\n{next_lines}", 1ms)
-  ["REQUEST", id, ..] = receive("worker").words().list() else panic("not a request")
+  id = next_request_id()
   _ = send("worker", "REPLY {id} {"x".repeat(size - "REPLY \n".size)}")
 }
 
@@ -1837,7 +1835,7 @@ test "whoever is waiting for a stalled disk, a shopper can still reconnect and a
 }
 
 fn leave_and_hang_up(account: Str) {
-  _ = send(account, "JOIN {account} {pass_for(account)}\nLEAVE")
+  _ = send(account, "{join_greeting(account)}\nLEAVE")
   close(account)
 }
 
@@ -1847,7 +1845,7 @@ test "a rush to leave behind a stalled disk doesn't shut out the third of three 
     for i in 0..16 { _ = call_back("waiting{i}") }
 
     set_disk_fault(:slow(50s))
-    for i in 0..16 { _ = send("waiting{i}", leave_line("waiting{i}")) }
+    for i in 0..16 { _ = send("waiting{i}", leave_greeting("waiting{i}")) }
     for account in ["ann", "bo", "cy"] { expect join(account) == "ADMITTED" }
   })
 }
@@ -1875,18 +1873,14 @@ test "however many are leaving, and whatever holds them up, everyone inside can 
     if waits_for_store {
       for account in leaving {
         add_worker("{account}'s worker")
-        _ = send(account, "JOIN {account} {pass_for(account)}\nASK pay")
+        _ = send(account, "{join_greeting(account)}\nASK pay")
       }
     } else {
       set_disk_fault(:slow(50s))
     }
 
     for account in leaving {
-      line = if joins_first {
-        "JOIN {account} {pass_for(account)}\nLEAVE"
-      } else {
-        leave_line(account)
-      }
+      line = if joins_first { "{join_greeting(account)}\nLEAVE" } else { leave_greeting(account) }
 
       _ = send("{account} leaving", line)
       close("{account} leaving")
@@ -1904,11 +1898,11 @@ test "in a crowd behind a stalled disk, a LEAVE that's turned away keeps its pla
     crowd_the_gate()
 
     set_disk_fault(:slow(10s))
-    expect accounts.map(account => send(account, leave_line(account)))
+    expect accounts.map(account => send(account, leave_greeting(account)))
       == ["", "", "BYE unavailable"]
     expect call_back("newcomer") == "BYE unavailable"
-    expect send("ann again", leave_line("ann")) == "BYE unknown"
-    expect send("zed", leave_line("zed")) == "BYE left"
+    expect send("ann again", leave_greeting("ann")) == "BYE unknown"
+    expect send("zed", leave_greeting("zed")) == "BYE left"
     expect join("first") == "ADMITTED"
 
     set_disk_fault(:ok)
@@ -1932,7 +1926,7 @@ test "everyone who is connected can leave at once, from the line or from the sto
 
 test "a pause holds the door until RESUME, and those inside carry on" {
   with_two_waiting(() => {
-    pause_line()
+    pause_sale()
     expect status("bo") == "WAITING 1 120 paused"
     start_request(1)
     post("worker", "REPLY 1 sold")
@@ -1941,8 +1935,8 @@ test "a pause holds the door until RESUME, and those inside carry on" {
     wait(3s)
     expect status("bo") == "WAITING 1 0 paused"
 
-    resume_line()
-    expect_admission_soon("bo")
+    resume_sale()
+    expect_admission("bo", Clock.monotonic())
     expect status("cy").words().list() is ["WAITING", "1", _]
   })
 }
@@ -1960,8 +1954,8 @@ test "a connection that pauses or resumes isn't a worker, and is read no further
 
 test "people join and leave during a pause, and one RESUME with any token ends it" {
   with_two_waiting(() => {
-    resume_line()
-    for _ in 0..2 { pause_line() }
+    resume_sale()
+    for _ in 0..2 { pause_sale() }
     expect join("di") == "WAITING 3 360 paused"
     expect send("bo", "LEAVE") == "BYE left"
     expect status("di") == "WAITING 2 240 paused"
@@ -1973,9 +1967,9 @@ test "people join and leave during a pause, and one RESUME with any token ends i
 
 test "those who wait learn of a pause, and of its end, at their next update" {
   with_two_waiting(() => {
-    pause_line()
+    pause_sale()
     expect next_lines("bo") == "WAITING 1 120 paused"
-    resume_line()
+    resume_sale()
     expect next_lines("bo") == "WAITING 1 120"
     expect receive("ann") == ""
   })
@@ -1983,13 +1977,13 @@ test "those who wait learn of a pause, and of its end, at their next update" {
 
 test "a pause outlasts a crash, and so does its end" {
   with_two_waiting(() => {
-    pause_line()
+    pause_sale()
     expect send("ann", "LEAVE") == "BYE left"
     crash_and_restart()
     wait(3s)
     expect join("bo", on: "bo again") == "WAITING 1 0 paused"
-    resume_line()
-    expect_admission_soon("bo again")
+    resume_sale()
+    expect_admission("bo again", Clock.monotonic())
 
     crash_and_restart()
     expect join("cy", on: "cy again").words().list() is ["WAITING", "1", _]
@@ -1999,7 +1993,7 @@ test "a pause outlasts a crash, and so does its end" {
 test "the draw is held on time during a pause" {
   with_gate(opens_in: 3s, () => {
     opening = Clock.monotonic() + 3s
-    pause_line()
+    pause_sale()
     early = ["ann", "bo"]
     for account in early { expect join(account) == "EARLY 3" }
     wait_until(opening + 2s)
@@ -2007,8 +2001,8 @@ test "the draw is held on time during a pause" {
     expect told.sorted() == ["WAITING 1 0 paused", "WAITING 2 120 paused"]
     expect join("cy") == "WAITING 3 240 paused"
 
-    resume_line()
-    expect_admission_soon(if position_in(told[0]) == 1 { "ann" } else { "bo" })
+    resume_sale()
+    expect_admission(if position_in(told[0]) == 1 { "ann" } else { "bo" }, Clock.monotonic())
   })
 }
 
@@ -2016,14 +2010,14 @@ test "a visit's time keeps running during a pause" {
   with_visit("--max-visit 3s", "ADMITTED 3", told => {
     _ = join("cy")
     wait_until(told + 1s)
-    pause_line()
+    pause_sale()
     expect_goodbye("ann", "BYE time_up", told + 3s)
     wait(1s)
     expect status("bo") == "WAITING 1 0 paused"
     expect join("ann", on: "ann again").words().list() is ["WAITING", "3", _, "paused"]
 
-    resume_line()
-    expect_admission_soon("bo", "ADMITTED 3")
+    resume_sale()
+    expect_admission("bo", Clock.monotonic(), "ADMITTED 3")
   })
 }
 
@@ -2033,7 +2027,7 @@ test "whoever was offline at a turn before the pause is inside, with the usual t
     close("bo")
     _ = send("ann", "LEAVE")
     wait(1s)
-    pause_line()
+    pause_sale()
     wait(if comes_back { 27s } else { 32s })
     expect position_in(join("bo")) == if comes_back { 0 } else { 2 }
     expect position_in(status("cy")) == 1
@@ -2043,7 +2037,7 @@ test "whoever was offline at a turn before the pause is inside, with the usual t
 test "only a first line with a valid token, on the workers' address, pauses or resumes" {
   (verb, bo_is_told) = each(("PAUSE", "WAITING 1 120"), ("RESUME", "WAITING 1 120 paused"))
   with_two_waiting(() => {
-    if verb == "RESUME" { pause_line() }
+    if verb == "RESUME" { pause_sale() }
     expect tell_gate("{verb} a-guess") == "BYE bad_token"
     expect status("bo") == bo_is_told
     expect tell_gate(verb) == "BYE bad_line"
@@ -2059,18 +2053,18 @@ test "only a first line with a valid token, on the workers' address, pauses or r
 
 test "quick replies during a pause don't raise the limit, and those after it do" {
   with_rising_limit(waiting => {
-    pause_line()
-    for _ in 0..25 { ask_quickly() }
+    pause_sale()
+    for _ in 0..25 { round_trip() }
     wait(3s)
-    resume_line()
+    resume_sale()
     wait(3s)
     expect count_admitted(waiting) == 0
 
     expect send("bo", "LEAVE") == "BYE left"
     wait(3s)
     expect count_admitted(waiting) == 1
-    ask_quickly()
-    expect_admission_soon(waiting[2])
+    round_trip()
+    expect_admission(waiting[2], Clock.monotonic())
     expect count_admitted(waiting) == 3
   })
 }
@@ -2079,16 +2073,16 @@ test "a reply just before RESUME earns no rise, and one a window later does, aft
   length = each(0s, 350ms, 700ms, 3s)
   asks_after = each(false, true)
   with_rising_limit(waiting => {
-    pause_line()
+    pause_sale()
     wait(length)
     start_request(1)
     post("worker", "REPLY 1 seen")
     wait(1ms)
-    resume_line()
+    resume_sale()
     if asks_after {
       expect receive("ann") == "REPLY seen"
       wait(1s)
-      ask_quickly()
+      round_trip()
     }
 
     wait(3s)
@@ -2100,12 +2094,12 @@ test "a store that lags and empties during a pause is refilled to half of what i
   (is_answered, crashes) = (each(true, false), each(false, true))
   with_rising_limit(waiting => {
     raise_limit_twice(waiting)
-    pause_line()
+    pause_sale()
     for account in waiting[..4] { expect send(account, "LEAVE") == "BYE left" }
-    ask_slowly("ann", 5s, is_answered)
+    round_trip(held_for: 5s, is_answered: is_answered)
     if not is_answered { add_worker("worker") }
     if crashes { crash_and_restart() }
-    resume_line()
+    resume_sale()
 
     wait(3s)
     expect waiting[4..].map(account => position_in(join(account, on: "{account} again")))
@@ -2117,11 +2111,11 @@ test "lag that outlasts a pause cuts the limit again once the store is refilled"
   length = each(20..30)
   with_rising_limit(waiting => {
     raise_limit_twice(waiting)
-    pause_line()
+    pause_sale()
     for account in waiting[..4] { expect send(account, "LEAVE") == "BYE left" }
     start_request(3)
     wait(100ms * length)
-    resume_line()
+    resume_sale()
     wait(1.5s)
     post("worker", "REPLY 3 at last")
     wait(2s)
@@ -2137,11 +2131,11 @@ test "lag that outlasts a pause cuts the limit again once the store is refilled"
 test "a brief pause costs its window's rise, and a needless RESUME doesn't" {
   pauses = each(false, true)
   with_rising_limit(window: 10s, waiting => {
-    ask_quickly()
+    round_trip()
     for _ in 0..7 {
-      if pauses { pause_line() }
+      if pauses { pause_sale() }
       wait(200ms)
-      resume_line()
+      resume_sale()
       wait(1.3s)
     }
 
@@ -2153,12 +2147,12 @@ test "a cut that couldn't be saved before a pause still holds after it" {
   with_rising_limit(waiting => {
     raise_limit_twice(waiting)
     set_disk_fault(:full)
-    ask_slowly("ann", 3s, is_answered: true)
+    round_trip(held_for: 3s)
     set_disk_fault(:ok)
-    pause_line()
+    pause_sale()
     for account in waiting[..4] { expect send(account, "LEAVE") == "BYE left" }
     wait(2s)
-    resume_line()
+    resume_sale()
     wait(3s)
     expect count_admitted(waiting[4..]) == 1
   })
@@ -2175,13 +2169,13 @@ test "lag in a pause cuts the limit to half of those who were inside when it beg
   (takes, refilled_to) = each((500ms, 10), (0s, 20))
   crashes = each(false, true)
   with_risen_limit(20, shoppers: 60, window: 1s, (others, _) => {
-    pause_line()
+    pause_sale()
     leave_together(others[..15])
     until = Clock.monotonic() + 5s
-    while Clock.monotonic() < until { ask_slowly("ann", takes, is_answered: true) }
+    while Clock.monotonic() < until { round_trip(held_for: takes) }
     wait(2s)
     if crashes { crash_and_restart() }
-    resume_line()
+    resume_sale()
     wait(3s)
     expect count_inside() == refilled_to
   })
@@ -2196,14 +2190,14 @@ test "a store that keeps lagging ends at the minimum, however often it pauses" {
         var gone = 0
         for second in 0..20 {
           wait_until(rise + 1s * second)
-          if pauses and second % 4 == 0 { pause_line() }
-          if pauses and second % 4 == 3 { resume_line() }
+          if pauses and second % 4 == 0 { pause_sale() }
+          if pauses and second % 4 == 3 { resume_sale() }
           leaving = min(count_inside() - 1, 5)
           leave_together(others[gone..gone + leaving])
           gone += leaving
         }
       },
-      () => while Clock.monotonic() < rise + 20s { ask_slowly("ann", 500ms, is_answered: true) },
+      () => while Clock.monotonic() < rise + 20s { round_trip(held_for: 500ms) },
     )
     expect saved_limit() == 2
   })
@@ -2213,13 +2207,13 @@ test "lag in a pause brings the same cut wherever RESUME falls" {
   resumes_after = each(3.5s, 3.96s, 3.98s, 4s, 4.5s)
   with_risen_limit(20, shoppers: 60, window: 4s, (others, rise) => {
     wait_until(rise + 200ms)
-    pause_line()
+    pause_sale()
     leave_together(others[..19])
     _ = tasks.all(
-      () => ask_slowly("ann", 5s, is_answered: true),
+      () => round_trip(held_for: 5s),
       () => {
         wait_until(rise + resumes_after)
-        resume_line()
+        resume_sale()
       },
     )
 
@@ -2231,7 +2225,7 @@ test "lag in a pause brings the same cut wherever RESUME falls" {
 
 test "a pause holds even a new sale's first limit, and a higher minimum waits for its end" {
   with_gate(opens_in: 1h, limit: 2, window: 1m, () => {
-    pause_line()
+    pause_sale()
     expect saved_limit() == 2
 
     power_loss()
@@ -2240,7 +2234,7 @@ test "a pause holds even a new sale's first limit, and a higher minimum waits fo
     )
     wait(1s)
     expect saved_limit() == 2
-    resume_line()
+    resume_sale()
     wait(1s)
     expect saved_limit() == 5
   })
@@ -2302,15 +2296,15 @@ test "whatever the store does, each review sets the limit that the owner would" 
       review = rise + 4s * (i + 1)
       for move in moves {
         match move {
-          :pause => pause_line()
-          :resume => resume_line()
+          :pause => pause_sale()
+          :resume => resume_sale()
           :three_leave => {
             leaving = min(pace.inside - 1, 3)
             leave_together(others[gone..gone + leaving])
             gone += leaving
           }
-          :quick_reply => ask_quickly()
-          :slow_reply => ask_slowly("ann", 200ms, is_answered: true)
+          :quick_reply => round_trip()
+          :slow_reply => round_trip(held_for: 200ms)
         }
 
         pace.apply(move)
@@ -2319,7 +2313,7 @@ test "whatever the store does, each review sets the limit that the owner would" 
 
       if resumes_late {
         wait_until(review - 20ms)
-        resume_line()
+        resume_sale()
         pace.is_paused = false  // The review comes before the store is refilled.
       }
 
@@ -2339,7 +2333,7 @@ test "with a failing disk, PAUSE and RESUME get BYE unknown, and can be sent aga
     ("RESUME", "BYE resumed", "WAITING 1 120"),
   )
   with_two_waiting(() => {
-    if verb == "RESUME" { pause_line() }
+    if verb == "RESUME" { pause_sale() }
     set_disk_fault(if is_full { :full } else { :error })
     for _ in 0..2 { expect tell_gate("{verb} {worker_token}") == "BYE unknown" }
     set_disk_fault(:ok)
@@ -2354,10 +2348,10 @@ test "with a failing disk, PAUSE and RESUME get BYE unknown, and can be sent aga
 test "a PAUSE behind a RESUME that's still being saved isn't taken for a repeat" {
   delay = each(1s, 20s, 50s)
   with_two_waiting(() => {
-    pause_line()
+    pause_sale()
     expect send("ann", "LEAVE") == "BYE left"
     set_disk_fault(:slow(delay))
-    _ = tasks.all(resume_line, () => {
+    _ = tasks.all(resume_sale, () => {
       _ = tasks.sleep(500ms)
       set_disk_fault(:ok)
       expect tell_gate("PAUSE {worker_token}", on: "office") == "BYE paused"
@@ -2371,17 +2365,17 @@ test "a PAUSE behind a RESUME that's still being saved isn't taken for a repeat"
 test "a review that falls due while PAUSE is being saved doesn't raise the limit" {
   length = each(5s, 300ms)
   with_rising_limit(window: 2s, waiting => {
-    ask_quickly()
+    round_trip()
     expect admission(waiting[0]) == "ADMITTED"
     rise = heard_at()
-    ask_quickly()
+    round_trip()
     wait_until(rise + 1.8s)
     set_disk_fault(:slow(500ms))
-    pause_line()
+    pause_sale()
     set_disk_fault(:ok)
 
     wait(length)
-    resume_line()
+    resume_sale()
     wait(5s)
     expect (saved_limit(), count_inside()) == (4, 4)
   })
@@ -2392,7 +2386,7 @@ test "a repeated PAUSE isn't answered until the first is saved" {
     set_disk_fault(:slow(10s))
     connect_to("office", 9000)
     expect send("office", "PAUSE {other_token}") == ""
-    pause_line()
+    pause_sale()
     set_disk_fault(:ok)
     crash_and_restart()
     expect join("bo", on: "bo again") == "WAITING 1 120 paused"
@@ -2408,7 +2402,7 @@ test "whoever isn't in by BYE paused stays out, however a departure and an arriv
         () => join("di"),
         () => {
           _ = tasks.sleep(lead)
-          pause_line()
+          pause_sale()
         },
       )
     )
@@ -2447,7 +2441,7 @@ fn try_each(verbs: [Str]) -> Text {
 // Checks the store's last answer against what the door does after a crash.
 fn check_pause(was_paused: Bool, tell: fn() -> Text) {
   with_two_waiting(() => {
-    if was_paused { pause_line() }
+    if was_paused { pause_sale() }
     sim.set_max_delay(500ms)
     told = tell()
 
@@ -2487,17 +2481,17 @@ test "a RESUME that may have been saved doesn't undo a later BYE paused" {
 
 test "a repeat gets the same answer on a full disk" {
   with_two_waiting(() => {
-    pause_line()
+    pause_sale()
     set_disk_fault(:full)
     expect join("di") == "BYE unavailable"
-    pause_line()
+    pause_sale()
   })
 }
 
 test "a shutdown answers a PAUSE that's being saved, and the pause outlasts it" {
   with_two_waiting(() => {
     set_disk_fault(:slow(3s))
-    _ = tasks.all(pause_line, () => {
+    _ = tasks.all(pause_sale, () => {
       _ = tasks.sleep(1s)
       set_disk_fault(:ok)
       send_sigterm()
@@ -2514,7 +2508,7 @@ test "a shutdown answers a PAUSE that's being saved, and the pause outlasts it" 
 fn keep_asking(until: MonotonicTime) {
   while Clock.monotonic() < until {
     next = Clock.monotonic() + 1s
-    ask_quickly()
+    round_trip()
     wait_until(next)
     expect Clock.monotonic() - next < 100ms
   }
@@ -2551,7 +2545,7 @@ test "whenever a sync stalls, requests, reconnects and new workers are answered"
       for connection in ["ann", "worker"] { close(connection) }
       add_worker("worker")
       expect join("ann") == "ADMITTED"
-      ask_quickly()
+      round_trip()
       expect Clock.monotonic() - due < 1s
     }
   })
@@ -2571,7 +2565,8 @@ test "a freeze counts toward nobody's idle or no-show time" (
     _ = join("bo")
     wait(1s * quiet_for)
     sim.block_core(1s * frozen_for)
-    expect 0s <= time_of_admission("bo") - (turn + 10s + 1s * frozen_for) <= 2.5s
+    expect admission("bo") == "ADMITTED"
+    expect 0s <= Clock.monotonic() - (turn + 10s + 1s * frozen_for) <= 2.5s
   })
 }
 

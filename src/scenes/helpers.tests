@@ -140,12 +140,12 @@ pub type Seconds = Int where 0 <= it <= 8
 
 pub fn pass_for(account: Str) -> Text { codec.hex(sha256.hmac(pass_key, account).to_send()) }
 
-pub fn leave_line(account: Str) -> Text { "LEAVE {account} {pass_for(account)}" }
+pub fn join_greeting(account: Str) -> Text { "JOIN {account} {pass_for(account)}" }
+
+pub fn leave_greeting(account: Str) -> Text { "LEAVE {account} {pass_for(account)}" }
 
 // Connects as an account. The connection has the account's name, unless it's given another.
-pub fn join(account: Str, on: Str? = none) -> Text {
-  send(on else account, "JOIN {account} {pass_for(account)}")
-}
+pub fn join(account: Str, on: Str? = none) -> Text { send(on else account, join_greeting(account)) }
 
 pub fn enter(account: Str) {
   if not join(account).ends_with("ADMITTED") { expect receive(account) == "ADMITTED" }
@@ -182,16 +182,10 @@ pub fn admission(connection: Str) -> Text {
   told.bytes().utf8_lossy().lines().last() else ""
 }
 
-// Listens on a connection until it's told that it's in, and returns when that was.
-pub fn time_of_admission(connection: Str) -> MonotonicTime {
-  told = write_bytes_until(connection, "", 1m, reply => reply.bytes().ends_with("ADMITTED\n"))
-  expect told.bytes().ends_with("ADMITTED\n")
-  Clock.monotonic()
-}
-
-pub fn expect_admission_soon(connection: Str, line: Str = "ADMITTED") {
-  since = Clock.monotonic()
-  expect admission(connection) == line and Clock.monotonic() - since <= 2s
+// The shopper has to be sent this line when it's `due`, or in the two seconds after.
+pub fn expect_admission(connection: Str, due: MonotonicTime, line: Str = "ADMITTED") {
+  expect admission(connection) == line
+  expect 0s <= Clock.monotonic() - due <= 2s
 }
 
 // ## Requests
@@ -208,17 +202,21 @@ pub fn echo_requests(worker: Str) {
   while line.strip_prefix("REQUEST ") is some(request) { line = send(worker, "REPLY {request}") }
 }
 
-// Sends a request, which the worker holds for a time, and then either answers or drops.
-pub fn ask_slowly(connection: Str, takes: Duration, is_answered: Bool) {
-  _ = write_bytes(connection, "ASK look\n", 1ms)
+// Reads the request that the worker has been sent.
+pub fn next_request_id() -> Text {
   ["REQUEST", id, ..] = receive("worker").words().list() else panic("not a request")
-  wait(takes)
-  if is_answered { _ = write_bytes("worker", "REPLY {id} seen\n", 1ms) } else { close("worker") }
-  expect receive(connection) == if is_answered { "REPLY seen" } else { "FAILED unknown" }
+  id
 }
 
-// Has Ann send a request, which the worker answers at once. It takes a fifth of a second.
-pub fn ask_quickly() { ask_slowly("ann", 0s, is_answered: true) }
+// Sends a request, which the worker holds for a time, and then either answers or drops. The rest of
+// the trip takes a fifth of a second.
+pub fn round_trip(on: Str = "ann", held_for: Duration = 0s, is_answered: Bool = true) {
+  _ = write_bytes(on, "ASK look\n", 1ms)
+  id = next_request_id()
+  wait(held_for)
+  if is_answered { _ = write_bytes("worker", "REPLY {id} seen\n", 1ms) } else { close("worker") }
+  expect receive(on) == if is_answered { "REPLY seen" } else { "FAILED unknown" }
+}
 
 // ## Pausing
 
@@ -231,9 +229,9 @@ pub fn tell_gate(line: Str, on: Str = "store") -> Text {
   reply.bytes().utf8_lossy().trim_end()
 }
 
-pub fn pause_line() { expect tell_gate("PAUSE {worker_token}") == "BYE paused" }
+pub fn pause_sale() { expect tell_gate("PAUSE {worker_token}") == "BYE paused" }
 
-pub fn resume_line() { expect tell_gate("RESUME {worker_token}") == "BYE resumed" }
+pub fn resume_sale() { expect tell_gate("RESUME {worker_token}") == "BYE resumed" }
 
 // ## The limit
 
@@ -251,7 +249,7 @@ pub fn with_rising_limit(window: Duration = 1s, scene: fn([Text])) {
 // Lets the first four of those who wait in, under a limit of 6.
 pub fn raise_limit_twice(waiting: [Text]) {
   for pair in waiting[..4].chunks(2) {
-    ask_quickly()
+    round_trip()
     for account in pair { expect admission(account) == "ADMITTED" }
   }
 }
@@ -276,7 +274,7 @@ pub fn with_risen_limit(
       enter("ann")
       others = List.filled_by(shoppers - 1, i => "shopper{i}")
       for account in others { _ = join(account) }
-      ask_quickly()
+      round_trip()
       expect admission(others[1]) == "ADMITTED"
       rise = heard_at()
       expect saved_limit() == limit and count_inside() == limit
