@@ -10,10 +10,10 @@ import ./scenes/helpers {
   add_worker, addresses, admission, call_back, count_admitted, count_inside, crash_and_restart,
   crowd_the_gate, echo_requests, enter, expect_admission, expect_goodbye, healthy_window, heard_at,
   in_many_orders, join, join_greeting, leave_greeting, network_buffer, next_lines, next_request_id,
-  other_token, pass_for, pass_key, pause_sale, position_in, post, raise_limit_twice, receive,
-  resume_sale, round_trip, saved_limit, Seconds, send, start_request, status, tell_gate,
-  tokens_setting, wait_until, with_full_store, with_gate, with_risen_limit, with_rising_limit,
-  with_two_waiting, with_visit, worker_token,
+  other_token, pass_for, pause_sale, position_in, post, raise_limit_twice, receive, resume_sale,
+  round_trip, saved_limit, Seconds, send, start_request, status, tell_gate, wait_until,
+  with_full_store, with_gate, with_machine, with_risen_limit, with_rising_limit, with_two_waiting,
+  with_visit, worker_token,
 }
 
 with scenarios
@@ -23,8 +23,7 @@ test "arrivals line up in order, and keep their places through a power failure" 
     expect join("ann") == "WAITING 1 120"
     expect join("bo") == "WAITING 2 240"
 
-    power_loss()
-    start([])
+    crash_and_restart(has_worker: false)
     expect join("cy") == "WAITING 3 360"
     expect join("bo", on: "bo again") == "WAITING 2 240"
   })
@@ -49,7 +48,7 @@ test "nobody gets a place without their own account's pass" {
 }
 
 test "the gate doesn't start with a key that could be guessed" {
-  scenarios.run(main, autostart: false, settings: ["PASS_KEY=short"], () => {
+  with_machine(key: "short", () => {
     outcome = run_command("{addresses} --opens {Clock.now()}")
     expect outcome.exit_code == 2 and outcome.stderr.contains("PASS_KEY")
   })
@@ -141,8 +140,7 @@ test "early arrivals are shuffled, and later ones line up behind them" {
     expect drawn.sorted() == List.filled_by(20, i => i)
     expect not drawn.is_sorted()
 
-    power_loss()
-    start([])
+    crash_and_restart(has_worker: false)
     expect early.map(account => position_in(join(account, on: "{account} again"))) == drawn
   })
 }
@@ -166,10 +164,7 @@ test "neither an account's name nor how early it came decides its place in the d
     for i, position in drawn { swapped += drawn[..i].count(earlier => earlier > position) }
     expect (swapped - 885).abs() < 6 * 78
 
-    power_loss()
-    flags = "{addresses} --min-limit 1 --data next-sale --opens {Clock.now() + 10s}"
-    start(flags.words().map(word => "{word}"))
-    add_worker("new worker")
+    crash_and_restart("--min-limit 1 --data next-sale --opens {Clock.now() + 10s}")
     expect draw_sixty() != drawn
   })
 }
@@ -702,8 +697,7 @@ test "a shopper can leave a crowded line, but only by their own pass" {
     expect send("leaver", leave_greeting("cy")) == "BYE left"
     expect position_in(call_back("di")) == 13
 
-    power_loss()
-    start([])
+    crash_and_restart(has_worker: false)
     expect position_in(call_back("di")) == 13
   })
 }
@@ -773,8 +767,7 @@ test "wherever a shopper stands, crowded or not, one line gives up their place f
     wait(10s)
 
     // One shopper gets in, so the last to come has the position of how many others there are.
-    power_loss()
-    start([])
+    crash_and_restart(has_worker: false)
     add_worker("worker")
     _ = join("late")
     wait(1s)
@@ -882,9 +875,7 @@ test "the limit climbs a step for each healthy window, and lag halves it without
     expect accounts.map(account => position_in(status(account))) == [0, 0, 0, 0, 0, 1]
 
     // The cut outlasts a restart.
-    power_loss()
-    start([])
-    add_worker("new worker")
+    crash_and_restart()
     for account in accounts[..4] {
       expect position_in(join("f", on: "f before {account}")) == 1
       expect join(account, on: "{account} again") == "ADMITTED"
@@ -1008,7 +999,7 @@ test "the gate doesn't start with settings that make no sense" {
     "--checkout 0s",
     "--min-limit 4 --max-connections 4",
   )
-  scenarios.run(main, autostart: false, settings: ["PASS_KEY={pass_key}", tokens_setting], () => {
+  with_machine(() => {
     expect run_command("{addresses} --opens {Clock.now()} {flags}").exit_code == 2
   })
 }
@@ -1078,9 +1069,7 @@ test "an idle shopper is shut out even while the end of their visit can't be sav
 test "after a restart, those inside have their whole idle time to come back" {
   with_gate(idle: 1m, () => {
     enter("ann")
-    power_loss()
-    wait(5m)
-    start([])
+    crash_and_restart(down_for: 5m, has_worker: false)
     wait(50s)
     expect join("ann", on: "ann again") == "ADMITTED"
   })
@@ -1215,9 +1204,8 @@ test "whatever else a shopper does, only their first ADMITTED and their requests
           if not is_answered { add_worker("worker") }
         }
         (:restart, _) => {
-          for other in ["worker", "bo"] { close(other) }
-          power_loss()
-          start([])
+          close("bo")
+          crash_and_restart(has_worker: false)
           due = Clock.monotonic() + idle
           is_told = false
           add_worker("worker")
@@ -1409,11 +1397,8 @@ test "the added time is told to the account's current connection, even in the mi
 test "after a restart, a visit starts afresh with its checkout time, and the next one without" {
   with_visit("--max-visit 4s --checkout 3s", "ADMITTED 4", told => {
     wait_until(told + 2s)
-    for connection in ["ann", "bo", "worker"] { close(connection) }
-    power_loss()
-    wait(8s)
-    start([])
-    add_worker("worker")
+    for connection in ["ann", "bo"] { close(connection) }
+    crash_and_restart(down_for: 8s)
     _ = join("bo")
     wait(each(1s, 1m))
 
@@ -1444,8 +1429,7 @@ test "with no time limit, a checkout is a plain reply, and DONE ends the visit f
     expect admission("bo") == "ADMITTED"
     expect receive("worker") == ""
 
-    power_loss()
-    start([])
+    crash_and_restart(has_worker: false)
     expect join("bo", on: "bo again") == "ADMITTED"
     expect position_in(join("ann", on: "ann again")) == 1
   })
@@ -1542,10 +1526,8 @@ test "whatever a shopper and the store do, a visit ends when and why it should" 
           }
         }
         :restart => {
-          for connection in ["ann", "worker"] { close(connection) }
-          power_loss()
-          start([])
-          add_worker("worker")
+          close("ann")
+          crash_and_restart()
           idle_at = Clock.monotonic() + idle
           time_up_at = Clock.monotonic() + max_visit + checkout
           has_checkout = true
@@ -1687,8 +1669,7 @@ test "whatever fails, a connection that waited for its goodbye is told only of a
     })
 
     wait(1s)
-    power_loss()
-    start([])
+    crash_and_restart(has_worker: false)
     if told.ends_with("BYE {end.name}") {
       expect join("ann", on: "ann again").starts_with("WAITING ")
     }
@@ -2228,10 +2209,7 @@ test "a pause holds even a new sale's first limit, and a higher minimum waits fo
     pause_sale()
     expect saved_limit() == 2
 
-    power_loss()
-    start(
-      "{addresses} --min-limit 5 --window 1m --opens {Clock.now()}".words().map(word => "{word}")
-    )
+    crash_and_restart("--min-limit 5 --window 1m --opens {Clock.now()}", has_worker: false)
     wait(1s)
     expect saved_limit() == 2
     resume_sale()

@@ -13,11 +13,18 @@ with scenarios
 
 // ## Starting the gate
 
-pub const pass_key = "the key for this sale's passes"
+const pass_key = "the key for this sale's passes"
 pub const worker_token = "a-token-for-the-store"
 pub const other_token = "a-token-for-the-office"
 pub const addresses = "--listen 127.0.0.1:8090 --workers 127.0.0.1:9000"
-pub const tokens_setting: Text = "WORKER_TOKENS=store:{worker_token},office:{other_token}"
+
+// Runs a scene in which the gate hasn't been started yet.
+pub fn with_machine(key: Str = pass_key, scene: fn()) {
+  tokens = "WORKER_TOKENS=store:{worker_token},office:{other_token}"
+  scenarios.run(main.main, autostart: false, settings: ["PASS_KEY={key}", tokens], scene)
+}
+
+pub fn start_gate(flags: Str) { start("{addresses} {flags}".words().map(word => "{word}")) }
 
 // Starts the gate, for a sale that opens after `opens_in` with room for `limit` shoppers, and
 // connects "worker". The limit is fixed, unless there's a `max_limit`.
@@ -33,20 +40,14 @@ pub fn with_gate(
   more_flags: Str = "",
   scene: fn(),
 ) {
-  scenarios.run(
-    main.main,
-    autostart: false,
-    settings: ["PASS_KEY={pass_key}", tokens_setting],
-    () => {
-      limits =
-        "--min-limit {limit} --max-limit {max_limit else limit} --step {step} --window {window}"
-      sessions = "--idle {idle} --no-show {no_show} --max-connections {max_connections}"
-      flags = "{addresses} {limits} {sessions} {more_flags} --opens {Clock.now() + opens_in}"
-      start(flags.words().map(word => "{word}"))
-      add_worker("worker")
-      scene()
-    },
-  )
+  with_machine(() => {
+    limits =
+      "--min-limit {limit} --max-limit {max_limit else limit} --step {step} --window {window}"
+    sessions = "--idle {idle} --no-show {no_show} --max-connections {max_connections}"
+    start_gate("{limits} {sessions} {more_flags} --opens {Clock.now() + opens_in}")
+    add_worker("worker")
+    scene()
+  })
 }
 
 pub fn add_worker(connection: Str) {
@@ -82,11 +83,14 @@ pub fn with_two_waiting(scene: fn()) {
   })
 }
 
-pub fn crash_and_restart() {
-  close("worker")
+// Cuts the power, and starts the gate again. Any `flags` replace all of its settings. With
+// `has_worker`, "worker" has to be connected, and dials in again afterward.
+pub fn crash_and_restart(flags: Str? = none, down_for: Duration = 0s, has_worker: Bool = true) {
+  if has_worker { close("worker") }
   power_loss()
-  start([])
-  add_worker("worker")
+  wait(down_for)
+  if flags is some(settings) { start_gate(settings) } else { start([]) }
+  if has_worker { add_worker("worker") }
 }
 
 // ## Sending and listening
