@@ -11,21 +11,20 @@ import ./scenes/helpers {
   crowd_the_gate, echo_requests, enter, expect_admission, expect_goodbye, healthy_window, heard_at,
   in_many_orders, join, join_greeting, leave_greeting, network_buffer, next_lines, next_request_id,
   other_token, pass_for, pause_sale, position_in, post, raise_limit_twice, receive, resume_sale,
-  round_trip, saved_limit, Seconds, send, start_request, status, tell_gate, wait_until,
-  with_full_store, with_gate, with_machine, with_risen_limit, with_rising_limit, with_two_waiting,
-  with_visit, worker_token,
+  round_trip, saved_limit, Seconds, send, start_request, status, tell_gate, wait_until, with_gate,
+  with_machine, with_risen_limit, with_rising_limit, with_visit, worker_token,
 }
 
 with scenarios
 
 test "arrivals line up in order, and keep their places through a power failure" {
-  with_full_store(() => {
-    expect join("ann") == "WAITING 1 120"
-    expect join("bo") == "WAITING 2 240"
+  with_visit(_ => {
+    expect join("bo") == "WAITING 1 120"
+    expect join("cy") == "WAITING 2 240"
 
     crash_and_restart(has_worker: false)
-    expect join("cy") == "WAITING 3 360"
-    expect join("bo", on: "bo again") == "WAITING 2 240"
+    expect join("di") == "WAITING 3 360"
+    expect join("cy", on: "cy again") == "WAITING 2 240"
   })
 }
 
@@ -38,12 +37,12 @@ test "a line that isn't a command closes the connection" {
 }
 
 test "nobody gets a place without their own account's pass" {
-  with_full_store(() => {
-    for i, pass in ["", "zz", "{pass_for("ann").first_bytes(32)}", pass_for("eve")] {
-      expect send("eve {i}", "JOIN ann {pass}") == "BYE bad_pass"
+  with_visit(_ => {
+    for i, pass in ["", "zz", "{pass_for("bo").first_bytes(32)}", pass_for("eve")] {
+      expect send("eve {i}", "JOIN bo {pass}") == "BYE bad_pass"
     }
 
-    expect join("bo") == "WAITING 1 120"
+    expect join("cy") == "WAITING 1 120"
   })
 }
 
@@ -55,40 +54,36 @@ test "the gate doesn't start with a key that could be guessed" {
 }
 
 test "those who wait are kept up to date, and move up when someone ahead leaves" {
-  with_full_store(() => {
-    for account in ["ann", "bo"] { _ = join(account) }
-    expect send("ann", "LEAVE") == "BYE left"
+  with_visit(waiting: ["bo", "cy"], _ => {
+    expect send("bo", "LEAVE") == "BYE left"
     wait(5s)
-    expect receive("bo") == "WAITING 1 120"
-    expect send("bo", "STATUS") == "WAITING 1 120"
-    expect join("ann", on: "ann again") == "WAITING 2 240"
+    expect receive("cy") == "WAITING 1 120"
+    expect send("cy", "STATUS") == "WAITING 1 120"
+    expect join("bo", on: "bo again") == "WAITING 2 240"
   })
 }
 
 test "the estimate follows how long visits really last" {
-  with_full_store(() => {
-    for account in ["ann", "bo"] { _ = join(account) }
+  with_visit(waiting: ["bo", "cy"], _ => {
     wait(19s)
-    _ = send("first", "LEAVE")
-    expect status("ann") == "ADMITTED"
-    expect status("bo") == "WAITING 1 70"
+    _ = send("ann", "LEAVE")
+    expect status("bo") == "ADMITTED"
+    expect status("cy") == "WAITING 1 70"
   })
 }
 
 test "a dropped connection keeps its place" {
-  with_full_store(() => {
-    _ = join("ann")
-    close("ann")
-    expect join("bo") == "WAITING 2 240"
-    expect join("ann") == "WAITING 1 120"
+  with_visit(waiting: ["bo"], _ => {
+    close("bo")
+    expect join("cy") == "WAITING 2 240"
+    expect join("bo") == "WAITING 1 120"
   })
 }
 
 test "a bad command costs a shopper their connection, but not their place" {
   is_too_long = each(false, true)
-  with_full_store(() => {
-    for account in ["ann", "bo"] { _ = join(account) }
-    for account in ["first", "ann"] {
+  with_visit(waiting: ["bo", "cy"], _ => {
+    for account in ["ann", "bo"] {
       if is_too_long {
         expect send(account, "ASK {"x".repeat(64 << 10)}") == "BYE too_long"
       } else {
@@ -96,33 +91,33 @@ test "a bad command costs a shopper their connection, but not their place" {
       }
     }
 
-    expect join("first", on: "first again") == "ADMITTED"
-    expect position_in(join("ann", on: "ann again")) == 1
+    expect join("ann", on: "ann again") == "ADMITTED"
+    expect position_in(join("bo", on: "bo again")) == 1
   })
 }
 
 test "a line's ending doesn't count toward its size, even if it arrives apart" {
   (extra, ending) = (each(0, 1), each("", "\r"))
   body = "x".repeat(protocol.max_command_size - "ASK ".size + extra)
-  with_full_store(() => {
-    told = write_bytes("first", "ASK {body}{ending}", 1s).bytes()
+  with_visit(_ => {
+    told = write_bytes("ann", "ASK {body}{ending}", 1s).bytes()
     expect told == if extra == 0 { "" } else { "BYE too_long\n" }
     if extra == 0 {
-      post("first", "")
-      expect receive("worker") == "REQUEST 1 first {body}"
+      post("ann", "")
+      expect receive("worker") == "REQUEST 1 ann {body}"
     }
   })
 }
 
 test "an account that connects three times at once gets one place, and keeps one connection" {
-  with_full_store(() => {
+  with_visit(_ => {
     replies = in_many_orders(() => tasks.map_index(3, i => {
-      join("ann", on: "tab {i}") + receive("tab {i}")
+      join("bo", on: "tab {i}") + receive("tab {i}")
     }))
 
     expect replies.count(reply => reply == "WAITING 1 120") == 1
     expect replies.count(reply => reply.ends_with("BYE replaced")) == 2
-    expect join("bo") == "WAITING 2 240"
+    expect join("cy") == "WAITING 2 240"
   })
 }
 
@@ -235,14 +230,13 @@ test "of four who arrive at once at a store with room for two, two get in" {
 }
 
 test "with a full disk, newcomers are turned away, and those in line can still reconnect" {
-  with_full_store(() => {
-    _ = join("ann")
+  with_visit(waiting: ["bo"], _ => {
     set_disk_fault(:full)
-    expect join("bo") == "BYE unavailable"
-    expect position_in(join("ann", on: "ann again")) == 1
+    expect join("cy") == "BYE unavailable"
+    expect position_in(join("bo", on: "bo again")) == 1
 
     set_disk_fault(:ok)
-    expect position_in(join("bo", on: "bo again")) == 2
+    expect position_in(join("cy", on: "cy again")) == 2
   })
 }
 
@@ -291,13 +285,12 @@ test "nobody is admitted while the store has no workers" {
 // ## Requests
 
 test "only an admitted shopper's request reaches the store" {
-  with_full_store(() => {
-    _ = join("ann")
-    expect send("ann", "ASK buy tent").lines().first() == "FAILED not_admitted"
-    expect send("first", "ASK buy lamp") == ""
-    expect receive("worker") == "REQUEST 1 first buy lamp"
+  with_visit(waiting: ["bo"], _ => {
+    expect send("bo", "ASK buy tent").lines().first() == "FAILED not_admitted"
+    expect send("ann", "ASK buy lamp") == ""
+    expect receive("worker") == "REQUEST 1 ann buy lamp"
     expect send("worker", "REPLY 1 sold") == ""
-    expect receive("first") == "REPLY sold"
+    expect receive("ann") == "REPLY sold"
   })
 }
 
@@ -320,9 +313,9 @@ type WorkerFault = disconnects | hangs | answers_another_request | sends_garbage
 
 test "a request whose worker fails isn't sent to another" {
   fault = each(WorkerFault.all)
-  with_full_store(() => {
-    _ = send("first", "ASK buy lamp")
-    expect receive("worker") == "REQUEST 1 first buy lamp"
+  with_visit(_ => {
+    _ = send("ann", "ASK buy lamp")
+    expect receive("worker") == "REQUEST 1 ann buy lamp"
     add_worker("spare")
     match fault {
       :disconnects => close("worker")
@@ -331,7 +324,7 @@ test "a request whose worker fails isn't sent to another" {
       :sends_garbage => expect send("worker", "REPLY 1 a\rADMITTED") == "BYE bad_line"
     }
 
-    expect receive("first") == "FAILED unknown"
+    expect receive("ann") == "FAILED unknown"
     expect receive("spare") == ""
   })
 }
@@ -341,15 +334,15 @@ test "a worker has 30 seconds in all, however it spends them" {
   body = "x".repeat(each(1, protocol.max_command_size - "ASK ".size))
   silence = each(0s, 15s, 25s)
   beginning = each("", "REPLY 1 ")
-  with_full_store(() => {
+  with_visit(_ => {
     deadline = Clock.monotonic() + 30s
-    _ = send("first", "ASK {body}")
+    _ = send("ann", "ASK {body}")
     wait(silence)
     _ = write_bytes("worker", beginning, 1ms)
 
     wait(deadline - Clock.monotonic() - 1.5s)
-    expect receive("first") == ""
-    expect receive("first") == "FAILED unknown"
+    expect receive("ann") == ""
+    expect receive("ann") == "FAILED unknown"
     expect receive("worker") == "BYE too_slow"
   })
 }
@@ -359,33 +352,33 @@ test "a worker that replies before it's asked is sent away" {
 }
 
 test "a request that's reported as unsent never reaches the store" {
-  with_full_store(() => {
+  with_visit(_ => {
     close("worker")
-    _ = send("first", "ASK buy lamp")
+    _ = send("ann", "ASK buy lamp")
     wait(10s)
-    expect receive("first") == "FAILED unsent"
+    expect receive("ann") == "FAILED unsent"
     add_worker("new worker")
     expect receive("new worker") == ""
   })
 }
 
 test "reconnecting doesn't give an account two requests at once" {
-  with_full_store(() => {
-    _ = send("first", "ASK one")
-    close("first")
-    enter("first")
-    expect send("first", "ASK two") == "FAILED busy"
+  with_visit(_ => {
+    _ = send("ann", "ASK one")
+    close("ann")
+    enter("ann")
+    expect send("ann", "ASK two") == "FAILED busy"
 
     echo_requests("worker")
-    expect send("first", "ASK three") == ""
+    expect send("ann", "ASK three") == ""
     echo_requests("worker")
-    expect receive("first") == "REPLY first three"
+    expect receive("ann") == "REPLY ann three"
   })
 }
 
 test "a shutdown waits for the reply to a request that a worker has" {
-  with_full_store(() => {
-    _ = send("first", "ASK buy lamp")
+  with_visit(_ => {
+    _ = send("ann", "ASK buy lamp")
     _ = tasks.all(
       () => send_sigterm(),
       () => {
@@ -393,7 +386,7 @@ test "a shutdown waits for the reply to a request that a worker has" {
         echo_requests("worker")
       },
     )
-    expect receive("first") == "REPLY first buy lamp\nBYE unavailable"
+    expect receive("ann") == "REPLY ann buy lamp\nBYE unavailable"
   })
 }
 
@@ -412,15 +405,14 @@ test "a shutdown that runs out of time tells each shopper whether the store saw 
 }
 
 test "an unfinished line has 30 seconds, or until a shutdown ends" {
-  with_full_store(() => {
-    _ = join("ann")
+  with_visit(waiting: ["bo"], _ => {
     began = Clock.monotonic()
-    for _ in 0..3 { expect write_bytes("ann", "S", 9s).bytes() == "" }
-    expect_goodbye("ann", "BYE too_slow", began + 30s)
+    for _ in 0..3 { expect write_bytes("bo", "S", 9s).bytes() == "" }
+    expect_goodbye("bo", "BYE too_slow", began + 30s)
 
-    _ = write_bytes("first", "STA", 1s)
+    _ = write_bytes("ann", "STA", 1s)
     send_sigterm()
-    expect receive("first") == "BYE unavailable"
+    expect receive("ann") == "BYE unavailable"
   })
 }
 
@@ -433,8 +425,8 @@ fn leave_on_second_connection(account: Str) -> Text {
 
 test "the requests of shoppers who left while the store was stalled never reach it" {
   with_gate(limit: 2, () => {
-    enter("first")
-    _ = send("first", "ASK stall")
+    enter("ann")
+    _ = send("ann", "ASK stall")
     for account in ["a", "b", "c", "d", "e", "f", "g"] {
       enter(account)
       _ = send(account, "ASK buy lamp")
@@ -442,51 +434,49 @@ test "the requests of shoppers who left while the store was stalled never reach 
       expect receive(account) == "FAILED unsent\nBYE replaced"
     }
 
-    expect receive("worker") == "REQUEST 1 first stall"
+    expect receive("worker") == "REQUEST 1 ann stall"
     expect send("worker", "REPLY 1 done") == ""
   })
 }
 
 test "a shopper's room isn't given away while the store is working on their request" {
   is_answered = each(true, false)
-  with_full_store(() => {
-    _ = join("ann")
-    _ = send("first", "ASK pay")
+  with_visit(waiting: ["bo"], _ => {
+    _ = send("ann", "ASK pay")
     add_worker("spare")
-    expect leave_on_second_connection("first") == ""
-    expect position_in(status("ann")) == 1
+    expect leave_on_second_connection("ann") == ""
+    expect position_in(status("bo")) == 1
 
     if is_answered { echo_requests("worker") } else { wait(30s) }
-    outcome = if is_answered { "REPLY first pay" } else { "FAILED unknown" }
-    expect receive("first") == "{outcome}\nBYE replaced"
-    expect receive("first again") == "BYE left"
-    expect status("ann") == "ADMITTED"
+    outcome = if is_answered { "REPLY ann pay" } else { "FAILED unknown" }
+    expect receive("ann") == "{outcome}\nBYE replaced"
+    expect receive("ann again") == "BYE left"
+    expect status("bo") == "ADMITTED"
   })
 }
 
 test "a newer connection calls off a departure that's waiting for the store" {
-  with_full_store(() => {
-    _ = send("first", "ASK pay")
-    expect leave_on_second_connection("first") == ""
-    expect join("first", on: "third") == "ADMITTED"
-    expect receive("first again") == "BYE replaced"
+  with_visit(_ => {
+    _ = send("ann", "ASK pay")
+    expect leave_on_second_connection("ann") == ""
+    expect join("ann", on: "third") == "ADMITTED"
+    expect receive("ann again") == "BYE replaced"
 
     echo_requests("worker")
     _ = send("third", "ASK browse")
-    expect receive("worker") == "REQUEST 2 first browse"
+    expect receive("worker") == "REQUEST 2 ann browse"
   })
 }
 
 test "no request can start while its shopper's departure is being saved" {
-  with_full_store(() => {
-    _ = join("ann")
+  with_visit(waiting: ["bo"], _ => {
     set_disk_fault(:slow(3s))
-    expect send("first", "LEAVE") == ""
-    expect send("first again", "{join_greeting("first")}\nASK buy lamp") == ""
+    expect send("ann", "LEAVE") == ""
+    expect send("ann again", "{join_greeting("ann")}\nASK buy lamp") == ""
     set_disk_fault(:ok)
     wait(3s)
-    expect receive("first") == "BYE left"
-    expect receive("first again").lines()[1] == "FAILED not_admitted"
+    expect receive("ann") == "BYE left"
+    expect receive("ann again").lines()[1] == "FAILED not_admitted"
     expect receive("worker") == ""
   })
 }
@@ -514,12 +504,12 @@ test "a request that races its shopper's departure either ends first or is never
 }
 
 test "a shopper whose departure can't be saved is still inside, and can go on shopping" {
-  with_full_store(() => {
+  with_visit(_ => {
     set_disk_fault(:full)
-    expect send("first", "LEAVE") == "BYE unavailable"
-    expect join("first", on: "first again") == "ADMITTED"
-    _ = send("first again", "ASK browse")
-    expect receive("worker") == "REQUEST 1 first browse"
+    expect send("ann", "LEAVE") == "BYE unavailable"
+    expect join("ann", on: "ann again") == "ADMITTED"
+    _ = send("ann again", "ASK browse")
+    expect receive("worker") == "REQUEST 1 ann browse"
   })
 }
 
@@ -637,10 +627,9 @@ test "a shopper who comes back while their departure is being saved is in the dr
 }
 
 test "whatever place a shopper is told of after a LEAVE, they still have it later" {
-  account = each("first", "ann")
+  account = each("ann", "bo")
   pause = each(0s, 1ms, 500ms, 2s)
-  with_full_store(() => {
-    for waiting in ["ann", "bo"] { _ = join(waiting) }
+  with_visit(waiting: ["bo", "cy"], _ => {
     set_disk_fault(:slow(1s), optional: true)
     (_, told) = tasks.all(
       () => send(account, "LEAVE"),
@@ -658,27 +647,26 @@ test "whatever place a shopper is told of after a LEAVE, they still have it late
   })
 }
 
-// Has Ann leave from the front of the line, and checks what she's told against what became of her.
+// Has Bo leave from the front of the line, and checks what he's told against what became of him.
 fn check_departure(leave: fn() -> Text) {
-  with_full_store(() => {
-    for account in ["ann", "bo"] { _ = join(account) }
+  with_visit(waiting: ["bo", "cy"], _ => {
     sim.set_max_delay(500ms)
     told = leave()
 
     wait(5s)
-    position = position_in(join("ann", on: "ann again"))
+    position = position_in(join("bo", on: "bo again"))
     if told.ends_with("BYE unavailable") { expect position == 1 }
     if told.ends_with("BYE left") { expect position == 2 }
   })
 }
 
 test "whatever fails during a LEAVE, its answer is true" {
-  check_departure(() => simulate(() => send("ann", "LEAVE")))
+  check_departure(() => simulate(() => send("bo", "LEAVE")))
 }
 
 test "a departure that may have been saved isn't answered as if the place were kept" {
   faults = "error(Disk.sync_yielding, 1, failed(other)), error(Disk.truncate_and_reopen, 1, failed(other)), failing_restarts(after_failed_sync, 1)"
-  check_departure(() => simulate(replay: faults, () => send("ann", "LEAVE")))
+  check_departure(() => simulate(replay: faults, () => send("bo", "LEAVE")))
 }
 
 // ## LEAVE as a first line
@@ -790,26 +778,25 @@ test "a first-line LEAVE neither gives a lot nor changes one" {
 }
 
 test "a first-line LEAVE withdraws a request that no worker has taken" {
-  with_full_store(() => {
+  with_visit(_ => {
     close("worker")
-    _ = send("first", "ASK pay")
-    expect send("leaver", leave_greeting("first")) == "BYE left"
-    expect receive("first") == "FAILED unsent\nBYE replaced"
+    _ = send("ann", "ASK pay")
+    expect send("leaver", leave_greeting("ann")) == "BYE left"
+    expect receive("ann") == "FAILED unsent\nBYE replaced"
   })
 }
 
 test "a first-line LEAVE that's waiting for the store gives way to a newer connection" {
   comes_back = each(true, false)
-  with_full_store(() => {
-    _ = join("ann")
-    _ = send("first", "ASK pay")
-    expect send("leaver", leave_greeting("first")) == ""
-    _ = if comes_back { join("first", on: "newer") } else { send("newer", leave_greeting("first")) }
+  with_visit(waiting: ["bo"], _ => {
+    _ = send("ann", "ASK pay")
+    expect send("leaver", leave_greeting("ann")) == ""
+    _ = if comes_back { join("ann", on: "newer") } else { send("newer", leave_greeting("ann")) }
     expect receive("leaver") == "BYE replaced"
 
     echo_requests("worker")
     expect receive("newer") == if comes_back { "" } else { "BYE left" }
-    expect position_in(status("ann")) == if comes_back { 1 } else { 0 }
+    expect position_in(status("bo")) == if comes_back { 1 } else { 0 }
   })
 }
 
@@ -830,27 +817,26 @@ test "with a full disk, a first-line LEAVE is told what became of its place" {
 }
 
 test "whatever fails during a first-line LEAVE, its answer is true" {
-  check_departure(() => simulate(() => send("leaver", leave_greeting("ann"))))
+  check_departure(() => simulate(() => send("leaver", leave_greeting("bo"))))
 }
 
 test "a JOIN that's still being saved gives no place after BYE left, however long the disk takes" {
   delay = each(2s, 20s, 50s, 3m)
-  with_full_store(() => {
+  with_visit(_ => {
     set_disk_fault(:slow(delay))
-    _ = join("ann")
+    _ = join("bo")
     set_disk_fault(:ok)
-    expect write_bytes("leaver", "{leave_greeting("ann")}\n", delay).bytes() == "BYE left\n"
+    expect write_bytes("leaver", "{leave_greeting("bo")}\n", delay).bytes() == "BYE left\n"
     wait(delay)
-    expect position_in(join("bo")) == 1
+    expect position_in(join("cy")) == 1
   })
 }
 
 test "three LEAVEs at once give up one place, and each is answered" {
-  with_full_store(() => {
-    for account in ["ann", "bo"] { _ = join(account) }
-    replies = in_many_orders(() => tasks.map_index(3, i => send("tab {i}", leave_greeting("ann"))))
+  with_visit(waiting: ["bo", "cy"], _ => {
+    replies = in_many_orders(() => tasks.map_index(3, i => send("tab {i}", leave_greeting("bo"))))
     expect replies.has("BYE left") and replies.all(reply => reply is "BYE left" | "BYE replaced")
-    expect position_in(status("bo")) == 1
+    expect position_in(status("cy")) == 1
   })
 }
 
@@ -858,7 +844,7 @@ test "three LEAVEs at once give up one place, and each is answered" {
 
 test "the limit climbs a step for each healthy window, and lag halves it without ejecting anyone" {
   with_gate(max_limit: 100, () => {
-    enter("first")
+    enter("ann")
     accounts = ["a", "b", "c", "d", "e", "f"]
     for account in accounts { _ = join(account) }
     wait(5s)
@@ -868,7 +854,7 @@ test "the limit climbs a step for each healthy window, and lag halves it without
     expect accounts.map(account => position_in(status(account))) == [0, 0, 0, 0, 0, 1]
 
     // The store hangs with six inside, so the limit falls to three.
-    _ = send("first", "ASK browse")
+    _ = send("ann", "ASK browse")
     wait(3s)
     echo_requests("worker")
     wait(2s)
@@ -912,14 +898,14 @@ test "how often one shopper asks doesn't change whether another's wait counts as
 
 test "a worker that crashes at once has the limit cut" {
   with_gate(max_limit: 100, () => {
-    enter("first")
+    enter("ann")
     for account in ["a", "b"] { _ = join(account) }
     healthy_window()
     wait(2s)
     expect status("a") == "ADMITTED"
 
     _ = tasks.all(
-      () => { expect send("first", "ASK browse") == "FAILED unknown" },
+      () => { expect send("ann", "ASK browse") == "FAILED unknown" },
       () => {
         _ = receive("worker")
         close("worker")
@@ -935,7 +921,7 @@ test "a worker that crashes at once has the limit cut" {
 
 test "rises that couldn't be saved don't add up to a rush when the disk is back" {
   with_gate(max_limit: 100, () => {
-    enter("first")
+    enter("ann")
     accounts = ["a", "b", "c", "d", "e", "f"]
     for account in accounts { _ = join(account) }
     set_disk_fault(:full)
@@ -954,14 +940,14 @@ test "rises that couldn't be saved don't add up to a rush when the disk is back"
 
 test "a cut that couldn't be saved still holds when the disk is back" {
   with_gate(max_limit: 100, () => {
-    enter("first")
+    enter("ann")
     for account in ["a", "b"] { _ = join(account) }
     healthy_window()
     wait(2s)
     expect status("a") == "ADMITTED"
 
     set_disk_fault(:full)
-    _ = send("first", "ASK browse")
+    _ = send("ann", "ASK browse")
     echo_requests("worker")
     wait(10s)
     set_disk_fault(:ok)
@@ -973,14 +959,14 @@ test "a cut that couldn't be saved still holds when the disk is back" {
 
 test "the limit rises a step in a window, however many replies are timely" {
   with_gate(max_limit: 100, () => {
-    enter("first")
+    enter("ann")
     accounts = List.filled_by(12, i => "shopper{i}")
     for account in accounts { _ = join(account) }
 
     // These five seconds overlap three or four windows.
     until = Clock.monotonic() + 5s
     _ = tasks.all(
-      () => while Clock.monotonic() < until { _ = send("first", "ASK browse") },
+      () => while Clock.monotonic() < until { _ = send("ann", "ASK browse") },
       () => echo_requests("worker"),
     )
     wait(2s)
@@ -1008,16 +994,15 @@ test "the gate doesn't start with settings that make no sense" {
 
 test "a turn is held for 30 seconds for a shopper who is offline" {
   comes_back = each(true, false)
-  with_full_store(() => {
-    for account in ["ann", "bo"] { _ = join(account) }
-    close("ann")
-    _ = send("first", "LEAVE")
+  with_visit(waiting: ["bo", "cy"], _ => {
+    close("bo")
+    _ = send("ann", "LEAVE")
     wait(28s)
-    expect position_in(status("bo")) == 1
-    if comes_back { expect join("ann") == "ADMITTED" }
+    expect position_in(status("cy")) == 1
+    if comes_back { expect join("bo") == "ADMITTED" }
 
     wait(5s)
-    expect position_in(status("bo")) == if comes_back { 1 } else { 0 }
+    expect position_in(status("cy")) == if comes_back { 1 } else { 0 }
   })
 }
 
@@ -1079,15 +1064,15 @@ test "nobody who was inside when a shutdown began has lost their visit after it"
   is_offline = each(true, false)
   quiet_for = each(0s, 24s, 28s)
   with_gate(limit: 2, idle: 30s, () => {
-    for account in ["first", "second"] { enter(account) }
-    _ = if is_offline { call_back("ann") } else { join("ann") }
+    for account in ["ann", "second"] { enter(account) }
+    _ = if is_offline { call_back("bo") } else { join("bo") }
     _ = send("second", "LEAVE")
     wait(quiet_for)
 
-    _ = send("first", "ASK pay")  // The shutdown waits for this.
+    _ = send("ann", "ASK pay")  // The shutdown waits for this.
     send_sigterm()
     start([])
-    for account in ["first", "ann"] { expect join(account, on: "{account} again") == "ADMITTED" }
+    for account in ["ann", "bo"] { expect join(account, on: "{account} again") == "ADMITTED" }
   })
 }
 
@@ -1224,7 +1209,7 @@ test "whatever else a shopper does, only their first ADMITTED and their requests
 // ## The time limit
 
 test "a visit counts down from its first ADMITTED, and ends when its time is up" {
-  with_visit("--max-visit 4s", "ADMITTED 4", told => {
+  with_visit(waiting: ["bo"], max_visit: 4s, told => {
     wait_until(told + 1.5s)
     expect send("ann", "STATUS") == "ADMITTED 3"
     wait_until(told + 2.5s)
@@ -1244,7 +1229,7 @@ test "a visit counts down from its first ADMITTED, and ends when its time is up"
 }
 
 test "a shopper who asks without a pause is out of time as soon as any other" {
-  with_visit("--max-visit 4s", "ADMITTED 4", told => {
+  with_visit(waiting: ["bo"], max_visit: 4s, told => {
     post("ann", "ASK look\n".repeat(100).trim_end())
     var answered = 0, last_asked_at = told
     while receive("worker") != "" {
@@ -1263,7 +1248,7 @@ test "a shopper who asks without a pause is out of time as soon as any other" {
 }
 
 test "a visit that's out of time lasts until its request is answered" {
-  with_visit("--max-visit 2s", "ADMITTED 2", told => {
+  with_visit(waiting: ["bo"], max_visit: 2s, told => {
     wait_until(told + 1s)
     start_request(1)
     wait_until(told + 4.5s)
@@ -1281,7 +1266,7 @@ test "a visit that's out of time lasts until its request is answered" {
 
 test "a request that's still queued when the time runs out is carried through" {
   outcome = each("REPLY sold", "FAILED unknown", "FAILED unsent")
-  with_visit("--max-visit 2s", "ADMITTED 2", idle: 1s, told => {
+  with_visit(waiting: ["bo"], max_visit: 2s, idle: 1s, told => {
     close("worker")
     _ = send("ann", "ASK pay")
     wait_until(told + 7s)
@@ -1299,7 +1284,7 @@ test "a request that's still queued when the time runs out is carried through" {
 test "whichever end was due first gives the reason, and the time limit wins a tie" {
   (idle, goodbye) = each((3999ms, "BYE ended"), (4s, "BYE time_up"), (4001ms, "BYE time_up"))
   asks_too_late = each(false, true)
-  with_visit("--max-visit 4s", "ADMITTED 4", idle: idle, told => {
+  with_visit(waiting: ["bo"], max_visit: 4s, idle: idle, told => {
     if asks_too_late {
       wait_until(told + 4s)
       expect send("ann", "ASK pay") == "FAILED not_admitted"
@@ -1330,7 +1315,7 @@ test "a shopper who is offline at their turn has the no-show time, and then thei
 
 // Has Ann check out a second and a half into a visit of four, which adds three more.
 fn with_checkout(idle: Duration = 5m, scene: fn(MonotonicTime)) {
-  with_visit("--max-visit 4s --checkout 3s", "ADMITTED 4", idle: idle, told => {
+  with_visit(waiting: ["bo"], max_visit: 4s, checkout: 3s, idle: idle, told => {
     wait_until(told + 1.4s)
     start_request(1)
     wait_until(told + 1.5s)
@@ -1356,7 +1341,7 @@ test "a shopper who is checking out can still go idle" {
 }
 
 test "a checkout counts even if the time ran out during its request" {
-  with_visit("--max-visit 2s --checkout 6s", "ADMITTED 2", told => {
+  with_visit(waiting: ["bo"], max_visit: 2s, checkout: 6s, told => {
     wait_until(told + 1s)
     start_request(1)
     wait_until(told + 4.5s)
@@ -1372,7 +1357,7 @@ test "a checkout counts even if the time ran out during its request" {
 }
 
 test "a checkout that leaves no time brings no ADMITTED" {
-  with_visit("--max-visit 2s --checkout 1s", "ADMITTED 2", told => {
+  with_visit(waiting: ["bo"], max_visit: 2s, checkout: 1s, told => {
     wait_until(told + 1s)
     start_request(1)
     wait_until(told + 4.5s)
@@ -1384,7 +1369,7 @@ test "a checkout that leaves no time brings no ADMITTED" {
 
 test "the added time is told to the account's current connection, even in the middle of a line" {
   beginning = each("", "STA")
-  with_visit("--max-visit 4s", "ADMITTED 4", _ => {
+  with_visit(waiting: ["bo"], max_visit: 4s, _ => {
     start_request(1)
     expect join("ann", on: "ann again") == "ADMITTED 4"
     _ = write_bytes("ann again", beginning, 1ms)
@@ -1395,7 +1380,7 @@ test "the added time is told to the account's current connection, even in the mi
 }
 
 test "after a restart, a visit starts afresh with its checkout time, and the next one without" {
-  with_visit("--max-visit 4s --checkout 3s", "ADMITTED 4", told => {
+  with_visit(waiting: ["bo"], max_visit: 4s, checkout: 3s, told => {
     wait_until(told + 2s)
     for connection in ["ann", "bo"] { close(connection) }
     crash_and_restart(down_for: 8s)
@@ -1415,7 +1400,7 @@ test "after a restart, a visit starts afresh with its checkout time, and the nex
 // ## DONE
 
 test "with no time limit, a checkout is a plain reply, and DONE ends the visit for good" {
-  with_visit("", "ADMITTED", _ => {
+  with_visit(waiting: ["bo"], _ => {
     start_request(1)
     post("worker", "CHECKOUT 1 card?")
     expect receive("ann") == "REPLY card?"
@@ -1437,8 +1422,7 @@ test "with no time limit, a checkout is a plain reply, and DONE ends the visit f
 
 test "DONE says goodbye on the account's current connection, and gives away one room" {
   is_leaving = each(false, true)
-  with_visit("", "ADMITTED", _ => {
-    _ = join("cy")
+  with_visit(waiting: ["bo", "cy"], _ => {
     start_request(1)
     _ = if is_leaving { send("newer", leave_greeting("ann")) } else { join("ann", on: "newer") }
     due = Clock.monotonic()
@@ -1452,7 +1436,7 @@ test "DONE says goodbye on the account's current connection, and gives away one 
 }
 
 test "DONE gives the reason even if the time ran out during its request" {
-  with_visit("--max-visit 2s", "ADMITTED 2", told => {
+  with_visit(waiting: ["bo"], max_visit: 2s, told => {
     start_request(1)
     wait_until(told + 5s)
     post("worker", "DONE 1 paid")
@@ -1463,7 +1447,7 @@ test "DONE gives the reason even if the time ran out during its request" {
 
 test "a DONE or a CHECKOUT for another request changes nothing" {
   line = each("DONE 2 paid", "CHECKOUT 2 card?")
-  with_visit("--max-visit 10s", "ADMITTED 10", told => {
+  with_visit(waiting: ["bo"], max_visit: 10s, told => {
     start_request(1)
     expect send("worker", line) == "BYE bad_line"
     expect receive("ann") == "FAILED unknown"
@@ -1486,7 +1470,7 @@ test "whatever a shopper and the store do, a visit ends when and why it should" 
   moves: TimedMoves,
 ) {
   (idle, max_visit, checkout) = (7s, 12s, 9s)
-  with_visit("--max-visit {max_visit} --checkout {checkout}", "ADMITTED 12", idle: idle, told => {
+  with_visit(waiting: ["bo"], max_visit: max_visit, checkout: checkout, idle: idle, told => {
     var idle_at = told + idle, time_up_at = told + max_visit, has_checkout = false
     for (pause, move) in moves {
       if Clock.monotonic() + 1s * pause > min(idle_at, time_up_at) - 500ms { continue }
@@ -1546,15 +1530,15 @@ test "whatever a shopper and the store do, a visit ends when and why it should" 
 
 test "a cut of the limit doesn't shorten a visit" {
   with_gate(max_limit: 100, more_flags: "--max-visit 20s", () => {
-    expect (join("first") + receive("first")).ends_with("ADMITTED 20")
-    _ = join("ann")
+    expect (join("ann") + receive("ann")).ends_with("ADMITTED 20")
+    _ = join("bo")
     (_, told) = tasks.all(healthy_window, () => {
-      expect admission("ann") == "ADMITTED 20"
+      expect admission("bo") == "ADMITTED 20"
       heard_at()
     })
 
-    _ = send("first", "ASK browse")  // The store hangs, so the limit falls to one.
-    expect_goodbye("ann", "BYE time_up", told + 20s)
+    _ = send("ann", "ASK browse")  // The store hangs, so the limit falls to one.
+    expect_goodbye("bo", "BYE time_up", told + 20s)
   })
 }
 
@@ -1565,7 +1549,7 @@ type End = time_up | done
 // Has Ann's time run out during a request, unless the worker is to say that she's done. `scene`
 // is given the verb for the worker's answer.
 fn with_last_request(end: End, scene: fn(Str)) {
-  with_visit("--max-visit 2s", "ADMITTED 2", _ => {
+  with_visit(waiting: ["bo"], max_visit: 2s, _ => {
     start_request(1)
     if end is :time_up { wait(2s) }
     scene(if end is :done { "DONE" } else { "REPLY" })
@@ -1622,7 +1606,7 @@ test "a LEAVE that was sent behind a visit's last request is answered as a LEAVE
 }
 
 test "a connection that's opened just as the time is up gets only the goodbye" {
-  with_visit("--max-visit 2s", "ADMITTED 2", told => {
+  with_visit(waiting: ["bo"], max_visit: 2s, told => {
     wait_until(told + 2s)
     expect send("newer", "{join_greeting("ann")}\nASK more") == "BYE time_up"
     expect Clock.monotonic() - told < 2.1s
@@ -1680,7 +1664,7 @@ test "whatever fails, a connection that waited for its goodbye is told only of a
 
 test "a shutdown saves a DONE, even if its shopper has closed the tab" {
   has_closed = each(false, true)
-  with_visit("", "ADMITTED", _ => {
+  with_visit(waiting: ["bo"], _ => {
     start_request(1)
     if has_closed { close("ann") }
     _ = tasks.all(
@@ -1725,7 +1709,7 @@ test "nobody loses their visit to time that passes during a shutdown" {
 
 test "nobody is given a turn that there's no connection to take" {
   with_gate(max_limit: 100, max_connections: 4, () => {
-    enter("first")
+    enter("ann")
     accounts = ["a", "b", "c", "d"]
     for account in accounts { _ = call_back(account) }
     for _ in 0..6 { healthy_window() }
@@ -1780,10 +1764,10 @@ test "an account can't fill the gate with connections that it has replaced" {
 }
 
 test "a shopper who is slow to read a long reply still gets it" {
-  with_full_store(() => {
-    leave_reply_unread("first", network_buffer * 2)
+  with_visit(_ => {
+    leave_reply_unread("ann", network_buffer * 2)
     wait(20s)
-    expect receive("first").size == network_buffer * 2 - 1
+    expect receive("ann").size == network_buffer * 2 - 1
   })
 }
 
@@ -1792,8 +1776,8 @@ type Rush = newcomers | one_newcomer_retrying | one_leaver_retrying | leavers_co
 test "whoever is waiting for a stalled disk, a shopper can still reconnect and ask" {
   rush = each(Rush.all)
   with_gate(max_connections: 16, () => {
-    enter("first")
-    close("first")
+    enter("ann")
+    close("ann")
     for i in 0..16 { _ = call_back("waiting{i}") }
 
     set_disk_fault(:slow(50s))
@@ -1809,9 +1793,9 @@ test "whoever is waiting for a stalled disk, a shopper can still reconnect and a
       }
     }
 
-    expect join("first") == "ADMITTED"
-    _ = send("first", "ASK browse")
-    expect receive("worker") == "REQUEST 1 first browse"
+    expect join("ann") == "ADMITTED"
+    _ = send("ann", "ASK browse")
+    expect receive("worker") == "REQUEST 1 ann browse"
   })
 }
 
@@ -1873,8 +1857,8 @@ test "however many are leaving, and whatever holds them up, everyone inside can 
 
 test "in a crowd behind a stalled disk, a LEAVE that's turned away keeps its place" {
   with_gate(max_connections: 16, () => {
-    enter_and_hang_up("first")
-    accounts = ["ann", "bo", "cy"]
+    enter_and_hang_up("ann")
+    accounts = ["bo", "cy", "di"]
     for account in accounts { _ = call_back(account) }
     crowd_the_gate()
 
@@ -1882,14 +1866,14 @@ test "in a crowd behind a stalled disk, a LEAVE that's turned away keeps its pla
     expect accounts.map(account => send(account, leave_greeting(account)))
       == ["", "", "BYE unavailable"]
     expect call_back("newcomer") == "BYE unavailable"
-    expect send("ann again", leave_greeting("ann")) == "BYE unknown"
+    expect send("bo again", leave_greeting("bo")) == "BYE unknown"
     expect send("zed", leave_greeting("zed")) == "BYE left"
-    expect join("first") == "ADMITTED"
+    expect join("ann") == "ADMITTED"
 
     set_disk_fault(:ok)
     wait(10s)
-    for account in ["ann", "bo"] { expect receive(account) == "BYE left" }
-    expect position_in(join("cy", on: "cy again")) == 1
+    for account in ["bo", "cy"] { expect receive(account) == "BYE left" }
+    expect position_in(join("di", on: "di again")) == 1
   })
 }
 
@@ -1906,7 +1890,7 @@ test "everyone who is connected can leave at once, from the line or from the sto
 // ## Pausing
 
 test "a pause holds the door until RESUME, and those inside carry on" {
-  with_two_waiting(() => {
+  with_visit(waiting: ["bo", "cy"], _ => {
     pause_sale()
     expect status("bo") == "WAITING 1 120 paused"
     start_request(1)
@@ -1934,7 +1918,7 @@ test "a connection that pauses or resumes isn't a worker, and is read no further
 }
 
 test "people join and leave during a pause, and one RESUME with any token ends it" {
-  with_two_waiting(() => {
+  with_visit(waiting: ["bo", "cy"], _ => {
     resume_sale()
     for _ in 0..2 { pause_sale() }
     expect join("di") == "WAITING 3 360 paused"
@@ -1947,7 +1931,7 @@ test "people join and leave during a pause, and one RESUME with any token ends i
 }
 
 test "those who wait learn of a pause, and of its end, at their next update" {
-  with_two_waiting(() => {
+  with_visit(waiting: ["bo", "cy"], _ => {
     pause_sale()
     expect next_lines("bo") == "WAITING 1 120 paused"
     resume_sale()
@@ -1957,7 +1941,7 @@ test "those who wait learn of a pause, and of its end, at their next update" {
 }
 
 test "a pause outlasts a crash, and so does its end" {
-  with_two_waiting(() => {
+  with_visit(waiting: ["bo", "cy"], _ => {
     pause_sale()
     expect send("ann", "LEAVE") == "BYE left"
     crash_and_restart()
@@ -1988,8 +1972,7 @@ test "the draw is held on time during a pause" {
 }
 
 test "a visit's time keeps running during a pause" {
-  with_visit("--max-visit 3s", "ADMITTED 3", told => {
-    _ = join("cy")
+  with_visit(waiting: ["bo", "cy"], max_visit: 3s, told => {
     wait_until(told + 1s)
     pause_sale()
     expect_goodbye("ann", "BYE time_up", told + 3s)
@@ -2004,7 +1987,7 @@ test "a visit's time keeps running during a pause" {
 
 test "whoever was offline at a turn before the pause is inside, with the usual time to come" {
   comes_back = each(true, false)
-  with_two_waiting(() => {
+  with_visit(waiting: ["bo", "cy"], _ => {
     close("bo")
     _ = send("ann", "LEAVE")
     wait(1s)
@@ -2017,7 +2000,7 @@ test "whoever was offline at a turn before the pause is inside, with the usual t
 
 test "only a first line with a valid token, on the workers' address, pauses or resumes" {
   (verb, bo_is_told) = each(("PAUSE", "WAITING 1 120"), ("RESUME", "WAITING 1 120 paused"))
-  with_two_waiting(() => {
+  with_visit(waiting: ["bo", "cy"], _ => {
     if verb == "RESUME" { pause_sale() }
     expect tell_gate("{verb} a-guess") == "BYE bad_token"
     expect status("bo") == bo_is_told
@@ -2310,7 +2293,7 @@ test "with a failing disk, PAUSE and RESUME get BYE unknown, and can be sent aga
     ("PAUSE", "BYE paused", "WAITING 1 120 paused"),
     ("RESUME", "BYE resumed", "WAITING 1 120"),
   )
-  with_two_waiting(() => {
+  with_visit(waiting: ["bo", "cy"], _ => {
     if verb == "RESUME" { pause_sale() }
     set_disk_fault(if is_full { :full } else { :error })
     for _ in 0..2 { expect tell_gate("{verb} {worker_token}") == "BYE unknown" }
@@ -2325,7 +2308,7 @@ test "with a failing disk, PAUSE and RESUME get BYE unknown, and can be sent aga
 
 test "a PAUSE behind a RESUME that's still being saved isn't taken for a repeat" {
   delay = each(1s, 20s, 50s)
-  with_two_waiting(() => {
+  with_visit(waiting: ["bo", "cy"], _ => {
     pause_sale()
     expect send("ann", "LEAVE") == "BYE left"
     set_disk_fault(:slow(delay))
@@ -2360,7 +2343,7 @@ test "a review that falls due while PAUSE is being saved doesn't raise the limit
 }
 
 test "a repeated PAUSE isn't answered until the first is saved" {
-  with_two_waiting(() => {
+  with_visit(waiting: ["bo", "cy"], _ => {
     set_disk_fault(:slow(10s))
     connect_to("office", 9000)
     expect send("office", "PAUSE {other_token}") == ""
@@ -2373,7 +2356,7 @@ test "a repeated PAUSE isn't answered until the first is saved" {
 
 test "whoever isn't in by BYE paused stays out, however a departure and an arrival race it" {
   lead = each(0ms, 50ms, 100ms)
-  with_two_waiting(() => {
+  with_visit(waiting: ["bo", "cy"], _ => {
     _ = in_many_orders(
       () => tasks.all(
         () => { expect send("ann", "LEAVE") == "BYE left" },
@@ -2394,7 +2377,7 @@ test "whoever isn't in by BYE paused stays out, however a departure and an arriv
 }
 
 test "PAUSE and RESUME at once are each answered, and cost nobody their place or visit" {
-  with_two_waiting(() => {
+  with_visit(waiting: ["bo", "cy"], _ => {
     replies = in_many_orders(() => tasks.map_index(4, i => {
       tell_gate("{if i % 2 == 0 { "PAUSE" } else { "RESUME" }} {worker_token}", on: "store {i}")
     }))
@@ -2418,7 +2401,7 @@ fn try_each(verbs: [Str]) -> Text {
 
 // Checks the store's last answer against what the door does after a crash.
 fn check_pause(was_paused: Bool, tell: fn() -> Text) {
-  with_two_waiting(() => {
+  with_visit(waiting: ["bo", "cy"], _ => {
     if was_paused { pause_sale() }
     sim.set_max_delay(500ms)
     told = tell()
@@ -2458,7 +2441,7 @@ test "a RESUME that may have been saved doesn't undo a later BYE paused" {
 }
 
 test "a repeat gets the same answer on a full disk" {
-  with_two_waiting(() => {
+  with_visit(waiting: ["bo", "cy"], _ => {
     pause_sale()
     set_disk_fault(:full)
     expect join("di") == "BYE unavailable"
@@ -2467,7 +2450,7 @@ test "a repeat gets the same answer on a full disk" {
 }
 
 test "a shutdown answers a PAUSE that's being saved, and the pause outlasts it" {
-  with_two_waiting(() => {
+  with_visit(waiting: ["bo", "cy"], _ => {
     set_disk_fault(:slow(3s))
     _ = tasks.all(pause_sale, () => {
       _ = tasks.sleep(1s)
@@ -2567,23 +2550,22 @@ test "a shopper who asked just before a freeze, or in one, gets the reply and st
 
 test "a long line that there's no room for is refused, and the connection carries on" {
   long = "x".repeat(60_000)
-  with_full_store(() => {
-    _ = join("ann")
+  with_visit(waiting: ["bo"], _ => {
     runtime.simulate_memory_shortage(true)
-    expect send("first", "ASK {long}\nSTATUS") == "FAILED unsent\nADMITTED"
-    expect send("ann", "ASK {long}") == "FAILED not_admitted\nWAITING 1 120"
-    expect send("ann", "LEAVE {long}") == "BYE bad_line"
+    expect send("ann", "ASK {long}\nSTATUS") == "FAILED unsent\nADMITTED"
+    expect send("bo", "ASK {long}") == "FAILED not_admitted\nWAITING 1 120"
+    expect send("bo", "LEAVE {long}") == "BYE bad_line"
 
     runtime.simulate_memory_shortage(false)
-    post("first", "ASK {long}")
+    post("ann", "ASK {long}")
     echo_requests("worker")
-    expect receive("first") == "REPLY first {long}"
+    expect receive("ann") == "REPLY ann {long}"
   })
 }
 
 test "a long reply waits for room, and that isn't part of its worker's time" {
   body = "x".repeat(60_000)
-  with_visit("", "ADMITTED", _ => {
+  with_visit(waiting: ["bo"], _ => {
     start_request(1)
     runtime.simulate_memory_shortage(true)
     expect write_bytes("worker", "REPLY 1 {body}", 2m).bytes() == ""

@@ -55,31 +55,28 @@ pub fn add_worker(connection: Str) {
   expect send(connection, "WORKER {worker_token}") == "READY"
 }
 
-// Starts a sale that has room for one shopper, and lets in the account "first".
-pub fn with_full_store(scene: fn()) {
-  with_gate(() => {
-    enter("first")
-    scene()
-  })
-}
+// Starts a sale with room for one, lets Ann in, and has those who are `waiting` join behind her.
+// `scene` is given the time of her ADMITTED.
+pub fn with_visit(
+  waiting: [Str] = [],
+  max_visit: Duration? = none,
+  checkout: Duration? = none,
+  idle: Duration = 5m,
+  scene: fn(MonotonicTime),
+) {
+  var flags = "", admitted = "ADMITTED"
+  if checkout is some(time) { flags += " --checkout {time}" }
+  if max_visit is some(time) {
+    flags += " --max-visit {time}"
+    admitted += " {time.seconds()}"
+  }
 
-// Starts a sale with room for one. Ann has been told `greeting` at the time that `scene` is given,
-// and Bo waits.
-pub fn with_visit(flags: Str, greeting: Str, idle: Duration = 5m, scene: fn(MonotonicTime)) {
   with_gate(opens_in: 1.25s, idle: idle, more_flags: flags, () => {
     _ = join("ann")
-    expect admission("ann") == greeting
+    expect admission("ann") == admitted
     told = heard_at()
-    _ = join("bo")
+    for account in waiting { _ = join(account) }
     scene(told)
-  })
-}
-
-// Starts a sale with room for one. Ann is inside, and Bo and then Cy wait.
-pub fn with_two_waiting(scene: fn()) {
-  with_visit("", "ADMITTED", _ => {
-    _ = join("cy")
-    scene()
   })
 }
 
@@ -287,9 +284,9 @@ pub fn with_risen_limit(
   )
 }
 
-// Has "first" send a request that the store answers at once, and waits out the window.
+// Has Ann send a request that the store answers at once, and waits out the window.
 pub fn healthy_window() {
-  _ = tasks.all(() => send("first", "ASK browse"), () => echo_requests("worker"), () => wait(2s))
+  _ = tasks.all(() => send("ann", "ASK browse"), () => echo_requests("worker"), () => wait(2s))
 }
 
 pub fn count_admitted(accounts: [Text]) -> Int {
