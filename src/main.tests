@@ -10,9 +10,9 @@ import ./scenes/helpers {
   add_worker, addresses, admission, call_back, count_admitted, count_inside, crash_and_restart,
   crowd_the_gate, echo_requests, enter, expect_admission, expect_goodbye, healthy_window, heard_at,
   in_many_orders, join, join_greeting, leave_greeting, network_buffer, next_lines, next_request_id,
-  other_token, pass_for, pause_sale, position_in, post, raise_limit_twice, receive, resume_sale,
+  other_token, pass_for, pause_sale, position_in, post, raise_limit, receive, resume_sale,
   round_trip, saved_limit, Seconds, send, start_request, status, tell_gate, wait_until, with_gate,
-  with_machine, with_risen_limit, with_rising_limit, with_visit, worker_token,
+  with_machine, with_rising_limit, with_visit, worker_token,
 }
 
 with scenarios
@@ -2057,7 +2057,7 @@ test "a reply just before RESUME earns no rise, and one a window later does, aft
 test "a store that lags and empties during a pause is refilled to half of what it held" {
   (is_answered, crashes) = (each(true, false), each(false, true))
   with_rising_limit(waiting => {
-    raise_limit_twice(waiting)
+    for pair in waiting[..4].chunks(2) { _ = raise_limit(admitting: pair) }
     pause_sale()
     for account in waiting[..4] { expect send(account, "LEAVE") == "BYE left" }
     round_trip(held_for: 5s, is_answered: is_answered)
@@ -2074,7 +2074,7 @@ test "a store that lags and empties during a pause is refilled to half of what i
 test "lag that outlasts a pause cuts the limit again once the store is refilled" {
   length = each(20..30)
   with_rising_limit(waiting => {
-    raise_limit_twice(waiting)
+    for pair in waiting[..4].chunks(2) { _ = raise_limit(admitting: pair) }
     pause_sale()
     for account in waiting[..4] { expect send(account, "LEAVE") == "BYE left" }
     start_request(3)
@@ -2109,7 +2109,7 @@ test "a brief pause costs its window's rise, and a needless RESUME doesn't" {
 
 test "a cut that couldn't be saved before a pause still holds after it" {
   with_rising_limit(waiting => {
-    raise_limit_twice(waiting)
+    for pair in waiting[..4].chunks(2) { _ = raise_limit(admitting: pair) }
     set_disk_fault(:full)
     round_trip(held_for: 3s)
     set_disk_fault(:ok)
@@ -2132,9 +2132,10 @@ fn leave_together(accounts: [Text]) {
 test "lag in a pause cuts the limit to half of those who were inside when it began" {
   (takes, refilled_to) = each((500ms, 10), (0s, 20))
   crashes = each(false, true)
-  with_risen_limit(20, shoppers: 60, window: 1s, (others, _) => {
+  with_rising_limit(60, step: 18, max_limit: 20, target: 200ms, waiting => {
+    _ = raise_limit(admitting: waiting[..18])
     pause_sale()
-    leave_together(others[..15])
+    leave_together(waiting[..15])
     until = Clock.monotonic() + 5s
     while Clock.monotonic() < until { round_trip(held_for: takes) }
     wait(2s)
@@ -2148,7 +2149,9 @@ test "lag in a pause cuts the limit to half of those who were inside when it beg
 test "a store that keeps lagging ends at the minimum, however often it pauses" {
   set_time_limit(120s)
   pauses = each(false, true)
-  with_risen_limit(40, shoppers: 200, window: 2s, (others, rise) => {
+  with_rising_limit(200, step: 38, max_limit: 40, window: 2s, target: 200ms, waiting => {
+    rise = raise_limit(admitting: waiting[..38])
+    others = ["bo"] + waiting
     _ = tasks.all(
       () => {
         var gone = 0
@@ -2169,10 +2172,11 @@ test "a store that keeps lagging ends at the minimum, however often it pauses" {
 
 test "lag in a pause brings the same cut wherever RESUME falls" {
   resumes_after = each(3.5s, 3.96s, 3.98s, 4s, 4.5s)
-  with_risen_limit(20, shoppers: 60, window: 4s, (others, rise) => {
+  with_rising_limit(60, step: 18, max_limit: 20, window: 4s, target: 200ms, waiting => {
+    rise = raise_limit(admitting: waiting[..18])
     wait_until(rise + 200ms)
     pause_sale()
-    leave_together(others[..19])
+    leave_together(["bo"] + waiting[..18])
     _ = tasks.all(
       () => round_trip(held_for: 5s),
       () => {
@@ -2251,7 +2255,9 @@ fn Pace.after_review(self) -> Pace {
 test "whatever the store does, each review sets the limit that the owner would" (windows: Windows) {
   set_time_limit(120s)
   shoppers = 15 + 3 * windows.sum(((moves, _)) => moves.count(move => move is :three_leave))
-  with_risen_limit(12, shoppers, window: 4s, max_limit: 14, (others, rise) => {
+  with_rising_limit(shoppers, step: 10, max_limit: 14, window: 4s, target: 200ms, waiting => {
+    rise = raise_limit(admitting: waiting[..10])
+    others = ["bo"] + waiting
     var pace = Pace {}, gone = 0
     for i, (moves, resumes_late) in windows {
       review = rise + 4s * (i + 1)

@@ -236,52 +236,40 @@ pub fn resume_sale() { expect tell_gate("RESUME {worker_token}") == "BYE resumed
 
 // ## The limit
 
-// Starts a sale whose limit is 2, and rises by 2. Ann and Bo are inside, and nobody has asked yet.
-// `scene` is given the ten who wait.
-pub fn with_rising_limit(window: Duration = 1s, scene: fn([Text])) {
-  with_gate(limit: 2, max_limit: 50, step: 2, window: window, () => {
-    for account in ["ann", "bo"] { enter(account) }
-    waiting = List.filled_by(10, i => "waiting{i}")
-    for account in waiting { _ = join(account) }
-    scene(waiting)
-  })
-}
-
-// Lets the first four of those who wait in, under a limit of 6.
-pub fn raise_limit_twice(waiting: [Text]) {
-  for pair in waiting[..4].chunks(2) {
-    round_trip()
-    for account in pair { expect admission(account) == "ADMITTED" }
-  }
-}
-
-// Starts a sale in which one quick reply has just taken the limit from 2 to `limit`, and filled the
-// store. `scene` is given everyone but Ann, in the order that they came, and the time of the rise.
-pub fn with_risen_limit(
-  limit: Int,
-  shoppers: Int,
-  window: Duration,
-  max_limit: Int? = none,
-  scene: fn([Text], MonotonicTime),
+// Starts a sale whose limit is 2. Ann and Bo are inside, and nobody has asked yet. `scene` is given
+// those who wait, in their order.
+pub fn with_rising_limit(
+  shoppers: Int = 12,
+  step: Int = 2,
+  max_limit: Int = 50,
+  window: Duration = 1s,
+  target: Duration = 500ms,
+  scene: fn([Text]),
 ) {
   with_gate(
     limit: 2,
-    max_limit: max_limit else limit,
-    step: limit - 2,
+    max_limit: max_limit,
+    step: step,
     window: window,
     max_connections: 400,
-    more_flags: "--target 200ms",
+    more_flags: "--target {target}",
     () => {
-      enter("ann")
-      others = List.filled_by(shoppers - 1, i => "shopper{i}")
-      for account in others { _ = join(account) }
-      round_trip()
-      expect admission(others[1]) == "ADMITTED"
-      rise = heard_at()
-      expect saved_limit() == limit and count_inside() == limit
-      scene(others, rise)
+      for account in ["ann", "bo"] { enter(account) }
+      waiting = List.filled_by(shoppers - 2, i => "waiting{i}")
+      for account in waiting { _ = join(account) }
+      scene(waiting)
     },
   )
+}
+
+// Earns a rise with one quick reply, which has to let in just these accounts. Returns its time.
+pub fn raise_limit(admitting: [Text]) -> MonotonicTime {
+  limit = saved_limit() + admitting.size
+  round_trip()
+  _ = tasks.map(admitting, account => { expect admission(account) == "ADMITTED" })
+  rise = heard_at()
+  expect saved_limit() == limit and count_inside() == limit
+  rise
 }
 
 // Has Ann send a request that the store answers at once, and waits out the window.
