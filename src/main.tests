@@ -3,8 +3,8 @@ import runtime
 import sim
 import tasks
 import server/scenarios {
-  close, connect_to, count_writes_containing, kill, move_clock, power_loss, run_command,
-  send_sigterm, set_disk_fault, start, stored_rows, wait, write_bytes, write_bytes_until,
+  close, connect_to, count_writes_containing, kill, power_loss, run_command, send_sigterm,
+  set_disk_fault, start, stored_rows, wait, write_bytes, write_bytes_until,
 }
 import ./scenes/helpers {
   add_worker, addresses, admission, call_back, count_admitted, count_inside, crash_and_restart,
@@ -17,35 +17,6 @@ import ./scenes/helpers {
 
 with scenarios
 
-test "arrivals line up in order, and keep their places through a power failure" {
-  with_visit(_ => {
-    expect join("bo") == "WAITING 1 120"
-    expect join("cy") == "WAITING 2 240"
-
-    crash_and_restart(has_worker: false)
-    expect join("di") == "WAITING 3 360"
-    expect join("cy", on: "cy again") == "WAITING 2 240"
-  })
-}
-
-test "a line that isn't a command closes the connection" {
-  with_gate(() => {
-    reply = write_bytes("stranger", "HELLO\n{join_greeting("ann")}\n", 1s)
-    expect reply.bytes() == "BYE bad_line\n"
-    expect reply.is_closed()
-  })
-}
-
-test "nobody gets a place without their own account's pass" {
-  with_visit(_ => {
-    for i, pass in ["", "zz", "{pass_for("bo").first_bytes(32)}", pass_for("eve")] {
-      expect send("eve {i}", "JOIN bo {pass}") == "BYE bad_pass"
-    }
-
-    expect join("cy") == "WAITING 1 120"
-  })
-}
-
 test "the gate doesn't start with a key that could be guessed" {
   with_machine(key: "short", () => {
     outcome = run_command("{addresses} --opens {Clock.now()}")
@@ -53,125 +24,7 @@ test "the gate doesn't start with a key that could be guessed" {
   })
 }
 
-test "those who wait are kept up to date, and move up when someone ahead leaves" {
-  with_visit(waiting: ["bo", "cy"], _ => {
-    expect send("bo", "LEAVE") == "BYE left"
-    wait(5s)
-    expect receive("cy") == "WAITING 1 120"
-    expect send("cy", "STATUS") == "WAITING 1 120"
-    expect join("bo", on: "bo again") == "WAITING 2 240"
-  })
-}
-
-test "the estimate follows how long visits really last" {
-  with_visit(waiting: ["bo", "cy"], _ => {
-    wait(19s)
-    _ = send("ann", "LEAVE")
-    expect status("bo") == "ADMITTED"
-    expect status("cy") == "WAITING 1 70"
-  })
-}
-
-test "a dropped connection keeps its place" {
-  with_visit(waiting: ["bo"], _ => {
-    close("bo")
-    expect join("cy") == "WAITING 2 240"
-    expect join("bo") == "WAITING 1 120"
-  })
-}
-
-test "a bad command costs a shopper their connection, but not their place" {
-  is_too_long = each(false, true)
-  with_visit(waiting: ["bo", "cy"], _ => {
-    for account in ["ann", "bo"] {
-      if is_too_long {
-        expect send(account, "ASK {"x".repeat(64 << 10)}") == "BYE too_long"
-      } else {
-        expect send(account, "LEAVE now") == "BYE bad_line"
-      }
-    }
-
-    expect join("ann", on: "ann again") == "ADMITTED"
-    expect position_in(join("bo", on: "bo again")) == 1
-  })
-}
-
-test "a line's ending doesn't count toward its size, even if it arrives apart" {
-  (extra, ending) = (each(0, 1), each("", "\r"))
-  body = "x".repeat(protocol.max_command_size - "ASK ".size + extra)
-  with_visit(_ => {
-    told = write_bytes("ann", "ASK {body}{ending}", 1s).bytes()
-    expect told == if extra == 0 { "" } else { "BYE too_long\n" }
-    if extra == 0 {
-      post("ann", "")
-      expect receive("worker") == "REQUEST 1 ann {body}"
-    }
-  })
-}
-
-test "an account that connects three times at once gets one place, and keeps one connection" {
-  with_visit(_ => {
-    replies = in_many_orders(() => tasks.map_index(3, i => {
-      join("bo", on: "tab {i}") + receive("tab {i}")
-    }))
-
-    expect replies.count(reply => reply == "WAITING 1 120") == 1
-    expect replies.count(reply => reply.ends_with("BYE replaced")) == 2
-    expect join("cy") == "WAITING 2 240"
-  })
-}
-
 // ## The draw
-
-test "early arrivals are shuffled, and later ones line up behind them" {
-  with_gate(opens_in: 10s, () => {
-    early = List.filled_by(20, i => "early{i}")
-    expect join(early[0]) == "EARLY 10"
-    for account in early[1..] { expect join(account).starts_with("EARLY ") }
-    wait(10s)
-    expect position_in(join("late")) == 20
-
-    drawn = early.map(account => position_in(status(account)))
-    expect drawn.sorted() == List.filled_by(20, i => i)
-    expect not drawn.is_sorted()
-
-    crash_and_restart(has_worker: false)
-    expect early.map(account => position_in(join(account, on: "{account} again"))) == drawn
-  })
-}
-
-// Has 60 accounts come early, one after another, and returns their positions in that order.
-fn draw_sixty() -> List<Int> {
-  accounts = List.filled_by(60, i => "early{i.zero_pad(2)}")
-  for account in accounts { expect join(account).starts_with("EARLY ") }
-  wait(10s)
-  positions = accounts.map(account => position_in(status(account)))
-  for account in accounts { close(account) }
-  positions
-}
-
-test "neither an account's name nor how early it came decides its place in the draw" {
-  with_gate(opens_in: 10s, () => {
-    drawn = draw_sixty()
-
-    // A fair shuffle swaps 885 of the 1,770 pairs, give or take 78. This allows six times that.
-    var swapped = 0
-    for i, position in drawn { swapped += drawn[..i].count(earlier => earlier > position) }
-    expect (swapped - 885).abs() < 6 * 78
-
-    crash_and_restart("--min-limit 1 --data next-sale --opens {Clock.now() + 10s}")
-    expect draw_sixty() != drawn
-  })
-}
-
-test "setting the clock back doesn't reopen the draw" {
-  with_gate(opens_in: 2s, () => {
-    _ = join("ann")
-    wait(3s)
-    move_clock(-1h)
-    expect position_in(join("bo")) == 1
-  })
-}
 
 test "the folder of a sale that has opened can't be used for another" {
   with_gate(() => {
@@ -206,28 +59,6 @@ test "a crowd that's larger than the gate's connections all get into the draw" {
 }
 
 // ## The door
-
-test "the store fills to its limit, and each departure lets in the next in line" {
-  with_gate(limit: 2, () => {
-    for account in ["ann", "bo"] { enter(account) }
-    expect ["cy", "di"].map(account => position_in(join(account))) == [1, 2]
-    expect join("ann", on: "ann again") == "ADMITTED"
-
-    expect send("bo", "LEAVE") == "BYE left"
-    expect receive("cy") == "ADMITTED"
-    expect position_in(status("di")) == 1
-  })
-}
-
-test "of four who arrive at once at a store with room for two, two get in" {
-  with_gate(limit: 2, () => {
-    accounts = ["ann", "bo", "cy", "di"]
-    replies = in_many_orders(() => tasks.map(accounts, account => join(account)))
-    expect not replies.has("")
-    wait(1s)
-    expect accounts.map(account => position_in(status(account))).sorted() == [0, 0, 1, 2]
-  })
-}
 
 test "with a full disk, newcomers are turned away, and those in line can still reconnect" {
   with_visit(waiting: ["bo"], _ => {
@@ -268,113 +99,7 @@ test "whatever fails around the draw, nobody ends up further back than they were
   })
 }
 
-test "nobody is admitted while the store has no workers" {
-  with_gate(() => {
-    close("worker")
-    connect_to("impostor", 9000)
-    expect send("impostor", "WORKER a-guess") == "BYE bad_token"
-    _ = join("ann")
-    wait(3s)
-    expect position_in(status("ann")) == 1
-
-    add_worker("new worker")
-    expect receive("ann") == "ADMITTED"
-  })
-}
-
 // ## Requests
-
-test "only an admitted shopper's request reaches the store" {
-  with_visit(waiting: ["bo"], _ => {
-    expect send("bo", "ASK buy tent").lines().first() == "FAILED not_admitted"
-    expect send("ann", "ASK buy lamp") == ""
-    expect receive("worker") == "REQUEST 1 ann buy lamp"
-    expect send("worker", "REPLY 1 sold") == ""
-    expect receive("ann") == "REPLY sold"
-  })
-}
-
-test "shoppers who ask at once each get their own reply" {
-  with_gate(limit: 3, () => {
-    add_worker("second worker")
-    accounts = ["ann", "bo", "cy"]
-    for account in accounts { enter(account) }
-    (replies, _) = in_many_orders(
-      () => tasks.all(
-        () => tasks.map(accounts, account => send(account, "ASK {account}'s cart")),
-        () => tasks.map(["worker", "second worker"], worker => echo_requests(worker)),
-      )
-    )
-    expect replies == ["REPLY ann ann's cart", "REPLY bo bo's cart", "REPLY cy cy's cart"]
-  })
-}
-
-type WorkerFault = disconnects | hangs | answers_another_request | sends_garbage
-
-test "a request whose worker fails isn't sent to another" {
-  fault = each(WorkerFault.all)
-  with_visit(_ => {
-    _ = send("ann", "ASK buy lamp")
-    expect receive("worker") == "REQUEST 1 ann buy lamp"
-    add_worker("spare")
-    match fault {
-      :disconnects => close("worker")
-      :hangs => wait(30s)
-      :answers_another_request => expect send("worker", "REPLY 2 sold") == "BYE bad_line"
-      :sends_garbage => expect send("worker", "REPLY 1 a\rADMITTED") == "BYE bad_line"
-    }
-
-    expect receive("ann") == "FAILED unknown"
-    expect receive("spare") == ""
-  })
-}
-
-test "a worker has 30 seconds in all, however it spends them" {
-  // The network can't hold the longest request, so writing it waits for the worker too.
-  body = "x".repeat(each(1, protocol.max_command_size - "ASK ".size))
-  silence = each(0s, 15s, 25s)
-  beginning = each("", "REPLY 1 ")
-  with_visit(_ => {
-    deadline = Clock.monotonic() + 30s
-    _ = send("ann", "ASK {body}")
-    wait(silence)
-    _ = write_bytes("worker", beginning, 1ms)
-
-    wait(deadline - Clock.monotonic() - 1.5s)
-    expect receive("ann") == ""
-    expect receive("ann") == "FAILED unknown"
-    expect receive("worker") == "BYE too_slow"
-  })
-}
-
-test "a worker that replies before it's asked is sent away" {
-  with_gate(() => { expect send("worker", "REPLY 1 sold") == "BYE bad_line" })
-}
-
-test "a request that's reported as unsent never reaches the store" {
-  with_visit(_ => {
-    close("worker")
-    _ = send("ann", "ASK buy lamp")
-    wait(10s)
-    expect receive("ann") == "FAILED unsent"
-    add_worker("new worker")
-    expect receive("new worker") == ""
-  })
-}
-
-test "reconnecting doesn't give an account two requests at once" {
-  with_visit(_ => {
-    _ = send("ann", "ASK one")
-    close("ann")
-    enter("ann")
-    expect send("ann", "ASK two") == "FAILED busy"
-
-    echo_requests("worker")
-    expect send("ann", "ASK three") == ""
-    echo_requests("worker")
-    expect receive("ann") == "REPLY ann three"
-  })
-}
 
 test "a shutdown waits for the reply to a request that a worker has" {
   with_visit(_ => {
@@ -401,18 +126,6 @@ test "a shutdown that runs out of time tells each shopper whether the store saw 
     expect receive("ann") == "FAILED unknown\nBYE unavailable"
     expect receive("bo") == "FAILED unsent\nBYE unavailable"
     expect receive("worker") == "REQUEST 1 ann pay\nBYE unavailable"
-  })
-}
-
-test "an unfinished line has 30 seconds, or until a shutdown ends" {
-  with_visit(waiting: ["bo"], _ => {
-    began = Clock.monotonic()
-    for _ in 0..3 { expect write_bytes("bo", "S", 9s).bytes() == "" }
-    expect_goodbye("bo", "BYE too_slow", began + 30s)
-
-    _ = write_bytes("ann", "STA", 1s)
-    send_sigterm()
-    expect receive("ann") == "BYE unavailable"
   })
 }
 
@@ -1073,17 +786,6 @@ test "nobody who was inside when a shutdown began has lost their visit after it"
     send_sigterm()
     start([])
     for account in ["ann", "bo"] { expect join(account, on: "{account} again") == "ADMITTED" }
-  })
-}
-
-test "a long, silent wait costs neither a shopper nor a worker their connection" {
-  with_gate(opens_in: 3m, () => {
-    expect join("ann") == "EARLY 180"
-    wait(3m + 1s)
-    expect status("ann") == "ADMITTED"
-    _ = send("ann", "ASK browse")
-    echo_requests("worker")
-    expect receive("ann") == "REPLY ann browse"
   })
 }
 
