@@ -80,6 +80,18 @@ pub fn with_visit(
   })
 }
 
+pub type End = time_up | done
+
+// Has Ann's time run out during a request, unless the worker is to say that she's done. `scene`
+// is given the verb for the worker's answer.
+pub fn with_last_request(end: End, scene: fn(Str)) {
+  with_visit(waiting: ["bo"], max_visit: 2s, _ => {
+    start_request(1)
+    if end is :time_up { wait(2s) }
+    scene(if end is :done { "DONE" } else { "REPLY" })
+  })
+}
+
 // Cuts the power, and starts the gate again. Any `flags` replace all of its settings. With
 // `has_worker`, "worker" has to be connected, and dials in again afterward.
 pub fn crash_and_restart(flags: Str? = none, down_for: Duration = 0s, has_worker: Bool = true) {
