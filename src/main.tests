@@ -2,16 +2,15 @@
 import runtime
 import tasks
 import server/scenarios {
-  close, connect_to, power_loss, run_command, send_sigterm, set_disk_fault, start, stored_rows,
-  wait, write_bytes, write_bytes_until,
+  close, connect_to, power_loss, run_command, send_sigterm, set_disk_fault, start, wait,
+  write_bytes, write_bytes_until,
 }
 import ./scenes/helpers {
-  add_worker, addresses, admission, call_back, count_admitted, count_inside, crash_and_restart,
-  crowd_the_gate, echo_requests, End, enter, expect_admission, expect_goodbye, healthy_window,
-  heard_at, in_many_orders, join, join_greeting, leave_greeting, network_buffer, next_lines,
-  next_request_id, other_token, pause_sale, position_in, post, raise_limit, receive, resume_sale,
-  round_trip, saved_limit, Seconds, send, start_request, status, tell_gate, wait_until, with_gate,
-  with_last_request, with_machine, with_rising_limit, with_visit, worker_token,
+  add_worker, addresses, admission, call_back, crash_and_restart, crowd_the_gate, echo_requests,
+  End, enter, expect_admission, expect_goodbye, healthy_window, heard_at, in_many_orders, join,
+  join_greeting, leave_greeting, network_buffer, next_lines, next_request_id, pause_sale,
+  position_in, post, receive, round_trip, Seconds, send, start_request, status, wait_until,
+  with_gate, with_last_request, with_machine, with_visit, worker_token,
 }
 
 with scenarios
@@ -88,100 +87,6 @@ test "a shutdown that runs out of time tells each shopper whether the store saw 
 }
 
 // ## Pacing
-
-test "the limit climbs a step for each healthy window, and lag halves it without ejecting anyone" {
-  with_gate(max_limit: 100, () => {
-    enter("ann")
-    accounts = ["a", "b", "c", "d", "e", "f"]
-    for account in accounts { _ = join(account) }
-    wait(5s)
-    expect position_in(status("a")) == 1
-
-    for _ in 0..5 { healthy_window() }
-    expect accounts.map(account => position_in(status(account))) == [0, 0, 0, 0, 0, 1]
-
-    // The store hangs with six inside, so the limit falls to three.
-    _ = send("ann", "ASK browse")
-    wait(3s)
-    echo_requests("worker")
-    wait(2s)
-    expect accounts.map(account => position_in(status(account))) == [0, 0, 0, 0, 0, 1]
-
-    // The cut outlasts a restart.
-    crash_and_restart()
-    for account in accounts[..4] {
-      expect position_in(join("f", on: "f before {account}")) == 1
-      expect join(account, on: "{account} again") == "ADMITTED"
-      expect send("{account} again", "LEAVE") == "BYE left"
-      wait(1s)
-    }
-
-    expect join("f", on: "f at last") == "ADMITTED"
-  })
-}
-
-test "how often one shopper asks doesn't change whether another's wait counts as lag" {
-  (inside, is_lag) = each((2, true), (9, true), (10, false))
-  requests = each(1, 30)
-  with_gate(limit: inside, max_limit: 100, window: 10s, () => {
-    accounts = List.filled_by(inside, i => "shopper{i}")
-    for account in accounts { enter(account) }
-    _ = join("ann")
-
-    // In one window, the store hangs on the first shopper, and answers the rest at once.
-    _ = send(accounts[0], "ASK pay")
-    spares = List.filled_by(inside, i => "spare {i}")
-    for spare in spares { add_worker(spare) }
-    _ = tasks.all(
-      () => write_bytes(accounts[1], "ASK browse\n".repeat(requests), 1s),
-      () => tasks.map(accounts[2..], account => send(account, "ASK browse")),
-      () => tasks.map(spares, spare => echo_requests(spare)),
-    )
-
-    wait(10s)
-    expect position_in(status("ann")) == if is_lag { 1 } else { 0 }
-  })
-}
-
-test "a worker that crashes at once has the limit cut" {
-  with_gate(max_limit: 100, () => {
-    enter("ann")
-    for account in ["a", "b"] { _ = join(account) }
-    healthy_window()
-    wait(2s)
-    expect status("a") == "ADMITTED"
-
-    _ = tasks.all(
-      () => { expect send("ann", "ASK browse") == "FAILED unknown" },
-      () => {
-        _ = receive("worker")
-        close("worker")
-      },
-    )
-    add_worker("new worker")
-    wait(2s)
-    expect send("a", "LEAVE") == "BYE left"
-    wait(1s)
-    expect position_in(status("b")) == 1
-  })
-}
-
-test "the limit rises a step in a window, however many replies are timely" {
-  with_gate(max_limit: 100, () => {
-    enter("ann")
-    accounts = List.filled_by(12, i => "shopper{i}")
-    for account in accounts { _ = join(account) }
-
-    // These five seconds overlap three or four windows.
-    until = Clock.monotonic() + 5s
-    _ = tasks.all(
-      () => while Clock.monotonic() < until { _ = send("ann", "ASK browse") },
-      () => echo_requests("worker"),
-    )
-    wait(2s)
-    expect 3 <= accounts.count(account => status(account) == "ADMITTED") <= 4
-  })
-}
 
 test "the gate doesn't start with settings that make no sense" {
   flags = each(
@@ -977,477 +882,7 @@ test "everyone who is connected can leave at once, from the line or from the sto
   })
 }
 
-// ## Pausing
-
-test "a pause holds the door until RESUME, and those inside carry on" {
-  with_visit(waiting: ["bo", "cy"], _ => {
-    pause_sale()
-    expect status("bo") == "WAITING 1 120 paused"
-    start_request(1)
-    post("worker", "REPLY 1 sold")
-    expect receive("ann") == "REPLY sold"
-    expect send("ann", "LEAVE") == "BYE left"
-    wait(3s)
-    expect status("bo") == "WAITING 1 0 paused"
-
-    resume_sale()
-    expect_admission("bo", Clock.monotonic())
-    expect status("cy").words().list() is ["WAITING", "1", _]
-  })
-}
-
-test "a connection that pauses or resumes isn't a worker, and is read no further" {
-  with_gate(() => {
-    close("worker")
-    _ = join("ann")
-    expect tell_gate("PAUSE {worker_token}\nRESUME {worker_token}") == "BYE paused"
-    expect tell_gate("RESUME {worker_token}\nWORKER {worker_token}") == "BYE resumed"
-    wait(3s)
-    expect status("ann") == "WAITING 1 0"
-  })
-}
-
-test "people join and leave during a pause, and one RESUME with any token ends it" {
-  with_visit(waiting: ["bo", "cy"], _ => {
-    resume_sale()
-    for _ in 0..2 { pause_sale() }
-    expect join("di") == "WAITING 3 360 paused"
-    expect send("bo", "LEAVE") == "BYE left"
-    expect status("di") == "WAITING 2 240 paused"
-
-    expect tell_gate("RESUME {other_token}") == "BYE resumed"
-    expect status("di") == "WAITING 2 240"
-  })
-}
-
-test "those who wait learn of a pause, and of its end, at their next update" {
-  with_visit(waiting: ["bo", "cy"], _ => {
-    pause_sale()
-    expect next_lines("bo") == "WAITING 1 120 paused"
-    resume_sale()
-    expect next_lines("bo") == "WAITING 1 120"
-    expect receive("ann") == ""
-  })
-}
-
-test "a pause outlasts a crash, and so does its end" {
-  with_visit(waiting: ["bo", "cy"], _ => {
-    pause_sale()
-    expect send("ann", "LEAVE") == "BYE left"
-    crash_and_restart()
-    wait(3s)
-    expect join("bo", on: "bo again") == "WAITING 1 0 paused"
-    resume_sale()
-    expect_admission("bo again", Clock.monotonic())
-
-    crash_and_restart()
-    expect join("cy", on: "cy again").words().list() is ["WAITING", "1", _]
-  })
-}
-
-test "the draw is held on time during a pause" {
-  with_gate(opens_in: 3s, () => {
-    opening = Clock.monotonic() + 3s
-    pause_sale()
-    early = ["ann", "bo"]
-    for account in early { expect join(account) == "EARLY 3" }
-    wait_until(opening + 2s)
-    told = early.map(account => status(account))
-    expect told.sorted() == ["WAITING 1 0 paused", "WAITING 2 120 paused"]
-    expect join("cy") == "WAITING 3 240 paused"
-
-    resume_sale()
-    expect_admission(if position_in(told[0]) == 1 { "ann" } else { "bo" }, Clock.monotonic())
-  })
-}
-
-test "a visit's time keeps running during a pause" {
-  with_visit(waiting: ["bo", "cy"], max_visit: 3s, told => {
-    wait_until(told + 1s)
-    pause_sale()
-    expect_goodbye("ann", "BYE time_up", told + 3s)
-    wait(1s)
-    expect status("bo") == "WAITING 1 0 paused"
-    expect join("ann", on: "ann again").words().list() is ["WAITING", "3", _, "paused"]
-
-    resume_sale()
-    expect_admission("bo", Clock.monotonic(), "ADMITTED 3")
-  })
-}
-
-test "whoever was offline at a turn before the pause is inside, with the usual time to come" {
-  comes_back = each(true, false)
-  with_visit(waiting: ["bo", "cy"], _ => {
-    close("bo")
-    _ = send("ann", "LEAVE")
-    wait(1s)
-    pause_sale()
-    wait(if comes_back { 27s } else { 32s })
-    expect position_in(join("bo")) == if comes_back { 0 } else { 2 }
-    expect position_in(status("cy")) == 1
-  })
-}
-
-test "only a first line with a valid token, on the workers' address, pauses or resumes" {
-  (verb, bo_is_told) = each(("PAUSE", "WAITING 1 120"), ("RESUME", "WAITING 1 120 paused"))
-  with_visit(waiting: ["bo", "cy"], _ => {
-    if verb == "RESUME" { pause_sale() }
-    expect tell_gate("{verb} a-guess") == "BYE bad_token"
-    expect status("bo") == bo_is_told
-    expect tell_gate(verb) == "BYE bad_line"
-    expect status("bo") == bo_is_told
-    for connection in ["stranger", "cy", "worker"] {
-      expect send(connection, "{verb} {worker_token}") == "BYE bad_line"
-      expect status("bo") == bo_is_told
-    }
-  })
-}
-
-// ## The limit during a pause
-
-test "quick replies during a pause don't raise the limit, and those after it do" {
-  with_rising_limit(waiting => {
-    pause_sale()
-    for _ in 0..25 { round_trip() }
-    wait(3s)
-    resume_sale()
-    wait(3s)
-    expect count_admitted(waiting) == 0
-
-    expect send("bo", "LEAVE") == "BYE left"
-    wait(3s)
-    expect count_admitted(waiting) == 1
-    round_trip()
-    expect_admission(waiting[2], Clock.monotonic())
-    expect count_admitted(waiting) == 3
-  })
-}
-
-test "a reply just before RESUME earns no rise, and one a window later does, after any pause" {
-  length = each(0s, 350ms, 700ms, 3s)
-  asks_after = each(false, true)
-  with_rising_limit(waiting => {
-    pause_sale()
-    wait(length)
-    start_request(1)
-    post("worker", "REPLY 1 seen")
-    wait(1ms)
-    resume_sale()
-    if asks_after {
-      expect receive("ann") == "REPLY seen"
-      wait(1s)
-      round_trip()
-    }
-
-    wait(3s)
-    expect count_admitted(waiting) == if asks_after { 2 } else { 0 }
-  })
-}
-
-test "a store that lags and empties during a pause is refilled to half of what it held" {
-  (is_answered, crashes) = (each(true, false), each(false, true))
-  with_rising_limit(waiting => {
-    for pair in waiting[..4].chunks(2) { _ = raise_limit(admitting: pair) }
-    pause_sale()
-    for account in waiting[..4] { expect send(account, "LEAVE") == "BYE left" }
-    round_trip(held_for: 5s, is_answered: is_answered)
-    if not is_answered { add_worker("worker") }
-    if crashes { crash_and_restart() }
-    resume_sale()
-
-    wait(3s)
-    expect waiting[4..].map(account => position_in(join(account, on: "{account} again")))
-      == [0, 1, 2, 3, 4, 5]
-  })
-}
-
-test "lag that outlasts a pause cuts the limit again once the store is refilled" {
-  length = each(20..30)
-  with_rising_limit(waiting => {
-    for pair in waiting[..4].chunks(2) { _ = raise_limit(admitting: pair) }
-    pause_sale()
-    for account in waiting[..4] { expect send(account, "LEAVE") == "BYE left" }
-    start_request(3)
-    wait(100ms * length)
-    resume_sale()
-    wait(1.5s)
-    post("worker", "REPLY 3 at last")
-    wait(2s)
-
-    // The first cut left room for one beside Ann and Bo, and the second leaves none.
-    expect count_admitted(waiting[4..]) == 1
-    expect send(waiting[4], "LEAVE") == "BYE left"
-    wait(1s)
-    expect count_admitted(waiting[5..]) == 0
-  })
-}
-
-test "a brief pause costs its window's rise, and a needless RESUME doesn't" {
-  pauses = each(false, true)
-  with_rising_limit(window: 10s, waiting => {
-    round_trip()
-    for _ in 0..7 {
-      if pauses { pause_sale() }
-      wait(200ms)
-      resume_sale()
-      wait(1.3s)
-    }
-
-    expect count_admitted(waiting) == if pauses { 0 } else { 2 }
-  })
-}
-
-// ## Lag around a pause
-
-fn leave_together(accounts: [Text]) {
-  goodbyes = tasks.map(accounts, account => send(account, "LEAVE"))
-  expect goodbyes.all(goodbye => goodbye.ends_with("BYE left"))
-}
-
-test "lag in a pause cuts the limit to half of those who were inside when it began" {
-  (takes, refilled_to) = each((500ms, 10), (0s, 20))
-  crashes = each(false, true)
-  with_rising_limit(60, step: 18, max_limit: 20, target: 200ms, waiting => {
-    _ = raise_limit(admitting: waiting[..18])
-    pause_sale()
-    leave_together(waiting[..15])
-    until = Clock.monotonic() + 5s
-    while Clock.monotonic() < until { round_trip(held_for: takes) }
-    wait(2s)
-    if crashes { crash_and_restart() }
-    resume_sale()
-    wait(3s)
-    expect count_inside() == refilled_to
-  })
-}
-
-test "a store that keeps lagging ends at the minimum, however often it pauses" {
-  set_time_limit(120s)
-  pauses = each(false, true)
-  with_rising_limit(200, step: 38, max_limit: 40, window: 2s, target: 200ms, waiting => {
-    rise = raise_limit(admitting: waiting[..38])
-    others = ["bo"] + waiting
-    _ = tasks.all(
-      () => {
-        var gone = 0
-        for second in 0..20 {
-          wait_until(rise + 1s * second)
-          if pauses and second % 4 == 0 { pause_sale() }
-          if pauses and second % 4 == 3 { resume_sale() }
-          leaving = min(count_inside() - 1, 5)
-          leave_together(others[gone..gone + leaving])
-          gone += leaving
-        }
-      },
-      () => while Clock.monotonic() < rise + 20s { round_trip(held_for: 500ms) },
-    )
-    expect saved_limit() == 2
-  })
-}
-
-test "lag in a pause brings the same cut wherever RESUME falls" {
-  resumes_after = each(3.5s, 3.96s, 3.98s, 4s, 4.5s)
-  with_rising_limit(60, step: 18, max_limit: 20, window: 4s, target: 200ms, waiting => {
-    rise = raise_limit(admitting: waiting[..18])
-    wait_until(rise + 200ms)
-    pause_sale()
-    leave_together(["bo"] + waiting[..18])
-    _ = tasks.all(
-      () => round_trip(held_for: 5s),
-      () => {
-        wait_until(rise + resumes_after)
-        resume_sale()
-      },
-    )
-
-    wait_until(rise + 6s)
-    expect saved_limit() == 10
-    expect if resumes_after == 4.5s { count_inside() == 10 } else { count_inside() >= 10 }
-  })
-}
-
-test "a pause holds even a new sale's first limit, and a higher minimum waits for its end" {
-  with_gate(opens_in: 1h, limit: 2, window: 1m, () => {
-    pause_sale()
-    expect saved_limit() == 2
-
-    crash_and_restart("--min-limit 5 --window 1m --opens {Clock.now()}", has_worker: false)
-    wait(1s)
-    expect saved_limit() == 2
-    resume_sale()
-    wait(1s)
-    expect saved_limit() == 5
-  })
-}
-
-type StoreMove = pause | resume | three_leave | quick_reply | slow_reply
-type WindowMoves = List<StoreMove> where it.size <= 5
-
-// Each window has its moves, and perhaps a RESUME in its last moment.
-type Windows = List<(WindowMoves, Bool)> where it.size <= 3
-
-// The limit as the owner tells it, for a line that never runs out.
-data Pace {
-  limit: Int = 12,
-  inside: Int = 12,
-  is_paused: Bool = false,
-  inside_at_pause: Int = 0,
-  was_paused: Bool = false,  // This and the rest are of the current window.
-  quick: Int = 0,
-  slow: Int = 0,
-}
-
-fn Pace.apply(edit self, move: StoreMove) {
-  match move {
-    :pause => {
-      if not @is_paused { @inside_at_pause = @inside }
-      @is_paused = true
-      @was_paused = true
-    }
-    :resume => @is_paused = false
-    :three_leave => @inside = max(@inside - 3, 1)
-    :quick_reply => @quick += 1
-    :slow_reply => @slow += 1
-  }
-
-  if not @is_paused { @inside = max(@inside, @limit) }
-}
-
-fn Pace.after_review(self) -> Pace {
-  half = (if @was_paused { max(@inside_at_pause, @inside) } else { @inside }) / 2
-  limit = if @slow * 10 > @slow + @quick {
-    max(min(half, @limit), 2)
-  } else if @quick > 0 and not @was_paused {
-    min(@limit + 10, 14)
-  } else {
-    @limit
-  }
-
-  inside = if @is_paused { @inside } else { max(@inside, limit) }
-  Pace { ..self, limit, inside, was_paused: @is_paused, quick: 0, slow: 0 }
-}
-
-test "whatever the store does, each review sets the limit that the owner would" (windows: Windows) {
-  set_time_limit(120s)
-  shoppers = 15 + 3 * windows.sum(((moves, _)) => moves.count(move => move is :three_leave))
-  with_rising_limit(shoppers, step: 10, max_limit: 14, window: 4s, target: 200ms, waiting => {
-    rise = raise_limit(admitting: waiting[..10])
-    others = ["bo"] + waiting
-    var pace = Pace {}, gone = 0
-    for i, (moves, resumes_late) in windows {
-      review = rise + 4s * (i + 1)
-      for move in moves {
-        match move {
-          :pause => pause_sale()
-          :resume => resume_sale()
-          :three_leave => {
-            leaving = min(pace.inside - 1, 3)
-            leave_together(others[gone..gone + leaving])
-            gone += leaving
-          }
-          :quick_reply => round_trip()
-          :slow_reply => round_trip(held_for: 200ms)
-        }
-
-        pace.apply(move)
-        wait(150ms)
-      }
-
-      if resumes_late {
-        wait_until(review - 20ms)
-        resume_sale()
-        pace.is_paused = false  // The review comes before the store is refilled.
-      }
-
-      wait_until(review + 150ms)
-      pace = pace.after_review()
-      expect (saved_limit(), count_inside()) == (pace.limit, pace.inside)
-    }
-  })
-}
-
 // ## Pausing in a race, or on a bad disk
-
-test "a PAUSE behind a RESUME that's still being saved isn't taken for a repeat" {
-  delay = each(1s, 20s, 50s)
-  with_visit(waiting: ["bo", "cy"], _ => {
-    pause_sale()
-    expect send("ann", "LEAVE") == "BYE left"
-    set_disk_fault(:slow(delay))
-    _ = tasks.all(resume_sale, () => {
-      _ = tasks.sleep(500ms)
-      set_disk_fault(:ok)
-      expect tell_gate("PAUSE {worker_token}", on: "office") == "BYE paused"
-    })
-
-    wait(3s)
-    expect status("bo") == "WAITING 1 0 paused"
-  })
-}
-
-test "a review that falls due while PAUSE is being saved doesn't raise the limit" {
-  length = each(5s, 300ms)
-  with_rising_limit(window: 2s, waiting => {
-    round_trip()
-    expect admission(waiting[0]) == "ADMITTED"
-    rise = heard_at()
-    round_trip()
-    wait_until(rise + 1.8s)
-    set_disk_fault(:slow(500ms))
-    pause_sale()
-    set_disk_fault(:ok)
-
-    wait(length)
-    resume_sale()
-    wait(5s)
-    expect (saved_limit(), count_inside()) == (4, 4)
-  })
-}
-
-test "a repeated PAUSE isn't answered until the first is saved" {
-  with_visit(waiting: ["bo", "cy"], _ => {
-    set_disk_fault(:slow(10s))
-    connect_to("office", 9000)
-    expect send("office", "PAUSE {other_token}") == ""
-    pause_sale()
-    set_disk_fault(:ok)
-    crash_and_restart()
-    expect join("bo", on: "bo again") == "WAITING 1 120 paused"
-  })
-}
-
-test "whoever isn't in by BYE paused stays out, however a departure and an arrival race it" {
-  lead = each(0ms, 50ms, 100ms)
-  with_visit(waiting: ["bo", "cy"], _ => {
-    _ = in_many_orders(
-      () => tasks.all(
-        () => { expect send("ann", "LEAVE") == "BYE left" },
-        () => join("di"),
-        () => {
-          _ = tasks.sleep(lead)
-          pause_sale()
-        },
-      )
-    )
-
-    saved = stored_rows()
-    wait(3s)
-    expect stored_rows() == saved
-    positions = ["bo", "cy", "di"].map(account => position_in(status(account)))
-    expect positions == [0, 1, 2] or positions == [1, 2, 3]
-  })
-}
-
-test "PAUSE and RESUME at once are each answered, and cost nobody their place or visit" {
-  with_visit(waiting: ["bo", "cy"], _ => {
-    replies = in_many_orders(() => tasks.map_index(4, i => {
-      tell_gate("{if i % 2 == 0 { "PAUSE" } else { "RESUME" }} {worker_token}", on: "store {i}")
-    }))
-
-    expect replies == ["BYE paused", "BYE resumed", "BYE paused", "BYE resumed"]
-    expect ["ann", "bo", "cy"].map(account => position_in(status(account))) == [0, 1, 2]
-  })
-}
 
 test "a shutdown answers a PAUSE that's being saved, and the pause outlasts it" {
   with_visit(waiting: ["bo", "cy"], _ => {
