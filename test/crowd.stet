@@ -16,15 +16,8 @@ fn reply_to(account: Str, request: Str) -> Text {
   if request.starts_with("x") { reply.pad_end(max_reply_size - "REPLY 5000 ".size) } else { reply }
 }
 
-fn work() {
-  var worker = gate.add_worker()
-  loop {
-    line = worker.read_line()
-    if line == "BYE unavailable" { return }
-    words = line.words().list()
-    ["REQUEST", id, account, ..] = words else panic("not a request")
-    worker.send("REPLY {id} {reply_to(account, words[3..].join(" "))}")
-  }
+fn answer(request: gate.Request) -> Text {
+  "REPLY {request.id} {reply_to(request.account, request.body)}"
 }
 
 fn shop(shopper: Int) {
@@ -57,11 +50,7 @@ fn wait_for_turn(edit client: Client) {
 
 fn main() {
   process = gate.start("--opens {Clock.now() + 3s} --min-limit 50 --step 20 --window 1s")
-  _ = tasks.all(
-    () => {
-      _ = tasks.map_index(crowd_size, shopper => shop(shopper))
-      gate.stop(process)
-    },
-    () => tasks.map_index(worker_count, _ => work()),
-  )
+  gate.with_workers(process, worker_count, answer, () => {
+    _ = tasks.map_index(crowd_size, shopper => shop(shopper))
+  })
 }

@@ -48,7 +48,7 @@ fn buy_in_turn() {
 // Those in a full line all connect at once, and a long reply still finds room.
 fn fetch_in_a_crowd() {
   flags = "--opens {Clock.now()} --min-limit 1 --max-limit 1 --data crowd"
-  gate.with_workers(gate.start(flags, memory: "64M"), 1, () => {
+  gate.with_workers(gate.start(flags, memory: "64M"), 1, gate.sized_reply, () => {
     var ann = gate.enter("ann")
     _ = tasks.map_index(doors, door => fill_line(door))
     _crowd = tasks.map_index(1500, max_tasks: doors, i => {

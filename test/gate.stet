@@ -82,31 +82,45 @@ pub fn add_worker() -> Client {
   worker
 }
 
-// Runs `scene` while that many workers answer, and then stops the gate. Each has to stay connected.
-// A request's first word is the size of its reply.
-pub fn with_workers<E>(process: exec.Child, count: Size, scene: fn() fails E) {
+pub data Request { id: Text, account: Text, body: Text }
+
+// Runs `scene` while that many workers send the `answer` to each request, and then stops the gate.
+// Each worker has to stay connected.
+pub fn with_workers<E>(
+  process: exec.Child,
+  count: Size,
+  answer: concurrent fn(Request) -> Text,
+  scene: fn() fails E,
+) {
   _ = tasks.all(
     () => {
       scene()
       stop(process)
     },
-    () => tasks.each_index(count, _ => work() catch _ { panic("a worker was cut off") }),
+    () => tasks.each_index(count, _ => work(answer) catch _ { panic("a worker was cut off") }),
   )
 }
 
-fn work() {
+fn work(answer: concurrent fn(Request) -> Text) {
   var worker = add_worker()
   loop {
     line = worker.read_line()
     if line == "BYE unavailable" and is_stopping() { return }
-    ["REQUEST", id, _, size, ..] = line.words().list() else panic("a worker was sent away")
-    worker.send("REPLY {id} {"x".repeat(size.to_int() else panic("not a size"))}")
+    words = line.split(' ').list()
+    ["REQUEST", id, account, _, ..] = words else panic("a worker was sent away")
+    worker.send(answer(Request { id, account, body: words[3..].join(" ") }))
   }
 }
 
 fn is_stopping() -> Bool {
   _ = connect(worker_port()) catch _ { return true }
   false
+}
+
+// Answers a request whose first word is the size of its reply.
+pub fn sized_reply(request: Request) -> Text {
+  size = request.body.cut(' ').0.to_int() else panic("not a size")
+  "REPLY {request.id} {"x".repeat(size)}"
 }
 
 pub fn is_reply(line: Str, size: Size) -> Bool { line == "REPLY {"x".repeat(size)}" }

@@ -18,8 +18,7 @@ fn expect_answer(take client: Client, line: Str) { client.expect_line(line) }
 fn main() {
   process = gate.start("--opens {Clock.now()} --min-limit 1 --max-limit 1 --max-connections 400")
   _worker = gate.add_worker()
-  var ann = gate.join("ann")
-  while ann.read_line() != "ADMITTED" {}
+  _ann = gate.enter("ann")
   _staying = tasks.map_index(300, max_tasks: doors, i => join_line("staying{i}"))
   _ = tasks.map_index(crowd_size, max_tasks: doors, i => { _ = join_line(account_of(i)) })
 

@@ -29,7 +29,7 @@ fn hog(number: Int, hoard: Hoard, is_inside: Bool) -> gate.Client {
 fn run_sale(hoard: Hoard, is_inside: Bool) {
   limit = if is_inside { hog_count + 1 } else { 1 }
   flags = "--opens {Clock.now()} --min-limit {limit} --max-limit {limit} --data {hoard.name}{limit}"
-  gate.with_workers(gate.start(flags, memory: "64M"), worker_count, () => {
+  gate.with_workers(gate.start(flags, memory: "64M"), worker_count, gate.sized_reply, () => {
     var ann = gate.enter("ann")
     until = Clock.monotonic() + 2s
     _ = tasks.all(

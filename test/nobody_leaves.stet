@@ -16,14 +16,9 @@ fn reply_to(account: Str) -> Text {
   }
 }
 
-fn work() {
-  var worker = gate.add_worker()
-  loop {
-    line = worker.read_line()
-    if line == "BYE unavailable" { return }
-    ["REQUEST", id, account, verb] = line.words().list() else panic("not a request")
-    worker.send("{verb} {id} {reply_to(account)}")
-  }
+// A request's body is the verb for its answer.
+fn answer(request: gate.Request) -> Text {
+  "{request.body} {request.id} {reply_to(request.account)}"
 }
 
 fn shop(shopper: Int) {
@@ -55,11 +50,7 @@ fn linger(edit client: Client, account: Str) {
 
 fn main() {
   process = gate.start("--opens {Clock.now() + 3s} --min-limit 1000 --max-visit {max_visit}")
-  _ = tasks.all(
-    () => {
-      _ = tasks.map_index(crowd_size, shopper => shop(shopper))
-      gate.stop(process)
-    },
-    () => tasks.map_index(worker_count, _ => work()),
-  )
+  gate.with_workers(process, worker_count, answer, () => {
+    _ = tasks.map_index(crowd_size, shopper => shop(shopper))
+  })
 }

@@ -33,8 +33,7 @@ fn main() {
 
   gate.resume()
   last_in = positions.find(limit) else panic("the line has a gap")
-  var client = gate.join("shopper{last_in}")
-  while client.read_line() != "ADMITTED" {}
+  _client = gate.enter("shopper{last_in}")
   _ = tasks.map_index(crowd_size, shopper => expect_place(shopper, positions[shopper] - limit))
   gate.stop(process)
 }

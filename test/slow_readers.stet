@@ -6,7 +6,7 @@ const reply_size = 1_000_000
 
 fn run_sale(inside: Size, memory: Setting) {
   flags = "--opens {Clock.now()} --min-limit {inside} --max-limit {inside} --data sale{inside}"
-  gate.with_workers(gate.start(flags, memory: memory), 8, () => {
+  gate.with_workers(gate.start(flags, memory: memory), 8, gate.sized_reply, () => {
     var shoppers = tasks.map_index(inside - 1, i => gate.enter("shopper{i}"))
     var buyer = gate.enter("buyer")
     tasks.each(edit shoppers, (_, shopper) => {
