@@ -44,6 +44,17 @@ test "the folder of a sale that has opened can't be used for another" {
   })
 }
 
+test "a second gate doesn't start on a folder that's in use, and the first carries on" {
+  with_visit(_ => {
+    flags = "--listen 127.0.0.1:8091 --workers 127.0.0.1:9001 --opens {Clock.now()}"
+    expect run_command(flags).exit_code == 3
+    expect join("bo") == "WAITING 1 120"
+
+    outcome = run_command("{flags} --data other --no-show 0s")
+    expect outcome.exit_code == 2 and outcome.stderr.contains("--no-show")
+  })
+}
+
 // ## Shutting down
 
 test "a shutdown waits for the reply to a request that a worker has" {

@@ -406,6 +406,15 @@ test "a freeze counts toward nobody's idle or no-show time" (
   })
 }
 
+test "a freeze counts toward a visit's time limit" {
+  with_visit(max_visit: 8s, idle: 4s, told => {
+    wait_until(told + 500ms)
+    sim.block_core(6s)
+    expect send("ann", "STATUS") == "ADMITTED 2"
+    expect_goodbye("ann", "BYE time_up", told + 8s)
+  })
+}
+
 test "a shopper who asked just before a freeze, or in one, gets the reply and stays" {
   asks_first = each(false, true)
   length = each(25s, 2m)

@@ -1,11 +1,11 @@
 // How the store's reply times raise and cut the limit.
 import tasks
-import server/scenarios { close, set_disk_fault, wait, write_bytes }
+import server/scenarios { close, kill, set_disk_fault, wait, write_bytes }
 import ./helpers {
   add_worker, admission, count_admitted, count_inside, crash_and_restart, echo_requests, enter,
   expect_admission, healthy_window, heard_at, join, pause_sale, position_in, post, raise_limit,
-  receive, resume_sale, round_trip, saved_limit, send, start_request, status, wait_until, with_gate,
-  with_rising_limit,
+  receive, resume_sale, round_trip, saved_limit, send, start_gate, start_request, status,
+  wait_until, with_gate, with_machine, with_rising_limit,
 }
 
 with scenarios
@@ -101,6 +101,30 @@ test "a worker that crashes at once has the limit cut" {
     expect send("a", "LEAVE") == "BYE left"
     wait(1s)
     expect position_in(status("b")) == 1
+  })
+}
+
+test "a restart with a lower limit ejects nobody, and admits nobody until the store is below it" {
+  with_machine(() => {
+    opens = Clock.now()
+    inside = ["ann", "bo", "cy"]
+    start_gate("--min-limit 3 --max-limit 3 --opens {opens}")
+    add_worker("worker")
+    for account in inside { enter(account) }
+    expect position_in(join("di")) == 1
+
+    kill()
+    start_gate("--min-limit 1 --max-limit 1 --opens {opens}")
+    add_worker("new worker")
+    for account in inside { expect join(account, on: "{account} again") == "ADMITTED" }
+    _ = join("di", on: "di again")
+    for account in inside {
+      expect position_in(status("di again")) == 1
+      expect send("{account} again", "LEAVE") == "BYE left"
+      wait(1s)
+    }
+
+    expect receive("di again") == "ADMITTED"
   })
 }
 

@@ -1,9 +1,9 @@
 // Joining the line, the draw, and being let in from the front.
 import tasks
-import server/scenarios { close, connect_to, move_clock, wait }
+import server/scenarios { close, connect_to, kill, move_clock, wait }
 import ./helpers {
   add_worker, crash_and_restart, echo_requests, enter, in_many_orders, join, pass_for, position_in,
-  receive, send, status, with_gate, with_visit,
+  receive, send, start_gate, status, wait_until, with_gate, with_machine, with_visit,
 }
 
 with scenarios
@@ -123,6 +123,22 @@ test "neither an account's name nor how early it came decides its place in the d
 
     crash_and_restart("--min-limit 1 --data next-sale --opens {Clock.now() + 10s}")
     expect draw_sixty() != drawn
+  })
+}
+
+test "an opening that's put off by a restart keeps the draw open, and those who were in it" {
+  with_machine(() => {
+    (opens, first_opening) = (Clock.now() + 4s, Clock.monotonic() + 4s)
+    start_gate("--min-limit 1 --max-limit 1 --opens {opens}")
+    expect join("ann") == "EARLY 4"
+    kill()
+    start_gate("--min-limit 1 --max-limit 1 --opens {opens + 5s}")
+
+    wait_until(first_opening + 1.5s)
+    expect join("bo") == "EARLY 4"
+    wait_until(first_opening + 6s)
+    expect join("cy") == "WAITING 3 240"
+    expect [join("ann", on: "ann again"), status("bo")].sorted() == ["WAITING 1 0", "WAITING 2 120"]
   })
 }
 

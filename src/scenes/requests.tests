@@ -1,9 +1,10 @@
 // Carrying requests to the store, and its replies back.
 import tasks
-import server/scenarios { close, wait, write_bytes }
+import server/scenarios { close, kill, start, wait, write_bytes }
 import ../protocol
 import ./helpers {
-  add_worker, echo_requests, enter, in_many_orders, receive, send, with_gate, with_visit,
+  add_worker, admission, echo_requests, enter, in_many_orders, join, pass_for, post, receive, send,
+  with_gate, with_visit,
 }
 
 with scenarios
@@ -55,6 +56,26 @@ test "reconnecting doesn't give an account two requests at once" {
     expect send("ann", "ASK three") == ""
     echo_requests("worker")
     expect receive("ann") == "REPLY ann three"
+  })
+}
+
+test "a pass may be in upper case, any body is carried, and ids start again after a restart" {
+  with_gate(() => {
+    post("ann", "JOIN ann {pass_for("ann").upper_ascii()}")
+    expect admission("ann") == "ADMITTED"
+    for (id, body) in [(1, ""), (2, "a\tb\u{2028}c")] {
+      post("ann", "ASK {body}")
+      expect write_bytes("worker", "", 1s).bytes() == "REQUEST {id} ann {body}\n"
+      post("worker", "REPLY {id} {body}")
+      expect write_bytes("ann", "", 1s).bytes() == "REPLY {body}\n"
+    }
+
+    kill()
+    start([])
+    add_worker("new worker")
+    expect join("ann", on: "ann again") == "ADMITTED"
+    post("ann again", "ASK buy")
+    expect receive("new worker") == "REQUEST 1 ann buy"
   })
 }
 
