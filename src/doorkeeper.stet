@@ -2,16 +2,16 @@
 import tasks
 import server/listener
 import server/saved_state
-import ./hall { database, Hall, Limit, save, save_ends_of, Visit }
-import ./leases
+import ./hall { database, Hall, Limit, save, save_endings, Visit }
 import ./pacing { Crowd, Policy }
 import ./presence
 import ./protocol { Account }
 import ./relay
+import ./timers
 
 const tick = 100ms
 const pause_after_failure = 1s
-const lapse_check_interval = 1s
+const ending_check_interval = 1s
 const max_endings_per_change = 1000
 
 pub fn run(policy: Policy) {
@@ -136,35 +136,35 @@ fn has_work(limit: Limit, is_store_up: Bool) -> Bool {
 fn keep_ending_visits() {
   var is_running = true
   while is_running {
-    is_running = tasks.sleep(lapse_check_interval) is :woke
+    is_running = tasks.sleep(ending_check_interval) is :woke
 
     // The last round follows the last reply, so that a shutdown doesn't forget a DONE.
-    as_cleanup(end_lapsed_visits) catch e { Log.line("can't end visits: {e}") }
+    as_cleanup(end_due_visits) catch e { Log.line("can't end visits: {e}") }
   }
 }
 
-fn end_lapsed_visits() {
-  over = dismiss_lapsed_visits()
-  for batch in over.chunks(max_endings_per_change) {
-    save_ends_of(batch)
+fn end_due_visits() {
+  ended = collect_ended_visits()
+  for batch in ended.chunks(max_endings_per_change) {
+    save_endings(batch)
     for (account, _) in batch { presence.news_for(account).wake_all() }
   }
 }
 
-// Returns the visits whose ends have to be saved, and leaves each reason with its connection.
-fn dismiss_lapsed_visits() -> List<(Account, Visit)> {
+// Returns the visits whose endings have to be saved, and leaves each ending with its connection.
+fn collect_ended_visits() -> List<(Account, Visit)> {
   hall = database.state()
   busy = relay.accounts_with_calls().filter_map(account => hall.inside.get(account)?.number)
 
   // Once a shutdown has closed the listeners, a shopper can't use their time, so none runs out.
   now = if listener.is_draining() { MonotonicTime.distant_past() } else { Clock.monotonic() }
-  lapsed = leases.collect_lapsed(hall.inside.all().values(), Set.of(busy), now)
-  if lapsed.is_empty() { return [] }
-  var over = List<(Account, Visit)>()
+  endings = timers.collect_endings(hall.inside.all().values(), Set.of(busy), now)
+  if endings.is_empty() { return [] }
+  var ended = List<(Account, Visit)>()
   for (account, visit) in hall.inside.all().to_list() {
-    presence.note_ending(account, lapsed.get(visit.number) else continue)
-    over.push((account, visit))
+    presence.note_ending(account, endings.get(visit.number) else continue)
+    ended.push((account, visit))
   }
 
-  over
+  ended
 }

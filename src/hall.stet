@@ -208,7 +208,7 @@ pub fn save_departure(account: Account) {
   })
 }
 
-pub fn save_ends_of(visits: [(Account, Visit)]) {
+pub fn save_endings(visits: [(Account, Visit)]) {
   database.change(rules.no_caller(), (hall, tx) => {
     // No other visit ends, even of the same account.
     claim identical(hall.line, (old hall).line)
@@ -378,11 +378,7 @@ pub fn Hall.can_admit(self) -> Bool {
 
 // Moves accounts from the front of the line into the store while it has room, and returns them.
 pub fn Hall.admit(edit self, now: Moment) -> List<Account> {
-  // Everyone who was inside still is.
-  claim every account: Account {
-    if (old self).inside.row(account) is some(visit) { @inside.row(account) == visit }
-  }
-
+  claim every account: Account { keeps_visit(old self, self, account) }
   claim every account: Account { keeps_place(old self, self, account) }
 
   // Nobody is kept waiting outside an open store that has room, unless it has asked for a pause.
@@ -418,7 +414,7 @@ fn Hall.end_visits(edit self, visits: [(Account, Visit)], now: Moment) {
   }
 }
 
-// Does nothing if that visit is already over.
+// Does nothing if that visit has already ended.
 fn Hall.end_visit(edit self, account: Account, visit: Visit, now: Moment) {
   if @inside.get(account) != visit { return }
   @inside.remove(account)

@@ -10,7 +10,6 @@ import server/saved_state
 import ./doorkeeper
 import ./freezes { Freezes }
 import ./hall { AlreadyOpen, database, Limit, save }
-import ./leases { Leases }
 import ./memory { Memory }
 import ./pacing { Policy }
 import ./passes
@@ -18,6 +17,7 @@ import ./presence { Presence }
 import ./protocol
 import ./relay { Relay }
 import ./shoppers { Lobby }
+import ./timers { Timers }
 import ./upkeep
 import ./workers
 
@@ -32,11 +32,11 @@ claim before shoppers.join(account) inside shoppers.handle_connection {
 
 claim never uses hall.Hall.join except [shoppers.join]
 
-// Only a departure or the end of a lapsed visit can cost anyone their place.
+// Only a departure or a visit's ending can cost anyone their place.
 claim never uses saved_state.Database.change except [
   save,
   hall.save_departure,
-  hall.save_ends_of,
+  hall.save_endings,
   hall.save_pause,
 ]
 
@@ -46,28 +46,28 @@ claim before hall.save_departure(account) inside shoppers.handle_connection {
     and (came_to(:leave) or last protocol.parse_command returned some(:leave))
 }
 
-// The doorkeeper ends a visit only if its lease has lapsed.
-claim before hall.save_ends_of(visits) inside doorkeeper.end_lapsed_visits {
-  last leases.collect_lapsed returned lapsed
-    and every entry in visits { lapsed.has(entry.1.number) }
+// The doorkeeper ends a visit only if its timer gives an ending.
+claim before hall.save_endings(visits) inside doorkeeper.end_due_visits {
+  last timers.collect_endings returned endings
+    and every entry in visits { endings.has(entry.1.number) }
 }
 
-// Nothing renews a lease but an ASK, or the start of the gate.
-claim never uses leases.LeaseBook.renew except [shoppers.ask, leases.new]
+// Nothing counts as activity but an ASK, or the start of the gate.
+claim never uses timers.TimerBook.mark_active except [shoppers.ask, timers.new]
 
-claim never uses leases.LeaseBook.start_idle_time except [
-  leases.LeaseBook.renew,
-  leases.LeaseBook.mark_told,
+claim never uses timers.TimerBook.start_idle_time except [
+  timers.TimerBook.mark_active,
+  timers.TimerBook.mark_told,
 ]
 
 // Nothing else puts off an idle or no-show time but a freeze.
-claim never uses leases.LeaseBook.allow_for_freezes except [leases.allow_for_freezes]
+claim never uses timers.TimerBook.allow_for_freezes except [timers.allow_for_freezes]
 
 // Only a reply can finish a visit, and only a reply or the start of the gate can add to its time.
-claim never uses leases.LeaseBook.mark_done except [shoppers.ask]
-claim never uses leases.LeaseBook.add_checkout except [shoppers.ask, leases.new]
+claim never uses timers.TimerBook.mark_done except [shoppers.ask]
+claim never uses timers.TimerBook.add_checkout except [shoppers.ask, timers.new]
 
-// No request goes around the check of its lease.
+// No request goes around the check of its timer.
 claim never uses relay.ask except [shoppers.ask]
 
 claim before shoppers.ask(_, body, _, _) inside shoppers.handle_connection {
@@ -139,7 +139,7 @@ fn Options.policy(self, lobby: Lobby) -> Policy {
   }
 }
 
-fn Options.timeouts(self) -> leases.Timeouts {
+fn Options.timeouts(self) -> timers.Timeouts {
   if @no_show <= 0s { fail cli.invalid("gate", "--no-show has to be over 0s") }
   if @idle <= 0s { fail cli.invalid("gate", "--idle has to be over 0s") }
   if @checkout <= 0s { fail cli.invalid("gate", "--checkout has to be over 0s") }
@@ -147,7 +147,7 @@ fn Options.timeouts(self) -> leases.Timeouts {
     fail cli.invalid("gate", "--max-visit has to be over 0s")
   }
 
-  leases.Timeouts { no_show: @no_show, idle: @idle, max_visit: @max_visit, checkout: @checkout }
+  timers.Timeouts { no_show: @no_show, idle: @idle, max_visit: @max_visit, checkout: @checkout }
 }
 
 // How many shoppers can be connected at once. `effective_max_connections` supposes that a listener
@@ -229,7 +229,7 @@ fn main() {
     if database.state().has_uncounted_pause() { save((hall, _) => hall.count_pause()) }
     visits = database.state().inside.all().values()
     with Freezes = freezes.new(),
-        Leases = leases.new(timeouts, visits),
+        Timers = timers.new(timeouts, visits),
         Memory = memory.new(),
         Presence = presence.new(),
         Relay = relay.new(policy.target) {

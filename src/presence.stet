@@ -1,8 +1,8 @@
 // Tracks which accounts are connected. None of this is saved.
 import shared_state { SharedState, Table, Visitor }
 import tasks
-import ./leases { Ending }
 import ./protocol { Account }
+import ./timers { Ending }
 
 const news = tasks.Notify.new()
 
@@ -48,7 +48,7 @@ pub fn Session.is_replaced(self) -> Bool {
   shared_state.read(Presence, roll => roll.newest_sessions.get(@account) != @number)
 }
 
-// Keeps the reason for the account's connection, which may be busy until long after the lease is
+// Keeps the reason for the account's connection, which may be busy until long after the timer is
 // gone.
 pub fn note_ending(account: Account, ending: Ending) {
   shared_state.change(Presence, (roll, _) => {

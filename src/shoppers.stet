@@ -6,12 +6,12 @@ import server/listener
 import server/saved_state
 import ./hall { database, lot_count, save, save_departure, Standing, Visit }
 import ./inbox { Inbox, Input, line_timeout }
-import ./leases { Ending }
 import ./memory
 import ./passes
 import ./presence { Session }
 import ./protocol { Account, Body, ReplyKind }
 import ./relay
+import ./timers { Ending }
 
 // How often someone who is waiting is told where they stand.
 const update_interval = 5s
@@ -151,9 +151,9 @@ fn join_and_serve(edit connection: listener.Connection, session: Session, lobby:
 
 fn has_place(account: Account) -> Bool { database.state().standing(account) is not none }
 
-// Returns why the account's visit is over, if the saved hall still has it inside.
+// Returns the ending of the account's visit, if the saved hall still has it inside.
 fn unsaved_ending(account: Account, now: MonotonicTime) -> Ending? {
-  leases.ending(try database.state().inside.get(account), relay.has_call(account), now)
+  timers.ending(try database.state().inside.get(account), relay.has_call(account), now)
 }
 
 fn join(account: Account) {
@@ -186,12 +186,12 @@ fn serve(edit connection: listener.Connection, session: Session, lobby: Lobby) -
       now = Clock.monotonic()
       match unsaved_ending(session.account, now) {
         none => {
-          if standing is :inside(visit) { told_end = leases.mark_told(visit, now) }
+          if standing is :inside(visit) { told_end = timers.mark_told(visit, now) }
           time_left = told_end.map(end => end - now)
           tell(edit connection, session, describe(standing, Clock.now(), time_left))
         }
         some(:idle) => return :ended
-        some(:time_up | :done) => {}  // The answer is the goodbye, once the end is saved.
+        some(:time_up | :done) => {}  // The answer is the goodbye, once the ending is saved.
       }
     }
 
@@ -251,7 +251,7 @@ fn has_news(session: Session, was_inside: Bool, told_end: MonotonicTime?) -> Boo
 fn has_more_time(account: Account, told_end: MonotonicTime?) -> Bool {
   told_end is some(end)
     and database.state().inside.get(account) is some(visit)
-    and leases.may_ask(visit, at: max(end, Clock.monotonic()))
+    and timers.may_ask(visit, at: max(end, Clock.monotonic()))
 }
 
 fn describe(standing: Standing, now: Moment, time_left: Duration?) -> Text {
@@ -282,34 +282,34 @@ fn ask(
   // It may be a purchase, so it's never tried again.
   claim relay.ask.calls.size <= 1
 
-  // The lease of this account's visit has just allowed it.
+  // The timer of this account's visit has just allowed it.
   claim before relay.ask(_, _, _) {
     last saved_state.Database<hall.Hall>.state returned saved
       and saved.inside.row(account) is some(own)
-      and any Clock.monotonic() returned now { leases.may_ask(own, now) returned true }
+      and any Clock.monotonic() returned now { timers.may_ask(own, now) returned true }
   }
 
   // The store's say is always heeded, for the visit that asked, and never made up.
-  claim after relay.ask(_, _, _) returned :replied(_, :done) { leases.mark_done called }
-  claim after relay.ask(_, _, _) returned :replied(_, :checkout) { leases.add_checkout called }
-  claim before leases.mark_done(asking) {
-    leases.may_ask(asking, _) returned true and last relay.ask returned :replied(_, :done)
+  claim after relay.ask(_, _, _) returned :replied(_, :done) { timers.mark_done called }
+  claim after relay.ask(_, _, _) returned :replied(_, :checkout) { timers.add_checkout called }
+  claim before timers.mark_done(asking) {
+    timers.may_ask(asking, _) returned true and last relay.ask returned :replied(_, :done)
   }
 
-  claim before leases.add_checkout(asking) {
-    leases.may_ask(asking, _) returned true and last relay.ask returned :replied(_, :checkout)
+  claim before timers.add_checkout(asking) {
+    timers.may_ask(asking, _) returned true and last relay.ask returned :replied(_, :checkout)
   }
 
   visit = database.state().inside.get(account) else return "FAILED not_admitted\n"
-  if not leases.may_ask(visit, Clock.monotonic()) {
+  if not timers.may_ask(visit, Clock.monotonic()) {
     return if relay.has_call(account) { "FAILED busy\n" } else { "FAILED not_admitted\n" }
   }
 
-  leases.renew(visit)
+  timers.mark_active(visit)
   outcome = relay.ask(account, body, call => input.wait_for_leave(edit connection, call))
 
-  // Nothing below may wait, or the visit could lapse before a CHECKOUT, or ask again after a DONE.
-  leases.renew(visit)  // The wait for the store wasn't idle time.
+  // Nothing below may wait, or the visit could end before a CHECKOUT, or ask again after a DONE.
+  timers.mark_active(visit)  // The wait for the store wasn't idle time.
 
   match outcome {
     :replied(reply, kind) => {
@@ -326,10 +326,10 @@ fn apply_reply(account: Account, visit: Visit, kind: ReplyKind) {
   match kind {
     :plain => {}
     :checkout => {
-      leases.add_checkout(visit)
+      timers.add_checkout(visit)
       presence.news_for(account).wake_all()
     }
-    :done => leases.mark_done(visit)
+    :done => timers.mark_done(visit)
   }
 }
 
@@ -383,7 +383,7 @@ fn leave(session: Session, lobby: Lobby) -> Goodbye {
   :left
 }
 
-// The visit is over, so there's no place to keep, and the doorkeeper keeps trying to save that.
+// The visit has ended, so there's no place to keep, and the doorkeeper keeps trying to save that.
 fn wait_for_saved_end(session: Session) -> Goodbye {
   account = session.account
   while has_place(account) {

@@ -5,10 +5,11 @@ import server/scenarios {
   close, connect_to, kill, send_sigterm, set_disk_fault, start, wait, write_bytes,
 }
 import ./helpers {
-  add_worker, admission, call_back, count_admitted, crash_and_restart, echo_requests, End, enter,
-  expect_goodbye, healthy_window, join, leave_greeting, pass_for, pause_sale, position_in, post,
-  raise_limit, receive, resume_sale, round_trip, Seconds, send, start_request, status, tell_gate,
-  wait_until, with_gate, with_last_request, with_rising_limit, with_visit, worker_token,
+  add_worker, admission, call_back, count_admitted, crash_and_restart, echo_requests,
+  endings_after_reply, enter, expect_goodbye, healthy_window, join, leave_greeting, pass_for,
+  pause_sale, position_in, post, raise_limit, receive, resume_sale, round_trip, Seconds, send,
+  start_request, status, tell_gate, wait_until, with_gate, with_last_request, with_rising_limit,
+  with_visit, worker_token,
 }
 
 with scenarios
@@ -182,9 +183,9 @@ test "an idle shopper is shut out even while the end of their visit can't be sav
 }
 
 test "the goodbye and the room wait for the disk, but the reply and new connections don't" {
-  (end, is_full) = (each(End.all), each(true, false))
+  (ending, is_full) = (each(endings_after_reply), each(true, false))
   newer = each("", "JOIN", "LEAVE")
-  with_last_request(end, verb => {
+  with_last_request(ending, verb => {
     set_disk_fault(if is_full { :full } else { :slow(10s) })
     post("worker", "{verb} 1 paid")
     expect receive("ann") == "REPLY paid"
@@ -194,22 +195,22 @@ test "the goodbye and the room wait for the disk, but the reply and new connecti
     }
 
     if newer != "" {
-      expect send("newer", "{newer} ann {pass_for("ann")}") == "BYE {end.name}"
+      expect send("newer", "{newer} ann {pass_for("ann")}") == "BYE {ending.name}"
     }
 
     expect position_in(status("bo")) == 1
 
     set_disk_fault(:ok)
     expect admission("bo") == "ADMITTED 2"
-    expect receive("ann") == if newer == "" { "BYE {end.name}" } else { "BYE replaced" }
+    expect receive("ann") == if newer == "" { "BYE {ending.name}" } else { "BYE replaced" }
     expect position_in(join("ann", on: "ann at last")) == 1
     expect receive("worker") == ""
   })
 }
 
 test "a LEAVE that waited for a visit's last reply isn't told that its place is kept" {
-  end = each(End.all)
-  with_last_request(end, verb => {
+  ending = each(endings_after_reply)
+  with_last_request(ending, verb => {
     expect send("leaver", leave_greeting("ann")) == ""
     set_disk_fault(:full)
     post("worker", "{verb} 1 paid")
@@ -223,8 +224,8 @@ test "a LEAVE that waited for a visit's last reply isn't told that its place is 
 }
 
 test "whatever fails, a connection that waited for its goodbye is told only of a saved end" {
-  end = each(End.all)
-  with_last_request(end, verb => {
+  ending = each(endings_after_reply)
+  with_last_request(ending, verb => {
     sim.set_max_delay(500ms)
     told = simulate(() => {
       _ = send("worker", "{verb} 1 paid")
@@ -234,7 +235,7 @@ test "whatever fails, a connection that waited for its goodbye is told only of a
 
     wait(1s)
     crash_and_restart(has_worker: false)
-    if told.ends_with("BYE {end.name}") {
+    if told.ends_with("BYE {ending.name}") {
       expect join("ann", on: "ann again").starts_with("WAITING ")
     }
   })

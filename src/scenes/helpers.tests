@@ -8,6 +8,7 @@ import server/scenarios {
   close, connect_to, power_loss, start, stored_rows, wait, write_bytes, write_bytes_until,
 }
 import ../main
+import ../timers
 
 with scenarios
 
@@ -80,15 +81,16 @@ pub fn with_visit(
   })
 }
 
-pub type End = time_up | done
+// The endings that a reply can bring.
+pub const endings_after_reply: List<timers.Ending> = [:time_up, :done]
 
 // Has Ann's time run out during a request, unless the worker is to say that she's done. `scene`
 // is given the verb for the worker's answer.
-pub fn with_last_request(end: End, scene: fn(Str)) {
+pub fn with_last_request(ending: timers.Ending, scene: fn(Str)) {
   with_visit(waiting: ["bo"], max_visit: 2s, _ => {
     start_request(1)
-    if end is :time_up { wait(2s) }
-    scene(if end is :done { "DONE" } else { "REPLY" })
+    if ending is :time_up { wait(2s) }
+    scene(if ending is :done { "DONE" } else { "REPLY" })
   })
 }
 

@@ -4,9 +4,9 @@ import server/scenarios {
   close, count_writes_containing, set_disk_fault, stored_rows, wait, write_bytes,
 }
 import ./helpers {
-  add_worker, call_back, crash_and_restart, crowd_the_gate, echo_requests, End, enter,
-  in_many_orders, join, join_greeting, leave_greeting, pass_for, position_in, post, receive, send,
-  start_request, status, with_gate, with_last_request, with_visit,
+  add_worker, call_back, crash_and_restart, crowd_the_gate, echo_requests, endings_after_reply,
+  enter, in_many_orders, join, join_greeting, leave_greeting, pass_for, position_in, post, receive,
+  send, start_request, status, with_gate, with_last_request, with_visit,
 }
 
 with scenarios
@@ -54,7 +54,7 @@ test "a LEAVE that comes after a worker has taken the request waits for its repl
 }
 
 test "a LEAVE that was sent behind a visit's last request is answered as a LEAVE" {
-  with_last_request(each(End.all), verb => {
+  with_last_request(each(endings_after_reply), verb => {
     post("ann", "LEAVE")
     post("worker", "{verb} 1 paid")
     expect receive("ann") == "REPLY paid\nBYE left"

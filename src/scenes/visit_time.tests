@@ -3,10 +3,10 @@ import tasks
 import server/scenarios { close, connect_to, wait, write_bytes, write_bytes_until }
 import ../protocol
 import ./helpers {
-  add_worker, admission, call_back, crash_and_restart, End, expect_goodbye, healthy_window,
-  heard_at, in_many_orders, join, join_greeting, leave_greeting, network_buffer, next_lines,
-  next_request_id, position_in, post, receive, Seconds, send, start_request, status, wait_until,
-  with_gate, with_last_request, with_visit, worker_token,
+  add_worker, admission, call_back, crash_and_restart, endings_after_reply, expect_goodbye,
+  healthy_window, heard_at, in_many_orders, join, join_greeting, leave_greeting, network_buffer,
+  next_lines, next_request_id, position_in, post, receive, Seconds, send, start_request, status,
+  wait_until, with_gate, with_last_request, with_visit, worker_token,
 }
 
 with scenarios
@@ -287,19 +287,19 @@ test "a connection that's opened just as the time is up gets only the goodbye" {
 }
 
 test "a shopper who is slow to read their last reply is still told why the visit ended" {
-  end = each(End.all)
+  ending = each(endings_after_reply)
   body = "x".repeat(network_buffer * 2)
-  with_last_request(end, verb => {
+  with_last_request(ending, verb => {
     _ = send("worker", "{verb} 1 {body}")
     expect admission("bo") == "ADMITTED 2"
     wait(15s)
-    expect receive("ann") == "REPLY {body}\nBYE {end.name}"
+    expect receive("ann") == "REPLY {body}\nBYE {ending.name}"
   })
 }
 
 test "no request that races the last reply of a visit reaches the store" {
-  end = each(End.all)
-  with_last_request(end, verb => {
+  ending = each(endings_after_reply)
+  with_last_request(ending, verb => {
     add_worker("spare")
     (_, replies) = in_many_orders(
       () => tasks.all(

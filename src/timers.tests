@@ -1,5 +1,5 @@
-test "a lapsed lease can't be renewed, and is reported until its visit has ended" {
-  var book = LeaseBook {
+test "an ending isn't undone by activity, and is reported until the visit is gone" {
+  var book = TimerBook {
     timeouts: Timeouts { no_show: 1s, idle: 5s, max_visit: none, checkout: 2s },
   }
 
@@ -7,13 +7,13 @@ test "a lapsed lease can't be renewed, and is reported until its visit has ended
   start = Clock.monotonic()
   book.mark_told(visit, start)
   expect book.may_ask(visit, start)
-  expect book.collect_lapsed([visit], Set(), start + 4999ms).is_empty()
-  expect book.collect_lapsed([visit], Set(), start + 5s).keys() == [1]
+  expect book.collect_endings([visit], Set(), start + 4999ms).is_empty()
+  expect book.collect_endings([visit], Set(), start + 5s).keys() == [1]
 
-  book.renew(visit, start + 5s)
+  book.mark_active(visit, start + 5s)
   expect not book.may_ask(visit, start + 5s)
-  expect book.collect_lapsed([visit], Set(), start + 6s).keys() == [1]
-  expect book.collect_lapsed([], Set(), start + 7s).is_empty() and book.by_visit.is_empty()
+  expect book.collect_endings([visit], Set(), start + 6s).keys() == [1]
+  expect book.collect_endings([], Set(), start + 7s).is_empty() and book.by_visit.is_empty()
 }
 
 // ## Against a model
@@ -23,7 +23,7 @@ type Seconds = Int where 1 <= it <= 4
 
 type Step =
   | tell(VisitNumber)
-  | renew(VisitNumber)
+  | mark_active(VisitNumber)
   | check_out(VisitNumber)
   | finish(VisitNumber)
   | pass(Seconds)
@@ -36,7 +36,7 @@ data Countdown {
   time_left: Int? = none,
   is_told: Bool = false,
   has_checked_out: Bool = false,
-  end: Ending? = none,
+  ending: Ending? = none,
 }
 
 fn Countdown.has_no_time(self) -> Bool { @time_left is some(left) and left <= 0 }
@@ -49,9 +49,9 @@ fn Countdown.first_to_run_out(self) -> Ending? {
   }
 }
 
-test "each visit lapses when a countdown of its own says that it does" (steps: List<Step>) {
+test "each visit ends when a countdown of its own says that it does" (steps: List<Step>) {
   max_visit: Int? = each(none, 3, 5, 8)
-  var book = LeaseBook {
+  var book = TimerBook {
     timeouts: Timeouts {
       no_show: 2s,
       idle: 5s,
@@ -74,8 +74,8 @@ test "each visit lapses when a countdown of its own says that it does" (steps: L
 
         countdown.is_told = true
       }
-      :renew(number) => {
-        book.renew(visits[number], now)
+      :mark_active(number) => {
+        book.mark_active(visits[number], now)
         model[number].idle_left = 5
       }
       :check_out(number) if model[number].is_told => {
@@ -89,7 +89,7 @@ test "each visit lapses when a countdown of its own says that it does" (steps: L
       }
       :finish(number) if model[number].is_told => {
         book.mark_done(visits[number])
-        model[number].end = model[number].end else Ending.done
+        model[number].ending = model[number].ending else Ending.done
       }
       :check_out(_) | :finish(_) => {}  // Nobody can ask before they're told.
       :pass(seconds) => {
@@ -100,25 +100,25 @@ test "each visit lapses when a countdown of its own says that it does" (steps: L
         }
       }
       :check(busy) => {
-        lapsed = book.collect_lapsed(visits, Set.of(busy.map(number => Int(number))), now)
+        endings = book.collect_endings(visits, Set.of(busy.map(number => Int(number))), now)
         for number, edit countdown in model {
           is_busy = busy.any(other => other == number)
           if not is_busy {
             countdown.idle_left = countdown.idle_left else 2
-            countdown.end = countdown.end else countdown.first_to_run_out()
+            countdown.ending = countdown.ending else countdown.first_to_run_out()
           }
 
-          expect lapsed.get(number) == if is_busy { none } else { countdown.end }
+          expect endings.get(number) == if is_busy { none } else { countdown.ending }
         }
       }
     }
 
     for number, countdown in model {
-      is_over = countdown.end is not none or countdown.has_no_time()
-      reason = countdown.end else countdown.first_to_run_out()
-      expect book.may_ask(visits[number], now) == (countdown.is_told and not is_over)
-      expect book.ending(visits[number], false, now) == if is_over { reason } else { none }
-      expect book.ending(visits[number], true, now) == countdown.end
+      has_ended = countdown.ending is not none or countdown.has_no_time()
+      reason = countdown.ending else countdown.first_to_run_out()
+      expect book.may_ask(visits[number], now) == (countdown.is_told and not has_ended)
+      expect book.ending(visits[number], false, now) == if has_ended { reason } else { none }
+      expect book.ending(visits[number], true, now) == countdown.ending
     }
   }
 }
