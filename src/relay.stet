@@ -33,8 +33,6 @@ pub shared port Relay = SharedState<Exchange>
 pub type Exchange {
   calls: Table<Account, Call> = Table(),
   queue: KeyQueue<Account> = KeyQueue(),
-  departures: Table<Account, Int> = Table(),  // how many of its connections are trying to leave
-  departure_count: Size = 0,
   calls_made: Int = 0,
   worker_count: Size = 0,
   target: Duration,
@@ -54,7 +52,6 @@ pub type Exchange {
 fn Exchange.visit_tables(edit self, edit visitor: Visitor) {
   @calls.visit(edit visitor)
   @queue.visit(edit visitor)
-  @departures.visit(edit visitor)
   @timings.visit(edit visitor)
 }
 
@@ -71,14 +68,18 @@ pub fn new(target: Duration) -> SharedState<Exchange> {
 // request, that's withdrawn.
 pub fn ask<E>(account: Account, body: Body, is_called_off: fn(OpenCall) -> Bool fails E) -> Outcome
     fails E {
-  refusal = shared_state.change(Relay, (exchange, _) => exchange.submit(account, body))
+  claim before Exchange.submit(_, asking, _, departing) {
+    last presence.is_departing(asking) returned departing
+  }
+
+  is_departing = presence.is_departing(account)
+  refusal =
+    shared_state.change(Relay, (exchange, _) => exchange.submit(account, body, is_departing))
   if refusal is some(outcome) { return outcome }
 
   call = OpenCall { account, deadline: Clock.monotonic() + queue_timeout }
   request_queued.wake_one()
-  if is_called_off(call) {
-    shared_state.change(Relay, (exchange, tx) => exchange.withdraw_queued(edit tx, account))
-  }
+  if is_called_off(call) { withdraw(account) }
 
   settled = call.news()
   if not settled.wait_until(call.deadline - Clock.monotonic(), () => call.stage() is :settled(_)) {
@@ -91,6 +92,11 @@ pub fn ask<E>(account: Account, body: Body, is_called_off: fn(OpenCall) -> Bool 
     :sent => :unknown
     :settled(outcome) => outcome
   }
+}
+
+// Does nothing unless the account has a request that no worker has taken.
+pub fn withdraw(account: Account) {
+  shared_state.change(Relay, (exchange, tx) => exchange.withdraw_queued(edit tx, account))
 }
 
 pub fn has_call(account: Account) -> Bool {
@@ -123,18 +129,20 @@ fn Exchange.reply_size(self, account: Account) -> Size {
 }
 
 fn close_call(account: Account) {
-  freed = shared_state.change(Relay, (exchange, tx) => {
+  freed = shared_state.change(Relay, (exchange, _) => {
     size = exchange.reply_size(account)
-    exchange.close(edit tx, account, Clock.monotonic())
+    exchange.close(account, Clock.monotonic())
     size
   })
 
+  // A departure waits for the account's call.
+  if presence.is_departing(account) { presence.news_for(account).wake_all() }
   memory.release(:replies, freed)
 }
 
 // Queues a request, or returns why it can't.
-fn Exchange.submit(edit self, account: Account, body: Body) -> Outcome? {
-  claim (result is none) == not ((old self).calls.has(account) or @departures.has(account))
+fn Exchange.submit(edit self, account: Account, body: Body, is_departing: Bool) -> Outcome? {
+  claim (result is none) == not ((old self).calls.has(account) or is_departing)
   claim if result is none {
     @calls.get(account) is some(call)
       and call.stage == :queued(body)
@@ -143,14 +151,14 @@ fn Exchange.submit(edit self, account: Account, body: Body) -> Outcome? {
   }
 
   if @calls.has(account) { return :busy }
-  if @departures.has(account) { return :withdrawn }
+  if is_departing { return :withdrawn }
   @calls_made += 1
   @calls.put(account, Call { id: @calls_made, asked_at: Clock.monotonic(), stage: :queued(body) })
   @queue.push_back(account)
   none
 }
 
-fn Exchange.close(edit self, edit tx: Tx, account: Account, now: MonotonicTime) {
+fn Exchange.close(edit self, account: Account, now: MonotonicTime) {
   // Only a reply within the target of the asking is timely. Any other end is slow, but for a
   // withdrawal in that time.
   claim if (old self).calls.get(account) is some(ended) {
@@ -180,48 +188,6 @@ fn Exchange.close(edit self, edit tx: Tx, account: Account, now: MonotonicTime) 
   @timings.put(account, timings)
   @calls.remove(account)
   @queue.remove(account)
-  if @departures.has(account) { tx.wake_all(presence.news_for(account)) }
-}
-
-// ## For shoppers who are leaving
-
-// Until this is dropped, none of the account's requests is given to a worker.
-pub unique type Departure { account: Account } cleanup end_departure(account)
-
-pub fn begin_departure(account: Account) -> Departure {
-  shared_state.change(Relay, (exchange, tx) => {
-    exchange.departure_count += 1
-    exchange.departures.get_or_insert(account, 0) += 1
-    exchange.withdraw_queued(edit tx, account)
-  })
-
-  Departure { account }
-}
-
-// Whether the account has no request and no other departure under way. Its connection is woken
-// when this becomes true.
-pub fn Departure.is_clear(self) -> Bool {
-  shared_state.read(Relay, exchange => {
-    not exchange.calls.has(@account) and exchange.departures.at(@account) == 1
-  })
-}
-
-// The account's connection is woken when this becomes false.
-pub fn is_departing(account: Account) -> Bool {
-  shared_state.read(Relay, exchange => exchange.departures.has(account))
-}
-
-pub fn departure_count() -> Size {
-  shared_state.read(Relay, exchange => exchange.departure_count)
-}
-
-fn end_departure(account: Account) {
-  shared_state.change(Relay, (exchange, tx) => {
-    exchange.departure_count -= 1
-    exchange.departures.at_to_edit(account) -= 1
-    if exchange.departures.at(account) == 0 { exchange.departures.remove(account) }
-    tx.wake_all(presence.news_for(account))
-  })
 }
 
 fn Exchange.withdraw_queued(edit self, edit tx: Tx, account: Account) {

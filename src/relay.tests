@@ -2,7 +2,7 @@ import ./hall { hall_with }
 
 const target = 500ms
 
-with Relay = new(target), memory.Memory = memory.new()
+with Relay = new(target), memory.Memory = memory.new(), presence.Presence = presence.new()
 
 // Has Ann send a request, which a worker takes after `queued` and holds for `held`. The worker
 // then answers it, or drops it if there's no `reply`.
@@ -58,7 +58,7 @@ test "a withdrawn request counts only if it was overdue" {
     () => ask("ann", "browse", _ => false),
     () => {
       _ = tasks.sleep(queued)
-      _ = begin_departure("ann")
+      withdraw("ann")
       expect take_job(hall_with("ann")) is none
     },
   )
@@ -79,8 +79,8 @@ test "a queued request is withdrawn if its shopper turns out to have gone" {
 }
 
 test "requests are held off until the last of an account's departures is over" {
-  first = begin_departure("ann")
-  _ = begin_departure("ann")
+  first = presence.begin_departure("ann")
+  _ = presence.begin_departure("ann")
   expect ask("ann", "browse", _ => false) == :withdrawn
 
   _ = take first

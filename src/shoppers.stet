@@ -128,14 +128,14 @@ fn join_and_serve(edit connection: listener.Connection, session: Session, lobby:
   claim never uses listener.Connection.send except [tell]
 
   account = session.account
-  needs_disk = relay.is_departing(account) or not has_place(account)
+  needs_disk = presence.is_departing(account) or not has_place(account)
   if needs_disk and presence.session_count() > lobby.full_above { return :unavailable }
 
   // An older connection's LEAVE is either called off or saved, and only then is the place known.
   news = presence.news_for(account)
-  _ = news.wait_until(forever, () => session.is_replaced() or not relay.is_departing(account))
+  _ = news.wait_until(forever, () => session.is_replaced() or not presence.is_departing(account))
   if session.is_replaced() { return :replaced }
-  if relay.is_departing(account) { return :unavailable }
+  if presence.is_departing(account) { return :unavailable }
 
   // A reconnect has nothing to save, so it doesn't wait for the disk.
   if not has_place(account) {
@@ -346,14 +346,14 @@ fn leave_without_joining(session: Session, lobby: Lobby) -> Goodbye {
 fn can_spare_connection(account: Account, lobby: Lobby) -> Bool {
   hall = database.state()
   uses_own_room =
-    hall.inside.has(account) and not relay.has_call(account) and not relay.is_departing(account)
+    hall.inside.has(account) and not relay.has_call(account) and not presence.is_departing(account)
   rooms = max(hall.limit, hall.inside.size())
-  uses_own_room or relay.departure_count() < max(lobby.connections - rooms - 1, 1)
+  uses_own_room or presence.departure_count() < max(lobby.connections - rooms - 1, 1)
 }
 
 // `unavailable` says that the place is kept, which an older connection's LEAVE could make untrue.
 fn refuse_departure(account: Account) -> Goodbye {
-  if relay.is_departing(account) { :unknown } else { :unavailable }
+  if presence.is_departing(account) { :unknown } else { :unavailable }
 }
 
 // An older connection may have left a request with a worker. That has to end first, or the next
@@ -362,9 +362,10 @@ fn refuse_departure(account: Account) -> Goodbye {
 fn leave(session: Session, lobby: Lobby) -> Goodbye {
   account = session.account
   if not can_spare_connection(account, lobby) { return refuse_departure(account) }
-  departure = relay.begin_departure(account)
+  departure = presence.begin_departure(account)
+  relay.withdraw(account)
   is_ready = presence.news_for(account).wait_until(forever, () => {
-    session.is_replaced() or (departure.is_clear() and not presence.is_arriving(account))
+    session.is_replaced() or (departure.is_alone() and not relay.has_call(account))
   })
 
   if session.is_replaced() { return :replaced }
