@@ -7,6 +7,7 @@ import server/auth_throttle
 import server/config
 import server/listener
 import server/saved_state
+import ./answers { Goodbye }
 import ./doorkeeper
 import ./freezes { Freezes }
 import ./hall { AlreadyOpen, database, Limit, save }
@@ -206,12 +207,14 @@ fn listen(
 }
 
 fn send_goodbye(socket: net.Conn, reason: listener.EndReason) {
-  match reason {
-    :full | :draining => _ = Net.write(socket, "BYE unavailable\n")
-    :idle => _ = Net.write(socket, "BYE too_slow\n")
-    :too_long => _ = Net.write(socket, "BYE too_long\n")
-    :stopped(_) | :closed | :aborted => {}
+  goodbye: Goodbye = match reason {
+    :full | :draining => :unavailable
+    :idle => :too_slow
+    :too_long => :too_long
+    :stopped(_) | :closed | :aborted => return
   }
+
+  _ = Net.write(socket, goodbye.line)
 }
 
 // The exit code is 2 for a bad setting, 3 if the data is in use, 4 if it's damaged, and 1 for any

@@ -4,7 +4,8 @@ import tasks
 import server/config
 import server/listener
 import server/saved_state
-import ./hall { database, lot_count, save, save_departure, Standing, Visit }
+import ./answers { Failure, Goodbye, goodbye_for }
+import ./hall { database, lot_count, save, save_departure, Visit }
 import ./inbox { Inbox, Input, line_timeout }
 import ./memory
 import ./passes
@@ -68,44 +69,23 @@ fn Lobby.is_crowded(self) -> Bool {
   sessions > @crowded_above or (sessions > @crowded_above / 4 and memory.is_short())
 }
 
-// Why the gate ends a connection. The shopper is sent the case's name.
-type Goodbye =
-  | bad_line
-  | bad_pass
-  | unavailable
-  | crowded
-  | replaced
-  | left
-  | ended
-  | time_up
-  | done
-  | unknown
-
-fn Goodbye.line(self) -> Text { "BYE {@name}\n" }
-
-table goodbye_for(ending: Ending) -> Goodbye {
-  :idle    => :ended
-  :time_up => :time_up
-  :done    => :done
-}
-
 pub fn handle_connection(edit connection: listener.Connection, lobby: Lobby) {
   connection.mark_idle()
   line = connection.read_line(protocol.max_greeting_size)
-  greeting = protocol.parse_greeting(line) else return connection.send(Goodbye.bad_line.line())
+  greeting = protocol.parse_greeting(line) else return connection.send(Goodbye.bad_line.line)
   verified = passes.verify(lobby.pass_key, greeting) catch e {
     Log.line("can't check a pass: {e}")
-    return connection.send(Goodbye.unavailable.line())
+    return connection.send(Goodbye.unavailable.line)
   }
 
-  session = presence.open_session(verified else return connection.send(Goodbye.bad_pass.line()))
+  session = presence.open_session(verified else return connection.send(Goodbye.bad_pass.line))
   goodbye = match (unsaved_ending(session.account, Clock.monotonic()), greeting.purpose) {
     (some(ending), _) => goodbye_for(ending)
     (none, :join) => join_and_serve(edit connection, session, lobby)
     (none, :leave) => leave_without_joining(session, lobby)
   }
 
-  tell(edit connection, session, goodbye.line())
+  tell(edit connection, session, goodbye.line)
 }
 
 // Sends a line, but gives up soon after the session is replaced. Otherwise one account could hold
@@ -171,7 +151,7 @@ fn join(account: Account) {
 
 fn serve(edit connection: listener.Connection, session: Session, lobby: Lobby) -> Goodbye {
   // A shopper is told their own standing, as it was last looked up.
-  claim before describe(told, _, _) {
+  claim before answers.status(told, _, _) {
     last hall.Hall.standing(_, session.account) returned some(found) and found == told
   }
 
@@ -188,7 +168,7 @@ fn serve(edit connection: listener.Connection, session: Session, lobby: Lobby) -
         none => {
           if standing is :inside(visit) { told_end = timers.mark_told(visit, now) }
           time_left = told_end.map(end => end - now)
-          tell(edit connection, session, describe(standing, Clock.now(), time_left))
+          tell(edit connection, session, answers.status(standing, Clock.now(), time_left))
         }
         some(:idle) => return :ended
         some(:time_up | :done) => {}  // The answer is the goodbye, once the ending is saved.
@@ -202,8 +182,8 @@ fn serve(edit connection: listener.Connection, session: Session, lobby: Lobby) -
       none => continue
       some(:line(line)) => protocol.parse_command(line) else return :bad_line
       some(:dropped_request) => {
-        reason = if knows_of_admission { "unsent" } else { "not_admitted" }
-        tell(edit connection, session, "FAILED {reason}\n")
+        failure: Failure = if knows_of_admission { :unsent } else { :not_admitted }
+        tell(edit connection, session, failure.line)
         continue
       }
     }
@@ -254,24 +234,6 @@ fn has_more_time(account: Account, told_end: MonotonicTime?) -> Bool {
     and timers.may_ask(visit, at: max(end, Clock.monotonic()))
 }
 
-fn describe(standing: Standing, now: Moment, time_left: Duration?) -> Text {
-  claim if standing is :waiting(position, _, _) { result.starts_with("WAITING {position} ") }
-  claim if standing is :waiting(_, _, true) { result.ends_with(" paused\n") }
-  claim result.starts_with("ADMITTED") == (standing is :inside(_))
-  claim (result == "ADMITTED\n") == (standing is :inside(_) and time_left is none)
-
-  match standing {
-    // The draw is saved a moment after it's due, and the countdown stays at 0 until then.
-    :early(opens) => "EARLY {seconds_rounded_up(max(opens - now, 0s))}\n"
-    :waiting(position, estimate, is_paused) =>
-      "WAITING {position} {seconds_rounded_up(estimate)}{if is_paused { " paused" } else { "" }}\n"
-    :inside(_) if time_left is some(time) => "ADMITTED {seconds_rounded_up(max(time, 0s))}\n"
-    :inside(_) => "ADMITTED\n"
-  }
-}
-
-fn seconds_rounded_up(time: Duration) -> Int { time.micros().ceil_div(1_000_000) }
-
 // Returns the line to send back.
 fn ask(
   account: Account,
@@ -300,9 +262,9 @@ fn ask(
     timers.may_ask(asking, _) returned true and last relay.ask returned :replied(_, :checkout)
   }
 
-  visit = database.state().inside.get(account) else return "FAILED not_admitted\n"
+  visit = database.state().inside.get(account) else return Failure.not_admitted.line
   if not timers.may_ask(visit, Clock.monotonic()) {
-    return if relay.has_call(account) { "FAILED busy\n" } else { "FAILED not_admitted\n" }
+    return if relay.has_call(account) { Failure.busy.line } else { Failure.not_admitted.line }
   }
 
   timers.mark_active(visit)
@@ -316,9 +278,9 @@ fn ask(
       apply_reply(account, visit, kind)
       "REPLY {reply}\n"
     }
-    :busy => "FAILED busy\n"
-    :unsent | :withdrawn => "FAILED unsent\n"
-    :unknown => "FAILED unknown\n"
+    :busy => Failure.busy.line
+    :unsent | :withdrawn => Failure.unsent.line
+    :unknown => Failure.unknown.line
   }
 }
 

@@ -5,6 +5,7 @@ import server/auth_throttle
 import server/config
 import server/listener
 import server/saved_state
+import ./answers { Goodbye }
 import ./freezes { Deadline }
 import ./hall { database, Hall, save_pause }
 import ./lines { Line }
@@ -30,33 +31,34 @@ pub const options: listener.Options = listener.Options {
 pub fn handle_connection(edit connection: listener.Connection, tokens: config.Tokens) {
   connection.mark_idle()
   line = connection.read_line(protocol.max_greeting_size)
-  greeting = protocol.parse_store_greeting(line) else return connection.send("BYE bad_line\n")
-  match auth_throttle.verify_token_text(connection.socket, greeting.token, tokens) {
+  greeting = protocol.parse_store_greeting(line) else return connection.send(Goodbye.bad_line.line)
+  goodbye = match auth_throttle.verify_token_text(connection.socket, greeting.token, tokens) {
     :valid(_) => match greeting.purpose {
       :work => serve(edit connection)
-      :pause => connection.send(set_pause(is_paused: true))
-      :resume => connection.send(set_pause(is_paused: false))
+      :pause => set_pause(is_paused: true)
+      :resume => set_pause(is_paused: false)
     }
-    :invalid => connection.send("BYE bad_token\n")
-    :try_later => connection.send("BYE unavailable\n")
+    :invalid => :bad_token
+    :try_later => :unavailable
   }
+
+  connection.send(goodbye.line)
 }
 
-// Returns the line to send back.
-fn set_pause(is_paused: Bool) -> Text {
+fn set_pause(is_paused: Bool) -> Goodbye {
   // The store is told of a pause, or of its end, exactly when that has been saved.
-  claim (result == "BYE paused\n") == (save_pause(true) returned _)
-  claim (result == "BYE resumed\n") == (save_pause(false) returned _)
+  claim (result.line == "BYE paused\n") == (save_pause(true) returned _)
+  claim (result.line == "BYE resumed\n") == (save_pause(false) returned _)
 
   save_pause(is_paused) catch e {
     Log.line("can't save a pause or its end: {e}")
-    return "BYE unknown\n"
+    return :unknown
   }
 
-  if is_paused { "BYE paused\n" } else { "BYE resumed\n" }
+  if is_paused { :paused } else { :resumed }
 }
 
-fn serve(edit connection: listener.Connection) {
+fn serve(edit connection: listener.Connection) -> Goodbye {
   // Who is admitted is looked up afresh for each request.
   claim before relay.take_job(saved) {
     last saved_state.Database<Hall>.state returned latest
@@ -66,7 +68,7 @@ fn serve(edit connection: listener.Connection) {
 
   // A worker is sent no requests but those that were taken for it.
   claim before listener.Connection.send(_, line) {
-    line == "READY\n" or line == "BYE bad_line\n" or any relay.take_job returned some(job) {
+    line == "READY\n" or any relay.take_job returned some(job) {
       line == "REQUEST {job.request.id} {job.request.account} {job.request.body}\n"
     }
   }
@@ -80,29 +82,26 @@ fn serve(edit connection: listener.Connection) {
   }
 
   _worker = relay.add_worker()
-  connection.send("READY\n")
+  connection.send(answers.ready)
   connection.idle_timeout = forever
   loop {
     connection.mark_idle()
     unasked =
       connection.read_line_or(protocol.max_reply_size, relay.request_queued, has_request_to_take)
-    if unasked is not none { break }
+    if unasked is not none { return :bad_line }
 
     job = relay.take_job(database.state()) else continue
     var deadline = Deadline.after(reply_timeout)
-    tasks.limit_waits(reply_timeout, () => {
-      connection.send("REQUEST {job.request.id} {job.request.account} {job.request.body}\n")
-    })
+    tasks.limit_waits(reply_timeout, () => connection.send(answers.request(job.request)))
 
     var room: Room? = none
-    reply = protocol.parse_reply(read_reply(edit connection, edit deadline, edit room)) else break
+    reply = protocol.parse_reply(read_reply(edit connection, edit deadline, edit room))
+      else return :bad_line
 
     // A worker that's out of step could otherwise send one shopper's reply to another.
-    if reply.id != job.request.id { break }
+    if reply.id != job.request.id { return :bad_line }
     job.answer(reply.body, reply.kind)
   }
-
-  connection.send("BYE bad_line\n")
 }
 
 fn has_request_to_take() -> Bool { relay.has_queued_request() and memory.has_room_for_replies() }
