@@ -1,5 +1,6 @@
 // The gate of a festival sale. README.md describes its protocol.
 import cli
+import keys
 import net
 import system
 import tasks
@@ -11,13 +12,14 @@ import ./answers { Goodbye }
 import ./doorkeeper
 import ./freezes { Freezes }
 import ./hall { AlreadyOpen, database, Limit, save }
+import ./lobby { Lobby }
 import ./memory { Memory }
 import ./pacing { Policy }
 import ./passes
 import ./presence { Presence }
 import ./protocol
 import ./relay { Relay }
-import ./shoppers { Lobby }
+import ./shoppers
 import ./timers { Timers }
 import ./upkeep
 import ./workers
@@ -168,13 +170,19 @@ fn save_opening(opens: Moment) {
 }
 
 // Workers have an address of their own, so that a crowd of shoppers can't shut them out.
-fn serve(options: Options, policy: Policy, lobby: Lobby, tokens: config.Tokens) {
+fn serve(
+  options: Options,
+  policy: Policy,
+  lobby: Lobby,
+  pass_key: keys.Key,
+  tokens: config.Tokens,
+) {
   _ = tasks.all(
     () => listen(
       "shoppers",
       options.listen,
       shoppers.options(options.max_connections),
-      connection => shoppers.handle_connection(edit connection, lobby),
+      connection => shoppers.handle_connection(edit connection, pass_key, lobby),
       () => doorkeeper.run(policy),
     ),
     () => listen(
@@ -222,7 +230,8 @@ fn send_goodbye(socket: net.Conn, reason: listener.EndReason) {
 fn main() {
   system.private_file_modes()
   options = cli.read<Options>("gate")
-  lobby = Lobby(passes.load_key(), options.shopper_connections())
+  pass_key = passes.load_key()
+  lobby = Lobby(options.shopper_connections())
   policy = options.policy(lobby)
   timeouts = options.timeouts()
   tokens = config.tokens_from_env("WORKER_TOKENS")
@@ -236,7 +245,7 @@ fn main() {
         Memory = memory.new(),
         Presence = presence.new(),
         Relay = relay.new(policy.target) {
-      upkeep.run(() => freezes.watch_during(() => serve(options, policy, lobby, tokens)))
+      upkeep.run(() => freezes.watch_during(() => serve(options, policy, lobby, pass_key, tokens)))
     }
   }
 }

@@ -2,6 +2,7 @@
 // memory is in use, the runtime stops whichever task next needs much, which is usually a worker's.
 import runtime
 import tasks
+import server/config
 import ./protocol
 import ./relay
 
@@ -13,6 +14,10 @@ pub table Pool     | parts: Int | spare: Size {
   requests         | 8          | 1 << 20
   replies          | 4          | 0
 }
+
+const per_shopper = 12 << 10  // about what a quiet connection takes
+const kept_for_replies = 3 << 20
+const min_kept_from_line = 8 << 20
 
 // Nobody is woken when memory outside the pools is freed.
 const recheck_interval = 100ms
@@ -74,6 +79,13 @@ fn headroom_to_copy(size: Size) -> Int { attainable(size * 5 + min(limit() / 16,
 
 // A very small gate would wait forever for more than this.
 fn attainable(margin: Int) -> Int { min(margin, limit() / 8) }
+
+// The line stops growing short of the library's limit, to leave enough for every connection, for
+// replies and for the store's own buffers.
+pub fn has_enough_for_newcomer(unused_connections: Int) -> Bool {
+  kept = unused_connections * per_shopper + kept_for_replies
+  config.has_memory_for_growth(max(kept, min_kept_from_line))
+}
 
 // Whether the longest reply would have to wait to be copied.
 pub fn is_short() -> Bool { headroom() < headroom_to_copy(protocol.max_reply_size) }

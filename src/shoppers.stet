@@ -1,12 +1,12 @@
 // Handles one shopper's connection. Whatever a shopper is told about the line is already on disk.
 import keys
 import tasks
-import server/config
 import server/listener
 import server/saved_state
 import ./answers { Failure, Goodbye, goodbye_for }
 import ./hall { database, lot_count, save, save_departure, Visit }
 import ./inbox { Inbox, Input, line_timeout }
+import ./lobby { Lobby }
 import ./memory
 import ./passes
 import ./presence { Session }
@@ -18,10 +18,6 @@ import ./timers { Ending }
 const update_interval = 5s
 
 const replaced_write_timeout = 2s
-
-const connection_size = 12 << 10  // about how much memory a quiet one takes
-const room_for_replies = 3 << 20
-const min_spare_memory = 8 << 20
 
 pub fn options(max_connections: Int?) -> listener.Options {
   listener.Options {
@@ -35,45 +31,11 @@ pub fn options(max_connections: Int?) -> listener.Options {
   }
 }
 
-// With more sessions than `crowded_above`, those who are only waiting are asked to call back. With
-// more than `full_above`, so is anyone whose first line would have to wait for the disk.
-pub type Lobby {
-  pass_key: keys.Key,
-  connections: Int,
-  pub readonly crowded_above: Int,
-  full_above: Int,
-}
-
-// If those who wait could take every connection, later ones couldn't join the draw, and admitted
-// shoppers couldn't reconnect.
-pub fn Lobby.new(pass_key: keys.Key, connections: Int) -> Lobby {
-  Lobby {
-    pass_key,
-    connections,
-    crowded_above: connections * 3 / 4,
-    full_above: connections - connections / 8,
-  }
-}
-
-// The line stops growing this much short of the library's limit, to leave room for every
-// connection, for replies and for the store's own buffers.
-fn Lobby.spare_memory(self) -> Int {
-  unused = @connections - presence.session_count()
-  max(unused * connection_size + room_for_replies, min_spare_memory)
-}
-
-// With a full line, those who wait could keep a long reply from ever finding room. A few of them
-// can't.
-fn Lobby.is_crowded(self) -> Bool {
-  sessions = presence.session_count()
-  sessions > @crowded_above or (sessions > @crowded_above / 4 and memory.is_short())
-}
-
-pub fn handle_connection(edit connection: listener.Connection, lobby: Lobby) {
+pub fn handle_connection(edit connection: listener.Connection, pass_key: keys.Key, lobby: Lobby) {
   connection.mark_idle()
   line = connection.read_line(protocol.max_greeting_size)
   greeting = protocol.parse_greeting(line) else return connection.send(Goodbye.bad_line.line)
-  verified = passes.verify(lobby.pass_key, greeting) catch e {
+  verified = passes.verify(pass_key, greeting) catch e {
     Log.line("can't check a pass: {e}")
     return connection.send(Goodbye.unavailable.line)
   }
@@ -109,7 +71,7 @@ fn join_and_serve(edit connection: listener.Connection, session: Session, lobby:
 
   account = session.account
   needs_disk = presence.is_departing(account) or not has_place(account)
-  if needs_disk and presence.session_count() > lobby.full_above { return :unavailable }
+  if needs_disk and lobby.is_full() { return :unavailable }
 
   // An older connection's LEAVE is either called off or saved, and only then is the place known.
   news = presence.news_for(account)
@@ -119,7 +81,7 @@ fn join_and_serve(edit connection: listener.Connection, session: Session, lobby:
 
   // A reconnect has nothing to save, so it doesn't wait for the disk.
   if not has_place(account) {
-    if not config.has_memory_for_growth(lobby.spare_memory()) { return :unavailable }
+    if not memory.has_enough_for_newcomer(lobby.unused_connections()) { return :unavailable }
     join(account) catch e {
       Log.line("can't save an arrival: {e}")
       return :unavailable
@@ -298,19 +260,8 @@ fn apply_reply(account: Account, visit: Visit, kind: ReplyKind) {
 fn leave_without_joining(session: Session, lobby: Lobby) -> Goodbye {
   account = session.account
   if not has_place(account) and not presence.is_arriving(account) { return :left }
-  if presence.session_count() > lobby.full_above { return refuse_departure(account) }
+  if lobby.is_full() { return refuse_departure(account) }
   leave(session, lobby)
-}
-
-// A departure holds its connection for as long as the disk or the store takes. So departures leave
-// a connection for each room in the store, and one for reconnecting, though one may always go
-// ahead.
-fn can_spare_connection(account: Account, lobby: Lobby) -> Bool {
-  hall = database.state()
-  uses_own_room =
-    hall.inside.has(account) and not relay.has_call(account) and not presence.is_departing(account)
-  rooms = max(hall.limit, hall.inside.size())
-  uses_own_room or presence.departure_count() < max(lobby.connections - rooms - 1, 1)
 }
 
 // `unavailable` says that the place is kept, which an older connection's LEAVE could make untrue.
@@ -323,7 +274,7 @@ fn refuse_departure(account: Account) -> Goodbye {
 // that it's saving, since only then is it known whether there's a place to give up.
 fn leave(session: Session, lobby: Lobby) -> Goodbye {
   account = session.account
-  if not can_spare_connection(account, lobby) { return refuse_departure(account) }
+  if not lobby.allows_departure(account) { return refuse_departure(account) }
   departure = presence.begin_departure(account)
   relay.withdraw(account)
   is_ready = presence.news_for(account).wait_until(forever, () => {
