@@ -133,6 +133,11 @@ fn has_work(limit: Limit, is_store_up: Bool) -> Bool {
 
 // ## The way out
 
+// Returns the ending of the account's visit, if the saved hall still has it inside.
+pub fn unsaved_ending(account: Account, now: MonotonicTime) -> timers.Ending? {
+  timers.ending(try database.state().inside.get(account), relay.has_call(account), now)
+}
+
 fn keep_ending_visits() {
   var is_running = true
   while is_running {

@@ -288,6 +288,9 @@ pub fn Hall.standing(self, account: Account) -> Standing? {
   :waiting(position, @average_visit.wait_at(position, @inside.size(), @limit), @is_paused)
 }
 
+// Whether the account is in line or inside, as last saved.
+pub fn has_place(account: Account) -> Bool { database.state().standing(account) is not none }
+
 fn Hall.count_in_index(self, place: Place) -> Size {
   // The store makes no claim about the count of an index's range, so this can't be proved. Listing
   // the range instead would take as long as the line is.

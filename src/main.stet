@@ -9,9 +9,11 @@ import server/config
 import server/listener
 import server/saved_state
 import ./answers { Goodbye }
+import ./asking
 import ./doorkeeper
 import ./freezes { Freezes }
 import ./hall { AlreadyOpen, database, Limit, save }
+import ./joining
 import ./lobby { Lobby }
 import ./memory { Memory }
 import ./pacing { Policy }
@@ -29,11 +31,11 @@ spec fn came_to(purpose: protocol.Purpose) -> Bool {
 }
 
 // An account joins only by a JOIN with its pass, and only through the function that draws its lot.
-claim before shoppers.join(account) inside shoppers.handle_connection {
+claim before joining.join(account) inside shoppers.handle_connection {
   last passes.verify returned some(account) and came_to(:join)
 }
 
-claim never uses hall.Hall.join except [shoppers.join]
+claim never uses hall.Hall.join except [joining.join]
 
 // Only a departure or a visit's ending can cost anyone their place.
 claim never uses saved_state.Database.change except [
@@ -56,7 +58,7 @@ claim before hall.save_endings(visits) inside doorkeeper.end_due_visits {
 }
 
 // Nothing counts as activity but an ASK, or the start of the gate.
-claim never uses timers.TimerBook.mark_active except [shoppers.ask, timers.new]
+claim never uses timers.TimerBook.mark_active except [asking.ask, timers.new]
 
 claim never uses timers.TimerBook.start_idle_time except [
   timers.TimerBook.mark_active,
@@ -67,13 +69,13 @@ claim never uses timers.TimerBook.start_idle_time except [
 claim never uses timers.TimerBook.allow_for_freezes except [timers.allow_for_freezes]
 
 // Only a reply can finish a visit, and only a reply or the start of the gate can add to its time.
-claim never uses timers.TimerBook.mark_done except [shoppers.ask]
-claim never uses timers.TimerBook.add_checkout except [shoppers.ask, timers.new]
+claim never uses timers.TimerBook.mark_done except [asking.ask]
+claim never uses timers.TimerBook.add_checkout except [asking.ask, timers.new]
 
 // No request goes around the check of its timer.
-claim never uses relay.ask except [shoppers.ask]
+claim never uses relay.ask except [asking.ask]
 
-claim before shoppers.ask(_, body, _, _) inside shoppers.handle_connection {
+claim before asking.ask(_, body, _, _) inside shoppers.handle_connection {
   last protocol.parse_command returned some(:ask(body))
 }
 

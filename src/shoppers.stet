@@ -2,17 +2,19 @@
 import keys
 import tasks
 import server/listener
-import server/saved_state
 import ./answers { Failure, Goodbye, goodbye_for }
-import ./hall { database, lot_count, save, save_departure, Visit }
+import ./asking
+import ./doorkeeper { unsaved_ending }
+import ./hall { database }
 import ./inbox { Inbox, Input, line_timeout }
+import ./joining
+import ./leaving
 import ./lobby { Lobby }
 import ./memory
 import ./passes
 import ./presence { Session }
-import ./protocol { Account, Body, ReplyKind }
-import ./relay
-import ./timers { Ending }
+import ./protocol { Account }
+import ./timers
 
 // How often someone who is waiting is told where they stand.
 const update_interval = 5s
@@ -44,7 +46,7 @@ pub fn handle_connection(edit connection: listener.Connection, pass_key: keys.Ke
   goodbye = match (unsaved_ending(session.account, Clock.monotonic()), greeting.purpose) {
     (some(ending), _) => goodbye_for(ending)
     (none, :join) => join_and_serve(edit connection, session, lobby)
-    (none, :leave) => leave_without_joining(session, lobby)
+    (none, :leave) => leaving.leave_without_joining(session, lobby)
   }
 
   tell(edit connection, session, goodbye.line)
@@ -69,46 +71,8 @@ fn tell(edit connection: listener.Connection, session: Session, line: Str) {
 fn join_and_serve(edit connection: listener.Connection, session: Session, lobby: Lobby) -> Goodbye {
   claim never uses listener.Connection.send except [tell]
 
-  account = session.account
-  needs_disk = presence.is_departing(account) or not has_place(account)
-  if needs_disk and lobby.is_full() { return :unavailable }
-
-  // An older connection's LEAVE is either called off or saved, and only then is the place known.
-  news = presence.news_for(account)
-  _ = news.wait_until(forever, () => session.is_replaced() or not presence.is_departing(account))
-  if session.is_replaced() { return :replaced }
-  if presence.is_departing(account) { return :unavailable }
-
-  // A reconnect has nothing to save, so it doesn't wait for the disk.
-  if not has_place(account) {
-    if not memory.has_enough_for_newcomer(lobby.unused_connections()) { return :unavailable }
-    join(account) catch e {
-      Log.line("can't save an arrival: {e}")
-      return :unavailable
-    }
-  }
-
+  if joining.take_place(session, lobby) is some(refusal) { return refusal }
   serve(edit connection, session, lobby)
-}
-
-fn has_place(account: Account) -> Bool { database.state().standing(account) is not none }
-
-// Returns the ending of the account's visit, if the saved hall still has it inside.
-fn unsaved_ending(account: Account, now: MonotonicTime) -> Ending? {
-  timers.ending(try database.state().inside.get(account), relay.has_call(account), now)
-}
-
-fn join(account: Account) {
-  // The lot that it offers is drawn just now, evenly from all of them.
-  claim before hall.Hall.join(_, joining, lot, _) {
-    joining == account and Random.below(lot_count) returned lot
-  }
-
-  claim Random.below(lot_count).calls.size <= 1
-
-  _arrival = presence.begin_arrival(account)
-  fresh_lot = Random.below(lot_count)
-  save((hall, tx) => hall.join(account, fresh_lot, tx.now))
 }
 
 fn serve(edit connection: listener.Connection, session: Session, lobby: Lobby) -> Goodbye {
@@ -153,10 +117,10 @@ fn serve(edit connection: listener.Connection, session: Session, lobby: Lobby) -
     match command {
       :status => knows_of_admission = false
       :ask(body) => {
-        answer = ask(session.account, body, edit connection, edit input)
+        answer = asking.ask(session.account, body, edit connection, edit input)
         tell(edit connection, session, answer)
       }
-      :leave => return leave(session, lobby)
+      :leave => return leaving.leave(session, lobby)
     }
   }
 }
@@ -194,120 +158,4 @@ fn has_more_time(account: Account, told_end: MonotonicTime?) -> Bool {
   told_end is some(end)
     and database.state().inside.get(account) is some(visit)
     and timers.may_ask(visit, at: max(end, Clock.monotonic()))
-}
-
-// Returns the line to send back.
-fn ask(
-  account: Account,
-  body: Body,
-  edit connection: listener.Connection,
-  edit input: Inbox,
-) -> Text {
-  // It may be a purchase, so it's never tried again.
-  claim relay.ask.calls.size <= 1
-
-  // The timer of this account's visit has just allowed it.
-  claim before relay.ask(_, _, _) {
-    last saved_state.Database<hall.Hall>.state returned saved
-      and saved.inside.row(account) is some(own)
-      and any Clock.monotonic() returned now { timers.may_ask(own, now) returned true }
-  }
-
-  // The store's say is always heeded, for the visit that asked, and never made up.
-  claim after relay.ask(_, _, _) returned :replied(_, :done) { timers.mark_done called }
-  claim after relay.ask(_, _, _) returned :replied(_, :checkout) { timers.add_checkout called }
-  claim before timers.mark_done(asking) {
-    timers.may_ask(asking, _) returned true and last relay.ask returned :replied(_, :done)
-  }
-
-  claim before timers.add_checkout(asking) {
-    timers.may_ask(asking, _) returned true and last relay.ask returned :replied(_, :checkout)
-  }
-
-  visit = database.state().inside.get(account) else return Failure.not_admitted.line
-  if not timers.may_ask(visit, Clock.monotonic()) {
-    return if relay.has_call(account) { Failure.busy.line } else { Failure.not_admitted.line }
-  }
-
-  timers.mark_active(visit)
-  outcome = relay.ask(account, body, call => input.wait_for_leave(edit connection, call))
-
-  // Nothing below may wait, or the visit could end before a CHECKOUT, or ask again after a DONE.
-  timers.mark_active(visit)  // The wait for the store wasn't idle time.
-
-  match outcome {
-    :replied(reply, kind) => {
-      apply_reply(account, visit, kind)
-      "REPLY {reply}\n"
-    }
-    :busy => Failure.busy.line
-    :unsent | :withdrawn => Failure.unsent.line
-    :unknown => Failure.unknown.line
-  }
-}
-
-fn apply_reply(account: Account, visit: Visit, kind: ReplyKind) {
-  match kind {
-    :plain => {}
-    :checkout => {
-      timers.add_checkout(visit)
-      presence.news_for(account).wake_all()
-    }
-    :done => timers.mark_done(visit)
-  }
-}
-
-fn leave_without_joining(session: Session, lobby: Lobby) -> Goodbye {
-  account = session.account
-  if not has_place(account) and not presence.is_arriving(account) { return :left }
-  if lobby.is_full() { return refuse_departure(account) }
-  leave(session, lobby)
-}
-
-// `unavailable` says that the place is kept, which an older connection's LEAVE could make untrue.
-fn refuse_departure(account: Account) -> Goodbye {
-  if presence.is_departing(account) { :unknown } else { :unavailable }
-}
-
-// An older connection may have left a request with a worker. That has to end first, or the next
-// shopper would be let in while the store is still working for this one. So does a JOIN or a LEAVE
-// that it's saving, since only then is it known whether there's a place to give up.
-fn leave(session: Session, lobby: Lobby) -> Goodbye {
-  account = session.account
-  if not lobby.allows_departure(account) { return refuse_departure(account) }
-  departure = presence.begin_departure(account)
-  relay.withdraw(account)
-  is_ready = presence.news_for(account).wait_until(forever, () => {
-    session.is_replaced() or (departure.is_alone() and not relay.has_call(account))
-  })
-
-  if session.is_replaced() { return :replaced }
-  if not is_ready { return :unavailable }
-  if not has_place(account) { return :left }
-
-  save_departure(account) catch e {
-    Log.line("can't save a departure: {e}")
-    if unsaved_ending(account, Clock.monotonic()) is some(:time_up | :done) {
-      return wait_for_saved_end(session)
-    }
-
-    return if e.had_no_effect() { :unavailable } else { :unknown }
-  }
-
-  :left
-}
-
-// The visit has ended, so there's no place to keep, and the doorkeeper keeps trying to save that.
-fn wait_for_saved_end(session: Session) -> Goodbye {
-  account = session.account
-  while has_place(account) {
-    if session.is_replaced() { return :replaced }
-    if tasks.is_canceled() { return :unknown }
-
-    // Nobody is woken if a change that failed turns out to have been saved.
-    _ = presence.news_for(account)
-      .wait_until(update_interval, () => session.is_replaced() or not has_place(account))
-  }
-
-  :left
 }

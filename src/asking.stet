@@ -1,0 +1,71 @@
+// Carries out an ASK, if the visit's timer allows it, and applies what the reply says of the visit.
+import server/listener
+import server/saved_state
+import ./answers { Failure }
+import ./hall { database, Visit }
+import ./inbox { Inbox }
+import ./presence
+import ./protocol { Account, Body, ReplyKind }
+import ./relay
+import ./timers
+
+// Returns the line to send back.
+pub fn ask(
+  account: Account,
+  body: Body,
+  edit connection: listener.Connection,
+  edit input: Inbox,
+) -> Text {
+  // It may be a purchase, so it's never tried again.
+  claim relay.ask.calls.size <= 1
+
+  // The timer of this account's visit has just allowed it.
+  claim before relay.ask(_, _, _) {
+    last saved_state.Database<hall.Hall>.state returned saved
+      and saved.inside.row(account) is some(own)
+      and any Clock.monotonic() returned now { timers.may_ask(own, now) returned true }
+  }
+
+  // The store's say is always heeded, for the visit that asked, and never made up.
+  claim after relay.ask(_, _, _) returned :replied(_, :done) { timers.mark_done called }
+  claim after relay.ask(_, _, _) returned :replied(_, :checkout) { timers.add_checkout called }
+  claim before timers.mark_done(asking) {
+    timers.may_ask(asking, _) returned true and last relay.ask returned :replied(_, :done)
+  }
+
+  claim before timers.add_checkout(asking) {
+    timers.may_ask(asking, _) returned true and last relay.ask returned :replied(_, :checkout)
+  }
+
+  visit = database.state().inside.get(account) else return Failure.not_admitted.line
+  if not timers.may_ask(visit, Clock.monotonic()) {
+    return if relay.has_call(account) { Failure.busy.line } else { Failure.not_admitted.line }
+  }
+
+  timers.mark_active(visit)
+  outcome = relay.ask(account, body, call => input.wait_for_leave(edit connection, call))
+
+  // Nothing below may wait, or the visit could end before a CHECKOUT, or ask again after a DONE.
+  timers.mark_active(visit)  // The wait for the store wasn't idle time.
+
+  match outcome {
+    :replied(reply, kind) => {
+      apply_reply(account, visit, kind)
+      answers.reply(reply.value)
+    }
+    :busy => Failure.busy.line
+    :unsent | :withdrawn => Failure.unsent.line
+    :unknown => Failure.unknown.line
+  }
+}
+
+fn apply_reply(account: Account, visit: Visit, kind: ReplyKind) {
+  match kind {
+    :plain => {}
+    :checkout => {
+      timers.add_checkout(visit)
+      presence.news_for(account).wake_all()
+    }
+    :done => timers.mark_done(visit)
+  }
+}
