@@ -81,19 +81,19 @@ fn serve(edit connection: listener.Connection, session: Session, lobby: Lobby) -
     last hall.Hall.standing(_, session.account) returned some(found) and found == told
   }
 
-  var input = Inbox()
-  var knows_of_admission = false, told_end: MonotonicTime? = none
+  var input = Inbox(), is_owed_status = true
+  var told_deadline: MonotonicTime? = none  // when the visit's time is up, as they were last told
   loop {
     if session.is_replaced() { return :replaced }
     standing = database.state().standing(session.account)
       else return goodbye_for(session.ending() else return :ended)
 
-    if not knows_of_admission or has_more_time(session.account, told_end) {
+    if is_owed_status or has_more_time(session.account, told_deadline) {
       now = Clock.monotonic()
       match unsaved_ending(session.account, now) {
         none => {
-          if standing is :inside(visit) { told_end = timers.mark_told(visit, now) }
-          time_left = told_end.map(end => end - now)
+          if standing is :inside(visit) { told_deadline = timers.mark_told(visit, now) }
+          time_left = told_deadline.map(deadline => deadline - now)
           tell(edit connection, session, answers.status(standing, Clock.now(), time_left))
         }
         some(:idle) => return :ended
@@ -101,21 +101,24 @@ fn serve(edit connection: listener.Connection, session: Session, lobby: Lobby) -
       }
     }
 
-    knows_of_admission = standing is :inside(_)
-    if not knows_of_admission and lobby.is_crowded() { return :crowded }
+    is_inside = standing is :inside(_)
+    if not is_inside and lobby.is_crowded() { return :crowded }
 
-    command = match next_line(edit connection, edit input, session, knows_of_admission, told_end) {
+    // Those who wait are kept up to date, while those inside have to ask.
+    is_owed_status = not is_inside
+
+    command = match next_line(edit connection, edit input, session, is_inside, told_deadline) {
       none => continue
       some(:line(line)) => protocol.parse_command(line) else return :bad_line
       some(:dropped_request) => {
-        failure: Failure = if knows_of_admission { :unsent } else { :not_admitted }
+        failure: Failure = if is_inside { :unsent } else { :not_admitted }
         tell(edit connection, session, failure.line)
         continue
       }
     }
 
     match command {
-      :status => knows_of_admission = false
+      :status => is_owed_status = true
       :ask(body) => {
         answer = asking.ask(session.account, body, edit connection, edit input)
         tell(edit connection, session, answer)
@@ -131,7 +134,7 @@ fn next_line(
   edit input: Inbox,
   session: Session,
   was_inside: Bool,
-  told_end: MonotonicTime?,
+  told_deadline: MonotonicTime?,
 ) -> Input? {
   // A shutdown waits for the goodbye that follows a DONE.
   if unsaved_ending(session.account, Clock.monotonic()) is not some(:done) {
@@ -143,19 +146,19 @@ fn next_line(
     if was_inside { :requests } else { :unadmitted_lines },
     presence.news_for(session.account),
     update_interval,
-    () => has_news(session, was_inside, told_end),
+    () => has_news(session, was_inside, told_deadline),
   )
 }
 
-fn has_news(session: Session, was_inside: Bool, told_end: MonotonicTime?) -> Bool {
+fn has_news(session: Session, was_inside: Bool, told_deadline: MonotonicTime?) -> Bool {
   session.is_replaced()
     or database.state().inside.has(session.account) != was_inside
-    or has_more_time(session.account, told_end)
+    or has_more_time(session.account, told_deadline)
 }
 
-// Whether a checkout has moved the visit's end past the one that was told, with some time left.
-fn has_more_time(account: Account, told_end: MonotonicTime?) -> Bool {
-  told_end is some(end)
+// Whether a checkout has put off the deadline that was told, with some time left.
+fn has_more_time(account: Account, told_deadline: MonotonicTime?) -> Bool {
+  told_deadline is some(deadline)
     and database.state().inside.get(account) is some(visit)
-    and timers.may_ask(visit, at: max(end, Clock.monotonic()))
+    and timers.may_ask(visit, at: max(deadline, Clock.monotonic()))
 }
