@@ -3,14 +3,14 @@ import tasks
 import server/listener
 import server/saved_state
 import ./hall { database, Hall, Limit, save, save_endings, Visit }
-import ./pacing { Crowd, Policy }
+import ./pacing { hold_for_pause, Pause, Policy, Sale }
 import ./presence
 import ./protocol { Account }
 import ./relay
 import ./timers
 
 const tick = 100ms
-const pause_after_failure = 1s
+const retry_delay = 1s
 const ending_check_interval = 1s
 const max_endings_per_change = 1000
 
@@ -21,14 +21,15 @@ pub fn run(policy: Policy) {
 // ## The way in
 
 // The time since the last review.
-data Window { start: MonotonicTime, pauses_ended: Int }
+data Window { start: MonotonicTime, pauses_ended_before: Int }
 
 fn Window.starting_now() -> Window {
-  Window { start: Clock.monotonic(), pauses_ended: database.state().pauses_ended }
+  Window { start: Clock.monotonic(), pauses_ended_before: database.state().pauses_ended }
 }
 
-fn Window.has_been_paused(self, hall: Hall) -> Bool {
-  hall.is_paused or hall.pauses_ended != @pauses_ended
+fn Window.pause(self, hall: Hall) -> Pause {
+  if hall.is_paused { return :paused }
+  if hall.pauses_ended == @pauses_ended_before { :unpaused } else { :resumed }
 }
 
 fn keep_admitting(policy: Policy) {
@@ -52,7 +53,7 @@ fn keep_admitting(policy: Policy) {
 
     admit_up_to(limit, policy, window) catch e {
       Log.line("can't admit anyone: {e}")
-      _ = tasks.sleep(pause_after_failure)
+      _ = tasks.sleep(retry_delay)
     }
 
     if tasks.sleep(tick) is not :woke { return }
@@ -62,38 +63,36 @@ fn keep_admitting(policy: Policy) {
 fn review_limit(policy: Policy, limit: Limit, window: Window) -> Limit {
   claim last pacing.next_limit returned result
 
-  // The choice starts from the limit, less any unsaved rise, and has the real crowd and timings.
-  claim before pacing.next_limit(used, from, crowd, timings) {
+  // The choice is given the real limits, crowd, pause and timings.
+  claim before pacing.next_limit(used, chosen, sale, timings) {
     used == policy
+      and chosen == limit
       and last relay.take_timings returned shoppers
       and last pacing.combine(shoppers) returned timings
       and last saved_state.Database<Hall>.state returned saved
-      and crowd.inside == saved.inside.size()
-      and crowd.waiting == saved.line_length()
-      and (if saved.is_paused or saved.pauses_ended != window.pauses_ended {
-        crowd.inside_at_pause == saved.inside_at_pause
-      } else {
-        crowd.inside_at_pause is none
-      })
-      and from == min(limit, max(saved.limit, policy.min_limit))
+      and sale.saved_limit == saved.limit
+      and sale.inside == saved.inside.size()
+      and sale.waiting == saved.line_length()
+      and (sale.pause is :unpaused)
+        == (not saved.is_paused and saved.pauses_ended == window.pauses_ended_before)
+      and sale.inside_at_pause == saved.inside_at_pause
   }
 
   hall = database.state()
-  crowd = Crowd {
+  sale = Sale {
+    saved_limit: hall.limit,
     inside: hall.inside.size(),
     waiting: hall.line_length(),
-    inside_at_pause: if window.has_been_paused(hall) { hall.inside_at_pause } else { none },
+    pause: window.pause(hall),
+    inside_at_pause: hall.inside_at_pause,
   }
 
   shoppers = relay.take_timings()
-
-  // A rise that couldn't be saved let nobody in, so the store hasn't earned another on top of it.
-  tried: Limit = hall.limit.clamp(policy.min_limit, limit)
-  next = pacing.next_limit(policy, tried, crowd, pacing.combine(shoppers))
+  next = pacing.next_limit(policy, limit, sale, pacing.combine(shoppers))
   if next != limit {
     delayed = shoppers.count(own => own.slow > 0)
     Log.line(
-      "limit {next}: {crowd.inside} inside, {crowd.waiting} waiting, {shoppers.size} asked, {delayed} saw lag"
+      "limit {next}: {sale.inside} inside, {sale.waiting} waiting, {shoppers.size} asked, {delayed} saw lag"
     )
   }
 
@@ -104,31 +103,26 @@ fn review_limit(policy: Policy, limit: Limit, window: Window) -> Limit {
 // in under the old limit.
 fn admit_up_to(limit: Limit, policy: Policy, window: Window) {
   is_store_up = relay.has_workers()
-  if not has_work(limit_to_save(limit, policy, window, database.state()), is_store_up) { return }
+  if not has_work(limit, policy, window, is_store_up) { return }
   admitted = save((hall, tx) => {
     // Only a pause keeps the limit from being saved as it was chosen, and only if it's a rise.
     claim min(limit, (old hall).limit) <= hall.limit <= limit
-    claim hall.limit == limit or hall.is_paused or hall.pauses_ended != window.pauses_ended
+    claim hall.limit == limit or hall.is_paused or hall.pauses_ended != window.pauses_ended_before
 
     tx.allow_when_full()
     hall.draw_if_due(tx.now)
-    hall.set_limit(limit_to_save(limit, policy, window, hall))
+    hall.set_limit(hold_for_pause(policy, window.pause(hall), from: hall.limit, to: limit))
     if is_store_up { hall.admit(tx.now) } else { [] }
   })
 
   for account in admitted { presence.news_for(account).wake_all() }
 }
 
-// A pause that reaches the disk ahead of a rise calls it off. A rise to the minimum only waits.
-fn limit_to_save(chosen: Limit, policy: Policy, window: Window, hall: Hall) -> Limit {
-  if hall.is_paused { return min(chosen, hall.limit) }
-  if window.has_been_paused(hall) { return min(chosen, max(hall.limit, policy.min_limit)) }
-  chosen
-}
-
-fn has_work(limit: Limit, is_store_up: Bool) -> Bool {
+fn has_work(limit: Limit, policy: Policy, window: Window, is_store_up: Bool) -> Bool {
   hall = database.state()
-  hall.limit != limit or hall.is_draw_due(Clock.now()) or (is_store_up and hall.can_admit())
+  hall.limit != hold_for_pause(policy, window.pause(hall), from: hall.limit, to: limit)
+    or hall.is_draw_due(Clock.now())
+    or (is_store_up and hall.can_admit())
 }
 
 // ## The way out

@@ -1,4 +1,5 @@
-// Chooses the limit from the store's reply times: up by a small step, and down by half.
+// Chooses the limit from the store's reply times: up by a small step, and down by half. Every rule
+// on when it may rise is here, and the doorkeeper only supplies the facts.
 import ./hall { Limit }
 
 pub data Policy {
@@ -48,18 +49,30 @@ pub fn combine(shoppers: [Timings]) -> Timings {
   total
 }
 
-pub data Crowd {
+// Whether a pause has touched the current window.
+pub type Pause =
+  | unpaused  // No part of it was paused.
+  | paused    // It's paused now.
+  | resumed   // Part of it was paused, and that has ended.
+
+// The saved facts that a review goes by.
+pub data Sale {
+  saved_limit: Limit,
   inside: Size,
   waiting: Size,
-  inside_at_pause: Size? = none,  // if any part of the window was paused
+  pause: Pause = :unpaused,
+  inside_at_pause: Size = 0,  // when the latest pause began
 }
 
-pub fn next_limit(policy: Policy, limit: Limit, crowd: Crowd, timings: Timings) -> Limit {
-  require policy.min_limit <= limit <= policy.max_limit
+// Reviews the limit at the end of a window. `chosen` is what the previous review returned.
+pub fn next_limit(policy: Policy, chosen: Limit, sale: Sale, timings: Timings) -> Limit {
+  require policy.min_limit <= chosen <= policy.max_limit
 
+  spec limit = min(chosen, max(sale.saved_limit, policy.min_limit))  // less any unsaved rise
   spec lags = timings.slow * 10 > timings.slow + timings.timely
   spec is_healthy = timings.timely > 0 and not lags
-  spec lagging_crowd = max(crowd.inside, crowd.inside_at_pause else 0)
+  spec was_paused = sale.pause is :paused | :resumed
+  spec lagging_crowd = max(sale.inside, if was_paused { sale.inside_at_pause } else { 0 })
 
   claim policy.min_limit <= result <= policy.max_limit
 
@@ -67,8 +80,8 @@ pub fn next_limit(policy: Policy, limit: Limit, crowd: Crowd, timings: Timings) 
   // at most.
   claim (result > limit)
     == (is_healthy
-      and crowd.inside_at_pause is none
-      and crowd.inside + crowd.waiting > limit
+      and not was_paused
+      and sale.inside + sale.waiting > limit
       and limit < policy.max_limit)
   claim result <= limit + policy.step
 
@@ -79,27 +92,36 @@ pub fn next_limit(policy: Policy, limit: Limit, crowd: Crowd, timings: Timings) 
     result >= limit
   }
 
-  // A lagging store is given no more shoppers than that, unless it's below the minimum.
-  claim if lags and lagging_crowd >= policy.min_limit { result <= lagging_crowd }
-
   // However empty a pause has left the store, a cut takes no more than half of what it had.
-  claim if result < limit and crowd.inside_at_pause is some(count) { result >= count / 2 }
+  claim if result < limit and was_paused { result >= sale.inside_at_pause / 2 }
+
+  // A rise that wasn't saved let nobody in, so the store hasn't earned another on top of it.
+  tried: Limit = sale.saved_limit.clamp(policy.min_limit, chosen)
 
   // Nobody is ejected, so lag outlasts a cut. Halving the limit itself in each window would soon
   // take it to the minimum, however slight the overload was.
   if timings.is_lagging() {
-    load = if crowd.inside_at_pause is some(count) {
-      max(count, crowd.inside)
-    } else {
-      crowd.inside
+    load = match sale.pause {
+      :unpaused => sale.inside
+      :paused | :resumed => max(sale.inside, sale.inside_at_pause)
     }
 
-    return (load / 2).clamp(policy.min_limit, limit)
+    return (load / 2).clamp(policy.min_limit, tried)
   }
 
-  if crowd.inside_at_pause is not none { return limit }
-
   // Silence says nothing about the store, and nor does a limit that was never reached.
-  if timings.timely == 0 or crowd.inside + crowd.waiting <= limit { return limit }
-  min(limit + policy.step, policy.max_limit)
+  if timings.timely == 0 or sale.inside + sale.waiting <= tried { return tried }
+  hold_for_pause(policy, sale.pause, from: tried, to: min(tried + policy.step, policy.max_limit))
+}
+
+// Returns as much of a move of the limit as a pause allows. A move has to pass this when it's
+// chosen, and again when it's saved, since a pause may have reached the disk in between.
+pub fn hold_for_pause(policy: Policy, pause: Pause, from: Limit, to: Limit) -> Limit {
+  match pause {
+    :unpaused => to
+    :paused => min(to, from)
+
+    // A restart during the pause may have set a higher minimum, which only had to wait.
+    :resumed => min(to, max(from, policy.min_limit))
+  }
 }
