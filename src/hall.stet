@@ -45,7 +45,11 @@ pub type Hall {
   pub readonly limit: Limit = 1,
   pub readonly is_paused: Bool = false,
   pub readonly inside_at_pause: Size = 0,  // when the latest pause began
+
+  // A pause can begin and end between two of the doorkeeper's rounds. This count is how it learns
+  // that the window was paused all the same.
   pub readonly pauses_ended: Int = 0,
+
   visits_started: Int = 0,
   average_visit: AverageVisit = AverageVisit {},
 }
@@ -91,8 +95,7 @@ spec fn pauses_are_recorded(before: Hall, after: Hall) -> Bool {
     and if after.is_paused and not before.is_paused {
       after.inside_at_pause == before.inside.size()
     } else {
-      after.inside_at_pause == before.inside_at_pause
-        or before.inside_at_pause < after.inside_at_pause <= before.inside.size()
+      after.inside_at_pause == before.inside_at_pause or counts_old_pause(before, after)
     }
 }
 
@@ -368,13 +371,6 @@ fn Hall.set_paused(edit self, is_paused: Bool) {
   @is_paused = is_paused
 }
 
-// Whether the pause was saved by a release that didn't count who was inside.
-pub fn Hall.has_uncounted_pause(self) -> Bool { @is_paused and @inside_at_pause < @inside.size() }
-
-pub fn Hall.count_pause(edit self) {
-  if @has_uncounted_pause() { @inside_at_pause = @inside.size() }
-}
-
 pub fn Hall.can_admit(self) -> Bool {
   @is_drawn and not @is_paused and @inside.size() < @limit and @line.size() > 0
 }
@@ -422,4 +418,26 @@ fn Hall.end_visit(edit self, account: Account, visit: Visit, now: Moment) {
   if @inside.get(account) != visit { return }
   @inside.remove(account)
   @average_visit.record(now - visit.admitted_at)
+}
+
+// ## Folders from older releases
+//
+// One release saved pauses without `inside_at_pause`, which opens as 0, so that a cut would go by
+// the few who were left inside. Nobody is admitted in a pause, so only a missing count can be below
+// the number inside, and that number is the best that's known of it.
+
+// Call this once the folder is open, before anyone can leave.
+pub fn upgrade_folder() {
+  if database.state().has_uncounted_pause() { save((hall, _) => hall.count_pause()) }
+}
+
+fn Hall.has_uncounted_pause(self) -> Bool { @is_paused and @inside_at_pause < @inside.size() }
+
+fn Hall.count_pause(edit self) {
+  if @has_uncounted_pause() { @inside_at_pause = @inside.size() }
+}
+
+// What `pauses_are_recorded` allows for the upgrade's sake.
+spec fn counts_old_pause(before: Hall, after: Hall) -> Bool {
+  before.inside_at_pause < after.inside_at_pause <= before.inside.size()
 }

@@ -240,7 +240,7 @@ fn main() {
   data: Path = options.data?.path() else "data"
   with saved_state.Store = database.open_in(data, saved_state.Options {}) {
     save_opening(options.opens)
-    if database.state().has_uncounted_pause() { save((hall, _) => hall.count_pause()) }
+    hall.upgrade_folder()
     visits = database.state().inside.all().values()
     with Freezes = freezes.new(),
         Timers = timers.new(timeouts, visits),
