@@ -3,26 +3,23 @@ import tasks
 import server/listener
 import ./freezes { Deadline }
 import ./lines { Line }
-import ./memory { Pool, Room }
+import ./memory { Pool, Reservation }
 import ./protocol
 import ./relay { OpenCall }
 
 // How long a line may take to arrive once it has begun.
 pub const line_timeout = 30s
 
-// A line of up to this size needs no room in a pool.
-const max_small_line_size = 1 << 10
-
 const statuses_per_turn = 1000
 
 pub type Input =
   | line(List<u8>)
-  | dropped_request  // There was no room for it.
+  | dropped_request  // There was no memory for it.
 
 pub unique type Inbox {
   statuses: Size = 0,  // how many STATUS lines were passed over on the way to `line`
   line: Line = Line(),
-  room: Room? = none,  // for a long line, until it has been answered
+  reservation: Reservation? = none,  // for a long line, until it has been answered
 }
 
 pub fn Inbox.new() -> Inbox { Inbox {} }
@@ -36,7 +33,7 @@ pub fn Inbox.next_line(
   timeout: Duration,
   has_news: concurrent nonblocking fn() -> Bool,
 ) -> Input? {
-  if @line.size <= max_small_line_size { @room = none }
+  if @line.size <= memory.max_small_command_size { @reservation = none }
   if @statuses > 0 {
     @statuses -= 1
     return :line(copy "STATUS".bytes)
@@ -51,17 +48,17 @@ pub fn Inbox.next_line(
   while not @line.is_whole {
     if not lines.wait_for_piece(edit connection, deadline, news, has_news) { return none }
     @line.read_piece(edit connection, protocol.max_command_size)
-    if @line.bytes.size > max_small_line_size { @find_room(pool) }
+    if @line.bytes.size > memory.max_small_command_size { @reserve(pool) }
   }
 
   line = replace(edit @line, Line())
   if line.is_cut and line.bytes == "ASK " { :dropped_request } else { :line(line.into_bytes()) }
 }
 
-fn Inbox.find_room(edit self, pool: Pool) {
-  @room = none
-  @room = memory.reserve(pool, @line.size * 2)  // A request is copied into the queue.
-  if @room is none { @line.cut_to("ASK ".size) }
+fn Inbox.reserve(edit self, pool: Pool) {
+  @reservation = none
+  @reservation = memory.reserve_for_command(pool, @line.size)
+  if @reservation is none { @line.cut_to("ASK ".size) }
 }
 
 // Waits while the call is queued, and returns whether the next line other than STATUS is LEAVE.

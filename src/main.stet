@@ -244,7 +244,7 @@ fn main() {
     visits = database.state().inside.all().values()
     with Freezes = freezes.new(),
         Timers = timers.new(timeouts, visits),
-        Memory = memory.new(),
+        Memory = memory.new(relay.workers_news),
         Presence = presence.new(),
         Relay = relay.new(policy.target) {
       upkeep.run(() => freezes.watch_during(() => serve(options, policy, lobby, pass_key, tokens)))

@@ -1,10 +1,12 @@
-// Shares out the memory for long lines on their way through the gate. Once three quarters of all
-// memory is in use, the runtime stops whichever task next needs much, which is usually a worker's.
+// The gate's whole budget for memory. Once three quarters of it is in use, the runtime stops
+// whichever task next needs much, which is usually a worker's. So the line stops growing before
+// then, and long lines of text on their way through the gate need a reservation in a pool.
 import runtime
 import tasks
 import server/config
 import ./protocol
-import ./relay
+
+// ## Pools
 
 // A pool may hold one part in `parts` of the memory. It also has to leave enough to copy the
 // longest reply, and `spare` bytes more for the pools below it, or replies could wait for each
@@ -15,35 +17,29 @@ pub table Pool     | parts: Int | spare: Size {
   replies          | 4          | 0
 }
 
-const per_shopper = 12 << 10  // about what a quiet connection takes
-const kept_for_replies = 3 << 20
-const min_kept_from_line = 8 << 20
+pub shared port Memory = Ledger { held_by, add, workers_news }
 
-// Nobody is woken when memory outside the pools is freed.
-const recheck_interval = 100ms
+pub type Ledger { held: List<Int> = Pool.all.map(_ => 0), news: tasks.Notify }
 
-const reply_room_freed = tasks.Notify.new()
-
-pub shared port Memory = Ledger { held_by, add }
-
-pub type Ledger { held: List<Int> = Pool.all.map(_ => 0) }
-
-pub fn new() -> Ledger { Ledger {} }
+// `workers_news` is woken when `has_enough_for_reply` becomes true.
+pub fn new(workers_news: tasks.Notify) -> Ledger { Ledger { news: workers_news } }
 
 pub fn Ledger.held_by(self, pool: Pool) -> Int { @held[Int(pool)] }
 
 pub fn Ledger.add(edit self, pool: Pool, bytes: Int) { @held[Int(pool)] += bytes }
 
-// These bytes count against their pool until this is dropped.
-pub unique type Room { pool: Pool, bytes: Size } cleanup release(pool, bytes)
+pub fn Ledger.workers_news(self) -> tasks.Notify { @news }
 
-// Counts bytes that are already in memory, whether or not they fit.
-pub fn occupy(pool: Pool, bytes: Size) -> Room {
+// These bytes count against their pool until this is dropped.
+pub unique type Reservation { pool: Pool, bytes: Size } cleanup release(pool, bytes)
+
+// Counts the bytes, whether or not they fit.
+pub fn occupy(pool: Pool, bytes: Size) -> Reservation {
   hold(pool, bytes)
-  Room { pool, bytes }
+  Reservation { pool, bytes }
 }
 
-pub fn reserve(pool: Pool, bytes: Size) -> Room? {
+fn reserve(pool: Pool, bytes: Size) -> Reservation? {
   total = Memory.held_by(pool) + bytes
 
   // What's in use may not show any of the pool yet, and allocating adds up to a quarter.
@@ -52,14 +48,14 @@ pub fn reserve(pool: Pool, bytes: Size) -> Room? {
   occupy(pool, bytes)
 }
 
-// These two are for bytes in shared state, which can't own a Room.
+// These two are for bytes in shared state, which can't own a Reservation.
 pub fn hold(pool: Pool, bytes: Size) { Memory.add(pool, bytes) }
 
 pub fn release(pool: Pool, bytes: Size) {
-  had_room = has_room_for_replies()
+  had_enough = has_enough_for_reply()
   Memory.add(pool, -bytes)
-  if pool is :replies { reply_room_freed.wake_all() }
-  if not had_room and has_room_for_replies() { relay.request_queued.wake_all() }
+  if pool is :replies { reply_released.wake_all() }
+  if not had_enough and has_enough_for_reply() { Memory.workers_news().wake_all() }
 }
 
 fn Pool.capacity(self) -> Int { limit() / @parts }
@@ -80,6 +76,13 @@ fn headroom_to_copy(size: Size) -> Int { attainable(size * 5 + min(limit() / 16,
 // A very small gate would wait forever for more than this.
 fn attainable(margin: Int) -> Int { min(margin, limit() / 8) }
 
+// ## Connections and places in line
+
+pub const per_worker = protocol.max_reply_size
+const per_shopper = 12 << 10  // about what a quiet connection takes
+const kept_for_replies = 3 << 20
+const min_kept_from_line = 8 << 20
+
 // The line stops growing short of the library's limit, to leave enough for every connection, for
 // replies and for the store's own buffers.
 pub fn has_enough_for_newcomer(unused_connections: Int) -> Bool {
@@ -87,25 +90,44 @@ pub fn has_enough_for_newcomer(unused_connections: Int) -> Bool {
   config.has_memory_for_growth(max(kept, min_kept_from_line))
 }
 
+// ## Shoppers' commands
+
+// A command of up to this size needs no reservation.
+pub const max_small_command_size = 1 << 10
+
+pub fn reserve_for_command(pool: Pool, size: Size) -> Reservation? {
+  reserve(pool, size * 2)  // A request is copied into the queue.
+}
+
+// ## Replies
+
+// A reply of up to this size never waits for memory.
+pub const max_small_reply_size = 16 << 10
+
+const reply_released = tasks.Notify.new()
+
+// Nobody is woken when memory outside the pools is freed.
+const recheck_interval = 100ms
+
 // Whether the longest reply would have to wait to be copied.
 pub fn is_short() -> Bool { headroom() < headroom_to_copy(protocol.max_reply_size) }
 
 // Whether a worker should be given another request. A quarter of the pool is kept for the replies
 // that are already on their way.
-pub fn has_room_for_replies() -> Bool { Memory.held_by(:replies) < Pool.replies.capacity() / 4 * 3 }
+pub fn has_enough_for_reply() -> Bool { Memory.held_by(:replies) < Pool.replies.capacity() / 4 * 3 }
 
 // Waits until it's safe to go on with a long reply, of which `size` bytes have been read, and fills
-// `room` with enough for the longest. Returns false if the task is canceled first.
-pub fn wait_to_read_reply(edit room: Room?, size: Size) -> Bool {
+// `reservation` with enough for the longest. Returns false if the task is canceled first.
+pub fn wait_to_read_reply(edit reservation: Reservation?, size: Size) -> Bool {
   longest = protocol.max_reply_size
   loop {
-    if room is none {
+    if reservation is none {
       // One may always start, since it may fit where the longest never would.
       is_first = Memory.held_by(:replies) < longest
-      room = if is_first { occupy(:replies, longest) } else { reserve(:replies, longest) }
+      reservation = if is_first { occupy(:replies, longest) } else { reserve(:replies, longest) }
     }
 
-    if room is not none and headroom() >= headroom_to_copy(size) { return true }
-    if reply_room_freed.wait(recheck_interval) is :canceled { return false }
+    if reservation is not none and headroom() >= headroom_to_copy(size) { return true }
+    if reply_released.wait(recheck_interval) is :canceled { return false }
   }
 }

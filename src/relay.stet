@@ -11,7 +11,9 @@ import ./protocol { Account, Body, ReplyKind }
 // How long a request may wait for a free worker.
 const queue_timeout = 10s
 
-pub const request_queued = tasks.Notify.new()
+// Wakes idle workers, which then look for a request to take.
+pub const workers_news = tasks.Notify.new()
+
 const call_settled = tasks.Notify.new()
 
 pub data Request { id: Int, account: Account, body: Body }
@@ -78,7 +80,7 @@ pub fn ask<E>(account: Account, body: Body, is_called_off: fn(OpenCall) -> Bool 
   if refusal is some(outcome) { return outcome }
 
   call = OpenCall { account, deadline: Clock.monotonic() + queue_timeout }
-  request_queued.wake_one()
+  workers_news.wake_one()
   if is_called_off(call) { withdraw(account) }
 
   settled = call.news()
@@ -212,7 +214,7 @@ fn remove_worker() {
     exchange.worker_count -= 1
 
     // This may be the one worker that was woken for a request.
-    tx.wake_all(request_queued)
+    tx.wake_all(workers_news)
   })
 }
 

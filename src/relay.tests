@@ -2,7 +2,9 @@ import ./hall { hall_with }
 
 const target = 500ms
 
-with Relay = new(target), memory.Memory = memory.new(), presence.Presence = presence.new()
+with Relay = new(target),
+  memory.Memory = memory.new(workers_news),
+  presence.Presence = presence.new()
 
 // Has Ann send a request, which a worker takes after `queued` and holds for `held`. The worker
 // then answers it, or drops it if there's no `reply`.

@@ -55,7 +55,7 @@ pub fn handle_connection(edit connection: listener.Connection, pass_key: keys.Ke
 // Sends a line, but gives up soon after the session is replaced. Otherwise one account could hold
 // every connection, by reading from none of them.
 fn tell(edit connection: listener.Connection, session: Session, line: Str) {
-  _room = memory.occupy(:replies, line.size)
+  _reservation = memory.occupy(:replies, line.size)
   tasks.cancel_when(
     () => {
       connection.send(line)

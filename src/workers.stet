@@ -9,20 +9,17 @@ import ./answers { Goodbye }
 import ./freezes { Deadline }
 import ./hall { database, Hall, save_pause }
 import ./lines { Line }
-import ./memory { Room }
+import ./memory { Reservation }
 import ./protocol
 import ./relay
 
 const reply_timeout = 30s
 const no_news = tasks.Notify.new()
 
-// A reply of up to this size never waits for memory.
-const max_small_reply_size = 16 << 10
-
 pub const options: listener.Options = listener.Options {
   max_connections: 1000,
   files_per_connection: 0,
-  memory_per_connection: protocol.max_reply_size,
+  memory_per_connection: memory.per_worker,
   read_timeout: reply_timeout,
   request_read_timeout: reply_timeout,
   shutdown_timeout: 8s,
@@ -87,15 +84,15 @@ fn serve(edit connection: listener.Connection) -> Goodbye {
   loop {
     connection.mark_idle()
     unasked =
-      connection.read_line_or(protocol.max_reply_size, relay.request_queued, has_request_to_take)
+      connection.read_line_or(protocol.max_reply_size, relay.workers_news, has_request_to_take)
     if unasked is not none { return :bad_line }
 
     job = relay.take_job(database.state()) else continue
     var deadline = Deadline.after(reply_timeout)
     tasks.limit_waits(reply_timeout, () => connection.send(answers.request(job.request)))
 
-    var room: Room? = none
-    reply = protocol.parse_reply(read_reply(edit connection, edit deadline, edit room))
+    var reservation: Reservation? = none
+    reply = protocol.parse_reply(read_reply(edit connection, edit deadline, edit reservation))
       else return :bad_line
 
     // A worker that's out of step could otherwise send one shopper's reply to another.
@@ -104,22 +101,25 @@ fn serve(edit connection: listener.Connection) -> Goodbye {
   }
 }
 
-fn has_request_to_take() -> Bool { relay.has_queued_request() and memory.has_room_for_replies() }
+fn has_request_to_take() -> Bool { relay.has_queued_request() and memory.has_enough_for_reply() }
 
-// The rest of a long reply is left with the worker until there's room, which isn't the worker's
+// The rest of a long reply is left with the worker until there's memory, which isn't the worker's
 // time.
 fn read_reply(
   edit connection: listener.Connection,
   edit deadline: Deadline,
-  edit room: Room?,
+  edit reservation: Reservation?,
 ) -> List<u8> {
   var line = Line()
   while not line.is_whole {
     _ = lines.wait_for_piece(edit connection, deadline, no_news, () => false)
     line.read_piece(edit connection, protocol.max_reply_size)
-    if line.size > max_small_reply_size {
+    if line.size > memory.max_small_reply_size {
       time_left = deadline.time_left()
-      if not memory.wait_to_read_reply(edit room, line.size) { fail listener.EndReason.draining }
+      if not memory.wait_to_read_reply(edit reservation, line.size) {
+        fail listener.EndReason.draining
+      }
+
       deadline = Deadline.after(time_left)
     }
   }

@@ -45,7 +45,7 @@ fn buy_in_turn() {
   gate.stop(process)
 }
 
-// Those in a full line all connect at once, and a long reply still finds room.
+// Those in a full line all connect at once, and a long reply still finds memory.
 fn fetch_in_a_crowd() {
   flags = "--opens {Clock.now()} --min-limit 1 --max-limit 1 --data crowd"
   gate.with_workers(gate.start(flags, memory: "64M"), 1, gate.sized_reply, () => {

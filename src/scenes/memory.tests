@@ -5,7 +5,7 @@ import ./helpers { echo_requests, post, receive, send, start_request, with_visit
 
 with scenarios
 
-test "a long line that there's no room for is refused, and the connection carries on" {
+test "a long line that there's no memory for is refused, and the connection carries on" {
   long = "x".repeat(60_000)
   with_visit(waiting: ["bo"], _ => {
     runtime.simulate_memory_shortage(true)
@@ -20,7 +20,7 @@ test "a long line that there's no room for is refused, and the connection carrie
   })
 }
 
-test "a long reply waits for room, and that isn't part of its worker's time" {
+test "a long reply waits for memory, and that isn't part of its worker's time" {
   body = "x".repeat(60_000)
   with_visit(waiting: ["bo"], _ => {
     start_request(1)
