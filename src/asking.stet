@@ -4,18 +4,23 @@ import server/saved_state
 import ./answers { Failure }
 import ./hall { database, Visit }
 import ./inbox { Inbox }
+import ./memory { Reservation }
 import ./presence
 import ./protocol { Account, Body, ReplyKind }
 import ./relay
 import ./timers
 
-// Returns the line to send back.
+// The line to send back. If it's a reply, its memory is reserved until this is dropped.
+pub unique type Answer { pub readonly line: Text, reservation: Reservation? }
+
+fn failed(failure: Failure) -> Answer { Answer { line: failure.line, reservation: none } }
+
 pub fn ask(
   account: Account,
   body: Body,
   edit connection: listener.Connection,
   edit input: Inbox,
-) -> Text {
+) -> Answer {
   // It may be a purchase, so it's never tried again.
   claim relay.ask.calls.size <= 1
 
@@ -27,23 +32,24 @@ pub fn ask(
   }
 
   // The store's say is always heeded, for the visit that asked, and never made up.
-  claim after relay.ask(_, _, _) returned :replied(_, :done) { timers.mark_done called }
-  claim after relay.ask(_, _, _) returned :replied(_, :checkout) { timers.add_checkout called }
+  claim after relay.ask(_, _, _) returned (:replied(_, :done), _) { timers.mark_done called }
+  claim after relay.ask(_, _, _) returned (:replied(_, :checkout), _) { timers.add_checkout called }
   claim before timers.mark_done(asking) {
-    timers.may_ask(asking, _) returned true and last relay.ask returned :replied(_, :done)
+    timers.may_ask(asking, _) returned true and relay.ask returned (:replied(_, :done), _)
   }
 
   claim before timers.add_checkout(asking) {
-    timers.may_ask(asking, _) returned true and last relay.ask returned :replied(_, :checkout)
+    timers.may_ask(asking, _) returned true and relay.ask returned (:replied(_, :checkout), _)
   }
 
-  visit = database.state().inside.get(account) else return Failure.not_admitted.line
+  visit = database.state().inside.get(account) else return failed(:not_admitted)
   if not timers.may_ask(visit, Clock.monotonic()) {
-    return if relay.has_call(account) { Failure.busy.line } else { Failure.not_admitted.line }
+    return if relay.has_call(account) { failed(:busy) } else { failed(:not_admitted) }
   }
 
   timers.mark_active(visit)
-  outcome = relay.ask(account, body, call => input.wait_for_leave(edit connection, call))
+  (outcome, reservation) =
+    relay.ask(account, body, call => input.wait_for_leave(edit connection, call))
 
   // Nothing below may wait, or the visit could end before a CHECKOUT, or ask again after a DONE.
   timers.mark_active(visit)  // The wait for the store wasn't idle time.
@@ -51,11 +57,11 @@ pub fn ask(
   match outcome {
     :replied(reply, kind) => {
       apply_reply(account, visit, kind)
-      answers.reply(reply.value)
+      Answer { line: answers.reply(reply.value), reservation }
     }
-    :busy => Failure.busy.line
-    :unsent | :withdrawn => Failure.unsent.line
-    :unknown => Failure.unknown.line
+    :busy => failed(:busy)
+    :unsent | :withdrawn => failed(:unsent)
+    :unknown => failed(:unknown)
   }
 }
 

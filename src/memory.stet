@@ -34,28 +34,24 @@ pub fn Ledger.workers_news(self) -> tasks.Notify { @news }
 pub unique type Reservation { pool: Pool, bytes: Size } cleanup release(pool, bytes)
 
 // Counts the bytes, whether or not they fit.
-pub fn occupy(pool: Pool, bytes: Size) -> Reservation {
-  hold(pool, bytes)
+fn reserve(pool: Pool, bytes: Size) -> Reservation {
+  Memory.add(pool, bytes)
   Reservation { pool, bytes }
 }
 
-fn reserve(pool: Pool, bytes: Size) -> Reservation? {
-  total = Memory.held_by(pool) + bytes
-
-  // What's in use may not show any of the pool yet, and allocating adds up to a quarter.
-  needed = total + total / 4 + pool.spare + headroom_to_copy(protocol.max_reply_size)
-  if total > pool.capacity() or needed > headroom() { return none }
-  occupy(pool, bytes)
-}
-
-// These two are for bytes in shared state, which can't own a Reservation.
-pub fn hold(pool: Pool, bytes: Size) { Memory.add(pool, bytes) }
-
-pub fn release(pool: Pool, bytes: Size) {
+fn release(pool: Pool, bytes: Size) {
   had_enough = has_enough_for_reply()
   Memory.add(pool, -bytes)
   if pool is :replies { reply_released.wake_all() }
   if not had_enough and has_enough_for_reply() { Memory.workers_news().wake_all() }
+}
+
+fn Pool.fits(self, bytes: Size) -> Bool {
+  total = Memory.held_by(self) + bytes
+
+  // What's in use may not show any of the pool yet, and allocating adds up to a quarter.
+  needed = total + total / 4 + @spare + headroom_to_copy(protocol.max_reply_size)
+  total <= @capacity() and needed <= headroom()
 }
 
 fn Pool.capacity(self) -> Int { limit() / @parts }
@@ -96,10 +92,17 @@ pub fn has_enough_for_newcomer(unused_connections: Int) -> Bool {
 pub const max_small_command_size = 1 << 10
 
 pub fn reserve_for_command(pool: Pool, size: Size) -> Reservation? {
-  reserve(pool, size * 2)  // A request is copied into the queue.
+  bytes = size * 2  // A request is copied into the queue.
+  if pool.fits(bytes) { reserve(pool, bytes) } else { none }
 }
 
 // ## Replies
+//
+// A reply is counted by one reservation, which goes wherever the reply does:
+// 1. The worker's task gets it from `begin_reply`, and grows it by `wait_to_read` if need be.
+// 2. That task leaves the reply in the relay, and the reservation beside it, by `hand_over`.
+// 3. The shopper's task collects both, by `accept`, and drops the reservation once it has written
+//    the reply.
 
 // A reply of up to this size never waits for memory.
 pub const max_small_reply_size = 16 << 10
@@ -116,18 +119,33 @@ pub fn is_short() -> Bool { headroom() < headroom_to_copy(protocol.max_reply_siz
 // that are already on their way.
 pub fn has_enough_for_reply() -> Bool { Memory.held_by(:replies) < Pool.replies.capacity() / 4 * 3 }
 
-// Waits until it's safe to go on with a long reply, of which `size` bytes have been read, and fills
-// `reservation` with enough for the longest. Returns false if the task is canceled first.
-pub fn wait_to_read_reply(edit reservation: Reservation?, size: Size) -> Bool {
+pub fn begin_reply() -> Reservation { Reservation { pool: :replies, bytes: 0 } }
+
+// Waits until it's safe to go on with a long reply, of which `size` bytes have been read, and grows
+// to hold the longest. Returns false if the task is canceled first.
+pub fn Reservation.wait_to_read(edit self, size: Size) -> Bool {
   longest = protocol.max_reply_size
   loop {
-    if reservation is none {
+    if @bytes < longest {
       // One may always start, since it may fit where the longest never would.
       is_first = Memory.held_by(:replies) < longest
-      reservation = if is_first { occupy(:replies, longest) } else { reserve(:replies, longest) }
+      if is_first or Pool.replies.fits(longest) { self = reserve(:replies, longest) }
     }
 
-    if reservation is not none and headroom() >= headroom_to_copy(size) { return true }
+    if @bytes == longest and headroom() >= headroom_to_copy(size) { return true }
     if reply_released.wait(recheck_interval) is :canceled { return false }
   }
 }
+
+// A reply's reservation while it's between tasks, in shared state that can't own a value with a
+// cleanup. Its bytes still count, so it has to be accepted exactly once.
+pub type Handover { bytes: Size }
+
+// Changes the reservation to the `size` of the whole reply, and offers it to `keep`. If that
+// returns false, it's released.
+pub fn Reservation.hand_over(take self, size: Size, keep: fn(Handover) -> Bool) {
+  self = reserve(:replies, size)
+  if keep(Handover { bytes: size }) { @cancel_cleanup() }
+}
+
+pub fn Handover.accept(self) -> Reservation { Reservation { pool: :replies, bytes: @bytes } }

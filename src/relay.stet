@@ -3,7 +3,7 @@
 import shared_state { KeyQueue, SharedState, Table, Tx, Visitor }
 import tasks
 import ./hall { Hall }
-import ./memory
+import ./memory { Handover, Reservation }
 import ./pacing { Timings }
 import ./presence
 import ./protocol { Account, Body, ReplyKind }
@@ -26,7 +26,7 @@ pub type Outcome =
   | unknown    // A worker took it and didn't reply. It may be a purchase, so it's never retried.
 
 type Stage = queued(Body) | sent | settled(Outcome)
-data Call { id: Int, asked_at: MonotonicTime, stage: Stage }
+data Call { id: Int, asked_at: MonotonicTime, stage: Stage, reply_memory: Handover? = none }
 
 pub shared port Relay = SharedState<Exchange>
 
@@ -67,9 +67,12 @@ pub fn new(target: Duration) -> SharedState<Exchange> {
 // Otherwise they could load the store with any number of requests, by reconnecting.
 //
 // `is_called_off` may wait while the call is queued. If it returns true and no worker has taken the
-// request, that's withdrawn.
-pub fn ask<E>(account: Account, body: Body, is_called_off: fn(OpenCall) -> Bool fails E) -> Outcome
-    fails E {
+// request, that's withdrawn. A reply comes with the reservation for its memory.
+pub fn ask<E>(
+  account: Account,
+  body: Body,
+  is_called_off: fn(OpenCall) -> Bool fails E,
+) -> (Outcome, Reservation?) fails E {
   claim before Exchange.submit(_, asking, _, departing) {
     last presence.is_departing(asking) returned departing
   }
@@ -77,7 +80,7 @@ pub fn ask<E>(account: Account, body: Body, is_called_off: fn(OpenCall) -> Bool 
   is_departing = presence.is_departing(account)
   refusal =
     shared_state.change(Relay, (exchange, _) => exchange.submit(account, body, is_departing))
-  if refusal is some(outcome) { return outcome }
+  if refusal is some(outcome) { return (outcome, none) }
 
   call = OpenCall { account, deadline: Clock.monotonic() + queue_timeout }
   workers_news.wake_one()
@@ -89,11 +92,9 @@ pub fn ask<E>(account: Account, body: Body, is_called_off: fn(OpenCall) -> Bool 
     _ = settled.wait_until(forever, () => call.stage() is not :sent)
   }
 
-  match call.stage() {
-    :queued(_) => :unsent
-    :sent => :unknown
-    :settled(outcome) => outcome
-  }
+  closed = close_call(account)
+  call.cancel_cleanup()
+  closed
 }
 
 // Does nothing unless the account has a request that no worker has taken.
@@ -111,7 +112,7 @@ pub fn accounts_with_calls() -> List<Account> {
 
 // A worker has to take it by `deadline`.
 pub unique type OpenCall { account: Account, pub readonly deadline: MonotonicTime }
-  cleanup close_call(account)
+  cleanup abandon_call(account)
 
 // This is woken when the call is settled.
 pub fn OpenCall.news(self) -> tasks.Notify { call_settled.derive_from_text(@account) }
@@ -124,23 +125,25 @@ fn OpenCall.stage(self) -> Stage {
   shared_state.read(Relay, exchange => exchange.calls.at(@account).stage)
 }
 
-// A reply counts against the memory for replies while its call has it.
-fn Exchange.reply_size(self, account: Account) -> Size {
-  some(:settled(:replied(body, _))) = @calls.get(account)?.stage else return 0
-  body.value.size
-}
-
-fn close_call(account: Account) {
-  freed = shared_state.change(Relay, (exchange, _) => {
-    size = exchange.reply_size(account)
+fn close_call(account: Account) -> (Outcome, Reservation?) {
+  is_departing = presence.is_departing(account)
+  call = shared_state.change(Relay, (exchange, tx) => {
+    // A departure waits for the account's call.
+    if is_departing { tx.wake_all(presence.news_for(account)) }
     exchange.close(account, Clock.monotonic())
-    size
   })
 
-  // A departure waits for the account's call.
-  if presence.is_departing(account) { presence.news_for(account).wake_all() }
-  memory.release(:replies, freed)
+  outcome: Outcome = match call.stage {
+    :queued(_) => :unsent
+    :sent => :unknown
+    :settled(settled) => settled
+  }
+
+  (outcome, call.reply_memory.map(handover => handover.accept()))
 }
+
+// The shopper's task has been stopped, so any reply is dropped, along with its reservation.
+fn abandon_call(account: Account) { _dropped = close_call(account) }
 
 // Queues a request, or returns why it can't.
 fn Exchange.submit(edit self, account: Account, body: Body, is_departing: Bool) -> Outcome? {
@@ -160,7 +163,7 @@ fn Exchange.submit(edit self, account: Account, body: Body, is_departing: Bool) 
   none
 }
 
-fn Exchange.close(edit self, account: Account, now: MonotonicTime) {
+fn Exchange.close(edit self, account: Account, now: MonotonicTime) -> Call {
   // Only a reply within the target of the asking is timely. Any other end is slow, but for a
   // withdrawal in that time.
   claim if (old self).calls.get(account) is some(ended) {
@@ -178,7 +181,7 @@ fn Exchange.close(edit self, account: Account, now: MonotonicTime) {
     other == account or @timings.get(other) == (old self).timings.get(other)
   }
 
-  call = @calls.at(account)
+  call = copy @calls.at(account)
   var timings = @timings_of(account)
   match call.stage {
     _ if call.is_older_than(@target, now) => timings.slow += 1
@@ -190,6 +193,7 @@ fn Exchange.close(edit self, account: Account, now: MonotonicTime) {
   @timings.put(account, timings)
   @calls.remove(account)
   @queue.remove(account)
+  call
 }
 
 fn Exchange.withdraw_queued(edit self, edit tx: Tx, account: Account) {
@@ -223,7 +227,7 @@ pub fn has_workers() -> Bool {
 }
 
 // A request that a worker has taken. If it's dropped unanswered, the shopper is told so.
-pub unique type Job { pub readonly request: Request } cleanup settle(request, :unknown)
+pub unique type Job { pub readonly request: Request } cleanup settle(request, :unknown, none)
 
 pub fn has_queued_request() -> Bool {
   shared_state.read(Relay, exchange => not exchange.queue.is_empty())
@@ -237,19 +241,19 @@ pub fn take_job(saved: Hall) -> Job? {
   Job { request: try request }
 }
 
-pub fn Job.answer(take self, take body: Body, kind: ReplyKind) {
-  settle(@request, :replied(Frozen.of(body), kind))
+pub fn Job.answer(take self, take body: Body, kind: ReplyKind, take reservation: Reservation) {
+  reply = Frozen.of(body)
+  reservation.hand_over(reply.value.size, handover => {
+    settle(@request, :replied(reply, kind), handover)
+  })
+
   @cancel_cleanup()
 }
 
-fn settle(request: Request, outcome: Outcome) {
-  added = shared_state.change(Relay, (exchange, tx) => {
-    size_before = exchange.reply_size(request.account)
-    exchange.settle(edit tx, request, outcome)
-    exchange.reply_size(request.account) - size_before
+fn settle(request: Request, outcome: Outcome, reply_memory: Handover?) -> Bool {
+  shared_state.change(Relay, (exchange, tx) => {
+    exchange.settle(edit tx, request, outcome, reply_memory)
   })
-
-  memory.hold(:replies, added)
 }
 
 fn Exchange.take_request(edit self, edit tx: Tx, saved: Hall) -> Request? {
@@ -277,18 +281,26 @@ fn Exchange.take_request(edit self, edit tx: Tx, saved: Hall) -> Request? {
   Request { id: call.id, account, body }
 }
 
-// Does nothing if the shopper's task has been stopped, and the call with it.
-fn Exchange.settle(edit self, edit tx: Tx, request: Request, outcome: Outcome) {
+// Returns false if the shopper's task has been stopped, and the call with it.
+fn Exchange.settle(
+  edit self,
+  edit tx: Tx,
+  request: Request,
+  outcome: Outcome,
+  reply_memory: Handover?,
+) -> Bool {
   // No call gets this outcome but the one that it's for.
   claim every account: Account {
     @calls.get(account) == (old self).calls.get(account)
       or (account == request.account and @calls.get(account)?.id == request.id)
   }
 
-  edit call = @calls.get_to_edit(request.account) else return
-  if call.id != request.id or call.stage is not :sent { return }
+  edit call = @calls.get_to_edit(request.account) else return false
+  if call.id != request.id or call.stage is not :sent { return false }
   call.stage = :settled(outcome)
+  call.reply_memory = reply_memory
   tx.wake_all(call_settled.derive_from_text(request.account))
+  true
 }
 
 // ## Timings

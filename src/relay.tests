@@ -15,12 +15,12 @@ fn carry(
   kind: ReplyKind = :plain,
 ) -> Outcome {
   (outcome, _) = tasks.all(
-    () => ask("ann", "browse", _ => false),
+    () => ask("ann", "browse", _ => false).0,
     () => {
       _ = tasks.sleep(queued)
       job = take_job(hall_with("ann")) else panic("nothing is queued")
       _ = tasks.sleep(held)
-      if reply is some(body) { job.answer(body, kind) }
+      if reply is some(body) { job.answer(body, kind, memory.begin_reply()) }
     },
   )
   outcome
@@ -44,7 +44,7 @@ test "a request that fails at once is slow" {
 
 test "a request that no worker takes is slow in each window once it's overdue" {
   (outcome, windows) = tasks.all(
-    () => ask("ann", "browse", _ => false),
+    () => ask("ann", "browse", _ => false).0,
     () => [target, 1ms, 2s].map(length => {
       _ = tasks.sleep(length)
       take_timings().sum(own => own.slow)
@@ -57,7 +57,7 @@ test "a request that no worker takes is slow in each window once it's overdue" {
 test "a withdrawn request counts only if it was overdue" {
   (queued, slow) = each((target, 0), (target + 1ms, 1))
   (outcome, _) = tasks.all(
-    () => ask("ann", "browse", _ => false),
+    () => ask("ann", "browse", _ => false).0,
     () => {
       _ = tasks.sleep(queued)
       withdraw("ann")
@@ -70,7 +70,7 @@ test "a withdrawn request counts only if it was overdue" {
 
 test "a queued request is withdrawn if its shopper turns out to have gone" {
   (outcome, _) = tasks.all(
-    () => ask("ann", "browse", _ => false),
+    () => ask("ann", "browse", _ => false).0,
     () => {
       _ = tasks.sleep(1ms)
       expect take_job(hall_with("bo")) is none
@@ -83,7 +83,7 @@ test "a queued request is withdrawn if its shopper turns out to have gone" {
 test "requests are held off until the last of an account's departures is over" {
   first = presence.begin_departure("ann")
   _ = presence.begin_departure("ann")
-  expect ask("ann", "browse", _ => false) == :withdrawn
+  expect ask("ann", "browse", _ => false).0 == :withdrawn
 
   _ = take first
   expect carry() == :replied(Frozen.of("ok"), :plain)
@@ -91,7 +91,7 @@ test "requests are held off until the last of an account's departures is over" {
 
 test "a late reply to an abandoned request isn't taken for the next one's" {
   (cut_short, abandoned) = tasks.all(
-    () => tasks.limit_waits(1s, () => ask("ann", "one", _ => false)),
+    () => tasks.limit_waits(1s, () => ask("ann", "one", _ => false).0),
     () => {
       _ = tasks.sleep(1ms)
       take_job(hall_with("ann")) else panic("nothing is queued")
@@ -99,16 +99,35 @@ test "a late reply to an abandoned request isn't taken for the next one's" {
   )
   expect cut_short == :unknown
 
-  (outcome, _) = tasks.all(
-    () => ask("ann", "two", _ => false),
+  _ = tasks.all(
+    () => {
+      (outcome, _reservation) = ask("ann", "two", _ => false)
+      expect outcome == :replied(Frozen.of("to two"), :plain)
+      expect memory.Memory.held_by(:replies) == "to two".size
+    },
     () => {
       _ = tasks.sleep(1ms)
       job = take_job(hall_with("ann")) else panic("nothing is queued")
-      settle(abandoned.request, :replied(Frozen.of("to one"), :plain))
-      job.answer("to two", :plain)
+      memory.begin_reply().hand_over("to one".size, handover => {
+        settle(abandoned.request, :replied(Frozen.of("to one"), :plain), handover)
+      })
+
+      job.answer("to two", :plain, memory.begin_reply())
       expect memory.Memory.held_by(:replies) == "to two".size
     },
   )
-  expect outcome == :replied(Frozen.of("to two"), :plain)
+  expect memory.Memory.held_by(:replies) == 0
+}
+
+type Stopped {}
+
+test "a reply's memory is released if its shopper's task never collects it" {
+  expect ask("ann", "browse", _ => {
+    job = take_job(hall_with("ann")) else panic("nothing is queued")
+    job.answer("seen", :plain, memory.begin_reply())
+    expect memory.Memory.held_by(:replies) == "seen".size
+    fail Stopped {}
+  }) fails Stopped {}
+
   expect memory.Memory.held_by(:replies) == 0
 }

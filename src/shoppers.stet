@@ -10,7 +10,6 @@ import ./inbox { Inbox, Input, line_timeout }
 import ./joining
 import ./leaving
 import ./lobby { Lobby }
-import ./memory
 import ./passes
 import ./presence { Session }
 import ./protocol { Account }
@@ -55,7 +54,6 @@ pub fn handle_connection(edit connection: listener.Connection, pass_key: keys.Ke
 // Sends a line, but gives up soon after the session is replaced. Otherwise one account could hold
 // every connection, by reading from none of them.
 fn tell(edit connection: listener.Connection, session: Session, line: Str) {
-  _reservation = memory.occupy(:replies, line.size)
   tasks.cancel_when(
     () => {
       connection.send(line)
@@ -121,7 +119,7 @@ fn serve(edit connection: listener.Connection, session: Session, lobby: Lobby) -
       :status => is_owed_status = true
       :ask(body) => {
         answer = asking.ask(session.account, body, edit connection, edit input)
-        tell(edit connection, session, answer)
+        tell(edit connection, session, answer.line)
       }
       :leave => return leaving.leave(session, lobby)
     }

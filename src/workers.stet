@@ -71,7 +71,7 @@ fn serve(edit connection: listener.Connection) -> Goodbye {
   }
 
   // A request is answered only by a reply that has its id.
-  claim before relay.Job.answer(job, body, kind) {
+  claim before relay.Job.answer(job, body, kind, _) {
     last protocol.parse_reply returned some(reply)
       and reply.id == job.request.id
       and reply.body == body
@@ -91,13 +91,12 @@ fn serve(edit connection: listener.Connection) -> Goodbye {
     var deadline = Deadline.after(reply_timeout)
     tasks.limit_waits(reply_timeout, () => connection.send(answers.request(job.request)))
 
-    var reservation: Reservation? = none
-    reply = protocol.parse_reply(read_reply(edit connection, edit deadline, edit reservation))
-      else return :bad_line
+    var reservation = memory.begin_reply()
+    reply = read_reply(edit connection, edit deadline, edit reservation) else return :bad_line
 
     // A worker that's out of step could otherwise send one shopper's reply to another.
     if reply.id != job.request.id { return :bad_line }
-    job.answer(reply.body, reply.kind)
+    job.answer(reply.body, reply.kind, reservation)
   }
 }
 
@@ -108,21 +107,19 @@ fn has_request_to_take() -> Bool { relay.has_queued_request() and memory.has_eno
 fn read_reply(
   edit connection: listener.Connection,
   edit deadline: Deadline,
-  edit reservation: Reservation?,
-) -> List<u8> {
+  edit reservation: Reservation,
+) -> protocol.Reply? {
   var line = Line()
   while not line.is_whole {
     _ = lines.wait_for_piece(edit connection, deadline, no_news, () => false)
     line.read_piece(edit connection, protocol.max_reply_size)
     if line.size > memory.max_small_reply_size {
       time_left = deadline.time_left()
-      if not memory.wait_to_read_reply(edit reservation, line.size) {
-        fail listener.EndReason.draining
-      }
+      if not reservation.wait_to_read(line.size) { fail listener.EndReason.draining }
 
       deadline = Deadline.after(time_left)
     }
   }
 
-  line.into_bytes()
+  protocol.parse_reply(line.into_bytes())
 }
