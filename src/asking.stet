@@ -19,7 +19,7 @@ pub fn ask(
   account: Account,
   body: Body,
   edit connection: listener.Connection,
-  edit input: Inbox,
+  edit inbox: Inbox,
 ) -> Answer {
   // It may be a purchase, so it's never tried again.
   claim relay.ask.calls.size <= 1
@@ -49,7 +49,7 @@ pub fn ask(
 
   timers.mark_active(visit)
   (outcome, reservation) =
-    relay.ask(account, body, call => input.wait_for_leave(edit connection, call))
+    relay.ask(account, body, call => inbox.wait_for_leave(edit connection, call))
 
   // Nothing below may wait, or the visit could end before a CHECKOUT, or ask again after a DONE.
   timers.mark_active(visit)  // The wait for the store wasn't idle time.

@@ -1,31 +1,34 @@
-// Reads a shopper's lines in order, and can look ahead for a LEAVE while a request is waiting.
+// Reads a shopper's commands in order, and can look ahead for a LEAVE while a request is waiting.
 import tasks
 import server/listener
 import ./freezes { Deadline }
 import ./lines { Line }
 import ./memory { Pool, Reservation }
-import ./protocol
+import ./protocol { Command }
 import ./relay { OpenCall }
 
 // How long a line may take to arrive once it has begun.
 pub const line_timeout = 30s
 
+// A flood of STATUS never has to wait for input, so other tasks are let in after this many.
 const statuses_per_turn = 1000
 
 pub type Input =
-  | line(List<u8>)
-  | dropped_request  // There was no memory for it.
+  | command(Command)
+  | dropped_request  // It was an ASK, and there was no memory for it.
+  | bad_line
 
 pub unique type Inbox {
-  statuses: Size = 0,  // how many STATUS lines were passed over on the way to `line`
+  statuses_ahead: Size = 0,  // the STATUS commands that `wait_for_leave` read before `line`
   line: Line = Line(),
   reservation: Reservation? = none,  // for a long line, until it has been answered
+  discarded: Input? = none,          // what `line` counts as, if there was no memory to keep it
 }
 
 pub fn Inbox.new() -> Inbox { Inbox {} }
 
 // Returns none if there's news first, or no line has begun within `timeout`.
-pub fn Inbox.next_line(
+pub fn Inbox.next_input(
   edit self,
   edit connection: listener.Connection,
   pool: Pool,
@@ -33,10 +36,12 @@ pub fn Inbox.next_line(
   timeout: Duration,
   has_news: concurrent nonblocking fn() -> Bool,
 ) -> Input? {
+  // The previous command has been answered, so only a long line that has begun needs memory.
   if @line.size <= memory.max_small_command_size { @reservation = none }
-  if @statuses > 0 {
-    @statuses -= 1
-    return :line(copy "STATUS".bytes)
+
+  if @statuses_ahead > 0 {
+    @statuses_ahead -= 1
+    return :command(:status)
   }
 
   has_begun = @line.is_whole or @line.size > 0
@@ -46,23 +51,28 @@ pub fn Inbox.next_line(
 
   deadline = Deadline.after(line_timeout)
   while not @line.is_whole {
-    if not lines.wait_for_piece(edit connection, deadline, news, has_news) { return none }
+    if not lines.wait_for_piece_or(edit connection, deadline, news, has_news) { return none }
     @line.read_piece(edit connection, protocol.max_command_size)
-    if @line.bytes.size > memory.max_small_command_size { @reserve(pool) }
+    if @line.bytes.size > memory.max_small_command_size { @reserve_or_discard(pool) }
   }
 
   line = replace(edit @line, Line())
-  if line.is_cut and line.bytes == "ASK " { :dropped_request } else { :line(line.into_bytes()) }
+  if @discarded.take() is some(input) { return input }
+  :command(protocol.parse_command(line.bytes) else return :bad_line)
 }
 
-fn Inbox.reserve(edit self, pool: Pool) {
-  @reservation = none
+fn Inbox.reserve_or_discard(edit self, pool: Pool) {
+  @reservation = none  // Otherwise the line would be counted twice.
   @reservation = memory.reserve_for_command(pool, @line.size)
-  if @reservation is none { @line.cut_to("ASK ".size) }
+  if @reservation is not none { return }
+
+  // No command but an ASK can be this long.
+  @discarded = if protocol.begins_request(@line.bytes) { :dropped_request } else { :bad_line }
+  @line.discard()
 }
 
 // Waits while the call is queued, and returns whether the next line other than STATUS is LEAVE.
-// Those lines are still to be read by `next_line`, as is the end of the connection.
+// Those lines are still to be read by `next_input`, as is the end of the connection.
 pub fn Inbox.wait_for_leave(
   edit self,
   edit connection: listener.Connection,
@@ -82,17 +92,20 @@ pub fn Inbox.wait_for_leave(
       if woken_by is not :input { return false }
     }
 
-    if @line.size + connection.buffered().find_or_end('\n') > "STATUS\r".size { return false }
+    // A longer line is neither STATUS nor LEAVE. It's left unread, since it may need a reservation,
+    // and the waiting request still has that.
+    size = @line.size + connection.buffered().find_or_end('\n')
+    if size > protocol.max_bare_command_size { return false }
+
     @line.read_piece(edit connection, protocol.max_command_size)
     if not @line.is_whole { continue }
 
     command = protocol.parse_command(@line.bytes)
     if command is not some(:status) { return command is some(:leave) }
-    @statuses += 1
+    @statuses_ahead += 1
     @line = Line()
 
-    // A flood of STATUS never has to wait for input, and would hold up everyone else.
-    if @statuses % statuses_per_turn == 0 {
+    if @statuses_ahead % statuses_per_turn == 0 {
       _ = tasks.yield_now()
       if Clock.monotonic() >= call.deadline or not call.is_queued() { return false }
     }

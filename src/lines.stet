@@ -5,11 +5,13 @@ import tasks
 import server/listener
 import ./freezes { Deadline }
 
+const never_woken = tasks.Notify.new()
+
 pub type Line {
   pub readonly bytes: List<u8> = [],  // without the line's ending, once it's whole
   pub readonly size: Size = 0,        // of all that has arrived
   pub readonly is_whole: Bool = false,
-  pub readonly is_cut: Bool = false,
+  is_discarded: Bool = false,
   ends_in_cr: Bool = false,
 }
 
@@ -18,7 +20,7 @@ pub fn Line.new() -> Line { Line {} }
 // Takes what the connection has buffered of this line.
 pub fn Line.read_piece(edit self, edit connection: listener.Connection, max_size: Size) {
   (piece, rest) = connection.buffered().cut('\n')
-  if not @is_cut { @bytes.extend(piece) }
+  if not @is_discarded { @bytes.extend(piece) }
   if piece.last() is some(byte) { @ends_in_cr = byte == '\r' }
   @size += piece.size
   @is_whole = rest is not none
@@ -29,16 +31,21 @@ pub fn Line.read_piece(edit self, edit connection: listener.Connection, max_size
   if @is_whole { @bytes.truncate(size) }
 }
 
-// Frees all but its first bytes, and keeps no more.
-pub fn Line.cut_to(edit self, size: Size) {
-  @bytes = copy @bytes.first_items(size)
-  @is_cut = true
+// Frees its bytes, and keeps none of those that are still to come.
+pub fn Line.discard(edit self) {
+  @bytes = []
+  @is_discarded = true
 }
 
-pub fn Line.into_bytes(take self) -> List<u8> { take @bytes }
+// Waits for the next piece of a line. `Connection.fill_buffer` would add the listener's own limits,
+// which can cut off a worker for a wait or a shortage of the gate's. Its only wait without them
+// takes a key.
+pub fn wait_for_piece(edit connection: listener.Connection, deadline: Deadline) {
+  _ = wait_for_piece_or(edit connection, deadline, never_woken, () => false)
+}
 
-// Waits for the next piece of a line, and returns false if there's news first.
-pub fn wait_for_piece(
+// The same, but returns false if there's news first.
+pub fn wait_for_piece_or(
   edit connection: listener.Connection,
   deadline: Deadline,
   news: tasks.Notify,

@@ -54,6 +54,12 @@ pub fn parse_command(line: [u8]) -> Command? {
   }
 }
 
+// Whether a line that begins in this way is meant as an ASK.
+pub fn begins_request(start: [u8]) -> Bool { start.starts_with("ASK ") }
+
+// The size of the longest command other than ASK, with the CR that may come before its LF.
+pub const max_bare_command_size = "STATUS\r".size
+
 expect parse_command("ASK buy  2 crêpes") == :ask("buy  2 crêpes")
 expect parse_command(each("", "ASK", "LEAVE now", "ASK a\rREQUEST 2 bo buy")) is none
 

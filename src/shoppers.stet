@@ -79,7 +79,7 @@ fn serve(edit connection: listener.Connection, session: Session, lobby: Lobby) -
     last hall.Hall.standing(_, session.account) returned some(found) and found == told
   }
 
-  var input = Inbox(), is_owed_status = true
+  var inbox = Inbox(), is_owed_status = true
   var told_deadline: MonotonicTime? = none  // when the visit's time is up, as they were last told
   loop {
     if session.is_replaced() { return :replaced }
@@ -105,31 +105,26 @@ fn serve(edit connection: listener.Connection, session: Session, lobby: Lobby) -
     // Those who wait are kept up to date, while those inside have to ask.
     is_owed_status = not is_inside
 
-    command = match next_line(edit connection, edit input, session, is_inside, told_deadline) {
-      none => continue
-      some(:line(line)) => protocol.parse_command(line) else return :bad_line
-      some(:dropped_request) => {
-        failure: Failure = if is_inside { :unsent } else { :not_admitted }
-        tell(edit connection, session, failure.line)
-        continue
-      }
-    }
-
-    match command {
-      :status => is_owed_status = true
-      :ask(body) => {
-        answer = asking.ask(session.account, body, edit connection, edit input)
+    match next_input(edit connection, edit inbox, session, is_inside, told_deadline) else continue {
+      :command(:status) => is_owed_status = true
+      :command(:ask(body)) => {
+        answer = asking.ask(session.account, body, edit connection, edit inbox)
         tell(edit connection, session, answer.line)
       }
-      :leave => return leaving.leave(session, lobby)
+      :command(:leave) => return leaving.leave(session, lobby)
+      :dropped_request => {
+        failure: Failure = if is_inside { :unsent } else { :not_admitted }
+        tell(edit connection, session, failure.line)
+      }
+      :bad_line => return :bad_line
     }
   }
 }
 
 // Returns none if there's news for the shopper first, or it's time for an update.
-fn next_line(
+fn next_input(
   edit connection: listener.Connection,
-  edit input: Inbox,
+  edit inbox: Inbox,
   session: Session,
   was_inside: Bool,
   told_deadline: MonotonicTime?,
@@ -139,7 +134,7 @@ fn next_line(
     connection.mark_idle()
   }
 
-  input.next_line(
+  inbox.next_input(
     edit connection,
     if was_inside { :requests } else { :unadmitted_lines },
     presence.news_for(session.account),

@@ -14,7 +14,6 @@ import ./protocol
 import ./relay
 
 const reply_timeout = 30s
-const no_news = tasks.Notify.new()
 
 pub const options: listener.Options = listener.Options {
   max_connections: 1000,
@@ -111,7 +110,7 @@ fn read_reply(
 ) -> protocol.Reply? {
   var line = Line()
   while not line.is_whole {
-    _ = lines.wait_for_piece(edit connection, deadline, no_news, () => false)
+    lines.wait_for_piece(edit connection, deadline)
     line.read_piece(edit connection, protocol.max_reply_size)
     if line.size > memory.max_small_reply_size {
       time_left = deadline.time_left()
@@ -121,5 +120,5 @@ fn read_reply(
     }
   }
 
-  protocol.parse_reply(line.into_bytes())
+  protocol.parse_reply(line.bytes)
 }
