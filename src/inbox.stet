@@ -21,8 +21,8 @@ pub type Input =
 pub unique type Inbox {
   statuses_ahead: Size = 0,  // the STATUS commands that `wait_for_leave` read before `line`
   line: Line = Line(),
-  reservation: Reservation? = none,  // for a long line, until it has been answered
-  discarded: Input? = none,          // what `line` counts as, if there was no memory to keep it
+  reservation: Reservation? = none,     // for a long line, until it has been answered
+  has_discarded_request: Bool = false,  // whether the last line that was discarded was an ASK
 }
 
 pub fn Inbox.new() -> Inbox { Inbox {} }
@@ -36,6 +36,11 @@ pub fn Inbox.next_input(
   timeout: Duration,
   has_news: concurrent nonblocking fn() -> Bool,
 ) -> Input? {
+  // An ASK or a LEAVE is always from the line that was parsed last.
+  claim if succeeds and result is some(:command(command)) and command is not :status {
+    last protocol.parse_command returned some(command)
+  }
+
   // The previous command has been answered, so only a long line that has begun needs memory.
   if @line.size <= memory.max_small_command_size { @reservation = none }
 
@@ -57,7 +62,12 @@ pub fn Inbox.next_input(
   }
 
   line = replace(edit @line, Line())
-  if @discarded.take() is some(input) { return input }
+
+  // No command but an ASK is long enough to be discarded.
+  if line.is_discarded {
+    return if @has_discarded_request { :dropped_request } else { :bad_line }
+  }
+
   :command(protocol.parse_command(line.bytes) else return :bad_line)
 }
 
@@ -66,8 +76,7 @@ fn Inbox.reserve_or_discard(edit self, pool: Pool) {
   @reservation = memory.reserve_for_command(pool, @line.size)
   if @reservation is not none { return }
 
-  // No command but an ASK can be this long.
-  @discarded = if protocol.begins_request(@line.bytes) { :dropped_request } else { :bad_line }
+  @has_discarded_request = protocol.begins_request(@line.bytes)
   @line.discard()
 }
 

@@ -11,7 +11,7 @@ pub type Line {
   pub readonly bytes: List<u8> = [],  // without the line's ending, once it's whole
   pub readonly size: Size = 0,        // of all that has arrived
   pub readonly is_whole: Bool = false,
-  is_discarded: Bool = false,
+  pub readonly is_discarded: Bool = false,
   ends_in_cr: Bool = false,
 }
 
