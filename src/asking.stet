@@ -44,7 +44,7 @@ pub fn ask(
 
   visit = database.state().inside.get(account) else return failed(:not_admitted)
   if not timers.may_ask(visit, Clock.monotonic()) {
-    return if relay.has_call(account) { failed(:busy) } else { failed(:not_admitted) }
+    return failed(if relay.has_call(account) { :busy } else { :not_admitted })
   }
 
   timers.mark_active(visit)

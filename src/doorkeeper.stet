@@ -7,7 +7,7 @@ import ./pacing { hold_for_pause, Pause, Policy, Sale }
 import ./presence
 import ./protocol { Account }
 import ./relay
-import ./timers
+import ./timers { Ending }
 
 const tick = 100ms
 const retry_delay = 1s
@@ -128,7 +128,7 @@ fn has_work(limit: Limit, policy: Policy, window: Window, is_store_up: Bool) -> 
 // ## The way out
 
 // Returns the ending of the account's visit, if the saved hall still has it inside.
-pub fn unsaved_ending(account: Account, now: MonotonicTime) -> timers.Ending? {
+pub fn unsaved_ending(account: Account, now: MonotonicTime) -> Ending? {
   timers.ending(try database.state().inside.get(account), relay.has_call(account), now)
 }
 

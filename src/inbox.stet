@@ -19,8 +19,8 @@ pub type Input =
   | bad_line
 
 pub unique type Inbox {
-  statuses_ahead: Size = 0,  // the STATUS commands that `wait_for_leave` read before `line`
-  line: Line = Line(),
+  statuses_ahead: Size = 0,             // those that `wait_for_leave` read before `line`
+  line: Line = Line(),                  // as much of the next line as has been read
   reservation: Reservation? = none,     // for a long line, until it has been answered
   has_discarded_request: Bool = false,  // whether the last line that was discarded was an ASK
 }

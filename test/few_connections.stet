@@ -16,7 +16,7 @@ fn take_in(crowd_size: Size, flags: Str = "", max_files: Int? = none, memory: Se
   process = gate.start("--opens {Clock.now() + 1h} {flags}", max_files, memory)
   shoppers = tasks.map_index(crowd_size, max_tasks: 8, i => join_draw("shopper{i}"))
   connected = shoppers.count(shopper => shopper is not none)
-  if connected < crowd_size / 5 { panic("shoppers were sent away while there was room") }
+  if connected < crowd_size / 5 { panic("shoppers were sent away while connections were free") }
   gate.stop(process)
 }
 
